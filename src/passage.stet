@@ -1,0 +1,65 @@
+// Notes, and passages of them that one guitar can play.
+import ./tuning { Fret, Pitch, StringNumber, Tuning }
+
+pub const ticks_per_quarter = 480
+
+// A time from the start of a section. The longest section is well within this.
+pub type Ticks = Int where 0 <= it <= 10_000_000
+
+// What a listener hears of a note.
+pub data Sound { start: Ticks, end: Ticks, pitch: Pitch } where start < end
+
+pub data Note { sound: Sound, string: StringNumber, fret: Fret }
+
+pub spec fn clash(a: Note, b: Note) -> Bool {
+  a.string == b.string and a.sound.start < b.sound.end and b.sound.start < a.sound.end
+}
+
+// A section's notes, as a player submitted them or as the joined song has them.
+pub type Passage {
+  pub readonly tuning: Tuning,
+  pub readonly length: Ticks,
+  pub readonly notes: List<Note>,
+}
+  // Each string and fret sounds the pitch that it's meant to.
+  claim every note in @notes { @tuning.pitch_at(note.string, note.fret) == note.sound.pitch }
+  // Nothing rings on into whatever is played next.
+  claim every note in @notes { note.sound.end <= @length }
+  // No string has two notes at once.
+  claim every j in 0..@notes.size {
+    every i in 0..j { not clash(@notes[i], @notes[j]) }
+  }
+
+pub type Flaw = wrong_pitch | rings_too_long | string_in_use
+pub data FlawedNote { note: Note, flaw: Flaw }
+
+// The notes have to be in order of their starts. Fails at the first that can't be played.
+pub fn Passage.new(tuning: Tuning, length: Ticks, take notes: List<Note>) -> Passage {
+  claim if succeeds {
+    result.tuning == tuning and result.length == length and result.notes == old notes
+  }
+
+  var free_at = List.filled(tuning.string_count(), 0)
+  for at, note in notes {
+    invariant every i in 0..at {
+      notes[i].string <= free_at.size and notes[i].sound.end <= free_at[notes[i].string - 1]
+    }
+
+    invariant every j in 0..at {
+      every i in 0..j { not clash(notes[i], notes[j]) }
+    }
+
+    if tuning.pitch_at(note.string, note.fret) != note.sound.pitch {
+      fail FlawedNote { note, flaw: :wrong_pitch }
+    }
+
+    if note.sound.end > length { fail FlawedNote { note, flaw: :rings_too_long } }
+    if note.sound.start < free_at[note.string - 1] {
+      fail FlawedNote { note, flaw: :string_in_use }
+    }
+
+    free_at[note.string - 1] = note.sound.end
+  }
+
+  Passage { tuning, length, notes }
+}
