@@ -1,0 +1,60 @@
+// Compares players' versions of a measure by the notes that they sound.
+import server/store
+import ./passage { Note, Sound }
+import ./tuning { Tuning }
+
+// One player's version of one measure. It has the notes that start there.
+pub data Reading { player: Text, tuning: Tuning, notes: List<Note> }
+
+pub fn sounds(notes: [Note]) -> List<Sound> { notes.map(note => note.sound) }
+
+// Every note of each has one in the other with the same pitch, start and end.
+pub spec fn sound_alike(a: [Note], b: [Note]) -> Bool {
+  (every x in a {
+    any y in b { x.sound == y.sound }
+  })
+    and (every y in b {
+      any x in a { x.sound == y.sound }
+    })
+}
+
+pub fn Reading.agrees_with(self, other: Reading) -> Bool {
+  claim result == sound_alike(@notes, other.notes)
+
+  (ours, theirs) = (sounds(@notes), sounds(other.notes))
+  ours.all(sound => theirs.has(sound)) and theirs.all(sound => ours.has(sound))
+}
+
+pub type Agreement { pub readonly first: Reading, pub readonly second: Reading }
+  claim @first.player != @second.player
+  claim sound_alike(@first.notes, @second.notes)
+
+pub Agreement is store.Row
+pub Agreement is Equal
+
+// An open measure keeps every reading. An agreed one keeps only the two that agree.
+pub type Measure = open(List<Reading>) | agreed(Agreement)
+
+pub fn Measure.with_reading(self, reading: Reading) -> Measure {
+  claim if self is :agreed(_) { result == self }
+  claim if self is :open(earlier) {
+    (result is :agreed(_)) == any other in earlier {
+      other.player != reading.player and sound_alike(other.notes, reading.notes)
+    }
+  }
+
+  claim if self is :open(earlier) {
+    match result {
+      :agreed(agreement) => earlier.has(agreement.first) and agreement.second == reading
+      :open(readings) => readings == earlier + [reading]
+    }
+  }
+
+  :open(earlier) = self else return self
+  match earlier.first_where(
+    other => other.player != reading.player and other.agrees_with(reading)
+  ) {
+    some(first) => :agreed(Agreement { first, second: reading })
+    none => :open(earlier + [reading])
+  }
+}

@@ -1,0 +1,51 @@
+import ./samples { drop_d, fretted, note_in, standard }
+
+fn by_player(player: Str, notes: [Note]) -> Reading {
+  Reading { player, tuning: standard(), notes: copy notes }
+}
+
+fn agree(a: [Note], b: [Note]) -> Bool { by_player("ann", a).agrees_with(by_player("bo", b)) }
+
+test "fingering, tuning and the order of notes make no difference" {
+  ann = by_player("ann", [fretted(6, 0), fretted(1, 0)])
+  bo = Reading {
+    player: "bo",
+    tuning: drop_d(),
+    notes: [note_in(drop_d(), 2, 5), note_in(drop_d(), 6, 2)],
+  }
+
+  expect ann.agrees_with(bo)
+}
+
+test "a pitch, a start, a length or an extra note does" {
+  expect not agree(
+    [fretted(1, 0)],
+    [each(fretted(1, 1), fretted(1, 12), fretted(1, 0, 1, 479), fretted(1, 0, 0, 481))],
+  )
+  expect not agree([fretted(1, 0)], [fretted(1, 0), fretted(2, 0)])
+  expect not agree([fretted(1, 0)], [])
+}
+
+test "two silent measures agree, and so does a unison with a single note" {
+  expect agree([], [])
+  expect agree([fretted(1, 0), fretted(2, 5)], [fretted(1, 0)])
+}
+
+test "a third reading settles a dispute for the one that it matches, and that's final" {
+  (ann, bo, cy) = (
+    by_player("ann", [fretted(1, 0)]),
+    by_player("bo", [fretted(1, 1)]),
+    by_player("cy", [fretted(2, 6)]),
+  )
+  disputed = Measure.open([]).with_reading(ann).with_reading(bo)
+  expect disputed == :open([ann, bo])
+
+  settled = disputed.with_reading(cy)
+  expect settled == :agreed(Agreement { first: bo, second: cy })
+  expect settled.with_reading(by_player("di", ann.notes)) == settled
+}
+
+test "nobody agrees with themselves" {
+  ann = by_player("ann", [fretted(1, 0)])
+  expect Measure.open([ann]).with_reading(ann) is :open(_)
+}
