@@ -27,6 +27,7 @@ pub fn Reading.agrees_with(self, other: Reading) -> Bool {
 
 pub type Agreement { pub readonly first: Reading, pub readonly second: Reading }
   claim @first.player != @second.player
+  // allow(slow-guard): a measure has few notes.
   claim sound_alike(@first.notes, @second.notes)
 
 pub Agreement is store.Row

@@ -1,5 +1,6 @@
 // Tunings and notes that the tests share.
-import ./passage { Note, Sound, Ticks }
+import ./passage { Note, Passage, Sound, Ticks }
+import ./section { Section }
 import ./tuning { Fret, StringNumber, Tuning }
 
 pub fn tuned(names: Str) -> Tuning { Tuning.read(names) else panic("that isn't a tuning") }
@@ -20,4 +21,13 @@ pub fn note_in(
 // A note in standard tuning.
 pub fn fretted(string: StringNumber, fret: Fret, start: Ticks = 0, length: Ticks = 480) -> Note {
   note_in(standard(), string, fret, start, length)
+}
+
+// Submits a version in standard tuning that has one note in each measure, as (string, fret).
+pub fn submit_melody(edit section: Section, player: Str, melody: [(StringNumber, Fret)]) {
+  notes = List.filled_by(
+    melody.size,
+    i => fretted(melody[i].0, melody[i].1, i * section.shape.measure_ticks()),
+  )
+  section.submit(player, Passage(standard(), section.shape.ticks(), notes))
 }

@@ -1,0 +1,86 @@
+// A distinct section of a song, and how far its transcription has come.
+import server/store
+import ./agreement { Measure, Reading }
+import ./passage { Note, Passage, Ticks, ticks_per_quarter }
+
+pub const max_measures = 64
+
+// A section that this many players couldn't settle waits for an editor.
+const max_versions = 10
+
+pub type MeasureNumber = Int where 1 <= it <= max_measures
+pub type Beats = Int where 1 <= it <= 32
+pub type BeatUnit = Int where it is 1 | 2 | 4 | 8 | 16 | 32, "must be 1, 2, 4, 8, 16 or 32"
+
+// A section's length and its time signature.
+pub data Shape { measures: MeasureNumber, beats: Beats = 4, beat_unit: BeatUnit = 4 }
+
+pub fn Shape.measure_ticks(self) -> Ticks { @beats * (4 * ticks_per_quarter / @beat_unit) }
+pub fn Shape.ticks(self) -> Ticks { @measures * @measure_ticks() }
+
+// Returns the notes that start in the measure at this index, which counts from 0.
+pub fn Shape.notes_in(self, index: Int, notes: [Note]) -> List<Note> {
+  (start, end) = (index * @measure_ticks(), (index + 1) * @measure_ticks())
+  notes.filter(note => start <= note.sound.start < end)
+}
+
+// `players` has everyone who submitted a version, earliest first.
+pub type Section {
+  pub readonly shape: Shape,
+  pub readonly players: List<Text>,
+  pub readonly measures: List<Measure>,
+}
+  claim @measures.size == @shape.measures
+
+pub Section is store.Row
+pub Section is Equal
+
+pub fn Section.new(shape: Shape) -> Section {
+  Section { shape, players: [], measures: List.filled(shape.measures, Measure.open([])) }
+}
+
+pub fn Section.open_measures(self) -> List<Int> {
+  var numbers = List<Int>()
+  for index, measure in @measures {
+    if measure is :open(_) { numbers.push(index + 1) }
+  }
+
+  numbers
+}
+
+pub type Stage = transcribing | disputed | deadlocked | agreed
+
+pub fn Section.stage(self) -> Stage {
+  if @measures.all(measure => measure is :agreed(_)) { return :agreed }
+  if @players.size < 2 { return :transcribing }
+  if @players.size < max_versions { :disputed } else { :deadlocked }
+}
+
+// Two players transcribe a section side by side. A dispute then goes to one player at a time.
+pub fn Section.players_wanted(self) -> Int {
+  match @stage() {
+    :transcribing => 2 - @players.size
+    :disputed => 1
+    :deadlocked | :agreed => 0
+  }
+}
+
+// Takes the passage as this player's version of each measure that's still open.
+pub fn Section.submit(edit self, player: Str, version: Passage) {
+  require not @players.has(player), version.length == @shape.ticks()
+  claim @shape == old @shape and @players == old @players + [player]
+  claim every i in 0..@measures.size {
+    if (old @measures)[i] is :agreed(_) { @measures[i] == (old @measures)[i] }
+  }
+
+  @players.push(player)
+  for index in 0..@measures.size {
+    reading = Reading {
+      player,
+      tuning: version.tuning,
+      notes: @shape.notes_in(index, version.notes),
+    }
+
+    @measures[index] = @measures[index].with_reading(reading)
+  }
+}
