@@ -77,7 +77,7 @@ pub fn Section.submit(edit self, player: Str, version: Passage) {
   for index in 0..@measures.size {
     reading = Reading {
       player,
-      tuning: version.tuning,
+      tuning: copy version.tuning,
       notes: @shape.notes_in(index, version.notes),
     }
 
