@@ -9,11 +9,13 @@ import server/http
 import server/members
 import server/saved_state
 import ./accounts
+import ./editors
 import ./songs
-import ./state { database }
+import ./state { admin_role, database, editor_role }
 
 fn add_routes(edit router: http.Router<Text>) {
   accounts.add_routes(edit router)
+  editors.add_routes(edit router)
   songs.add_routes(edit router)
   router.health("/healthz", () => true)
 }
@@ -23,12 +25,13 @@ fn sign_in(request: http.SignInRequest) -> auth.SignIn<Text> {
 }
 
 // HOSTS lists the names that the server answers to, and DATA is the folder for its data.
-fn main() {
+pub fn main() {
   system.private_file_modes()  // so that this machine's other users can't read what it saves
   host = settings.host("HOST") else "127.0.0.1"
   port = settings.port("PORT") else 8080
 
   http_config = http.Config {
+    staff_role: editor_role,
     max_body: 65_536,
     logged_params: ["id"],  // The log shows each write's :id, so it mustn't be a secret.
   }
@@ -36,6 +39,8 @@ fn main() {
   // Check the settings first, since opening the data may upgrade it, and that can't be undone.
   http_config.validate(host)
   with saved_state.Store = database.open() {
+    members.add_admin_from_env("ADMIN_NAME", "ADMIN_PASSWORD", database, admin_role)
+
     // Up to four cores serve requests. They share what's provided above, and each has its own
     // copy of anything that's created inside this call.
     cores.each(config.core_count(port), _ => {

@@ -2,9 +2,7 @@
 import server/access_test { Customer }
 import server/request_search
 import server/scenarios { anonymous, day, wait }
-import ./scenes { greensleeves, log_in, sign_up }
-
-pub fn with_server(scenario: fn()) { scenarios.run(main, scenario) }
+import ./scenes { greensleeves, log_in, sign_up, with_server }
 
 test "a member requests a song, once for each idempotency key" with scenarios {
   with_server(() => {
@@ -42,6 +40,6 @@ test "an old session needs the password to delete the account" with scenarios {
     ann = sign_up("ann")
     wait(day)
     expect ann.delete("/me").status() == 403
-    expect ann.call("DELETE", "/me", `{"password":"ann password"}`).status() == 204
+    expect ann.call("DELETE", "/me", `{"password":"ann plays guitar"}`).status() == 204
   })
 }

@@ -2,6 +2,11 @@
 import server/saved_state { Tx }
 import server/store
 
+// Each role includes those below it.
+pub const player_role = 0
+pub const editor_role = 1
+pub const admin_role = 2
+
 pub type Title = Text where is_title(it), "must be one line of 1 to 200 characters"
 
 fn is_title(text: Str) -> Bool {
