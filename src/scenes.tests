@@ -21,3 +21,13 @@ pub fn log_in(name: Str) -> TestClient {
 }
 
 pub const greensleeves = `{"title":"Greensleeves","artist":"Traditional"}`
+
+pub const verse_and_chorus = `{"sections":[{"name":"verse","measures":2},{"name":"chorus","measures":1,"beats":3}],"order":["verse","chorus","verse"]}`
+
+// Has the admin request and outline a song, and returns its path.
+pub fn outlined_song(outline: Str = verse_and_chorus) -> Text {
+  admin = log_in("admin")
+  song = "/songs/{admin.post("/songs", greensleeves).text_at("id")}"
+  expect admin.put("{song}/outline", outline).status() == 200
+  song
+}
