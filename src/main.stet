@@ -10,6 +10,7 @@ import server/members
 import server/saved_state
 import ./accounts
 import ./editors
+import ./queue
 import ./songs
 import ./state { admin_role, database, editor_role }
 
@@ -17,6 +18,7 @@ fn add_routes(edit router: http.Router<Text>) {
   accounts.add_routes(edit router)
   editors.add_routes(edit router)
   songs.add_routes(edit router)
+  queue.add_routes(edit router)
   router.health("/healthz", () => true)
 }
 

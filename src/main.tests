@@ -10,7 +10,11 @@ fn set_up_customer(name: Str) -> Customer {
   _ = admin.put("/editors/{name}", "")
   _ = admin.delete("/editors/{name}")
   _ = admin.put("/editors/{name}-editor", "")
-  _ = outlined_song()
+
+  song = outlined_song()
+  _ = player.post("{song}/sections/verse/claim", "")
+  _ = player.delete("{song}/sections/verse/claim")
+  _ = player.post("{song}/sections/verse/claim", "")
 
   Customer {
     people: [player],

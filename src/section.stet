@@ -65,6 +65,17 @@ pub fn Section.players_wanted(self) -> Int {
   }
 }
 
+pub type Refusal = already_transcribed | already_claimed | no_place
+
+// Says why a player can't claim this section, given the players who hold claims on it now.
+pub fn Section.refusal(self, player: Str, holders: [Text]) -> Refusal? {
+  claim if result is none { not @players.has(player) and not holders.has(player) }
+
+  if @players.has(player) { return :already_transcribed }
+  if holders.has(player) { return :already_claimed }
+  if holders.size >= @players_wanted() { :no_place } else { none }
+}
+
 // Takes the passage as this player's version of each measure that's still open.
 pub fn Section.submit(edit self, player: Str, version: Passage) {
   require not @players.has(player), version.length == @shape.ticks()

@@ -29,17 +29,31 @@ pub data Song {
 // A song's id and a section's name. A repeated section has just one row.
 pub type SectionKey = (Text, Text)
 
-pub data SectionIndexes { unfinished_song: store.Index<Text> }
+// The queue has disputes first. Within a rank it goes by key, so older songs come first.
+pub data SectionIndexes { unfinished_song: store.Index<Text>, queue_rank: store.Index<Int> }
 
 pub SectionIndexes is store.Indexes<SectionKey, Section> {
   fn add_keys(edit self, key: SectionKey, section: Section) {
-    if section.stage() != :agreed { @unfinished_song.add(key.0) }
+    stage = section.stage()
+    if stage != :agreed { @unfinished_song.add(key.0) }
+    if stage == :disputed { @queue_rank.add(0) }
+    if stage == :transcribing { @queue_rank.add(1) }
   }
+}
+
+// A song's id, a section's name and a player's id. The row is when the claim expires.
+pub type ClaimKey = (Text, Text, Text)
+
+pub data ClaimIndexes { player: store.Index<Text> }
+
+pub ClaimIndexes is store.Indexes<ClaimKey, Moment> {
+  fn add_keys(edit self, key: ClaimKey, _expires: Moment) { @player.add(key.2) }
 }
 
 pub type State {
   pub songs: store.Table<Text, Song> = store.Table(),
   pub sections: store.Table<SectionKey, Section, store.InMemory, SectionIndexes> = store.Table(),
+  pub claims: store.Table<ClaimKey, Moment, store.InMemory, ClaimIndexes> = store.Table(),
 }
 
 pub State is store.Tables
@@ -63,18 +77,47 @@ pub fn State.remove_section(edit self, key: SectionKey) {
   }
 
   @sections.remove(key)
+  _ = @claims.remove_range(:under(key))
+}
+
+pub fn State.holds(self, key: SectionKey, player: Str, now: Moment) -> Bool {
+  @claims.get((key.0, key.1, player)) is some(expires) and now < expires
+}
+
+// Returns the players whose claims on a section haven't expired.
+pub fn State.holders(self, key: SectionKey, now: Moment) -> List<Text> {
+  @claims.keys_in(:under(key))
+    .map(((_, _, player)) => player)
+    .filter(player => @holds(key, player, now))
+}
+
+// Returns the sections that a player holds, each with the time that the claim expires.
+pub fn State.claims_of(self, player: Str, now: Moment) -> List<(SectionKey, Moment)> {
+  claimed = @claims
+    .all_with_key(it => it.player, player)
+    .to_list()
+    .map((((song, name, _), expires)) => ((song, name), expires))
+  claimed.filter(((key, _)) => @holds(key, player, now))
+}
+
+// Once a place has gone to someone else, its old claim mustn't come back if the clock is set back.
+pub fn State.remove_expired_claims(edit self, key: SectionKey, now: Moment) {
+  for claim_key in @claims.keys_in(:under(key)) {
+    if not @holds(key, claim_key.2, now) { @claims.remove(claim_key) }
+  }
 }
 
 // What a member contributed stays when they leave, since other people's work rests on it.
-pub fn State.remove_member(edit self, edit _tx: Tx, _member_id: Str) {
-  State { songs: _, sections: _ } = self  // A new table won't compile until it's listed here.
+pub fn State.remove_member(edit self, edit _tx: Tx, member_id: Str) {
+  State { songs: _, sections: _, claims: _ } = self  // A new table has to be listed here.
+  for key in @claims.all_with_key(it => it.player, member_id).keys() { @claims.remove(key) }
 }
 
 pub State is saved_state.Stored {
   keeps_members = true
 
   fn rules(before: State, after: State, edit tx: Tx) {
-    State { songs, sections } = after  // A new table won't compile until it's listed here.
+    State { songs, sections, claims } = after  // A new table has to be listed here.
 
     own_request =
       songs.all_new_values(before.songs, song => song.requested_by, id => id == tx.user_id)
@@ -86,5 +129,12 @@ pub State is saved_state.Stored {
       order => order.is_empty(),
     ) and sections.all_changes(before.sections, (_, was, now) => was?.shape == now?.shape)
     tx.guard_rule("only an editor outlines a song", same_outlines or tx.role >= editor_role)
+
+    own_claims = claims.all_changes(before.claims, ((song, name, player), _, now) => {
+      may_end = tx.role >= editor_role or not before.holds((song, name), player, tx.now)
+      player == tx.user_id or (now is none and may_end)
+    })
+
+    tx.guard_rule("a player can't make or end someone else's claim", own_claims)
   }
 }
