@@ -13,12 +13,14 @@ import ./editors
 import ./queue
 import ./songs
 import ./state { admin_role, database, editor_role }
+import ./versions
 
 fn add_routes(edit router: http.Router<Text>) {
   accounts.add_routes(edit router)
   editors.add_routes(edit router)
   songs.add_routes(edit router)
   queue.add_routes(edit router)
+  versions.add_routes(edit router)
   router.health("/healthz", () => true)
 }
 

@@ -2,7 +2,7 @@
 import server/access_test { Customer }
 import server/request_search
 import server/scenarios { day, wait }
-import ./scenes { log_in, outlined_song, sign_up, with_server }
+import ./scenes { log_in, melody, outlined_song, sign_up, transcribe, with_server }
 
 // The next two tests find each route by themselves, and copy the requests that are sent here.
 fn set_up_customer(name: Str) -> Customer {
@@ -12,6 +12,8 @@ fn set_up_customer(name: Str) -> Customer {
   _ = admin.put("/editors/{name}-editor", "")
 
   song = outlined_song()
+  _ = transcribe(player, song, "chorus", melody([(1, 0)]))
+  _ = transcribe(editor, song, "chorus", melody([(1, 1)]))
   _ = player.post("{song}/sections/verse/claim", "")
   _ = player.delete("{song}/sections/verse/claim")
   _ = player.post("{song}/sections/verse/claim", "")

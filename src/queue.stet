@@ -4,10 +4,12 @@ import format
 import json { Json }
 import server/http { Created, Reply, Request, Response, SignedIn }
 import server/verbs { Verbs }
+import ./notation { ShownNote, show_notes }
 import ./paging { PageWanted }
 import ./section { Refusal, Section }
 import ./songs { SectionProgress, progress_of }
 import ./state { database, SectionKey, State }
+import ./tuning { Tuning }
 
 const claim_lifetime = 48h
 const max_claims_per_player = 10
@@ -43,11 +45,37 @@ fn list_queue(caller: SignedIn<Text>, request: Request, wanted: PageWanted) -> T
   })
 }
 
-data Assignment is Json { task: format.Flat<Task>, expires: Moment }
+data DisputedReading is Json { measure: Int, tuning: Tuning, notes: List<ShownNote> }
+
+// Whoever settles a dispute sees what the others heard, but not who they are.
+fn disputed_readings(section: Section) -> List<DisputedReading> {
+  if section.stage() != :disputed { return [] }
+
+  var shown = List<DisputedReading>()
+  for index, measure in section.measures {
+    :open(readings) = measure else continue
+    for reading in readings {
+      notes = show_notes(reading.notes, section.shape)
+      shown.push(DisputedReading { measure: index + 1, tuning: copy reading.tuning, notes })
+    }
+  }
+
+  shown
+}
+
+data Assignment is Json {
+  task: format.Flat<Task>,
+  expires: Moment,
+  disputed: List<DisputedReading>,
+}
 
 fn assignment(state: State, key: SectionKey, expires: Moment) -> Assignment {
   section = state.sections.get(key) else panic("a claim has outlived its section")
-  Assignment { task: format.Flat { value: task_for(state, key, section) }, expires }
+  Assignment {
+    task: format.Flat { value: task_for(state, key, section) },
+    expires,
+    disputed: disputed_readings(section),
+  }
 }
 
 data Assignments is Json { claims: List<Assignment> }

@@ -1,4 +1,5 @@
 // Helpers for the tests that run the real server on a simulated network, disk and clock.
+import json
 import server/scenarios { TestClient, anonymous, as_user }
 import ./main
 
@@ -22,7 +23,7 @@ pub fn log_in(name: Str) -> TestClient {
 
 pub const greensleeves = `{"title":"Greensleeves","artist":"Traditional"}`
 
-pub const verse_and_chorus = `{"sections":[{"name":"verse","measures":2},{"name":"chorus","measures":1,"beats":3}],"order":["verse","chorus","verse"]}`
+pub const verse_and_chorus = `{"sections":[{"name":"verse","measures":2,"beat_unit":4},{"name":"chorus","measures":1,"beats":3}],"order":["verse","chorus","verse"]}`
 
 // Has the admin request and outline a song, and returns its path.
 pub fn outlined_song(outline: Str = verse_and_chorus) -> Text {
@@ -30,4 +31,25 @@ pub fn outlined_song(outline: Str = verse_and_chorus) -> Text {
   song = "/songs/{admin.post("/songs", greensleeves).text_at("id")}"
   expect admin.put("{song}/outline", outline).status() == 200
   song
+}
+
+// A version with a quarter note, given as (string, fret), in each measure from `first` on.
+pub fn melody(notes: [(Int, Int)], tuning: Str = "E2 A2 D3 G3 B3 E4", first: Int = 1) -> Text {
+  measures = List.filled_by(notes.size, i => {
+    note = json.object()
+      .put("tick", 0)
+      .put("string", notes[i].0)
+      .put("fret", notes[i].1)
+      .put("length", 480)
+      .finish()
+    "\{\"number\":{first + i},\"notes\":[{note}]}"
+  })
+
+  "\{\"tuning\":\"{tuning}\",\"measures\":[{measures.join(",")}]}"
+}
+
+// Claims a section and submits a version of it. Returns the section's new status.
+pub fn transcribe(player: TestClient, song: Str, section: Str, version: Str) -> Text {
+  expect player.post("{song}/sections/{section}/claim", "").status() == 201
+  player.post("{song}/sections/{section}/versions", version).text_at("status")
 }

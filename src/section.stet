@@ -18,6 +18,8 @@ pub data Shape { measures: MeasureNumber, beats: Beats = 4, beat_unit: BeatUnit 
 pub fn Shape.measure_ticks(self) -> Ticks { @beats * (4 * ticks_per_quarter / @beat_unit) }
 pub fn Shape.ticks(self) -> Ticks { @measures * @measure_ticks() }
 
+pub fn Shape.measure_number(self, note: Note) -> Int { note.sound.start / @measure_ticks() + 1 }
+
 // Returns the notes that start in the measure at this index, which counts from 0.
 pub fn Shape.notes_in(self, index: Int, notes: [Note]) -> List<Note> {
   (start, end) = (index * @measure_ticks(), (index + 1) * @measure_ticks())

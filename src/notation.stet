@@ -1,0 +1,60 @@
+// Notes as the API has them, where time counts from the start of each measure.
+import error
+import json { Json }
+import ./passage { FlawedNote, Note, Passage, Sound, Ticks }
+import ./section { MeasureNumber, Shape }
+import ./tuning { Fret, StringNumber, Tuning, pitch_name }
+
+const max_notes_per_measure = 192
+
+type NoteLength = Ticks where it >= 1
+
+pub data SentNote { tick: Ticks, length: NoteLength, string: StringNumber, fret: Fret }
+
+type SentNotes = List<SentNote> where it.size <= max_notes_per_measure
+
+pub data SentMeasure { number: MeasureNumber, notes: SentNotes }
+pub data SentVersion { tuning: Tuning, measures: List<SentMeasure> }
+pub SentVersion is Json
+
+// Works out each note's pitch. Fails with a 400 if the version can't be played as it's written.
+pub fn SentVersion.to_passage(self, shape: Shape) -> Passage {
+  var notes = List<Note>()
+  for measure in @measures {
+    for sent in measure.notes { notes.push(sent.to_note(measure.number, @tuning, shape)) }
+  }
+
+  notes.sort_by(note => (note.sound.start, note.sound.pitch))
+  Passage(@tuning, shape.ticks(), notes) catch FlawedNote { note, flaw } {
+    number = shape.measure_number(note)
+    match flaw {
+      :string_in_use =>
+        fail error.bad_request("measure {number} has two notes at once on string {note.string}")
+      :wrong_pitch | :rings_too_long => panic("to_note let a bad note through")
+    }
+  }
+}
+
+fn SentNote.to_note(self, number: MeasureNumber, tuning: Tuning, shape: Shape) -> Note {
+  start = (number - 1) * shape.measure_ticks() + @tick
+  end = start + @length
+  error.check(@tick < shape.measure_ticks(), "measure {number} has a note that starts after it")
+  error.check(end <= shape.ticks(), "measure {number} has a note that outlasts the section")
+  pitch = tuning.pitch_at(@string, @fret)
+    else fail error.bad_request("measure {number} uses a string that the tuning doesn't have")
+
+  Note { sound: Sound { start, end, pitch }, string: @string, fret: @fret }
+}
+
+pub data ShownNote { tick: Int, length: Int, pitch: Text, string: Int, fret: Int }
+pub ShownNote is Json
+
+pub fn show_notes(notes: [Note], shape: Shape) -> List<ShownNote> {
+  notes.map(note => ShownNote {
+    tick: note.sound.start % shape.measure_ticks(),
+    length: note.sound.end - note.sound.start,
+    pitch: pitch_name(note.sound.pitch),
+    string: note.string,
+    fret: note.fret,
+  })
+}

@@ -1,0 +1,124 @@
+import tasks
+import server/scenarios { TestClient, wait }
+import ./scenes {
+  log_in, melody, outlined_song, sign_up, transcribe, verse_and_chorus, with_server,
+}
+
+test "versions in different tunings and fingerings agree" with scenarios {
+  with_server(() => {
+    (ann, bo, song) = (sign_up("ann"), sign_up("bo"), outlined_song())
+    expect transcribe(ann, song, "verse", melody([(6, 0), (1, 0)])) == "transcribing"
+    expect transcribe(bo, song, "verse", melody([(6, 2), (2, 7)], "D2 A2 D3 G3 A3 D4")) == "agreed"
+    expect ann.get(song).text_at("status") == "transcribing"
+
+    for player in [ann, bo] { _ = transcribe(player, song, "chorus", melody([(1, 3)])) }
+    expect ann.get(song).text_at("status") == "complete"
+    expect sign_up("cy").get("/queue").int_at("tasks.size") == 0
+  })
+}
+
+test "a disputed measure goes to another player, ahead of older work" with scenarios {
+  with_server(() => {
+    (ann, bo, cy, di) = (sign_up("ann"), sign_up("bo"), sign_up("cy"), sign_up("di"))
+    _ = outlined_song()
+    song = outlined_song()
+    verse = "{song}/sections/verse"
+    _ = transcribe(ann, song, "verse", melody([(1, 0), (1, 1)]))
+    expect transcribe(bo, song, "verse", melody([(2, 5), (1, 2)])) == "disputed"
+    expect bo.post("{verse}/claim", "").text_at("error") == "already_transcribed"
+    expect not ann.get("/queue").contains("disputed")
+    expect cy.get("/queue").json_at("tasks.0.section.open_measures") == "[2]"
+
+    claimed = cy.post("{verse}/claim", "")
+    expect claimed.int_at("disputed.size") == 2 and claimed.int_at("disputed.0.measure") == 2
+    expect claimed.json_at("disputed.1.notes")
+      == `[{"tick":0,"length":480,"pitch":"F#4","string":1,"fret":2}]`
+    expect di.post("{verse}/claim", "").text_at("error") == "no_place"
+
+    expect cy.post("{verse}/versions", melody([(1, 5), (2, 7)])).text_at("error")
+      == "wrong_measures"
+    expect cy.post("{verse}/versions", melody([(1, 3)], first: 2)).text_at("status") == "disputed"
+    expect transcribe(di, song, "verse", melody([(2, 7)], first: 2)) == "agreed"
+  })
+}
+
+test "the second player isn't shown the first one's notes" with scenarios {
+  with_server(() => {
+    (bo, song) = (sign_up("bo"), outlined_song())
+    _ = transcribe(sign_up("ann"), song, "chorus", melody([(1, 0)]))
+    claimed = bo.post("{song}/sections/chorus/claim", "")
+    for reply in [claimed, bo.get(song), bo.get("/claims")] { expect not reply.contains("fret") }
+  })
+}
+
+test "a version needs a claim that hasn't expired, and uses it up" with scenarios {
+  with_server(() => {
+    (ann, song, version) = (sign_up("ann"), outlined_song(), melody([(1, 0)]))
+    path = "{song}/sections/chorus/versions"
+    _ = ann.post("{song}/sections/chorus/claim", "")
+    expect sign_up("bo").post(path, version).text_at("error") == "not_claimed"
+    wait(48h)
+    expect ann.post(path, version).text_at("error") == "not_claimed"
+    expect transcribe(ann, song, "chorus", version) == "transcribing"
+    expect ann.post(path, version).text_at("error") == "not_claimed"
+  })
+}
+
+test "a version that can't be played is refused, and its claim is kept" with scenarios {
+  with_server(() => {
+    (ann, verse) = (sign_up("ann"), "{outlined_song()}/sections/verse")
+    _ = ann.post("{verse}/claim", "")
+    good = melody([(1, 1), (1, 2)])
+    versions = [
+      melody([(1, 1)]),
+      melody([(1, 1), (7, 0)]),
+      melody([(1, 1), (1, 25)]),
+      melody([(1, 1), (1, 2)], "EADGBE"),
+      good.replace(`"number":2`, `"number":1`),
+      good.replace(`"tick":0`, `"tick":1920`),
+      good.replace(`"fret":1,"length":480`, `"fret":1,"length":1921`),
+      good.replace(`"fret":2,"length":480`, `"fret":2,"length":1921`),
+      good.replace("480", "0"),
+    ]
+
+    for version in versions { expect ann.post("{verse}/versions", version).status() == 400 }
+    expect ann.post("{verse}/versions", good.replace("480", "1920")).status() == 201
+  })
+}
+
+test "a new outline can move a transcribed section, but not drop or reshape it" with scenarios {
+  with_server(() => {
+    (admin, song) = (log_in("admin"), outlined_song())
+    _ = transcribe(sign_up("ann"), song, "chorus", melody([(1, 0)]))
+    for outline in [
+      verse_and_chorus.replace("3", "5"),
+      verse_and_chorus.replace("chorus", "solo"),
+    ] {
+      expect admin.put("{song}/outline", outline).text_at("error") == "has_versions"
+    }
+
+    moved = admin.put("{song}/outline", verse_and_chorus.replace(`"verse"]`, `"chorus"]`))
+    expect moved.int_at("sections.0.versions") == 1
+  })
+}
+
+fn send_chorus(player: TestClient, song: Str) -> scenarios.Reply {
+  player.with_header("idempotency-key", "k")
+    .post("{song}/sections/chorus/versions", melody([(1, 0)]))
+}
+
+test "whatever fails, an acknowledged version is kept and a retry counts once" with scenarios {
+  set_time_limit(120s)
+  with_server(() => {
+    (players, song) = ([sign_up("ann"), sign_up("bo")], outlined_song())
+    for player in players { _ = player.post("{song}/sections/chorus/claim", "") }
+    replies = simulate(() => tasks.map_index(2, i => send_chorus(players[i], song)))
+    acknowledged = replies.count(reply => reply.end is :status(201))
+    expect players[0].get(song).int_at("sections.0.versions") >= acknowledged
+
+    for player in players { expect send_chorus(player, song).status() == 201 }
+    saved = players[0].get(song)
+    expect saved.int_at("sections.0.versions") == 2
+      and saved.text_at("sections.0.status") == "agreed"
+  })
+}
