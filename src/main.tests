@@ -21,7 +21,7 @@ fn set_up_customer(name: Str) -> Customer {
   Customer {
     people: [player],
     staff: [admin, editor],
-    staff_only: ["/editors/*", "/songs/:id/outline"],
+    staff_only: ["/editors/*", "/songs/:id/outline", "DELETE /songs/:id/sections/:name/versions"],
     refused: [(editor, "/editors/*")],
   }
 }

@@ -78,13 +78,17 @@ pub fn Section.refusal(self, player: Str, holders: [Text]) -> Refusal? {
   if holders.size >= @players_wanted() { :no_place } else { none }
 }
 
+pub fn Section.keeps_agreements_of(self, earlier: Section) -> Bool {
+  @measures.size == earlier.measures.size and every i in 0..@measures.size {
+    earlier.measures[i] is :open(_) or @measures[i] == earlier.measures[i]
+  }
+}
+
 // Takes the passage as this player's version of each measure that's still open.
 pub fn Section.submit(edit self, player: Str, version: Passage) {
   require not @players.has(player), version.length == @shape.ticks()
   claim @shape == old @shape and @players == old @players + [player]
-  claim every i in 0..@measures.size {
-    if (old @measures)[i] is :agreed(_) { @measures[i] == (old @measures)[i] }
-  }
+  claim @keeps_agreements_of(old self)
 
   @players.push(player)
   for index in 0..@measures.size {

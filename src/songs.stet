@@ -7,12 +7,13 @@ import server/verbs { Verbs }
 import ./outline { Outline }
 import ./paging { PageWanted }
 import ./section { Section, Shape, Stage }
-import ./state { database, Song, SongStatus, State, Title }
+import ./state { database, editor_role, Song, SongStatus, State, Title }
 
 pub fn add_routes(edit router: http.Router<Text>) {
   router.write("POST /songs", request_song)
   router.read("GET /songs", list_songs)
   router.read("GET /songs/:id", show_song)
+  router.write("DELETE /songs/:id", delete_song)
   router.write("PUT /songs/:id/outline", outline_song)
 }
 
@@ -103,5 +104,19 @@ fn outline_song(editor: Staff<Text>, request: Request, id: Str, outline: Outline
     }
 
     http.json_of(200, describe(state, id))
+  })
+}
+
+fn delete_song(caller: SignedIn<Text>, request: Request, id: Str) -> Response {
+  database.write(request, caller, (state, tx) => {
+    song = error.found(state.songs.get(id))
+    if tx.role >= editor_role {
+      for key in state.sections.keys_in(:under(id)) { state.remove_section(key) }
+    } else if not song.is_waiting_request_of(tx.user_id) {
+      fail error.forbidden()
+    }
+
+    state.songs.remove(id)
+    http.empty(204)
   })
 }

@@ -61,3 +61,13 @@ test "an outline that doesn't add up is refused" with scenarios {
     for outline in outlines { expect admin.put("{song}/outline", outline).status() == 400 }
   })
 }
+
+test "a member can withdraw their own request until it's outlined" with scenarios {
+  with_server(() => {
+    ann = sign_up("ann")
+    songs = List.filled_by(2, _ => "/songs/{ann.post("/songs", greensleeves).text_at("id")}")
+    _ = log_in("admin").put("{songs[1]}/outline", verse_and_chorus)
+    expect sign_up("bo").delete(songs[0]).status() == 403
+    expect songs.map(song => ann.delete(song).status()) == [204, 403]
+  })
+}

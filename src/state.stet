@@ -9,6 +9,8 @@ pub const player_role = 0
 pub const editor_role = 1
 pub const admin_role = 2
 
+const max_waiting_requests = 100
+
 pub type Title = Text where is_title(it), "must be one line of 1 to 200 characters"
 
 fn is_title(text: Str) -> Bool {
@@ -24,6 +26,18 @@ pub data Song {
   requested_by: Text,
   outlined_by: Text? = none,
   order: List<Text> = [],
+}
+
+pub fn Song.is_waiting_request_of(self, member: Str) -> Bool {
+  @order.is_empty() and @requested_by == member
+}
+
+pub data SongIndexes { waiting_requester: store.Index<Text> }
+
+pub SongIndexes is store.Indexes<Text, Song> {
+  fn add_keys(edit self, _id: Text, song: Song) {
+    if song.order.is_empty() { @waiting_requester.add(song.requested_by) }
+  }
 }
 
 // A song's id and a section's name. A repeated section has just one row.
@@ -51,7 +65,7 @@ pub ClaimIndexes is store.Indexes<ClaimKey, Moment> {
 }
 
 pub type State {
-  pub songs: store.Table<Text, Song> = store.Table(),
+  pub songs: store.Table<Text, Song, store.InMemory, SongIndexes> = store.Table(),
   pub sections: store.Table<SectionKey, Section, store.InMemory, SectionIndexes> = store.Table(),
   pub claims: store.Table<ClaimKey, Moment, store.InMemory, ClaimIndexes> = store.Table(),
 }
@@ -118,23 +132,51 @@ pub State is saved_state.Stored {
 
   fn rules(before: State, after: State, edit tx: Tx) {
     State { songs, sections, claims } = after  // A new table has to be listed here.
+    is_editor = tx.role >= editor_role
 
-    own_request =
-      songs.all_new_values(before.songs, song => song.requested_by, id => id == tx.user_id)
-    tx.guard_rule("a member requests songs only in their own name", own_request)
+    own_requests = songs.all_changes(before.songs, (_, was, now) => {
+      was?.is_waiting_request_of(tx.user_id) != false
+        and now?.is_waiting_request_of(tx.user_id) != false
+    })
 
-    same_outlines = songs.all_new_values(
-      before.songs,
-      song => song.order,
-      order => order.is_empty(),
-    ) and sections.all_changes(before.sections, (_, was, now) => was?.shape == now?.shape)
-    tx.guard_rule("only an editor outlines a song", same_outlines or tx.role >= editor_role)
+    same_shapes = sections.all_changes(before.sections, (_, was, now) => was?.shape == now?.shape)
+    kept_outlines = tx.keeps_rule(
+      "only an editor outlines a song, or touches someone else's request",
+      is_editor or (own_requests and same_shapes),
+    )
+    proved require kept_outlines
+
+    by_holder = sections.all_changes(before.sections, (key, was, now) => {
+      (some(earlier), some(later)) = (was, now) else return true
+      if later.players.is_empty() { return is_editor }
+      before.holds(key, tx.user_id, tx.now)
+        and not earlier.players.has(tx.user_id)
+        and later.players == earlier.players + [tx.user_id]
+    })
+
+    kept_by_holder = tx.keeps_rule("a version comes from a new player who holds a claim", by_holder)
+    proved require kept_by_holder
+
+    still_agreed = sections.all_changes(before.sections, (_, was, now) => {
+      earlier = was else return true
+      later = now else return earlier.players.is_empty()
+      (is_editor and later.players.is_empty()) or later.keeps_agreements_of(earlier)
+    })
+
+    kept_agreements = tx.keeps_rule("only an editor's restart undoes an agreement", still_agreed)
+    proved require kept_agreements
 
     own_claims = claims.all_changes(before.claims, ((song, name, player), _, now) => {
-      may_end = tx.role >= editor_role or not before.holds((song, name), player, tx.now)
+      may_end = is_editor or not before.holds((song, name), player, tx.now)
       player == tx.user_id or (now is none and may_end)
     })
 
     tx.guard_rule("a player can't make or end someone else's claim", own_claims)
+
+    tx.guard_rule(
+      "a member has a limited number of requests waiting",
+      songs.count_by(it => it.waiting_requester, tx.user_id) <= max_waiting_requests,
+      message: "You have too many requests waiting for an outline.",
+    )
   }
 }

@@ -1,12 +1,14 @@
 // The routes for a section's versions.
 import error
-import server/http { Created, Reply, Request, Response, SignedIn }
+import server/http { Created, Reply, Request, Response, SignedIn, Staff }
 import server/verbs { Verbs }
 import ./notation { SentVersion }
+import ./section { Section }
 import ./songs { progress_of }
 import ./state { database, SectionKey }
 
 pub fn add_routes(edit router: http.Router<Text>) {
+  router.write("DELETE /songs/:id/sections/:name/versions", restart_section)
   router.with(http.Options { max_body: 2 << 20, cpu: 1s }, group => {
     group.write("POST /songs/:id/sections/:name/versions", submit_version)
   })
@@ -38,5 +40,16 @@ fn submit_version(
     state.sections.put(key, section)
     state.claims.remove((id, name, tx.user_id))
     Created(progress_of(name, section)).respond()
+  })
+}
+
+// This is the way out of a deadlock, or of an agreement on the wrong notes.
+fn restart_section(editor: Staff<Text>, request: Request, id: Str, name: Str) -> Response {
+  key: SectionKey = (id, name)
+  database.write(request, editor, (state, _) => {
+    shape = error.found(state.sections.get(key)).shape
+    state.sections.put(key, Section(shape))
+    _ = state.claims.remove_range(:under(key))
+    http.empty(204)
   })
 }

@@ -122,3 +122,22 @@ test "whatever fails, an acknowledged version is kept and a retry counts once" w
       and saved.text_at("sections.0.status") == "agreed"
   })
 }
+
+test "an editor can restart a section, and only then delete its song" with scenarios {
+  with_server(() => {
+    (admin, ann, bo, song) = (log_in("admin"), sign_up("ann"), sign_up("bo"), outlined_song())
+    chorus = "{song}/sections/chorus"
+    _ = transcribe(ann, song, "chorus", melody([(1, 0)]))
+    _ = bo.post("{chorus}/claim", "")
+    expect ann.delete("{chorus}/versions").status() == 403
+    expect admin.delete(song).text_at("error") == "has_versions"
+
+    expect admin.delete("{chorus}/versions").status() == 204
+    expect bo.get("/claims").int_at("claims.size") == 0
+    expect ann.post("{chorus}/claim", "").int_at("section.versions") == 0
+
+    expect admin.delete(song).status() == 204
+    expect ann.get(song).status() == 404 and ann.get("/claims").int_at("claims.size") == 0
+    expect ann.get("/queue").int_at("tasks.size") == 0
+  })
+}

@@ -1,0 +1,62 @@
+// These tests break each rule in `State.rules` on purpose. The routes never do, so nothing else
+// would notice if a rule were weakened.
+import ./samples { submit_melody }
+import ./section { Shape }
+
+const verse: SectionKey = ("song", "verse")
+
+fn request_by(member: Str) -> Song { Song { title: "a", artist: "b", requested_by: member } }
+
+// The players agree on the first measure, at this fret, and dispute the second.
+fn verse_by(players: [Str], fret: u8 = 0) -> Section {
+  var section = Section(Shape { measures: 2 })
+  for i, player in players { submit_melody(edit section, player, [(1, fret), (1, i)]) }
+  section
+}
+
+// Returns whether the rules allow this edit, when Ann and Bo have sent the verse and Cy holds it.
+fn is_allowed(member: Str, make_edit: fn(edit State)) -> Bool {
+  var before = State {}
+  before.songs.put("song", Song { ..request_by("ann"), order: ["verse"] })
+  before.sections.put(verse, verse_by(["ann", "bo"]))
+  before.claims.put(("song", "verse", "cy"), Moment.epoch() + 1h)
+
+  role = if member == "editor" { editor_role } else { player_role }
+  var after = copy before, tx = saved_state.fake_tx(member, Moment.epoch(), role)
+  make_edit(edit after)
+  saved_state.run_rules(before, after, edit tx)
+  tx.broken_rule is none
+}
+
+test "only an editor changes an outline or restarts a section" {
+  member = each("ann", "editor")
+  may = member == "editor"
+  expect is_allowed(member, state => state.songs.remove("song")) == may
+  expect is_allowed(member, state => state.songs.put("new", request_by("bo"))) == may
+  expect is_allowed(member, state => state.sections.put(("song", "solo"), verse_by([]))) == may
+  expect is_allowed(member, state => state.sections.put(verse, verse_by([]))) == may
+}
+
+test "a version comes from the player who holds the claim" {
+  expect is_allowed("cy", state => state.sections.put(verse, verse_by(["ann", "bo", "cy"])))
+  expect not is_allowed(each("cy", "di"), state => state.sections.put(verse, verse_by([
+    "ann", "bo", "di",
+  ])))
+}
+
+test "an agreement can't be changed or dropped" {
+  expect not is_allowed("cy", state => state.sections.put(verse, verse_by(["ann", "bo", "cy"], 5)))
+  expect not is_allowed("editor", state => state.sections.remove(verse))
+}
+
+test "a player can't make or end someone else's claim" {
+  expect not is_allowed("di", state => state.claims.remove(("song", "verse", "cy")))
+  expect not is_allowed("cy", state => state.claims.put(("song", "verse", "di"), Moment.epoch()))
+}
+
+test "a member has at most 100 requests waiting" {
+  count = each(100, 101)
+  allowed =
+    is_allowed("ann", state => for i in 0..count { state.songs.put("{i}", request_by("ann")) })
+  expect allowed == (count == 100)
+}
