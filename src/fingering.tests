@@ -1,0 +1,67 @@
+import ./samples { drop_d, fretted, note_in, standard, tuned }
+
+fn places(written: [Note], tuning: Tuning) -> List<(Int, Int)> {
+  refinger(written, tuning, 1920).notes.map(note => (Int(note.string), Int(note.fret)))
+}
+
+test "a version in the song's own tuning is left as written, however wide its stretch" {
+  expect places([fretted(6, 1), fretted(2, 12), fretted(4, 14, 480)], standard())
+    == [(6, 1), (2, 12), (4, 14)]
+}
+
+test "a power chord moves from drop D to standard tuning" {
+  expect places([note_in(drop_d(), 6, 5), note_in(drop_d(), 5, 5)], standard()) == [(6, 3), (5, 5)]
+}
+
+test "a ringing note gives way to a later one that only its string can play" {
+  baritone = tuned("B1 E2 A2 D3 F#3 B3")
+  written = [note_in(baritone, 5, 5, 0, 960), note_in(baritone, 6, 5, 480)]
+  expect places(written, standard()) == [(5, 0), (6, 0)]
+}
+
+test "a chord is kept within one hand where that's possible" {
+  // The nearest frets would be 2 and 7.
+  from = tuned("C#2 B2 D3 G3 B3 E4")
+  expect places([note_in(from, 6, 5), note_in(from, 5, 5)], standard()) == [(6, 2), (4, 2)]
+}
+
+test "a pitch that's too low is refused, and not moved up an octave" {
+  low_d = note_in(drop_d(), 6, 0, 240)
+  expect places([fretted(1, 0), low_d], standard()) fails Unplayable {
+    note: Note { string: 6, .. },
+  }
+}
+
+// Tries every string for every note.
+fn can_be_played(notes: [Note], tuning: Tuning, strings: List<Int>) -> Bool {
+  next = notes.get(strings.size) else return true
+  for string in 1..=tuning.string_count() {
+    reaches_it = any fret in 0..=24 { tuning.pitch_at(string, fret) == next.sound.pitch }
+    is_busy = any i in 0..strings.size {
+      strings[i] == string and notes[i].sound.end > next.sound.start
+    }
+
+    if reaches_it and not is_busy and can_be_played(notes, tuning, strings + [string]) {
+      return true
+    }
+  }
+
+  false
+}
+
+type OneToSix = Int where 1 <= it <= 6
+
+test "notes are refused only if no fingering exists" (
+  drawn: List<(OneToSix, Fret, OneToSix, OneToSix)>,
+) {
+  tuning = each(standard(), tuned("D2 G2 D3 G3 B3 D4"), tuned("D2 A2 D3 E4"))
+  notes = drawn.first_items(8)
+    .map(((string, fret, start, length)) => note_in(drop_d(), string, fret, start, length))
+    .sorted_by(note => note.sound.start)
+
+  if can_be_played(notes, tuning, []) {
+    expect places(notes, tuning).size == notes.size
+  } else {
+    expect places(notes, tuning) fails Unplayable { .. }
+  }
+}
