@@ -1,0 +1,75 @@
+// Chooses among ways to play the pieces of a song, so that the hand moves little where they join.
+import ./passage { Note }
+import ./tuning { Fret }
+
+// The choice is the best possible unless more plans than this differ in ways that later joins see.
+const max_plans = 1_024
+
+// The hand is at a chord's lowest fret. With only open strings or silence, it's free.
+fn hand_position(chord: [Note]) -> Fret? { chord.min_by(note => note.fret)?.fret }
+
+// Where the hand is as a piece begins and ends, and how far it moves at any joins inside it.
+pub data HandPath { first: Fret?, last: Fret?, inside: Int = 0 }
+
+// The notes have to be in order of their starts.
+pub fn path_of_measure(notes: [Note]) -> HandPath {
+  fretted = notes.filter(note => note.fret > 0)
+  chords = fretted.chunks_by(note => note.sound.start)
+  if chords.is_empty() { return HandPath { first: none, last: none } }
+  HandPath { first: hand_position(chords[0]), last: hand_position(chords[chords.size - 1]) }
+}
+
+// Returns how many frets the hand moves from the end of one piece to the start of the next.
+pub fn shift(from: HandPath, to: HandPath) -> Int {
+  if (from.last, to.first) is (some(last), some(first)) { (last - first).abs() } else { 0 }
+}
+
+// A choice for each of the first few pieces, and the movement within and between those.
+data Plan { picks: List<Size>, movement: Int }
+
+// Picks one option for each piece, which is used wherever `order` has that piece.
+pub fn least_movement(options: [List<HandPath>], order: [Size]) -> List<Size> {
+  require options.all(paths => not paths.is_empty())
+
+  // A join is counted when the later of its two pieces is chosen.
+  var joins = List.filled(options.size, List<(Size, Size)>())
+  var needed_until = List.filled(options.size, 0)
+  for i in 1..order.size {
+    (from, to) = (order[i - 1], order[i])
+    (earlier, later) = (min(from, to), max(from, to))
+    joins[later].push((from, to))
+    needed_until[earlier] = max(needed_until[earlier], later)
+  }
+
+  var plans: List<Plan> = [Plan { picks: [], movement: 0 }]
+  for piece, paths in options {
+    plays = order.count(each => each == piece)
+    var longer = List<Plan>()
+    for plan in plans {
+      for pick, path in paths {
+        picks = plan.picks + [pick]
+        at_joins = joins[piece].sum(
+          ((from, to)) => shift(options[from][picks[from]], options[to][picks[to]])
+        )
+        longer.push(Plan { picks, movement: plan.movement + plays * path.inside + at_joins })
+      }
+    }
+
+    still_needed = List.filled_by(piece + 1, i => i).filter(i => needed_until[i] > piece)
+    plans = best_plans(longer, still_needed)
+  }
+
+  plans[0].picks
+}
+
+// Of plans that agree on the pieces with joins still to count, only the cheapest can win.
+fn best_plans(take plans: List<Plan>, still_needed: [Int]) -> List<Plan> {
+  plans.sort_by_int(plan => plan.movement)
+  var best = List<Plan>(), seen = Set<List<Size>>()
+  for plan in take plans {
+    if seen.add(still_needed.map(piece => plan.picks[piece])) { best.push(plan) }
+    if best.size == max_plans { break }
+  }
+
+  best
+}
