@@ -33,6 +33,8 @@ pub type Agreement { pub readonly first: Reading, pub readonly second: Reading }
 pub Agreement is store.Row
 pub Agreement is Equal
 
+pub fn Agreement.readings(self) -> List<Reading> { [@first, @second] }
+
 // An open measure keeps every reading. An agreed one keeps only the two that agree.
 pub type Measure = open(List<Reading>) | agreed(Agreement)
 

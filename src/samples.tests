@@ -1,4 +1,5 @@
 // Tunings and notes that the tests share.
+import ./arrangement { AgreedSection }
 import ./passage { Note, Passage, Sound, Ticks }
 import ./section { Section }
 import ./tuning { Fret, StringNumber, Tuning }
@@ -30,4 +31,9 @@ pub fn submit_melody(edit section: Section, player: Str, melody: [(StringNumber,
     i => fretted(melody[i].0, melody[i].1, i * section.shape.measure_ticks()),
   )
   section.submit(player, Passage(standard(), section.shape.ticks(), notes))
+}
+
+pub fn agreed(section: Section) -> AgreedSection {
+  measures = section.agreements() else panic("a measure is still open")
+  AgreedSection { name: "verse", shape: section.shape, measures }
 }

@@ -1,6 +1,6 @@
 // A distinct section of a song, and how far its transcription has come.
 import server/store
-import ./agreement { Measure, Reading }
+import ./agreement { Agreement, Measure, Reading }
 import ./passage { Note, Passage, Ticks, ticks_per_quarter }
 
 pub const max_measures = 64
@@ -48,6 +48,17 @@ pub fn Section.open_measures(self) -> List<Int> {
   }
 
   numbers
+}
+
+// Returns none while any measure is open.
+pub fn Section.agreements(self) -> List<Agreement>? {
+  var found = List<Agreement>()
+  for measure in @measures {
+    :agreed(agreement) = measure else return none
+    found.push(agreement)
+  }
+
+  found
 }
 
 pub type Stage = transcribing | disputed | deadlocked | agreed
