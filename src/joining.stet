@@ -1,0 +1,61 @@
+// Joins a song's agreed sections into one tablature, in one tuning.
+import ./arrangement { AgreedSection, Arrangement, arrangements }
+import ./movement { least_movement }
+import ./section { Shape }
+import ./tuning { Tuning }
+
+// `order` has an index into `sections` for each time that one is played.
+pub data AgreedSong { sections: List<AgreedSection>, order: List<Size> }
+
+pub data PlayedSection { name: Text, shape: Shape, arrangement: Arrangement }
+pub data JoinedSong { tuning: Tuning, played: List<PlayedSection> }
+
+// It follows the outline, sounds just the agreed notes, and has the same fingering at every repeat.
+spec fn JoinedSong.plays(self, song: AgreedSong) -> Bool {
+  @played.size == song.order.size and every i in 0..song.order.size {
+    song.sections.get(song.order[i]) is some(section)
+      and @played[i].name == section.name
+      and @played[i].shape == section.shape
+      and @played[i].arrangement.plays(section, @tuning)
+      and every j in 0..i {
+        if song.order[j] == song.order[i] { @played[j] == @played[i] }
+      }
+  }
+}
+
+pub fn AgreedSong.join_in(self, tuning: Tuning) -> JoinedSong {
+  claim if succeeds { result.tuning == tuning and result.plays(self) }
+
+  options = @sections.map(section => arrangements(section, tuning))
+  picks = least_movement(options.map(found => found.map(option => option.path)), @order)
+  played = @order.map(i => PlayedSection {
+    name: @sections[i].name,
+    shape: @sections[i].shape,
+    arrangement: options[i][picks[i]],
+  })
+
+  JoinedSong { tuning, played }
+}
+
+// Uses the commonest of the players' tunings that can play the whole song. If none can, it fails
+// with what stopped the commonest.
+pub fn AgreedSong.join(self) -> JoinedSong {
+  claim if succeeds { result.plays(self) }
+
+  tunings = @tunings_by_use()
+  @join_in(tunings[0]) catch obstacle {
+    for tuning in tunings[1..] {
+      return @join_in(tuning) catch _ { continue }
+    }
+
+    fail obstacle
+  }
+}
+
+fn AgreedSong.tunings_by_use(self) -> List<Tuning> {
+  used = @sections.flat_map(section => section.readings().map(reading => reading.tuning))
+  var tunings = List<Tuning>()
+  for tuning in used { tunings.push_unique(tuning) }
+  tunings.sort_by_int(tuning => -used.count(each => each == tuning))
+  tunings
+}

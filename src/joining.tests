@@ -1,0 +1,54 @@
+import ./arrangement { UnplayableMeasure }
+import ./passage { Passage }
+import ./samples { agreed, drop_d, note_in, standard, submit_melody, tuned }
+import ./section { Section }
+import ./tuning { Fret, StringNumber }
+
+// A section of one note, which two players put in different places.
+fn either(first: (StringNumber, Fret), second: (StringNumber, Fret)) -> AgreedSection {
+  var section = Section(Shape { measures: 1 })
+  submit_melody(edit section, "ann", [first])
+  submit_melody(edit section, "bo", [second])
+  agreed(section)
+}
+
+// A section of one note, which two players sent in the same tuning.
+fn both_in(tuning: Tuning, string: StringNumber, fret: Fret) -> AgreedSection {
+  var section = Section(Shape { measures: 1 })
+  for player in ["ann", "bo"] {
+    section.submit(player, Passage(tuning, 1920, [note_in(tuning, string, fret)]))
+  }
+
+  agreed(section)
+}
+
+fn frets(song: JoinedSong) -> List<Int> {
+  song.played.flat_map(section => section.arrangement.passage.notes.map(note => Int(note.fret)))
+}
+
+test "the verse that's picked depends on where the chorus is played" {
+  verse = either((1, 1), (4, 15))
+  (low_chorus, high_chorus) = (either((6, 3), (6, 3)), either((1, 12), (2, 17)))
+  expect frets(AgreedSong { sections: [verse, low_chorus], order: [0, 1, 0] }.join()) == [1, 3, 1]
+  expect frets(AgreedSong { sections: [verse, high_chorus], order: [0, 1, 0] }.join())
+    == [15, 17, 15]
+}
+
+test "the commonest tuning is used, unless the song needs another" {
+  verse = either((6, 3), (6, 3))
+  plain = AgreedSong { sections: [both_in(drop_d(), 6, 2), verse, verse], order: [0, 1, 2] }
+  expect plain.join().tuning == standard() and frets(plain.join()) == [0, 3, 3]
+
+  low = AgreedSong { sections: [both_in(drop_d(), 6, 0), verse, verse], order: [0, 1, 2] }
+  expect low.join().tuning == drop_d() and frets(low.join()) == [0, 5, 5]
+}
+
+test "a song that no player's tuning covers can still be joined in one that does" {
+  song = AgreedSong {
+    sections: [both_in(tuned("C2 G2 C3 F3 A3 D4"), 6, 0), both_in(standard(), 1, 24)],
+    order: [0, 1],
+  }
+
+  expect song.join() fails UnplayableMeasure { measure: 1, .. }
+  expect frets(song.join_in(tuned("B1 E2 A2 D3 G3 B3 E4"))) == [1, 24]
+}
