@@ -13,6 +13,7 @@ import ./editors
 import ./queue
 import ./songs
 import ./state { admin_role, database, editor_role }
+import ./tablature
 import ./versions
 
 fn add_routes(edit router: http.Router<Text>) {
@@ -21,6 +22,7 @@ fn add_routes(edit router: http.Router<Text>) {
   songs.add_routes(edit router)
   queue.add_routes(edit router)
   versions.add_routes(edit router)
+  tablature.add_routes(edit router)
   router.health("/healthz", () => true)
 }
 

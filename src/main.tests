@@ -11,6 +11,10 @@ fn set_up_customer(name: Str) -> Customer {
   _ = admin.delete("/editors/{name}")
   _ = admin.put("/editors/{name}-editor", "")
 
+  finished = outlined_song(`{"sections":[{"name":"riff","measures":1}],"order":["riff"]}`)
+  for client in [player, editor] { _ = transcribe(client, finished, "riff", melody([(1, 0)])) }
+  _ = player.get("{finished}/tablature?tuning=D2+A2+D3+G3+A3+D4")
+
   song = outlined_song()
   _ = transcribe(player, song, "chorus", melody([(1, 0)]))
   _ = transcribe(editor, song, "chorus", melody([(1, 1)]))

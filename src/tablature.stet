@@ -1,0 +1,114 @@
+// The routes that give out a finished song.
+import error
+import json { Json }
+import server/http { Request, Response, SignedIn }
+import server/verbs { Verbs }
+import ./arrangement { AgreedSection, UnplayableMeasure }
+import ./credits { Credits, contributions }
+import ./joining { AgreedSong, JoinedSong, PlayedSection }
+import ./notation { ShownNote, show_notes }
+import ./state { database, Song, State }
+import ./tuning { Tuning }
+
+pub fn add_routes(edit router: http.Router<Text>) {
+  router.read("GET /songs/:id/tablature", show_json)
+}
+
+data Wanted is http.Query { tuning: Tuning? }
+data Tablature { song: Song, joined: JoinedSong, credits: Credits }
+
+fn load(request: Request, id: Str, wanted: Wanted) -> Tablature {
+  var tablature = database.read(request, state => assemble(state, id, wanted))
+  everyone = database.members()
+  tablature.credits =
+    tablature.credits.with_names(member => everyone.get(member)?.name else "a former member")
+  tablature
+}
+
+fn assemble(state: State, id: Str, wanted: Wanted) -> Tablature {
+  song = error.found(state.songs.get(id))
+  if state.status_of(id) != :complete {
+    fail error.conflict("not every measure of this song is agreed yet", code: "incomplete")
+  }
+
+  agreed = agreed_song(state, id, song.order)
+  joined = (if wanted.tuning is some(tuning) {
+    agreed.join_in(tuning)
+  } else {
+    agreed.join()
+  }) catch obstacle {
+    number = number_in_song(agreed, obstacle)
+    fail error.conflict("measure {number} of the song needs another tuning", code: "unplayable")
+  }
+
+  credits = Credits {
+    requested_by: song.requested_by,
+    outlined_by: song.outlined_by else panic("a complete song has no outline"),
+    transcribers: contributions(agreed, joined),
+  }
+
+  Tablature { song, joined, credits }
+}
+
+fn agreed_song(state: State, id: Str, order: [Text]) -> AgreedSong {
+  var song = AgreedSong { sections: [], order: [] }
+  for name in order {
+    index = song.sections.find_where(section => section.name == name) else song.sections.size
+    song.order.push(index)
+    if index < song.sections.size { continue }
+
+    section = state.sections.get((id, name)) else panic("an outlined section is missing")
+    measures = section.agreements() else panic("a complete song has an open measure")
+    song.sections.push(AgreedSection { name, shape: section.shape, measures })
+  }
+
+  song
+}
+
+// Counts from the start of the song to where this measure is first played.
+fn number_in_song(song: AgreedSong, obstacle: UnplayableMeasure) -> Int {
+  var number = obstacle.measure
+  for index in song.order {
+    if song.sections[index].name == obstacle.section { break }
+    number += song.sections[index].shape.measures
+  }
+
+  number
+}
+
+data ShownMeasure { number: Int, notes: List<ShownNote> }
+data ShownSection { name: Text, beats: Int, beat_unit: Int, measures: List<ShownMeasure> }
+
+data ShownTablature is Json {
+  title: Text,
+  artist: Text,
+  tuning: Tuning,
+  sections: List<ShownSection>,
+  credits: Credits,
+}
+
+fn show_section(section: PlayedSection) -> ShownSection {
+  shape = section.shape
+  measures = List.filled_by(shape.measures, index => {
+    notes = shape.notes_in(index, section.arrangement.passage.notes)
+    ShownMeasure { number: index + 1, notes: show_notes(notes, shape) }
+  })
+
+  ShownSection { name: section.name, beats: shape.beats, beat_unit: shape.beat_unit, measures }
+}
+
+fn show_json(_: SignedIn<Text>, request: Request, id: Str, wanted: Wanted) -> Response {
+  Tablature { song, joined, credits } = load(request, id, wanted)
+  body = request.compute(() => {
+    sections = joined.played.map(section => show_section(section))
+    json.encode(ShownTablature {
+      title: song.title,
+      artist: song.artist,
+      tuning: joined.tuning,
+      sections,
+      credits,
+    })
+  })
+
+  http.json(200, body)
+}
