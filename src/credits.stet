@@ -46,3 +46,14 @@ pub fn Credits.with_names(self, name_of: fn(Str) -> Text) -> Credits {
     }),
   }
 }
+
+pub fn Credits.to_text(self) -> Text {
+  var text = "Requested by {@requested_by}\nOutlined by {@outlined_by}\n"
+  for shares in @transcribers.chunks_by(share => share.section) {
+    text.add(
+      "[{shares[0].section}] transcribed by {shares.map(share => share.player).join(", ")}\n"
+    )
+  }
+
+  text
+}

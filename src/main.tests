@@ -14,6 +14,7 @@ fn set_up_customer(name: Str) -> Customer {
   finished = outlined_song(`{"sections":[{"name":"riff","measures":1}],"order":["riff"]}`)
   for client in [player, editor] { _ = transcribe(client, finished, "riff", melody([(1, 0)])) }
   _ = player.get("{finished}/tablature?tuning=D2+A2+D3+G3+A3+D4")
+  _ = player.get("{finished}/tablature.txt?tuning=D2+A2+D3+G3+A3+D4")
 
   song = outlined_song()
   _ = transcribe(player, song, "chorus", melody([(1, 0)]))

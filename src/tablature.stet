@@ -7,11 +7,13 @@ import ./arrangement { AgreedSection, UnplayableMeasure }
 import ./credits { Credits, contributions }
 import ./joining { AgreedSong, JoinedSong, PlayedSection }
 import ./notation { ShownNote, show_notes }
+import ./staff
 import ./state { database, Song, State }
 import ./tuning { Tuning }
 
 pub fn add_routes(edit router: http.Router<Text>) {
   router.read("GET /songs/:id/tablature", show_json)
+  router.read("GET /songs/:id/tablature.txt", show_text)
 }
 
 data Wanted is http.Query { tuning: Tuning? }
@@ -111,4 +113,19 @@ fn show_json(_: SignedIn<Text>, request: Request, id: Str, wanted: Wanted) -> Re
   })
 
   http.json(200, body)
+}
+
+fn show_text(_: SignedIn<Text>, request: Request, id: Str, wanted: Wanted) -> Response {
+  Tablature { song, joined, credits } = load(request, id, wanted)
+  body = request.compute(() => {
+    var page = "{song.title} - {song.artist}\nTuning: {joined.tuning}\n\n"
+    for section in joined.played {
+      page.add("[{section.name}] {section.shape.beats}/{section.shape.beat_unit}\n")
+      page.add(staff.draw(section.arrangement.passage, section.shape))
+    }
+
+    page + credits.to_text()
+  })
+
+  http.text(200, body)
 }

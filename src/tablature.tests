@@ -75,3 +75,14 @@ test "there's no tablature until every measure is agreed" with scenarios {
     }
   })
 }
+
+test "the tablature comes as plain text too" with scenarios {
+  with_server(() => {
+    path = "{finished_song()}/tablature.txt"
+    page = log_in("ann").get(path).body
+    expect page.starts_with("Greensleeves - Traditional\nTuning: {drop_d}\n\n[verse] 4/4\nE4 |")
+    expect page.count("G3 |-------------------------|-12----------------------|") == 2
+    expect page.contains("[chorus] 3/4") and page.contains("D2 |-0-----------------|")
+    expect page.ends_with("[verse] transcribed by ann, bo, cy\n[chorus] transcribed by ann, bo\n")
+  })
+}
