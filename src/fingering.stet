@@ -41,6 +41,11 @@ fn choose_strings(written: [Note], tuning: Tuning) -> List<StringNumber> {
 }
 
 fn choose_for_phrase(phrase: [Note], tuning: Tuning) -> List<StringNumber> {
+  // The search would only find this out by trying every fingering of the notes before it.
+  for note in phrase {
+    if moves(note, 0, [], tuning, max_fret).is_empty() { fail Unplayable { note } }
+  }
+
   for reach in reaches {
     return search(phrase, tuning, reach) catch unplayable {
       if reach == max_fret { fail unplayable }

@@ -38,6 +38,7 @@ pub fn main() {
 
   http_config = http.Config {
     staff_role: editor_role,
+    calls_per_tenant: 8,
     max_body: 65_536,
     logged_params: ["id"],  // The log shows each write's :id, so it mustn't be a secret.
   }

@@ -12,8 +12,12 @@ import ./state { database, Song, State }
 import ./tuning { Tuning }
 
 pub fn add_routes(edit router: http.Router<Text>) {
-  router.read("GET /songs/:id/tablature", show_json)
-  router.read("GET /songs/:id/tablature.txt", show_text)
+  // The largest song takes about a second, but a contrived tuning, such as eight strings in unison,
+  // can make the search for a fingering take minutes.
+  router.with(http.Options { time_limit: 10s }, group => {
+    group.read("GET /songs/:id/tablature", show_json)
+    group.read("GET /songs/:id/tablature.txt", show_text)
+  })
 }
 
 data Wanted is http.Query { tuning: Tuning? }
