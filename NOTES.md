@@ -16,3 +16,30 @@
 5. The joined song never puts two simultaneous notes on one string.
 6. The joined song never changes an agreed pitch, and never drops, adds or moves a note in time.
 7. Only editors outline songs, and only the player who holds a claim submits for it.
+
+## Other rules
+- A measure is agreed as soon as any two players match, however many others differ.
+- A pitch that's doubled on two strings, with the same start and end, agrees with the single note.
+- A note belongs to the measure that it starts in. A silent measure is sent with no notes.
+- A section has one time signature, which is 4/4 unless the outline gives another.
+- A section has places for two players, who aren't shown each other's notes. A dispute has one
+  place at a time, and its player sees the earlier readings without their authors' names.
+- A section that ten versions haven't settled is `deadlocked`, until an editor restarts it.
+- A version can't be edited or withdrawn, and a claim can't be extended.
+- An outline can be replaced at any time. But a section that has versions has to be restarted before
+  it's dropped, renamed or given another length or time signature, or its song is deleted.
+- The joined song is in the commonest tuning among its agreed readings that can play all of it. If
+  none can, or the reader's own can't, the answer is 409 `unplayable`, with a measure's number.
+- A section's candidates are each agreeing player's version, with any measure that they lost or
+  didn't send taken from another player. The seams that this makes count as joins too.
+- Movement at a join is the distance between the lowest frets of the last fretted chord before it
+  and the first after it. It's 0 if either measure has only open strings or silence.
+- The candidates picked have the least movement over the whole song. For an outline so tangled that
+  over 1,024 partial choices matter at once, only the best 1,024 are followed.
+- A refingered note stays near its written fret. Notes that sound together are kept within 3 frets,
+  or their written stretch if that's wider. Failing that it's 5, and then any stretch at all.
+- A join that takes over 10 seconds gets 504. Only contrived tunings have been seen to.
+- Only players with an agreed measure are credited. One who leaves is "a former member", and their
+  work stays.
+- A song has at most 1,000 measures with its repeats, a section 64, and a measure 192 notes. A
+  member may have 10 claims, 100 requests waiting for an outline, and 8 calls open at once.

@@ -1,3 +1,88 @@
 # One Song, Many Transcribers
 
-A guitar transcription queue, as an HTTP service. SPEC.md says what it's for.
+A guitar transcription queue, as an HTTP service. A member requests a song, and an editor outlines
+its sections. Two players transcribe each section, in any tuning, and measures where they sound
+different notes go to another player. Once all are agreed, the service joins them into one
+tablature with credits, picking the versions that need little hand movement at the joins.
+
+## Running it
+
+    stet build
+    ADMIN_NAME=admin ADMIN_PASSWORD='a long password' tmp/main
+
+It listens on `HOST`:`PORT` (127.0.0.1:8080), and keeps its data in the folder `DATA` (data/).
+Then, in another shell:
+
+```sh
+api=127.0.0.1:8080
+field() { python3 -c "import json, sys; print(json.load(sys.stdin)['$1'])"; }
+token() { curl -s $api/$1 -d "name=$2&password=a+long+password" | field token; }
+call() { who=$1 route=$2; shift 2; curl -s -H "Authorization: Bearer $who" $api$route "$@"; echo; }
+admin=$(token login admin) ann=$(token join ann) bo=$(token join bo)
+
+song=/songs/$(call $admin /songs --json '{"title": "Two Notes", "artist": "Anon"}' | field id)
+call $admin $song/outline -X PUT --json '{"order": ["riff", "riff"],
+  "sections": [{"name": "riff", "measures": 1, "beats": 4, "beat_unit": 4}]}'
+
+# Ann is in standard tuning and Bo in drop D. Both play G2 and then C3.
+for player in $ann $bo; do call $player $song/sections/riff/claim -X POST; done
+call $ann $song/sections/riff/versions --json '{"tuning": "E2 A2 D3 G3 B3 E4", "measures": [
+  {"number": 1, "notes": [{"tick": 0, "length": 960, "string": 6, "fret": 3},
+                          {"tick": 960, "length": 960, "string": 5, "fret": 3}]}]}'
+call $bo $song/sections/riff/versions --json '{"tuning": "D2 A2 D3 G3 B3 E4", "measures": [
+  {"number": 1, "notes": [{"tick": 0, "length": 960, "string": 6, "fret": 5},
+                          {"tick": 960, "length": 960, "string": 6, "fret": 10}]}]}'
+
+call $ann $song/tablature.txt
+```
+
+## Routes
+
+| Route | Who | What it does |
+|-|-|-|
+| `POST /join`, `POST /login` | anyone | Takes `name` and `password`, and returns a bearer `token` |
+| `POST /logout`, `DELETE /me` | member | Logs out, or deletes the account |
+| `PUT`, `DELETE /editors/:name` | admin | Appoints or dismisses an editor. The admin is one too |
+| `POST /songs` | member | Requests a song |
+| `GET /songs`, `GET /songs/:id` | member | Lists songs, or shows one with each section's progress |
+| `PUT /songs/:id/outline` | editor | Lists the distinct sections, and their `order` with repeats |
+| `DELETE /songs/:id` | editor | Deletes a song. Its requester may too, until it's outlined |
+| `GET /queue` | member | Lists the sections that you could claim, disputes first |
+| `POST`, `DELETE /songs/:id/sections/:name/claim` | member | Claims a section for 48 hours, or releases it |
+| `GET /claims` | member | Lists your claims, with the readings that are in dispute |
+| `POST /songs/:id/sections/:name/versions` | claim's holder | Submits exactly the section's `open_measures` |
+| `DELETE /songs/:id/sections/:name/versions` | editor | Restarts a section, dropping its versions and claims |
+| `GET /songs/:id/tablature`, `tablature.txt` | member | The finished song. `?tuning=D2+A2+D3+G3+A3+D4` refingers it |
+| `GET /healthz` | anyone | Says that the server is up |
+
+The song list and the queue take `limit`, and `from`, which is the last page's `next`. An error has
+an `error` code and a `message`.
+
+A tuning names 4 to 8 open strings, with string 1 last. With a capo, name the pitches at the capo.
+Frets go from 0 to 24. A quarter note is 480 ticks, a note's `tick` counts from the start of its
+measure, and a measure's `number` counts from 1 in its section.
+
+## What's proved
+
+- Two players' readings of a measure agree exactly when they have the same pitches, starts and ends,
+  whatever their strings, frets and tunings. An agreement is always between two different players.
+- No route saves a version unless its player holds a claim and is new to that section, undoes an
+  agreement except by an editor's restart, or lets anyone but an editor change an outline.
+- A joined song plays its sections in the given order, in one tuning, the same way at every repeat.
+  Each section sounds every agreed note at its agreed pitch and time, and no other.
+
+## What's checked as it runs
+
+The search for a fingering isn't proved. Every submitted version and every joined section goes
+through a proved check that no string has two notes at once, that each string and fret sounds its
+pitch, and that nothing rings into the next section. Every saved change is checked for a player
+making or ending someone else's claim.
+
+## What's only tested
+
+- That a fingering is found whenever one exists, and that the options picked move the hand least.
+  Both are compared with trying every possibility, on small inputs.
+- Working out pitches and times from a request, cutting a version into measures, loading a song's
+  sections to be joined, and writing the result as JSON or text.
+- The queue, the number of players on a section, the choice of tuning, the credits and the roles.
+- Races and crashes, in simulation, and the largest song, on the built server.

@@ -1,4 +1,11 @@
 // A guitar transcription queue. README.md describes its routes, and NOTES.md its rules.
+//
+// What must never happen, and what stops it:
+// - Versions that sound alike are disputed, or others agree. The claims in agreement.stet.
+// - A player confirms their own work. The claims on `Agreement`, and `State.rules`.
+// - An agreement is lost, or someone outlines or submits who may not. `State.rules`.
+// - A string has two notes at once. The claims on `Passage`.
+// - The joined song misses a repeat or changes a note. The claims in joining.stet.
 
 import cores
 import settings
