@@ -147,7 +147,8 @@ pub State is saved_state.Stored {
     proved require kept_outlines
 
     by_holder = sections.all_changes(before.sections, (key, was, now) => {
-      (some(earlier), some(later)) = (was, now) else return true
+      later = now else return true
+      earlier = was else return later.players.is_empty()
       if later.players.is_empty() { return is_editor }
       before.holds(key, tx.user_id, tx.now)
         and not earlier.players.has(tx.user_id)

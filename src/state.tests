@@ -44,6 +44,10 @@ test "a version comes from the player who holds the claim" {
   ])))
 }
 
+test "a new section has no versions" {
+  expect not is_allowed("editor", state => state.sections.put(("song", "solo"), verse_by(["bo"])))
+}
+
 test "an agreement can't be changed or dropped" {
   expect not is_allowed("cy", state => state.sections.put(verse, verse_by(["ann", "bo", "cy"], 5)))
   expect not is_allowed("editor", state => state.sections.remove(verse))
