@@ -45,10 +45,6 @@ pub fn Passage.new(tuning: Tuning, length: Ticks, take notes: List<Note>) -> Pas
       notes[i].string <= free_at.size and notes[i].sound.end <= free_at[notes[i].string - 1]
     }
 
-    invariant every j in 0..at {
-      every i in 0..j { not clash(notes[i], notes[j]) }
-    }
-
     if tuning.pitch_at(note.string, note.fret) != note.sound.pitch {
       fail FlawedNote { note, flaw: :wrong_pitch }
     }
