@@ -38,7 +38,30 @@ pub fn Agreement.readings(self) -> List<Reading> { [@first, @second] }
 // An open measure keeps every reading. An agreed one keeps only the two that agree.
 pub type Measure = open(List<Reading>) | agreed(Agreement)
 
+// An open measure has a reading from each of these players, in order. An agreed one has two.
+pub spec fn Measure.is_work_of(self, players: [Text]) -> Bool {
+  match self {
+    :open(readings) => readings.size == players.size
+      and every i in 0..players.size { readings[i].player == players[i] }
+    :agreed(agreement) =>
+      players.has(agreement.first.player) and players.has(agreement.second.player)
+  }
+}
+
+// Whether this is `earlier` with one more reading, which is this player's. An agreed measure takes
+// no more.
+pub fn Measure.adds_reading_to(self, earlier: Measure, player: Str) -> Bool {
+  :open(kept) = earlier else return self == earlier
+  match self {
+    :agreed(agreement) => kept.has(agreement.first) and agreement.second.player == player
+    :open(readings) => readings.size == kept.size + 1
+      and readings[..kept.size] == kept
+      and readings[kept.size].player == player
+  }
+}
+
 pub fn Measure.with_reading(self, reading: Reading) -> Measure {
+  claim result.adds_reading_to(self, reading.player)
   claim if self is :agreed(_) { result == self }
   claim if self is :open(earlier) {
     (result is :agreed(_)) == any other in earlier {

@@ -49,3 +49,27 @@ test "nobody agrees with themselves" {
   ann = by_player("ann", [fretted(1, 0)])
   expect Measure.open([ann]).with_reading(ann) is :open(_)
 }
+
+test "a measure gains one reading, under its own player's name, and keeps the others" {
+  (ann, bo) = (by_player("ann", [fretted(1, 0)]), by_player("bo", [fretted(1, 1)]))
+  (cy, di) = (by_player("cy", bo.notes), by_player("di", bo.notes))
+  (disputed, settled) =
+    (Measure.open([ann, bo]), Measure.agreed(Agreement { first: bo, second: cy }))
+  expect Measure.open([ann, bo, cy]).adds_reading_to(disputed, "cy")
+  expect settled.adds_reading_to(disputed, "cy") and settled.adds_reading_to(settled, "di")
+
+  forgeries: List<Measure> = [
+    disputed,
+    :open([ann, bo, di]),
+    :open([ann, cy]),
+    :open([bo, ann, cy]),
+    :open([ann, bo, cy, cy]),
+    :open([by_player("ann", []), bo, cy]),
+    :agreed(Agreement { first: bo, second: di }),
+    :agreed(Agreement { first: di, second: cy }),
+    :agreed(Agreement { first: by_player("ann", bo.notes), second: cy }),
+  ]
+
+  for forged in forgeries { expect not forged.adds_reading_to(disputed, "cy") }
+  expect not Measure.agreed(Agreement { first: bo, second: di }).adds_reading_to(settled, "di")
+}

@@ -33,6 +33,9 @@ pub type Section {
   pub readonly measures: List<Measure>,
 }
   claim @measures.size == @shape.measures
+  // Every reading is under the name of a player who submitted a version.
+  // allow(slow-guard): a section has at most ten players.
+  claim every measure in @measures { measure.is_work_of(@players) }
 
 pub Section is store.Row
 pub Section is Equal
@@ -95,11 +98,20 @@ pub fn Section.keeps_agreements_of(self, earlier: Section) -> Bool {
   }
 }
 
+// Whether this is `earlier` with one more version, from a player who's new to it.
+pub fn Section.adds_version_to(self, earlier: Section, player: Str) -> Bool {
+  @shape == earlier.shape
+    and not earlier.players.has(player)
+    and @players == earlier.players + [player]
+    and every i in 0..@measures.size { @measures[i].adds_reading_to(earlier.measures[i], player) }
+}
+
 // Takes the passage as this player's version of each measure that's still open.
 pub fn Section.submit(edit self, player: Str, version: Passage) {
   require not @players.has(player), version.length == @shape.ticks()
   claim @shape == old @shape and @players == old @players + [player]
   claim @keeps_agreements_of(old self)
+  claim @adds_version_to(old self, player)
 
   @players.push(player)
   for index in 0..@measures.size {

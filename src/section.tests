@@ -36,3 +36,18 @@ test "ten versions that all differ are a deadlock" {
 
   expect section.stage() == :deadlocked and section.players_wanted() == 0
 }
+
+test "a version is from one new player, and leaves the time signature alone" {
+  var earlier = Section(Shape { measures: 1 })
+  submit_melody(edit earlier, "ann", [(1, 0)])
+  var later = copy earlier
+  submit_melody(edit later, "bo", [(1, 1)])
+  expect later.adds_version_to(earlier, "bo") and not later.adds_version_to(earlier, "cy")
+
+  waltz = Section { ..later, shape: Shape { measures: 1, beats: 3 } }
+  expect not waltz.adds_version_to(earlier, "bo")
+
+  :open([ann]) = earlier.measures[0] else panic("Ann's reading is missing")
+  twice = Section { ..earlier, players: ["ann", "ann"], measures: [:open([ann, ann])] }
+  expect not twice.adds_version_to(earlier, "ann")
+}

@@ -146,13 +146,12 @@ pub State is saved_state.Stored {
     )
     proved require kept_outlines
 
+    // A section with no players has no readings either, by the claims on its type.
     by_holder = sections.all_changes(before.sections, (key, was, now) => {
       later = now else return true
       earlier = was else return later.players.is_empty()
       if later.players.is_empty() { return is_editor }
-      before.holds(key, tx.user_id, tx.now)
-        and not earlier.players.has(tx.user_id)
-        and later.players == earlier.players + [tx.user_id]
+      before.holds(key, tx.user_id, tx.now) and later.adds_version_to(earlier, tx.user_id)
     })
 
     kept_by_holder = tx.keeps_rule("a version comes from a new player who holds a claim", by_holder)

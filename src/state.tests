@@ -44,6 +44,34 @@ test "a version comes from the player who holds the claim" {
   ])))
 }
 
+// The first measure is agreed as in `verse_by`, and each player has their own fret in the second.
+fn verse_disputed_by(readings: [(Str, u8)]) -> Section {
+  var section = Section(Shape { measures: 2 })
+  for (player, fret) in readings { submit_melody(edit section, player, [(1, 0), (1, fret)]) }
+  section
+}
+
+test "a version can settle a dispute, but can't replace an earlier player's reading" {
+  (ann, bo, cy) = (each(u8(0), 5), each(u8(1), 6), each(u8(0), 1, 2, 5, 6))
+  later = verse_disputed_by([("ann", ann), ("bo", bo), ("cy", cy)])
+
+  // An agreement keeps only the reading that was matched.
+  keeps_readings = if cy == ann {
+    ann == 0
+  } else if cy == bo {
+    bo == 1
+  } else {
+    (ann, bo) == (0, 1)
+  }
+
+  expect is_allowed("cy", state => state.sections.put(verse, later)) == keeps_readings
+}
+
+test "a holder can't change a reading without sending a version" {
+  later = verse_disputed_by([("ann", 5), ("bo", 1)])
+  expect not is_allowed(each("ann", "cy", "editor"), state => state.sections.put(verse, later))
+}
+
 test "a new section has no versions" {
   expect not is_allowed("editor", state => state.sections.put(("song", "solo"), verse_by(["bo"])))
 }
