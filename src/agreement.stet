@@ -38,6 +38,13 @@ pub fn Agreement.readings(self) -> List<Reading> { [@first, @second] }
 // An open measure keeps every reading. An agreed one keeps only the two that agree.
 pub type Measure = open(List<Reading>) | agreed(Agreement)
 
+pub spec fn Measure.latest(self) -> Reading? {
+  match self {
+    :open(readings) => readings.last()
+    :agreed(agreement) => agreement.second
+  }
+}
+
 // An open measure has a reading from each of these players, in order. An agreed one has two.
 pub spec fn Measure.is_work_of(self, players: [Text]) -> Bool {
   match self {

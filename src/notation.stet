@@ -17,8 +17,41 @@ pub data SentMeasure { number: MeasureNumber, notes: SentNotes }
 pub data SentVersion { tuning: Tuning, measures: List<SentMeasure> }
 pub SentVersion is Json
 
+// The note that's heard when this is played in the measure with this number.
+spec fn SentNote.is_played_as(self, note: Note, number: Int, tuning: Tuning, shape: Shape) -> Bool {
+  note.sound.start == (number - 1) * shape.measure_ticks() + @tick
+    and @tick < shape.measure_ticks()
+    and note.sound.end == note.sound.start + @length
+    and tuning.pitch_at(@string, @fret) == note.sound.pitch
+    and note.string == @string
+    and note.fret == @fret
+}
+
 // Works out each note's pitch. Fails with a 400 if the version can't be played as it's written.
 pub fn SentVersion.to_passage(self, shape: Shape) -> Passage {
+  claim if succeeds { result.tuning == @tuning and result.length == shape.ticks() }
+
+  // No note that was sent is lost or changed, and none is made up.
+  claim if succeeds {
+    result.notes.size == @measures.sum(measure => measure.notes.size)
+  }
+
+  claim if succeeds {
+    every measure in @measures {
+      every sent in measure.notes {
+        any note in result.notes { sent.is_played_as(note, measure.number, @tuning, shape) }
+      }
+    }
+  }
+
+  claim if succeeds {
+    every note in result.notes {
+      any measure in @measures {
+        any sent in measure.notes { sent.is_played_as(note, measure.number, @tuning, shape) }
+      }
+    }
+  }
+
   var notes = List<Note>()
   for measure in @measures {
     for sent in measure.notes { notes.push(sent.to_note(measure.number, @tuning, shape)) }
@@ -36,6 +69,12 @@ pub fn SentVersion.to_passage(self, shape: Shape) -> Passage {
 }
 
 fn SentNote.to_note(self, number: MeasureNumber, tuning: Tuning, shape: Shape) -> Note {
+  claim if succeeds { @is_played_as(result, number, tuning, shape) }
+  claim succeeds
+    == (@tick < shape.measure_ticks()
+      and (number - 1) * shape.measure_ticks() + @tick + @length <= shape.ticks()
+      and @string <= tuning.string_count())
+
   start = (number - 1) * shape.measure_ticks() + @tick
   end = start + @length
   error.check(@tick < shape.measure_ticks(), "measure {number} has a note that starts after it")

@@ -33,16 +33,39 @@ pub type Passage {
 pub type Flaw = wrong_pitch | rings_too_long | string_in_use
 pub data FlawedNote { note: Note, flaw: Flaw }
 
+spec fn is_in_order(notes: [Note]) -> Bool {
+  every j in 0..notes.size {
+    every i in 0..j { notes[i].sound.start <= notes[j].sound.start }
+  }
+}
+
+spec fn can_be_played(notes: [Note], tuning: Tuning, length: Ticks) -> Bool {
+  every j, note in notes {
+    tuning.pitch_at(note.string, note.fret) == note.sound.pitch
+      and note.sound.end <= length
+      and every i in 0..j { not clash(notes[i], note) }
+  }
+}
+
 // The notes have to be in order of their starts. Fails at the first that can't be played.
 pub fn Passage.new(tuning: Tuning, length: Ticks, take notes: List<Note>) -> Passage {
   claim if succeeds {
     result.tuning == tuning and result.length == length and result.notes == old notes
   }
 
+  // Notes that are in order are only refused for a real flaw.
+  claim if is_in_order(old notes) and can_be_played(old notes, tuning, length) { succeeds }
+
   var free_at = List.filled(tuning.string_count(), 0)
   for at, note in notes {
     invariant every i in 0..at {
       notes[i].string <= free_at.size and notes[i].sound.end <= free_at[notes[i].string - 1]
+    }
+
+    invariant every s in 0..free_at.size {
+      free_at[s] == 0 or any i in 0..at {
+        notes[i].string == s + 1 and notes[i].sound.end == free_at[s]
+      }
     }
 
     if tuning.pitch_at(note.string, note.fret) != note.sound.pitch {

@@ -1,6 +1,6 @@
 // A distinct section of a song, and how far its transcription has come.
 import server/store
-import ./agreement { Agreement, Measure, Reading }
+import ./agreement { Agreement, Measure, Reading, sound_alike }
 import ./passage { Note, Passage, Ticks, ticks_per_quarter }
 
 pub const max_measures = 64
@@ -15,13 +15,20 @@ pub type BeatUnit = Int where it is 1 | 2 | 4 | 8 | 16 | 32, "must be 1, 2, 4, 8
 // A section's length and its time signature.
 pub data Shape { measures: MeasureNumber, beats: Beats = 4, beat_unit: BeatUnit = 4 }
 
-pub fn Shape.measure_ticks(self) -> Ticks { @beats * (4 * ticks_per_quarter / @beat_unit) }
+pub fn Shape.measure_ticks(self) -> Ticks {
+  claim result * @beat_unit == @beats * 4 * ticks_per_quarter  // Nothing is rounded away.
+
+  @beats * (4 * ticks_per_quarter / @beat_unit)
+}
+
 pub fn Shape.ticks(self) -> Ticks { @measures * @measure_ticks() }
 
 pub fn Shape.measure_number(self, note: Note) -> Int { note.sound.start / @measure_ticks() + 1 }
 
 // Returns the notes that start in the measure at this index, which counts from 0.
 pub fn Shape.notes_in(self, index: Int, notes: [Note]) -> List<Note> {
+  claim result == notes.filter(note => @measure_number(note) == index + 1)
+
   (start, end) = (index * @measure_ticks(), (index + 1) * @measure_ticks())
   notes.filter(note => start <= note.sound.start < end)
 }
@@ -112,6 +119,17 @@ pub fn Section.submit(edit self, player: Str, version: Passage) {
   claim @shape == old @shape and @players == old @players + [player]
   claim @keeps_agreements_of(old self)
   claim @adds_version_to(old self, player)
+
+  // Each open measure takes the notes that start in it, and is agreed if they match anyone's.
+  claim every i in 0..@measures.size {
+    if (old @measures)[i] is :open(earlier) {
+      @measures[i].latest() is some(reading)
+        and reading.tuning == version.tuning
+        and reading.notes == version.notes.filter(note => @shape.measure_number(note) == i + 1)
+        and (@measures[i] is :agreed(_))
+          == any other in earlier { sound_alike(other.notes, reading.notes) }
+    }
+  }
 
   @players.push(player)
   for index in 0..@measures.size {
