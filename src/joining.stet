@@ -11,7 +11,7 @@ pub data PlayedSection { name: Text, shape: Shape, arrangement: Arrangement }
 pub data JoinedSong { tuning: Tuning, played: List<PlayedSection> }
 
 // It follows the outline, sounds just the agreed notes, and has the same fingering at every repeat.
-spec fn JoinedSong.plays(self, song: AgreedSong) -> Bool {
+pub spec fn JoinedSong.plays(self, song: AgreedSong) -> Bool {
   @played.size == song.order.size and every i in 0..song.order.size {
     song.sections.get(song.order[i]) is some(section)
       and @played[i].name == section.name

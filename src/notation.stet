@@ -88,7 +88,20 @@ fn SentNote.to_note(self, number: MeasureNumber, tuning: Tuning, shape: Shape) -
 pub data ShownNote { tick: Int, length: Int, pitch: Text, string: Int, fret: Int }
 pub ShownNote is Json
 
+// Each note is shown in its turn, at its time in the measure that it starts in.
+pub spec fn shows_all(shown: [ShownNote], notes: [Note], shape: Shape) -> Bool {
+  shown.size == notes.size and every i, note in notes {
+    (shape.measure_number(note) - 1) * shape.measure_ticks() + shown[i].tick == note.sound.start
+      and note.sound.start + shown[i].length == note.sound.end
+      and shown[i].pitch == pitch_name(note.sound.pitch)
+      and shown[i].string == note.string
+      and shown[i].fret == note.fret
+  }
+}
+
 pub fn show_notes(notes: [Note], shape: Shape) -> List<ShownNote> {
+  claim shows_all(result, notes, shape)
+
   notes.map(note => ShownNote {
     tick: note.sound.start % shape.measure_ticks(),
     length: note.sound.end - note.sound.start,

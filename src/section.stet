@@ -60,8 +60,17 @@ pub fn Section.open_measures(self) -> List<Int> {
   numbers
 }
 
+// Every measure is agreed, and these are the agreements.
+pub spec fn Section.has_agreed(self, agreements: [Agreement]) -> Bool {
+  agreements.size == @measures.size
+    and every i in 0..@measures.size { @measures[i] == :agreed(agreements[i]) }
+}
+
 // Returns none while any measure is open.
 pub fn Section.agreements(self) -> List<Agreement>? {
+  claim (result is none) == any measure in @measures { measure is :open(_) }
+  claim if result is some(agreements) { @has_agreed(agreements) }
+
   var found = List<Agreement>()
   for measure in @measures {
     :agreed(agreement) = measure else return none

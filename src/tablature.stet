@@ -6,7 +6,7 @@ import server/verbs { Verbs }
 import ./arrangement { AgreedSection, UnplayableMeasure }
 import ./credits { Credits, contributions }
 import ./joining { AgreedSong, JoinedSong, PlayedSection }
-import ./notation { ShownNote, show_notes }
+import ./notation { ShownNote, show_notes, shows_all }
 import ./staff
 import ./state { database, Song, State }
 import ./tuning { Tuning }
@@ -31,7 +31,32 @@ fn load(request: Request, id: Str, wanted: Wanted) -> Tablature {
   tablature
 }
 
+// It follows the saved outline, sounds just what the saved sections agreed, and has the same
+// fingering at every repeat.
+spec fn plays_saved_song(joined: JoinedSong, state: State, id: Str, order: [Text]) -> Bool {
+  joined.played.size == order.size and every i, played in joined.played {
+    played.name == order[i]
+      and state.sections.row((id, order[i])) is some(saved)
+      and played.shape == saved.shape
+      and saved.agreements() is some(measures)
+      and played.arrangement.plays(
+        AgreedSection { name: played.name, shape: saved.shape, measures },
+        joined.tuning,
+      )
+      and every j in 0..i {
+        if order[j] == order[i] { joined.played[j] == played }
+      }
+  }
+}
+
 fn assemble(state: State, id: Str, wanted: Wanted) -> Tablature {
+  claim if succeeds {
+    state.songs.row(id) == result.song
+      and plays_saved_song(result.joined, state, id, result.song.order)
+  }
+
+  claim if succeeds and wanted.tuning is some(tuning) { result.joined.tuning == tuning }
+
   song = error.found(state.songs.get(id))
   if state.status_of(id) != :complete {
     fail error.conflict("not every measure of this song is agreed yet", code: "incomplete")
@@ -57,6 +82,18 @@ fn assemble(state: State, id: Str, wanted: Wanted) -> Tablature {
 }
 
 fn agreed_song(state: State, id: Str, order: [Text]) -> AgreedSong {
+  claim result.order.size == order.size
+  claim every i, index in result.order {
+    index < result.sections.size and result.sections[index].name == order[i]
+  }
+
+  claim every j, section in result.sections {
+    state.sections.row((id, section.name)) is some(saved)
+      and section.shape == saved.shape
+      and saved.agreements() == section.measures
+      and every i in 0..j { result.sections[i].name != section.name }
+  }
+
   var song = AgreedSong { sections: [], order: [] }
   for name in order {
     index = song.sections.find_where(section => section.name == name) else song.sections.size
@@ -94,6 +131,23 @@ data ShownTablature is Json {
 }
 
 fn show_section(section: PlayedSection) -> ShownSection {
+  claim result.name == section.name
+    and result.beats == section.shape.beats
+    and result.beat_unit == section.shape.beat_unit
+
+  // Each measure shows the notes that start in it.
+  claim result.measures.size == section.shape.measures
+  claim every i, measure in result.measures {
+    measure.number == i + 1
+      and shows_all(
+        measure.notes,
+        section.arrangement.passage.notes.filter(
+          note => section.shape.measure_number(note) == i + 1
+        ),
+        section.shape,
+      )
+  }
+
   shape = section.shape
   measures = List.filled_by(shape.measures, index => {
     notes = shape.notes_in(index, section.arrangement.passage.notes)
