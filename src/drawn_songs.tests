@@ -1,0 +1,235 @@
+// Draws whole songs at random, along with what their players send and what the rules make of that.
+// It uses none of the service's code, so that it can't share a mistake with it.
+import json { Json }
+import random { Rng }
+
+// `open` has MIDI numbers, with string 1 first.
+pub data Guitar { tuning: Text, open: List<Int> }
+
+pub const guitars: List<Guitar> = [
+  Guitar { tuning: "E2 A2 D3 G3 B3 E4", open: [64, 59, 55, 50, 45, 40] },
+  Guitar { tuning: "D2 A2 D3 G3 B3 E4", open: [64, 59, 55, 50, 45, 38] },
+  Guitar { tuning: "D2 G2 D3 G3 B3 D4", open: [62, 59, 55, 50, 43, 38] },
+  Guitar { tuning: "F#2 B2 E3 A3 C#4 F#4", open: [66, 61, 57, 52, 47, 42] },
+  Guitar { tuning: "B1 E2 A2 D3 G3 B3 E4", open: [64, 59, 55, 50, 45, 40, 35] },
+  Guitar { tuning: "C2 A3 D3 B3", open: [59, 50, 57, 36] },
+]
+
+// Times count from the start of the section.
+pub data Heard { start: Int, end: Int, pitch: Int }
+pub Heard is Ordered
+
+pub data Fingered { heard: Heard, string: Int, fret: Int }
+
+// What one player sent for one measure.
+pub data Take { player: Text, guitar: Guitar, number: Int, notes: List<Fingered> }
+
+pub fn Take.heard(self) -> List<Heard> { @notes.map(note => note.heard).sorted() }
+
+// `agreed` has the two takes that settled each measure.
+pub data DrawnSection {
+  name: Text,
+  beats: Int,
+  beat_unit: Int,
+  versions: List<List<Take>> = [],
+  agreed: List<[Take; 2]> = [],
+}
+
+pub fn DrawnSection.bar(self) -> Int { 1920 * @beats / @beat_unit }
+
+// `order` has indexes into `sections`.
+pub data DrawnSong { sections: List<DrawnSection>, order: List<Int> }
+
+pub const players: List<Text> = ["ann", "bo", "cy", "di", "ed"]
+
+pub fn draw_song(edit rng: Rng) -> DrawnSong {
+  var song = DrawnSong { sections: [], order: [] }
+  for index in 0..rng.between(1, 4) {
+    song.sections.push(draw_section(edit rng, "part-{index}"))
+    for _ in 0..rng.between(1, 3) { song.order.push(index) }
+  }
+
+  rng.shuffle(edit song.order)
+  song
+}
+
+pub fn pick<T: Copy>(edit rng: Rng, items: [T]) -> T { items[rng.below(items.size)] }
+
+fn draw_section(edit rng: Rng, name: Str) -> DrawnSection {
+  loop {
+    (beats, beat_unit) = pick(edit rng, [(4, 4), (3, 4), (7, 8), (2, 2), (5, 16)])
+    if transcribed(edit rng, DrawnSection { name, beats, beat_unit }) is some(section) {
+      return section
+    }
+  }
+}
+
+// Players send the open measures in turn. Returns none if they don't settle every one.
+fn transcribed(edit rng: Rng, take blank: DrawnSection) -> DrawnSection? {
+  var section = blank
+  (count, bar) = (rng.between(1, 4), section.bar())
+  hearings = List.filled_by(count, i => draw_hearings(edit rng, i * bar, bar, count * bar))
+  var agreed: List<[Take; 2]?> = List.filled(count, none)
+
+  for player in rng.sample(players, players.size) {
+    open = List.filled_by(count, i => i + 1).filter(number => agreed[number - 1] is none)
+    if open.is_empty() { break }
+
+    version = try draw_version(edit rng, player, open, hearings)
+    earlier = section.versions.flat_map(takes => copy takes)
+    for later in version {
+      first = earlier.first_where(
+        other => other.number == later.number and Set.of(other.heard()) == Set.of(later.heard())
+      ) else continue
+      agreed[later.number - 1] = [first, later]
+    }
+
+    section.versions.push(version)
+  }
+
+  for takes in agreed { section.agreed.push(try takes) }
+  section
+}
+
+// Returns what a measure really has, and then two ways to mishear it. Notes may ring over bar
+// lines.
+fn draw_hearings(edit rng: Rng, from: Int, bar: Int, section_end: Int) -> List<List<Heard>> {
+  var real = List<Heard>()
+  for _ in 0..rng.between(0, 4) {
+    start = from + pick(edit rng, [0, 0, 1, bar / 3, bar / 2, bar / 2, bar - 1])
+    length = pick(edit rng, [1, bar / 4, bar / 4, bar / 2, bar, 2 * bar])
+    pitch = if rng.chance(0.1) {
+      pick(edit rng, [36, 38, 40, 41, 87, 90])
+    } else {
+      rng.between(45, 72)
+    }
+
+    real.push(Heard { start, end: min(start + length, section_end), pitch })
+  }
+
+  [real, misheard(edit rng, real, from), misheard(edit rng, real, from)]
+}
+
+fn misheard(edit rng: Rng, real: [Heard], from: Int) -> List<Heard> {
+  var notes = copy real
+  if notes.is_empty() {
+    return [Heard { start: from, end: from + 60, pitch: rng.between(60, 61) }]
+  }
+
+  note = notes.remove(rng.below(notes.size))
+  match rng.below(4) {
+    0 => notes.push(Heard { ..note, pitch: note.pitch + pick(edit rng, [1, -12]) })
+    1 => notes.push(Heard { ..note, start: max(note.start - 1, from) })
+    2 => notes.push(Heard { ..note, end: max(note.end - 1, note.start + 1) })
+    else => {}
+  }
+
+  notes
+}
+
+// Tries a few guitars and hearings, until the player can play what they heard.
+fn draw_version(
+  edit rng: Rng,
+  player: Str,
+  open: [Int],
+  hearings: [List<List<Heard>>],
+) -> List<Take>? {
+  for _ in 0..20 {
+    guitar = guitars[if rng.chance(0.3) { 0 } else { rng.below(guitars.size) }]
+    var version = List<Take>(), free_at = List.filled(guitar.open.size, 0)
+    for number in open {
+      var heard = copy hearings[number - 1][pick(edit rng, [0, 0, 0, 0, 1, 2])]
+      notes = finger(edit rng, heard.sorted(), guitar, edit free_at) else break
+      version.push(Take { player, guitar, number, notes })
+    }
+
+    if version.size == open.size { return version }
+  }
+
+  none
+}
+
+// Puts each note on any string that reaches it and is free. Returns none if that gets stuck.
+fn finger(edit rng: Rng, notes: [Heard], guitar: Guitar, edit free_at: [Int]) -> List<Fingered>? {
+  var fingered = List<Fingered>()
+  for heard in notes {
+    at = try rng.choice(guitar.strings_for(heard, free_at))
+    free_at[at] = heard.end
+    fingered.push(Fingered { heard, string: at + 1, fret: heard.pitch - guitar.open[at] })
+  }
+
+  rng.shuffle(edit fingered)
+  fingered
+}
+
+fn Guitar.strings_for(self, heard: Heard, free_at: [Int]) -> List<Int> {
+  List
+    .filled_by(@open.size, at => Int(at))
+    .filter(at => 0 <= heard.pitch - @open[at] <= 24 and free_at[at] <= heard.start)
+}
+
+// Follows every way to finger the notes.
+pub fn Guitar.can_play(self, notes: [Heard]) -> Bool {
+  var ways = Set.of([List.filled(@open.size, 0)])
+  for heard in notes.sorted() {
+    var next = Set<List<Int>>()
+    for free_at in ways {
+      for at in @strings_for(heard, free_at) {
+        var after = free_at.map(tick => max(tick, heard.start))
+        after[at] = heard.end
+        _ = next.add(after)
+      }
+    }
+
+    ways = next
+  }
+
+  not ways.is_empty()
+}
+
+data OutlinedSection { name: Text, measures: Int, beats: Int, beat_unit: Int }
+data Outline is Json { sections: List<OutlinedSection>, order: List<Text> }
+
+pub fn DrawnSong.outline_json(self) -> Text {
+  sections = @sections.map(section => OutlinedSection {
+    name: section.name,
+    measures: section.agreed.size,
+    beats: section.beats,
+    beat_unit: section.beat_unit,
+  })
+
+  json.encode(Outline { sections, order: @order.map(index => @sections[index].name) })
+}
+
+data SentNote { tick: Int, length: Int, string: Int, fret: Int }
+data SentMeasure { number: Int, notes: List<SentNote> }
+data SentVersion is Json { tuning: Text, measures: List<SentMeasure> }
+
+pub fn DrawnSection.version_json(self, version: [Take]) -> Text {
+  measures = version.map(sent => SentMeasure {
+    number: sent.number,
+    notes: sent.notes.map(note => SentNote {
+      tick: note.heard.start - (sent.number - 1) * @bar(),
+      length: note.heard.end - note.heard.start,
+      string: note.string,
+      fret: note.fret,
+    }),
+  })
+
+  json.encode(SentVersion { tuning: version[0].guitar.tuning, measures })
+}
+
+test "the songs that are drawn have all that's hard to join" {
+  var rng = random.new(1)
+  songs = List.filled_by(20, _ => draw_song(edit rng))
+  sections = songs.flat_map(song => copy song.sections)
+  agreed = sections.flat_map(section => copy section.agreed)
+
+  expect songs.count(song => song.order.size > song.sections.size > 1) >= 5
+  expect sections.count(section => section.versions.size > 3) >= 5
+  expect agreed.count(takes => takes[0].guitar != takes[1].guitar) >= 20
+  expect agreed.count(takes => takes[0].notes.is_empty()) >= 5
+  expect sections.count(section => section.agreed.any(takes => {
+    takes[0].heard().any(heard => heard.end > takes[0].number * section.bar())
+  })) >= 10
+}
