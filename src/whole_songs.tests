@@ -1,0 +1,153 @@
+// Sends drawn songs to the real server, and compares what it serves with the notes that were sent.
+import json { Json }
+import random
+import server/scenarios { Reply, TestClient }
+import ./drawn_songs {
+  DrawnSection, DrawnSong, Fingered, Guitar, Heard, Take, draw_song, guitars, pick, players,
+}
+import ./scenes { outlined_song, sign_up, with_server }
+
+data Note { tick: Int, length: Int, pitch: Text, string: Int, fret: Int }
+data Measure { number: Int, notes: List<Note> }
+data Section { name: Text, beats: Int, beat_unit: Int, measures: List<Measure> }
+data Share { section: Text, player: Text, agreed_measures: List<Int>, picked_measures: List<Int> }
+data Credits { requested_by: Text, outlined_by: Text, transcribers: List<Share> }
+data Tablature is Json { tuning: Text, sections: List<Section>, credits: Credits }
+
+test "a song is served with the notes that were agreed, and credits those who sent them" (seed: u32)
+    with scenarios {
+  set_time_limit(120s)
+  with_server(() => {
+    var rng = random.new(seed)
+    clients = Map.of(players, name => (name, sign_up(name)))
+    for _ in 0..3 {
+      song = draw_song(edit rng)
+      path = "{send(song, clients)}/tablature"
+      reader = clients.get("ann") else panic("Ann didn't sign up")
+      check_reply(reader.get(path), song, song.commonest_guitars_that_fit())
+
+      guitar = pick(edit rng, guitars)
+      query = "?tuning={guitar.tuning.percent_encode()}"
+      check_reply(reader.get(path + query), song, [guitar].filter(each => song.fits(each)))
+    }
+  })
+}
+
+// Returns the song's path. After each version, just the measures that no two players match are
+// open.
+fn send(song: DrawnSong, clients: Map<Text, TestClient>) -> Text {
+  path = outlined_song(song.outline_json())
+  for section in song.sections {
+    for turn, version in section.versions {
+      client = clients.get(version[0].player) else panic("a player didn't sign up")
+      expect client.get("{path}/tablature").text_at("error") == "incomplete"
+      expect client.post("{path}/sections/{section.name}/claim", "").status() == 201
+
+      reply = client.post("{path}/sections/{section.name}/versions", section.version_json(version))
+      still_open = section.versions.get(turn + 1).map(next => next.map(sent => sent.number)) else []
+      expect reply.json_at("open_measures") == json.encode(still_open)
+    }
+  }
+
+  path
+}
+
+fn DrawnSong.fits(self, guitar: Guitar) -> Bool {
+  @sections.all(section => guitar.can_play(section.agreed.flat_map(takes => takes[0].heard())))
+}
+
+fn DrawnSong.commonest_guitars_that_fit(self) -> List<Guitar> {
+  takes = @sections.flat_map(section => section.agreed.flat_map(pair => copy pair[..]))
+  fitting = takes.map(each => each.guitar).filter(guitar => @fits(guitar))
+  most = fitting.map(guitar => fitting.count(each => each == guitar)).max()
+  fitting.filter(guitar => most == fitting.count(each => each == guitar))
+}
+
+// The song has to be served for one of these guitars, or refused if there are none.
+fn check_reply(reply: Reply, song: DrawnSong, allowed: [Guitar]) {
+  if allowed.is_empty() {
+    expect reply.status() == 409 and reply.text_at("error") == "unplayable"
+    return
+  }
+
+  expect reply.status() == 200
+  tab = json.decode<Tablature>(reply.body)
+  guitar = allowed.first_where(each => each.tuning == tab.tuning) else panic("the wrong tuning")
+  expect tab.sections.size == song.order.size
+  for at, index in song.order {
+    first_time = song.order.find(index) else panic("a section is never played")
+    expect tab.sections[at] == tab.sections[first_time]
+    check_section(tab.sections[at], song.sections[index], guitar, tab.credits)
+  }
+
+  check_strings(tab)
+  check_credits(tab.credits, song)
+}
+
+const note_names = ["C", "C#", "D", "D#", "E", "F", "F#", "G", "G#", "A", "A#", "B"]
+
+// What a player of this guitar would sound, going by the string and the fret.
+fn Note.played_on(self, guitar: Guitar, measure_start: Int) -> Fingered {
+  (start, pitch) = (measure_start + @tick, guitar.open[@string - 1] + @fret)
+  expect 0 <= @fret <= 24 and @pitch == "{note_names[pitch % 12]}{pitch / 12 - 1}"
+  Fingered { heard: Heard { start, end: start + @length, pitch }, string: @string, fret: @fret }
+}
+
+fn check_section(served: Section, drawn: DrawnSection, guitar: Guitar, credits: Credits) {
+  expect (served.name, served.beats, served.beat_unit) == (drawn.name, drawn.beats, drawn.beat_unit)
+  expect served.measures.size == drawn.agreed.size
+
+  var played = List<Fingered>(), picked = List<Take>()
+  for index, measure in served.measures {
+    notes = measure.notes.map(note => note.played_on(guitar, index * drawn.bar()))
+    [source] = drawn.agreed[index].filter(each => credits.picked(drawn.name, each))
+      else panic("a measure isn't credited to one of its players")
+    expect measure.number == index + 1
+    expect notes.map(note => note.heard).sorted() == source.heard()
+    played.append(notes)
+    picked.push(source)
+  }
+
+  // One player's version for this very guitar is left as they wrote it.
+  if picked.all(each => each.player == picked[0].player and each.guitar == guitar) {
+    expect Set.of(played) == Set.of(picked.flat_map(each => copy each.notes))
+  }
+}
+
+fn Credits.picked(self, section: Str, sent: Take) -> Bool {
+  @transcribers.any(
+    share => share.section == section
+      and share.player == sent.player
+      and share.picked_measures.has(sent.number)
+  )
+}
+
+// No string has two notes at once, even over a bar line or the end of a section.
+fn check_strings(tab: Tablature) {
+  var free_at = Map<Int, Int>(), measure_start = 0
+  for section in tab.sections {
+    for measure in section.measures {
+      for note in measure.notes.sorted_by(note => note.tick) {
+        expect (free_at.get(note.string) else 0) <= measure_start + note.tick
+        free_at[note.string] = measure_start + note.tick + note.length
+      }
+
+      measure_start += 1920 * section.beats / section.beat_unit
+    }
+  }
+}
+
+fn check_credits(credits: Credits, song: DrawnSong) {
+  var earned = List<(Text, Text, List<Int>)>()
+  for section in song.sections {
+    takes = section.agreed.flat_map(pair => copy pair[..])
+    for player, own in takes.group_by(each => each.player) {
+      earned.push((section.name, player, own.map(each => each.number)))
+    }
+  }
+
+  shares = credits.transcribers
+  expect shares.map(share => (share.section, share.player, share.agreed_measures)).sorted()
+    == earned.sorted()
+  expect shares.all(share => share.picked_measures.all(number => share.agreed_measures.has(number)))
+}
