@@ -20,6 +20,7 @@
 ## Other rules
 - A measure is agreed as soon as any two players match, however many others differ.
 - A pitch that's doubled on two strings, with the same start and end, agrees with the single note.
+  If only one of the two players doubled it, it's played once where no version fits otherwise.
 - A note belongs to the measure that it starts in. A silent measure is sent with no notes.
 - A section has one time signature, which is 4/4 unless the outline gives another.
 - A section has places for two players, who aren't shown each other's notes. A dispute has one

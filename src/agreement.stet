@@ -35,6 +35,34 @@ pub Agreement is Equal
 
 pub fn Agreement.readings(self) -> List<Reading> { [@first, @second] }
 
+// Keeps a pitch on several strings only as far as both players have it so.
+pub fn Agreement.without_lone_doublings(self) -> Agreement {
+  claim sound_alike(result.first.notes, @first.notes)
+
+  Agreement {
+    first: Reading { ..@first, notes: shared_notes(@first.notes, @second.notes) },
+    second: Reading { ..@second, notes: shared_notes(@second.notes, @first.notes) },
+  }
+}
+
+fn shared_notes(ours: [Note], theirs: [Note]) -> List<Note> {
+  proved require sound_alike(ours, theirs)
+  claim sound_alike(result, ours)
+
+  var unmatched = sounds(theirs), kept = List<Note>()
+  for note in ours {
+    invariant every x in kept { ours.has(x) }
+    invariant every y in theirs {
+      unmatched.has(y.sound) or any x in kept { x.sound == y.sound }
+    }
+
+    _ = unmatched.swap_remove(unmatched.find(note.sound) else continue)
+    kept.push(note)
+  }
+
+  kept
+}
+
 // An open measure keeps every reading. An agreed one keeps only the two that agree.
 pub type Measure = open(List<Reading>) | agreed(Agreement)
 

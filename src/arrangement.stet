@@ -45,6 +45,19 @@ pub fn arrangements(section: AgreedSection, tuning: Tuning) -> List<Arrangement>
     every arrangement in result { arrangement.plays(section, tuning) }
   }
 
+  arrange_each(section, tuning) catch obstacle {
+    // A doubling that only one player has wasn't agreed, so it mustn't stand in the way.
+    measures = section.measures.map(agreement => agreement.without_lone_doublings())
+    if measures == section.measures { fail obstacle }
+    arrange_each(AgreedSection { ..section, measures }, tuning)
+  }
+}
+
+fn arrange_each(section: AgreedSection, tuning: Tuning) -> List<Arrangement> {
+  claim if succeeds {
+    every arrangement in result { arrangement.plays(section, tuning) }
+  }
+
   var leads = Set.of(section.readings().map(reading => reading.player)).keys()
   leads.sort_by_int(
     lead => version_of(lead, section.measures).count(reading => reading.tuning != tuning)

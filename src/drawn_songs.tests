@@ -26,6 +26,26 @@ pub data Take { player: Text, guitar: Guitar, number: Int, notes: List<Fingered>
 
 pub fn Take.heard(self) -> List<Heard> { @notes.map(note => note.heard).sorted() }
 
+// The notes that both takes have. One that only one of them doubles is there once.
+pub fn heard_by_both(takes: [Take; 2]) -> List<Heard> {
+  var unmatched = takes[1].heard(), shared = List<Heard>()
+  for heard in takes[0].heard() {
+    if unmatched.find(heard) is some(at) { shared.push(unmatched.remove(at)) }
+  }
+
+  shared
+}
+
+// The notes with every doubling that either take has.
+pub fn heard_by_either(takes: [Take; 2]) -> List<Heard> {
+  var notes = takes[0].heard() + takes[1].heard()
+  for heard in heard_by_both(takes) {
+    if notes.find(heard) is some(at) { _ = notes.remove(at) }
+  }
+
+  notes
+}
+
 // `agreed` has the two takes that settled each measure.
 pub data DrawnSection {
   name: Text,
@@ -139,6 +159,7 @@ fn draw_version(
     var version = List<Take>(), free_at = List.filled(guitar.open.size, 0)
     for number in open {
       var heard = copy hearings[number - 1][pick(edit rng, [0, 0, 0, 0, 1, 2])]
+      if rng.chance(0.3) and rng.choice(heard) is some(doubled) { heard.push(doubled) }
       notes = finger(edit rng, heard.sorted(), guitar, edit free_at) else break
       version.push(Take { player, guitar, number, notes })
     }
@@ -229,6 +250,7 @@ test "the songs that are drawn have all that's hard to join" {
   expect sections.count(section => section.versions.size > 3) >= 5
   expect agreed.count(takes => takes[0].guitar != takes[1].guitar) >= 20
   expect agreed.count(takes => takes[0].notes.is_empty()) >= 5
+  expect agreed.count(takes => takes[0].notes.size != takes[1].notes.size) >= 5
   expect sections.count(section => section.agreed.any(takes => {
     takes[0].heard().any(heard => heard.end > takes[0].number * section.bar())
   })) >= 10

@@ -1,6 +1,6 @@
 import ./arrangement { UnplayableMeasure }
 import ./passage { Passage }
-import ./samples { agreed, drop_d, note_in, standard, submit_melody, tuned }
+import ./samples { agreed, drop_d, fretted, note_in, standard, submit_melody, tuned }
 import ./section { Section }
 import ./tuning { Fret, StringNumber }
 
@@ -51,4 +51,17 @@ test "a song that no player's tuning covers can still be joined in one that does
 
   expect song.join() fails UnplayableMeasure { measure: 1, .. }
   expect frets(song.join_in(tuned("B1 E2 A2 D3 G3 B3 E4"))) == [1, 24]
+}
+
+test "a doubling that only one player has doesn't make a song unplayable" {
+  // Ann doubles the low A in the first measure, and Bo in the second.
+  (first, second) = (fretted(5, 0), fretted(5, 0, 1920))
+  var section = Section(Shape { measures: 2 })
+  section.submit("ann", Passage(standard(), 3840, [first, fretted(6, 5), second]))
+  section.submit("bo", Passage(standard(), 3840, [first, second, fretted(6, 5, 1920)]))
+  song = AgreedSong { sections: [agreed(section)], order: [0] }
+  expect frets(song.join()).size == 3
+
+  // With a capo at the second fret, only the sixth string reaches that A.
+  expect frets(song.join_in(tuned("F#2 B2 E3 A3 C#4 F#4"))) == [3, 3]
 }

@@ -3,7 +3,8 @@ import json { Json }
 import random
 import server/scenarios { Reply, TestClient }
 import ./drawn_songs {
-  DrawnSection, DrawnSong, Fingered, Guitar, Heard, Take, draw_song, guitars, pick, players,
+  DrawnSection, DrawnSong, Fingered, Guitar, Heard, Take, draw_song, guitars, heard_by_both,
+  heard_by_either, pick, players,
 }
 import ./scenes { outlined_song, sign_up, with_server }
 
@@ -53,7 +54,7 @@ fn send(song: DrawnSong, clients: Map<Text, TestClient>) -> Text {
 }
 
 fn DrawnSong.fits(self, guitar: Guitar) -> Bool {
-  @sections.all(section => guitar.can_play(section.agreed.flat_map(takes => takes[0].heard())))
+  @sections.all(section => guitar.can_play(section.agreed.flat_map(takes => heard_by_both(takes))))
 }
 
 fn DrawnSong.commonest_guitars_that_fit(self) -> List<Guitar> {
@@ -102,10 +103,16 @@ fn check_section(served: Section, drawn: DrawnSection, guitar: Guitar, credits: 
     notes = measure.notes.map(note => note.played_on(guitar, index * drawn.bar()))
     [source] = drawn.agreed[index].filter(each => credits.picked(drawn.name, each))
       else panic("a measure isn't credited to one of its players")
-    expect measure.number == index + 1
-    expect notes.map(note => note.heard).sorted() == source.heard()
+    expect measure.number == index + 1 and measure.notes.all(note => 0 <= note.tick < drawn.bar())
     played.append(notes)
     picked.push(source)
+  }
+
+  // A doubling is only left out if just one player had it, and the guitar is short of strings.
+  heard = played.map(note => note.heard).sorted()
+  if heard != picked.flat_map(each => each.heard()) {
+    expect heard == drawn.agreed.flat_map(takes => heard_by_both(takes))
+    expect not guitar.can_play(drawn.agreed.flat_map(takes => heard_by_either(takes)))
   }
 
   // One player's version for this very guitar is left as they wrote it.
