@@ -32,7 +32,8 @@
 - The joined song is in the commonest tuning among its agreed readings that can play all of it. If
   none can, or the reader's own can't, the answer is 409 `unplayable`, with a measure's number.
 - A section's candidates are each agreeing player's version, with any measure that they lost or
-  didn't send taken from another player. The seams that this makes count as joins too.
+  didn't send taken from another player. The seams that this makes count as joins too. The gaps are
+  filled so as to move the hand least over that section's own bar lines, at the frets as written.
 - Movement at a join is the distance between the lowest frets of the last fretted chord before it
   and the first after it. It's 0 if either measure has only open strings or silence.
 - The candidates picked have the least movement over the whole song. For an outline so tangled that

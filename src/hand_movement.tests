@@ -1,0 +1,131 @@
+// Measures the hand's movement on the notes of joined songs, and compares it with every other
+// choice.
+import random
+import ./arrangement { AgreedSection, Arrangement, arrangements }
+import ./drawn_songs { DrawnSection, Take, draw_song, guitars, heard_by_either, pick }
+import ./joining { AgreedSong }
+import ./passage { Passage }
+import ./samples { agreed, note_in, tuned }
+import ./section { Section, Shape }
+
+// One measure as it's played: whose it is, and the start and fret of each note.
+data Bar { player: Text, frets: List<(Int, Int)> }
+
+// From the lowest fret of one measure's last fretted chord to that of the next one's first.
+fn travel(from: Bar, to: Bar) -> Int {
+  (_, last) = from.fretted().min_by(((start, fret)) => (-start, fret)) else return 0
+  (_, first) = to.fretted().min() else return 0
+  (last - first).abs()
+}
+
+fn Bar.fretted(self) -> List<(Int, Int)> { @frets.filter(((_, fret)) => fret > 0) }
+
+// There's a join where a section begins, and where one player's measure follows another's.
+fn movement(played: [List<Bar>]) -> Int {
+  var total = 0, previous: Bar? = none
+  for bars in played {
+    for index, bar in bars {
+      if previous is some(before) and (index == 0 or before.player != bar.player) {
+        total += travel(before, bar)
+      }
+
+      previous = bar
+    }
+  }
+
+  total
+}
+
+// Returns each way to take one item from every list.
+fn combinations<T: Copy>(choices: [List<T>]) -> List<List<T>> {
+  last = choices.last() else return [[]]
+  combinations(choices[..choices.size - 1]).flat_map(others => last.map(item => others + [item]))
+}
+
+fn bars_of(arrangement: Arrangement, drawn: DrawnSection) -> List<Bar> {
+  List.filled_by(drawn.agreed.size, index => Bar {
+    player: arrangement.players[index],
+    frets: arrangement.passage.notes
+      .filter(note => note.sound.start / drawn.bar() == index)
+      .map(note => (Int(note.sound.start), Int(note.fret))),
+  })
+}
+
+fn submitted(drawn: DrawnSection) -> AgreedSection {
+  shape = Shape { measures: drawn.agreed.size, beats: drawn.beats, beat_unit: drawn.beat_unit }
+  var section = Section(shape)
+  for version in drawn.versions {
+    tuning = tuned(version[0].guitar.tuning)
+    notes = version
+      .flat_map(sent => copy sent.notes)
+      .sorted_by(note => note.heard)
+      .map(
+        note => note_in(
+          tuning,
+          note.string,
+          note.fret,
+          note.heard.start,
+          note.heard.end - note.heard.start,
+        )
+      )
+    section.submit(version[0].player, Passage(tuning, shape.ticks(), notes))
+  }
+
+  agreed(section)
+}
+
+test "no other candidates move the hand less over a joined song" (seed: u32) {
+  var rng = random.new(seed)
+  for _ in 0..5 {
+    drawn = draw_song(edit rng)
+    song = AgreedSong {
+      sections: drawn.sections.map(section => submitted(section)),
+      order: drawn.order.map(index => Size(index)),
+    }
+
+    joined = song.join() catch _ { continue }  // whole_songs.tests checks which songs are refused.
+    candidates = List.filled_by(song.sections.size, i => {
+      arrangements(song.sections[i], joined.tuning).map(each => bars_of(each, drawn.sections[i]))
+    })
+
+    least = combinations(candidates).map(picks => movement(drawn.order.map(i => picks[i]))).min()
+    played = List.filled_by(
+      drawn.order.size,
+      at => bars_of(joined.played[at].arrangement, drawn.sections[drawn.order[at]]),
+    )
+    expect movement(played) == least
+  }
+}
+
+// The movement over all of a section's bar lines, at the frets that each player wrote.
+fn written_movement(takes: [Take]) -> Int {
+  movement(takes.map(sent => [
+    Bar { player: sent.player, frets: sent.notes.map(note => (note.heard.start, note.fret)) },
+  ]))
+}
+
+test "each agreeing player's version is a candidate, with its gaps filled from nearest to hand" (
+  seed: u32,
+) {
+  var rng = random.new(seed)
+  for drawn in draw_song(edit rng).sections {
+    guitar = pick(edit rng, guitars)
+    if not guitar.can_play(drawn.agreed.flat_map(takes => heard_by_either(takes))) { continue }
+
+    found = arrangements(submitted(drawn), tuned(guitar.tuning)).map(each => copy each.players)
+    leads = Set.of(drawn.agreed.flat_map(takes => takes.map(sent => sent.player)))
+    expect found.size == leads.size
+
+    for lead in leads {
+      versions = combinations(drawn.agreed.map(takes => {
+        own = takes.filter(sent => sent.player == lead)
+        if own.is_empty() { copy takes[..] } else { own }
+      }))
+
+      least = versions.map(takes => written_movement(takes)).min()
+      expect versions.any(
+        takes => written_movement(takes) == least and found.has(takes.map(sent => sent.player))
+      )
+    }
+  }
+}
