@@ -7,6 +7,7 @@ import ./drawn_songs {
   heard_by_either, pick, players,
 }
 import ./scenes { outlined_song, sign_up, with_server }
+import ./staff_reader { chords_of, read_staves }
 
 data Note { tick: Int, length: Int, pitch: Text, string: Int, fret: Int }
 data Measure { number: Int, notes: List<Note> }
@@ -30,6 +31,26 @@ test "a song is served with the notes that were agreed, and credits those who se
       guitar = pick(edit rng, guitars)
       query = "?tuning={guitar.tuning.percent_encode()}"
       check_reply(reader.get(path + query), song, [guitar].filter(each => song.fits(each)))
+    }
+  })
+}
+
+test "the text has the same strings, frets and credits as the JSON, in the same order" (seed: u32)
+    with scenarios {
+  set_time_limit(120s)
+  with_server(() => {
+    var rng = random.new(seed)
+    clients = Map.of(players, name => (name, sign_up(name)))
+    path = "{send(draw_song(edit rng), clients)}/tablature"
+    reader = clients.get("ann") else panic("Ann didn't sign up")
+    for query in [Text("")] + guitars.map(guitar => "?tuning={guitar.tuning.percent_encode()}") {
+      (as_json, as_text) = (reader.get(path + query), reader.get("{path}.txt{query}"))
+      expect as_text.status() == as_json.status()
+      if as_json.status() == 200 {
+        check_text(as_text.body, json.decode<Tablature>(as_json.body))
+      } else {
+        expect as_text.body == as_json.body
+      }
     }
   })
 }
@@ -157,4 +178,25 @@ fn check_credits(credits: Credits, song: DrawnSong) {
   expect shares.map(share => (share.section, share.player, share.agreed_measures)).sorted()
     == earned.sorted()
   expect shares.all(share => share.picked_measures.all(number => share.agreed_measures.has(number)))
+}
+
+fn check_text(page: Str, tab: Tablature) {
+  (music, thanks) = page.cut_text("Requested by admin\nOutlined by admin\n")
+  blocks = music.split('[').list()
+  expect blocks[0] == "Greensleeves - Traditional\nTuning: {tab.tuning}\n\n"
+  expect blocks.size == 1 + tab.sections.size
+  for at, section in tab.sections {
+    staves = blocks[at + 1].strip_prefix("{section.name}] {section.beats}/{section.beat_unit}\n")
+      else panic("a section has the wrong heading")
+    expect read_staves(staves, tab.tuning) == section.measures.map(
+      measure => chords_of(measure.notes.map(note => (note.tick, note.string, note.fret)))
+    )
+  }
+
+  var lines = ""
+  for section, shares in tab.credits.transcribers.group_by(share => share.section) {
+    lines.add("[{section}] transcribed by {shares.map(share => share.player).join(", ")}\n")
+  }
+
+  expect thanks == lines
 }
