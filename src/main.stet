@@ -17,6 +17,7 @@ import server/members
 import server/saved_state
 import ./accounts
 import ./editors
+import ./privacy
 import ./queue
 import ./songs
 import ./state { admin_role, database, editor_role }

@@ -21,7 +21,7 @@ pub fn add_routes(edit router: http.Router<Text>) {
   router.write("DELETE /songs/:id/sections/:name/claim", release_section)
 }
 
-data Task is Json { song: Text, title: Text, artist: Text, section: SectionProgress }
+pub data Task is Json { song: Text, title: Text, artist: Text, section: SectionProgress }
 
 fn task_for(state: State, key: SectionKey, section: Section) -> Task {
   song = state.songs.get(key.0) else panic("a section has outlived its song")
@@ -45,36 +45,28 @@ fn list_queue(caller: SignedIn<Text>, request: Request, wanted: PageWanted) -> T
   })
 }
 
-data DisputedReading is Json { measure: Int, tuning: Tuning, notes: List<ShownNote> }
+pub data DisputedReading is Json { measure: Int, tuning: Tuning, notes: List<ShownNote> }
 
-// Whoever settles a dispute sees what the others heard, but not who they are.
-fn disputed_readings(section: Section) -> List<DisputedReading> {
-  if section.stage() != :disputed { return [] }
-
-  var shown = List<DisputedReading>()
-  for index, measure in section.measures {
-    :open(readings) = measure else continue
-    for reading in readings {
-      notes = show_notes(reading.notes, section.shape)
-      shown.push(DisputedReading { measure: index + 1, tuning: copy reading.tuning, notes })
-    }
-  }
-
-  shown
+fn show_dispute(section: Section) -> List<DisputedReading> {
+  section.disputed_readings().map(reading => DisputedReading {
+    measure: reading.measure,
+    tuning: reading.tuning,
+    notes: show_notes(reading.notes, section.shape),
+  })
 }
 
-data Assignment is Json {
+pub data Assignment is Json {
   task: format.Flat<Task>,
   expires: Moment,
   disputed: List<DisputedReading>,
 }
 
-fn assignment(state: State, key: SectionKey, expires: Moment) -> Assignment {
+pub fn assignment(state: State, key: SectionKey, expires: Moment) -> Assignment {
   section = state.sections.get(key) else panic("a claim has outlived its section")
   Assignment {
     task: format.Flat { value: task_for(state, key, section) },
     expires,
-    disputed: disputed_readings(section),
+    disputed: show_dispute(section),
   }
 }
 

@@ -2,6 +2,7 @@
 import server/store
 import ./agreement { Agreement, Measure, Reading, sound_alike }
 import ./passage { Note, Passage, Ticks, ticks_per_quarter }
+import ./tuning { Tuning }
 
 pub const max_measures = 64
 
@@ -33,11 +34,12 @@ pub fn Shape.notes_in(self, index: Int, notes: [Note]) -> List<Note> {
   notes.filter(note => start <= note.sound.start < end)
 }
 
-// `players` has everyone who submitted a version, earliest first.
+// `players` has everyone who submitted a version, earliest first. `measures` is private, so that
+// notes only get out through `agreements` and `disputed_readings`.
 pub type Section {
   pub readonly shape: Shape,
   pub readonly players: List<Text>,
-  pub readonly measures: List<Measure>,
+  measures: List<Measure>,
 }
   claim @measures.size == @shape.measures
   // Every reading is under the name of a player who submitted a version.
@@ -94,6 +96,38 @@ pub fn Section.players_wanted(self) -> Int {
     :transcribing => 2 - @players.size
     :disputed => 1
     :deadlocked | :agreed => 0
+  }
+}
+
+pub data UnsignedReading { measure: Int, tuning: Tuning, notes: List<Note> }
+
+// Whoever settles a dispute sees what the others heard, but not who they are.
+pub fn Section.disputed_readings(self) -> List<UnsignedReading> {
+  if @stage() != :disputed { return [] }
+
+  var found = List<UnsignedReading>()
+  for index, measure in @measures {
+    :open(readings) = measure else continue
+    found.append(readings.map(reading => UnsignedReading {
+      measure: index + 1,
+      tuning: reading.tuning,
+      notes: reading.notes,
+    }))
+  }
+
+  found
+}
+
+// The same notes were sent in the same order, whoever sent them.
+pub spec fn Section.differs_only_in_names(self, other: Section) -> Bool {
+  @shape == other.shape and @players.size == other.players.size and every i in 0..@measures.size {
+    match (@measures[i], other.measures[i]) {
+      (:open(ours), :open(theirs)) => ours.size == theirs.size and every j in 0..ours.size {
+        identical(ours[j].tuning, theirs[j].tuning) and identical(ours[j].notes, theirs[j].notes)
+      }
+      (:agreed(_), :agreed(_)) => true
+      else => false
+    }
   }
 }
 
