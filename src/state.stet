@@ -173,6 +173,23 @@ pub State is saved_state.Stored {
 
     tx.guard_rule("a player can't make or end someone else's claim", own_claims)
 
+    by_newcomer = claims.all_changes(before.claims, ((song, name, player), _, now) => {
+      now is none or sections.get((song, name)) is some(section) and not section.players.has(player)
+    })
+
+    kept_by_newcomer =
+      tx.keeps_rule("a claim goes to a player who's new to its section", by_newcomer)
+    proved require kept_by_newcomer
+
+    in_free_place = claims.all_changes(before.claims, ((song, name, player), _, now) => {
+      if now is none { return true }
+      section = sections.get((song, name)) else return false
+      not before.holds((song, name), player, tx.now)
+        and after.holders((song, name), tx.now).size <= section.players_wanted()
+    })
+
+    tx.guard_rule("a claim takes a free place, and is never extended", in_free_place)
+
     tx.guard_rule(
       "a member has a limited number of requests waiting",
       songs.count_by(it => it.waiting_requester, tx.user_id) <= max_waiting_requests,

@@ -14,8 +14,13 @@ fn verse_by(players: [Str], fret: u8 = 0) -> Section {
   section
 }
 
-// Returns whether the rules allow this edit, when Ann and Bo have sent the verse and Cy holds it.
 fn is_allowed(member: Str, make_edit: fn(edit State)) -> Bool {
+  broken_rule(member, make_edit) is none
+}
+
+// Returns the first rule that this edit breaks, when Ann and Bo have sent the verse and Cy holds
+// it.
+fn broken_rule(member: Str, make_edit: fn(edit State)) -> Text? {
   var before = State {}
   before.songs.put("song", Song { ..request_by("ann"), order: ["verse"] })
   before.sections.put(verse, verse_by(["ann", "bo"]))
@@ -25,7 +30,7 @@ fn is_allowed(member: Str, make_edit: fn(edit State)) -> Bool {
   var after = copy before, tx = saved_state.fake_tx(member, Moment.epoch(), role)
   make_edit(edit after)
   saved_state.run_rules(before, after, edit tx)
-  tx.broken_rule is none
+  tx.broken_rule.map(failure => "{failure.text()}")
 }
 
 test "only an editor changes an outline or restarts a section" {
@@ -83,7 +88,30 @@ test "an agreement can't be changed or dropped" {
 
 test "a player can't make or end someone else's claim" {
   expect not is_allowed("di", state => state.claims.remove(("song", "verse", "cy")))
-  expect not is_allowed("cy", state => state.claims.put(("song", "verse", "di"), Moment.epoch()))
+  expect broken_rule("cy", state => state.claims.put(("song", "verse", "di"), Moment.epoch()))
+    == "a player can't make or end someone else's claim"
+}
+
+// An editor may end Cy's claim, which frees the dispute's one place.
+fn take_over(edit state: State, section: Str, player: Str) {
+  state.claims.remove(("song", "verse", "cy"))
+  state.claims.put(("song", section, player), Moment.epoch() + 2h)
+}
+
+test "a claim goes to a player who's new to its section" {
+  rule = "a claim goes to a player who's new to its section"
+  expect is_allowed("editor", state => take_over(edit state, "verse", "editor"))
+  expect broken_rule("editor", state => take_over(edit state, "solo", "editor")) == rule
+  expect broken_rule("ann", state => state.claims.put(("song", "verse", "ann"), Moment.epoch()))
+    == rule
+}
+
+test "a dispute has one place, and a claim on it can't be extended" {
+  player = each("cy", "di")
+  expect broken_rule(
+    player,
+    state => state.claims.put(("song", "verse", player), Moment.epoch() + 2h),
+  ) == "a claim takes a free place, and is never extended"
 }
 
 test "a member has at most 100 requests waiting" {
