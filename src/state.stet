@@ -81,6 +81,12 @@ pub fn State.status_of(self, song: Str) -> SongStatus {
   if @sections.count_by(it => it.unfinished_song, song) > 0 { :transcribing } else { :complete }
 }
 
+fn State.has_outlined_sections(self, id: Str) -> Bool {
+  song = @songs.get(id) else return @sections.count_under(id) == 0
+  names = Set.of(song.order)
+  @sections.count_under(id) == names.size and names.all(name => @sections.has((id, name)))
+}
+
 // Refuses if that would throw away someone's work.
 pub fn State.remove_section(edit self, key: SectionKey) {
   if not error.found(@sections.get(key)).players.is_empty() {
@@ -145,6 +151,14 @@ pub State is saved_state.Stored {
       is_editor or (own_requests and same_shapes),
     )
     proved require kept_outlines
+
+    // Otherwise a repeat could have no section to play, or agreed work could drop out of its song.
+    follows_outline = songs.all_changes(before.songs, (id, _, _) => after.has_outlined_sections(id))
+      and sections.all_changes(before.sections, ((id, name), _, now) => {
+        (now is not none) == (songs.get(id) is some(song) and song.order.has(name))
+      })
+
+    tx.guard_rule("a song has just the sections that its outline plays", follows_outline)
 
     // A section with no players has no readings either, by the claims on its type.
     by_holder = sections.all_changes(before.sections, (key, was, now) => {

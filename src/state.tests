@@ -24,6 +24,8 @@ fn broken_rule(member: Str, make_edit: fn(edit State)) -> Text? {
   var before = State {}
   before.songs.put("song", Song { ..request_by("ann"), order: ["verse"] })
   before.sections.put(verse, verse_by(["ann", "bo"]))
+  before.songs.put("untouched", Song { ..request_by("ann"), order: ["verse"] })
+  before.sections.put(("untouched", "verse"), verse_by([]))
   before.claims.put(("song", "verse", "cy"), Moment.epoch() + 1h)
 
   role = if member == "editor" { editor_role } else { player_role }
@@ -33,13 +35,36 @@ fn broken_rule(member: Str, make_edit: fn(edit State)) -> Text? {
   tx.broken_rule.map(failure => "{failure.text()}")
 }
 
+fn set_order(edit state: State, order: List<Text>) {
+  state.songs.put("song", Song { ..request_by("ann"), order })
+}
+
+fn add_solo(edit state: State, solo: Section) {
+  set_order(edit state, ["verse", "solo"])
+  state.sections.put(("song", "solo"), solo)
+}
+
 test "only an editor changes an outline or restarts a section" {
   member = each("ann", "editor")
   may = member == "editor"
-  expect is_allowed(member, state => state.songs.remove("song")) == may
+  expect is_allowed(member, state => set_order(edit state, ["verse", "verse"])) == may
+  expect is_allowed(member, state => {
+    state.songs.remove("untouched")
+    state.sections.remove(("untouched", "verse"))
+  }) == may
+
   expect is_allowed(member, state => state.songs.put("new", request_by("bo"))) == may
-  expect is_allowed(member, state => state.sections.put(("song", "solo"), verse_by([]))) == may
+  expect is_allowed(member, state => add_solo(edit state, verse_by([]))) == may
   expect is_allowed(member, state => state.sections.put(verse, verse_by([]))) == may
+}
+
+test "a song has just the sections that its outline plays" {
+  rule = "a song has just the sections that its outline plays"
+  expect broken_rule("editor", state => state.songs.remove("song")) == rule
+  expect broken_rule("editor", state => set_order(edit state, ["solo"])) == rule
+  expect broken_rule("editor", state => set_order(edit state, ["verse", "solo"])) == rule
+  expect broken_rule("editor", state => state.sections.put(("song", "solo"), verse_by([]))) == rule
+  expect broken_rule("editor", state => state.sections.remove(("untouched", "verse"))) == rule
 }
 
 test "a version comes from the player who holds the claim" {
@@ -78,12 +103,15 @@ test "a holder can't change a reading without sending a version" {
 }
 
 test "a new section has no versions" {
-  expect not is_allowed("editor", state => state.sections.put(("song", "solo"), verse_by(["bo"])))
+  expect not is_allowed("editor", state => add_solo(edit state, verse_by(["bo"])))
 }
 
 test "an agreement can't be changed or dropped" {
   expect not is_allowed("cy", state => state.sections.put(verse, verse_by(["ann", "bo", "cy"], 5)))
-  expect not is_allowed("editor", state => state.sections.remove(verse))
+  expect broken_rule("editor", state => {
+    state.songs.remove("song")
+    state.sections.remove(verse)
+  }) == "only an editor's restart undoes an agreement"
 }
 
 test "a player can't make or end someone else's claim" {

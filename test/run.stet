@@ -40,6 +40,11 @@ fn sign_in(path: Url, name: Str) -> web.Client {
   api
 }
 
+fn put_outline(editor: web.Client, id: Str, sections: List<Section>) {
+  outline = json.encode(Outline { sections, order: sections.map(section => section.name) })
+  _ = editor.request("/songs/{id}/outline", web.Request { method: "PUT", body: :json(outline) })
+}
+
 // Starts the server, and waits until it says that it's ready.
 fn start() -> exec.Child {
   program = settings.program("PROGRAM") else panic("PROGRAM isn't set")
@@ -63,11 +68,14 @@ fn main() {
   admin = sign_in("/login", "admin")
   id = admin.post_json<Song>("/songs", `{"title":"Marathon","artist":"Traditional"}`).id
 
+  // The outline with the most sections gets through the store's rules in time.
+  bars = List.filled_by(1_000, i => Section { name: "bar-{i}", measures: 1 })
+  put_outline(admin, id, bars)
+
   // These come to 1,000 measures.
   sections =
     List.filled_by(16, i => Section { name: "part-{i}", measures: min(64, 1_000 - 64 * i) })
-  outline = json.encode(Outline { sections, order: sections.map(section => section.name) })
-  _ = admin.request("/songs/{id}/outline", web.Request { method: "PUT", body: :json(outline) })
+  put_outline(admin, id, sections)
 
   for (name, sixth_string, drop) in [("ann", "E2", 0), ("bo", "D2", 2)] {
     player = sign_in("/join", name)
