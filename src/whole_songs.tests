@@ -30,7 +30,9 @@ test "a song is served with the notes that were agreed, and credits those who se
 
       guitar = pick(edit rng, guitars)
       query = "?tuning={guitar.tuning.percent_encode()}"
-      check_reply(reader.get(path + query), song, [guitar].filter(each => song.fits(each)))
+      reply = reader.get(path + query)
+      check_reply(reply, song, [guitar].filter(each => song.fits(each)))
+      if not song.fits(guitar) { check_obstacle(reply.text_at("message"), song, guitar) }
     }
   })
 }
@@ -104,6 +106,23 @@ fn check_reply(reply: Reply, song: DrawnSong, allowed: [Guitar]) {
 
   check_strings(tab)
   check_credits(tab.credits, song)
+}
+
+// The guitar can't get through the measure that's named, which is in its section's first playing.
+fn check_obstacle(message: Str, song: DrawnSong, guitar: Guitar) {
+  var number = message.words().get(1)?.to_int() else panic("no measure is named")
+  for at, index in song.order {
+    agreed = song.sections[index].agreed
+    if number <= agreed.size {
+      expect song.order.find(index) == at
+      expect not guitar.can_play(agreed[..number].flat_map(takes => heard_by_both(takes)))
+      return
+    }
+
+    number -= agreed.size
+  }
+
+  panic("the song has no such measure")
 }
 
 const note_names = ["C", "C#", "D", "D#", "E", "F", "F#", "G", "G#", "A", "A#", "B"]
