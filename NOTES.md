@@ -6,6 +6,8 @@
 - May a note ring from one section into the next? Not today, since what follows a section can differ
   at each repeat. It may ring over the bar lines inside its section.
 - Is one person with two accounts a concern? Anyone may join, and an account counts as a player.
+- Should a gap in a player's version be filled with the neighboring sections in mind? It isn't today,
+  so another mix of the agreed readings may move the hand less than any candidate does.
 
 ## Rules that must always hold
 1. Versions with the same pitches and timing agree, whatever their fingering or tuning, and no others do.

@@ -66,23 +66,46 @@ measure, and a measure's `number` counts from 1 in its section.
 
 - Two players' readings of a measure agree exactly when they have the same pitches, starts and ends,
   whatever their strings, frets and tunings. An agreement is always between two different players.
-- No route saves a version unless its player holds a claim and is new to that section, undoes an
-  agreement except by an editor's restart, or lets anyone but an editor change an outline.
-- A joined song plays its sections in the given order, in one tuning, the same way at every repeat.
-  Each section sounds every agreed note at its agreed pitch and time, and no other.
+- A version's notes keep the times, strings and frets that were sent, and none is lost or added. Each
+  open measure takes those that start in it, and is agreed exactly when they match an earlier reading.
+- No route saves a version unless its player holds a claim and is new to that section. The version
+  adds one reading to each open measure, under that player's name, and alters nobody else's.
+- No route gives a claim to a player who has transcribed that section, undoes an agreement except by
+  an editor's restart, or lets anyone but an editor change an outline.
+- If a song is joined, it plays its saved sections in the saved order, in one tuning, the same way at
+  every repeat. Each sounds every agreed note at its agreed pitch and time, and no other. The JSON's
+  measures for a section have just its notes, each in the measure that it starts in.
+- A section's credits list each player with just the measures that they agreed on.
+- A section's progress, the reason that a claim on it is refused, and what its holder is shown don't
+  depend on its first version's notes while that's the only one, or on which other players sent its
+  versions. The section gives out no notes at all until it has two versions.
+
+These proofs are about one step each, except for the two that begin "No route". That the routes pass
+each step's answer to the next is only tested. They take the pitch of a string and a fret, and a
+pitch's name, as given. They don't say that a join succeeds, or how many strings a doubled pitch gets.
+The last says nothing of timing. All assume that Stet's store works as it says.
 
 ## What's checked as it runs
 
 The search for a fingering isn't proved. Every submitted version and every joined section goes
 through a proved check that no string has two notes at once, that each string and fret sounds its
-pitch, and that nothing rings into the next section. Every saved change is checked for a player
-making or ending someone else's claim.
+pitch, and that nothing rings into the next section.
+
+Every saved change is checked too. A player can't make or end someone else's claim, a claim takes a
+free place and is never extended, a song has just the sections that its outline plays, and a member
+has at most 100 requests waiting.
 
 ## What's only tested
 
-- That a fingering is found whenever one exists, and that the options picked move the hand least.
-  Both are compared with trying every possibility, on small inputs.
-- Working out pitches and times from a request, cutting a version into measures, loading a song's
-  sections to be joined, and writing the result as JSON or text.
-- The queue, the number of players on a section, the choice of tuning, the credits and the roles.
+- Whole songs, which are drawn with mixed tunings, disputes, repeats, doubled pitches and notes that
+  ring over bar lines, and sent to the server. The notes, tuning and credits that it serves are
+  compared with what was sent, and it may refuse a tuning only if no fingering exists. These songs
+  have up to 4 sections of 4 measures.
+- That the candidates picked move the hand least. That's measured on the notes of such songs, against
+  every other choice of candidates. So is the filling of gaps in a player's version.
+- That the text has the JSON's strings, frets and credits, in the same order, by reading it back.
+- That no route gives away a first version or a dispute's authors. Each is called in two worlds that
+  differ in that secret. Only a second version that's accepted may tell whether it matches the first.
+- Claims, their expiry and the queue, against a plain model of one section. The queue's order, the
+  roles, and the pitches of strings and their names have fixed cases.
 - Races and crashes, in simulation, and the largest song, on the built server.

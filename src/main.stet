@@ -3,9 +3,14 @@
 // What must never happen, and what stops it:
 // - Versions that sound alike are disputed, or others agree. The claims in agreement.stet.
 // - A player confirms their own work. The claims on `Agreement`, and `State.rules`.
-// - An agreement is lost, or someone outlines or submits who may not. `State.rules`.
+// - A version's notes are saved wrongly. The claims on `to_passage` and `Section.submit`.
+// - A reading is forged or replaced. The claims on `Section`, and `State.rules`.
+// - An agreement is lost, or someone outlines, claims or submits who may not. `State.rules`.
 // - A string has two notes at once. The claims on `Passage`.
-// - The joined song misses a repeat or changes a note. The claims in joining.stet.
+// - The joined song misses a repeat or changes a note. The claims in joining.stet and
+//   tablature.stet.
+// - The credits leave someone out, or thank the wrong player. The claims in credits.stet.
+// - A player learns a first version's notes, or a dispute's authors. privacy.stet and its tests.
 
 import cores
 import settings
