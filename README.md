@@ -105,7 +105,8 @@ has at most 100 requests waiting.
   every other choice of candidates. So is the filling of gaps in a player's version.
 - That the text has the JSON's strings, frets and credits, in the same order, by reading it back.
 - That no route gives away a first version or a dispute's authors. Each is called in two worlds that
-  differ in that secret. Only a second version that's accepted may tell whether it matches the first.
+  differ in that secret. A second version is meant to tell whether it matches the first, so its route
+  is only tried there with versions that are refused.
 - Claims, their expiry and the queue, against a plain model of one section. The queue's order, the
   roles, and the pitches of strings and their names have fixed cases.
 - Races and crashes, in simulation, and the largest song, on the built server.

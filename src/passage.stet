@@ -58,6 +58,7 @@ pub fn Passage.new(tuning: Tuning, length: Ticks, take notes: List<Note>) -> Pas
 
   var free_at = List.filled(tuning.string_count(), 0)
   for at, note in notes {
+    // Each string is free from the end of its last note, and no later.
     invariant every i in 0..at {
       notes[i].string <= free_at.size and notes[i].sound.end <= free_at[notes[i].string - 1]
     }

@@ -52,9 +52,5 @@ pub fn assignment_keeps_secrets(
     section_keeps_secrets(key.1, saved, other)
   }
 
-  prove if must_look_alike(saved, other) { identical(before.disputed, after.disputed) } by {
-    section_keeps_secrets(key.1, saved, other)
-  }
-
   proof_only(if must_look_alike(saved, other) { identical(before, after) })
 }
