@@ -29,6 +29,18 @@ test "a note that rings into another player's measure doesn't share a string wit
   }
 }
 
+test "a note that rings into another player's measure stays within reach of it" {
+  (low_f, high_g) = (fretted(6, 1, 0, 3840), fretted(4, 17, 1920))
+  var section = Section(Shape { measures: 2 })
+  section.submit("ann", Passage(standard(), 3840, [low_f, fretted(1, 1, 1920)]))
+  section.submit("bo", Passage(standard(), 3840, [low_f, fretted(1, 2, 1920)]))
+  for player in ["cy", "di"] { section.submit(player, Passage(standard(), 3840, [high_g])) }
+
+  for arrangement in arrangements(agreed(section), standard()) {
+    expect frets(arrangement) == [1, 3]
+  }
+}
+
 test "a section that doesn't fit the tuning names its measure" {
   var section = Section(Shape { measures: 2 })
   for player in ["ann", "bo"] {
