@@ -41,7 +41,8 @@
 - The candidates picked have the least movement over the whole song. For an outline so tangled that
   over 1,024 partial choices matter at once, only the best 1,024 are followed.
 - A refingered note stays near its written fret. Notes that sound together are kept within 3 frets,
-  or their written stretch if that's wider. Failing that it's 5, and then any stretch at all.
+  or the stretch that one player wrote for them if that's wider. Failing that it's 5, and then any
+  stretch at all.
 - A join that takes over 10 seconds gets 504. Only contrived tunings have been seen to.
 - Only players with an agreed measure are credited. One who leaves is "a former member", and their
   work stays.

@@ -1,6 +1,6 @@
 // Ways to play one agreed section in the joined song's tuning.
 import ./agreement { Agreement, Reading }
-import ./fingering { Unplayable, refinger }
+import ./fingering { Unplayable, Written, refinger }
 import ./movement { HandPath, least_movement, path_of_measure, shift }
 import ./passage { Note, Passage }
 import ./section { Shape }
@@ -84,7 +84,12 @@ fn arrange(section: AgreedSection, lead: Str, tuning: Tuning) -> Arrangement {
   claim if succeeds { result.plays(section, tuning) }
 
   readings = version_of(lead, section.measures)
-  passage = refinger(readings.flat_map(reading => reading.notes), tuning, section.shape.ticks())
+  written = readings.flat_map(reading => reading.notes.map(note => Written {
+    note,
+    player: reading.player,
+  }))
+
+  passage = refinger(written, tuning, section.shape.ticks())
   players = readings.map(reading => reading.player)
   Arrangement { passage, players, path: hand_path(passage, section.shape, players) }
 }

@@ -1,6 +1,7 @@
 import ./samples { drop_d, fretted, note_in, standard, tuned }
 
-fn places(written: [Note], tuning: Tuning) -> List<(Int, Int)> {
+fn places(notes: [Note], tuning: Tuning) -> List<(Int, Int)> {
+  written = notes.map(note => Written { note, player: "ann" })
   refinger(written, tuning, 1920).notes.map(note => (Int(note.string), Int(note.fret)))
 }
 
