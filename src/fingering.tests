@@ -26,6 +26,17 @@ test "a chord is kept within one hand where that's possible" {
   expect places([note_in(from, 6, 5), note_in(from, 5, 5)], standard()) == [(6, 2), (4, 2)]
 }
 
+test "a chord that needs a wide stretch doesn't widen the one before it" {
+  from = tuned("D2 A2 D3 G3 A3 D4")
+  drone = note_in(from, 1, 2, 0, 1920)
+  easy = [(6, 7), (4, 0), (3, 0), (2, 0)].map(((string, fret)) => note_in(from, string, fret))
+  hard = [(6, 5), (4, 5), (3, 0), (2, 0)].map(((string, fret)) => note_in(from, string, fret, 960))
+
+  alone = places(easy + [drone], standard())
+  expect alone == [(6, 5), (5, 5), (3, 0), (4, 7), (1, 0)]
+  expect places(easy + [drone] + hard, standard())[..5] == alone
+}
+
 test "a pitch that's too low is refused, and not moved up an octave" {
   low_d = note_in(drop_d(), 6, 0, 240)
   expect places([fretted(1, 0), low_d], standard()) fails Unplayable {
