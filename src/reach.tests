@@ -97,7 +97,12 @@ fn frets_beyond(reach: Int, frets: [Int], written: [Fingered], players: [Text]) 
   total
 }
 
-test "a section that can be played within the hand's reach is" (seed: u32) {
+// Any fret beyond a reach of 5 counts for more than all those beyond 3.
+fn overreach(frets: [Int], written: [Fingered], players: [Text]) -> (Int, Int) {
+  (frets_beyond(5, frets, written, players), frets_beyond(3, frets, written, players))
+}
+
+test "no other fingering of a section stretches the hand less" (seed: u32) {
   var rng = random.new(seed)
   for _ in 0..20 {
     (bars, guitar) = (draw_bars(edit rng), pick(edit rng, guitars))
@@ -109,11 +114,8 @@ test "a section that can be played within the hand's reach is" (seed: u32) {
     section = AgreedSection { name: "verse", shape: Shape { measures: 2 }, measures }
     for found in arrangements(section, tuned(guitar.tuning)) {
       frets = found.passage.notes.map(note => Int(note.fret))
-      for reach in [3, 5] {
-        if ways.any(way => frets_beyond(reach, way, written, found.players) == 0) {
-          expect frets_beyond(reach, frets, written, found.players) == 0
-        }
-      }
+      least = ways.map(way => overreach(way, written, found.players)).min()
+      expect overreach(frets, written, found.players) == least
     }
   }
 }
