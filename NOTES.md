@@ -42,8 +42,10 @@
   over 1,024 partial choices matter at once, only the best 1,024 are followed.
 - A refingered note stays near its written fret. Notes that sound together are kept within 3 frets,
   or the stretch that one player wrote for them if that's wider. Failing that it's 5, and then any
-  stretch at all.
-- A join that takes over 10 seconds gets 504. Only contrived tunings have been seen to.
+  stretch at all, with as few frets too many as can be found. Where notes that ring together have
+  over 64 fingerings, only the 64 with the least stretch are followed, unless those all fail.
+- A join that takes over 10 seconds gets 504. That takes a contrived tuning, or a song near the size
+  limit whose notes all ring into each other and have to be refingered.
 - Only players with an agreed measure are credited. One who leaves is "a former member", and their
   work stays.
 - A song has at most 1,000 measures with its repeats, a section 64, and a measure 192 notes. A

@@ -103,6 +103,7 @@ has at most 100 requests waiting.
   have up to 4 sections of 4 measures.
 - That the candidates picked move the hand least. That's measured on the notes of such songs, against
   every other choice of candidates. So is the filling of gaps in a player's version.
+- That no fingering stretches the hand less, against every other fingering of up to 8 notes.
 - That the text has the JSON's strings, frets and credits, in the same order, by reading it back.
 - That no route gives away a first version or a dispute's authors. Each is called in two worlds that
   differ in that secret. A second version is meant to tell whether it matches the first, so its route

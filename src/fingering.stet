@@ -1,9 +1,10 @@
 // Fits notes from any players' tunings onto one guitar.
 import ./passage { Note, Passage, Ticks }
-import ./tuning { Fret, StringNumber, Tuning, max_fret }
+import ./tuning { Fret, StringNumber, Tuning, max_fret, max_strings }
 
-// How many frets apart two notes that sound together may be. The first that works is used.
-const reaches = [3, 5, max_fret]
+// How many frets apart two notes that sound together can be, with ease and with an effort.
+const easy_reach = 3
+const full_reach = 5
 
 // No fingering gets past this note, since it's out of range or has no string left.
 pub data Unplayable { note: Note }
@@ -11,8 +12,8 @@ pub data Unplayable { note: Note }
 // A note as this player wrote it.
 pub data Written { note: Note, player: Str }
 
-// Keeps each note as near as it can to the fret where it was written. The notes have to be in order
-// of their starts, and end within `length`.
+// Stretches the hand as little as it can, and then keeps each note near the fret where it was
+// written. The notes have to be in order of their starts, and end within `length`.
 pub fn refinger(written: [Written], tuning: Tuning, length: Ticks) -> Passage {
   claim if succeeds { result.tuning == tuning and result.length == length }
   claim if succeeds {
@@ -43,76 +44,134 @@ fn choose_strings(written: [Written], tuning: Tuning) -> List<StringNumber> {
   strings
 }
 
+// A search allows no stretch beyond `reach`, and follows just the best `max_ways` at each note.
+data Limits { reach: Int, max_ways: Int = Int.max_value() }
+
+// The first that works is used. Each reach is tried quickly, and then in full, so that a wider one
+// is only used if it has to be. Within the easy reach nothing is strained, so any way is as good.
+const attempts = [
+  Limits { reach: easy_reach, max_ways: 2 },
+  Limits { reach: easy_reach },
+  Limits { reach: full_reach, max_ways: 64 },
+  Limits { reach: full_reach },
+  Limits { reach: max_fret, max_ways: 64 },
+]
+
 fn choose_for_phrase(phrase: [Written], tuning: Tuning) -> List<StringNumber> {
   // The search would only find this out by trying every fingering of the notes before it.
-  for written in phrase {
-    if moves(written, 0, [], tuning, max_fret).is_empty() { fail Unplayable { note: written.note } }
+  for each in phrase {
+    if places_for(each.note, tuning).is_empty() { fail Unplayable { note: each.note } }
   }
 
-  for reach in reaches {
-    return search(phrase, tuning, reach) catch unplayable {
-      if reach == max_fret { fail unplayable }
-      continue
-    }
+  for limits in attempts {
+    return search(phrase, tuning, limits) catch _ { continue }
   }
 
-  panic("the last reach is the whole neck")
+  search(phrase, tuning, Limits { reach: max_fret })
 }
 
-data Placement { written: Written, string: StringNumber, fret: Fret }
+// The numbers here and in `Step` are small because a search can hold millions of them.
+data Place { string: u8 = 0, fret: u8 = 0 }
 
-// A way to play the note at this index, while these earlier ones still ring.
-data Move { at: Size, placement: Placement, ringing: List<Placement> }
-
-// A depth-first search that tries the nearest places first. It finds a fingering if there is one.
-fn search(phrase: [Written], tuning: Tuning, reach: Int) -> List<StringNumber> {
-  var pending = moves(phrase[0], 0, [], tuning, reach)
-  var strings = List<StringNumber>(), seen = Set<(Int, List<StringNumber>)>(), furthest = 0
-  while pending.pop() is some(move) {
-    strings.truncate(move.at)
-    strings.push(move.placement.string)
-    next = phrase.get(strings.size) else return strings
-    furthest = max(furthest, strings.size)
-
-    // What can follow depends only on which strings the ringing notes are on.
-    ringing = (move.ringing + [move.placement]).filter(
-      held => held.written.note.sound.end > next.note.sound.start
-    )
-    if seen.add((strings.size, ringing.map(held => held.string))) {
-      pending.append(moves(next, strings.size, ringing, tuning, reach))
-    }
-  }
-
-  fail Unplayable { note: phrase[furthest].note }
-}
-
-// Returns the ways to play a note, with the best last.
-fn moves(
-  written: Written,
-  at: Size,
-  ringing: [Placement],
-  tuning: Tuning,
-  reach: Int,
-) -> List<Move> {
-  note = written.note
-  var found = List<Move>()
-  for string in 1..=tuning.string_count() {
+// Returns the places that sound this note, with the nearest to how it was written first.
+fn places_for(note: Note, tuning: Tuning) -> List<Place> {
+  var found = List<Place>()
+  for string in reverse 1..=tuning.string_count() {
     fret = tuning.fret_for(string, note.sound.pitch) else continue
-    placement = Placement { written, string, fret }
-    if ringing.all(held => can_hold_both(held, placement, reach)) {
-      found.push(Move { at, placement, ringing: copy ringing })
-    }
+    found.push(Place { string: u8(string), fret: u8(fret) })
   }
 
-  found.sort_by(
-    move => (-(move.placement.fret - note.fret).abs(), move.placement.string == note.string)
-  )
+  found.sort_by(place => ((Int(place.fret) - note.fret).abs(), place.string != note.string))
   found
 }
 
-fn can_hold_both(a: Placement, b: Placement, reach: Int) -> Bool {
-  a.string != b.string
-    and stretch(a.fret, b.fret) <= max(reach, written_stretch(a.written, b.written))
+// The frets by which pairs of notes are too far apart. Any beyond the full reach outweigh the rest.
+data Strain { beyond_full: Int = 0, beyond_easy: Int = 0 }
+Strain is Ordered
+
+// The places of the notes that are ringing, in the order that they started. The rest are blank.
+type Grip = [Place; max_strings]
+const no_grip: Grip = [Place {}; max_strings]
+
+// A note's string, and which of the ways before it this one continues. Eight strings have at most
+// 8! = 40,320 grips.
+data Step { string: u8 = 0, previous: u16 = 0 }
+
+// A way to play a phrase as far as some note.
+data Way { grip: Grip = no_grip, strain: Strain = Strain {}, step: Step = Step {} }
+
+// Finds the fingering with the least strain, a note at a time.
+fn search(phrase: [Written], tuning: Tuning, limits: Limits) -> List<StringNumber> {
+  var ways: List<Way> = [Way {}], ringing = List<Written>(), steps = List<List<Step>>()
+  for at, written in phrase {
+    written_stretches = ringing.map(held => written_stretch(held, written))
+    next_start = phrase.get(at + 1)?.note.sound.start else Int.max_value()
+    ringing.push(written)
+    rings_on = ringing.map(held => held.note.sound.end > next_start)
+    ringing.retain(held => held.note.sound.end > next_start)
+
+    var longer = List<Way>()
+    places = places_for(written.note, tuning)
+    for previous, way in ways {
+      for place in places {
+        strain = way.strain_with(place, written_stretches, limits.reach) else continue
+        step = Step { string: place.string, previous: u16(previous) }
+        longer.push(Way { grip: next_grip(way.grip, place, rings_on), strain, step })
+      }
+    }
+
+    if longer.is_empty() { fail Unplayable { note: written.note } }
+    ways = best_ways(longer, limits.max_ways)
+    steps.push(ways.map(way => way.step))
+  }
+
+  trace_back(steps)
+}
+
+// What can follow depends only on the grip, so just the best way to each is kept. The sort is
+// stable, so a tie goes to the way whose earlier notes are nearer to how they were written.
+fn best_ways(take ways: List<Way>, max_ways: Int) -> List<Way> {
+  ways.sort_by(way => way.strain)
+  var seen = Set<Grip>()
+  ways.retain(way => seen.size < max_ways and seen.add(way.grip))
+  ways
+}
+
+// Returns none if the string is in use, or the place is out of reach. There's a written stretch for
+// each ringing note.
+fn Way.strain_with(self, place: Place, written_stretches: [Int], reach: Int) -> Strain? {
+  var strain = @strain
+  for i, written in written_stretches {
+    frets = stretch(@grip[i].fret, place.fret)
+    if @grip[i].string == place.string or frets > max(reach, written) { return none }
+    strain.beyond_full += max(frets - max(full_reach, written), 0)
+    strain.beyond_easy += max(frets - max(easy_reach, written), 0)
+  }
+
+  strain
+}
+
+// `rings_on` has an entry for each note in the grip, and then one for the new note.
+fn next_grip(grip: Grip, place: Place, rings_on: [Bool]) -> Grip {
+  var next = no_grip, count = 0
+  for i, is_kept in rings_on {
+    if not is_kept { continue }
+    next[count] = if i == rings_on.size - 1 { place } else { grip[i] }
+    count += 1
+  }
+
+  next
+}
+
+// Nothing rings after a phrase's last note, so there's just one way to its end.
+fn trace_back(steps: [List<Step>]) -> List<StringNumber> {
+  var strings = List<StringNumber>(), way = 0
+  for choices in reverse steps {
+    strings.push(choices[way].string)
+    way = choices[way].previous
+  }
+
+  strings.reversed()
 }
 
 // A stretch that one player wrote is taken to be playable. Where a note rings into another

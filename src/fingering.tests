@@ -37,6 +37,14 @@ test "a chord that needs a wide stretch doesn't widen the one before it" {
   expect places(easy + [drone] + hard, standard())[..5] == alone
 }
 
+test "a fingering is found even if hundreds of others look better at first" {
+  // The C is nearest to its written fret on the lowest string, which the last note will need.
+  from = tuned("A0 E2 E3 E3 E3")
+  opens = [1, 2, 3].map(string => note_in(from, string, 0, 0, 960))
+  notes = [note_in(from, 4, 20, 0, 960)] + opens + [note_in(from, 5, 20, 480)]
+  expect places(notes, tuned("E2 E3 E3 E3 E3 E3 E3 E3")).map(((_, fret)) => fret) == [8, 0, 0, 0, 1]
+}
+
 test "a pitch that's too low is refused, and not moved up an octave" {
   low_d = note_in(drop_d(), 6, 0, 240)
   expect places([fretted(1, 0), low_d], standard()) fails Unplayable {

@@ -12,8 +12,8 @@ import ./state { database, Song, State }
 import ./tuning { Tuning }
 
 pub fn add_routes(edit router: http.Router<Text>) {
-  // The largest song takes about a second, but a contrived tuning, such as eight strings in unison,
-  // can make the search for a fingering take minutes.
+  // The largest song takes about a second, or several if it's awkward to refinger. But a contrived
+  // tuning, such as eight strings in unison, can make the search for a fingering take minutes.
   router.with(http.Options { time_limit: 10s }, group => {
     group.read("GET /songs/:id/tablature", show_json)
     group.read("GET /songs/:id/tablature.txt", show_text)

@@ -2,7 +2,7 @@
 
 pub const max_fret = 24
 const min_strings = 4
-const max_strings = 8
+pub const max_strings = 8
 
 // A MIDI note number: middle C is 60, and each semitone adds 1.
 pub type Pitch = Int where 0 <= it <= 127
