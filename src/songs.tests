@@ -71,3 +71,12 @@ test "a member can withdraw their own request until it's outlined" with scenario
     expect songs.map(song => ann.delete(song).status()) == [204, 403]
   })
 }
+
+test "a song can have a section for each of its 1,000 measures" with scenarios {
+  with_server(() => {
+    names = List.filled_by(1_000, i => "\"measure-{i}\"")
+    sections = names.map(name => "\{\"name\":{name},\"measures\":1,\"beats\":4,\"beat_unit\":4}")
+    outline = "\{\"sections\":[{sections.join(",")}],\"order\":[{names.join(",")}]}"
+    expect log_in("admin").put("{outlined_song()}/outline", outline).status() == 200
+  })
+}
