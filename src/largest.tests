@@ -1,0 +1,44 @@
+// Sends each route that takes JSON the largest body that the limits in NOTES.md allow, indented.
+import json { Json }
+import server/scenarios
+import ./scenes { log_in, outlined_song, with_server }
+
+data Section { name: Text, measures: Int, beats: Int = 32, beat_unit: Int = 32 }
+data Outline is Json { sections: List<Section>, order: List<Text> }
+data Note { tick: Int, length: Int, string: Int, fret: Int }
+data Measure { number: Int, notes: List<Note> }
+data Version is Json { tuning: Text, measures: List<Measure> }
+
+fn outline_of(sections: List<Section>) -> Text {
+  json.pretty(json.encode(Outline { sections, order: sections.map(section => section.name) }))
+}
+
+test "the longest title and artist are accepted" with scenarios {
+  with_server(() => {
+    guitars = `\ud83c\udfb8`.repeat(200)
+    song = "\{\"title\": \"{guitars}\", \"artist\": \"{guitars}\"}"
+    expect log_in("admin").post("/songs", song).status() == 201
+  })
+}
+
+test "the largest outline is accepted" with scenarios {
+  with_server(() => {
+    outline = outline_of(List.filled_by(1_000, i => Section { name: i.zero_pad(40), measures: 1 }))
+    expect log_in("admin").put("{outlined_song()}/outline", outline).status() == 200
+  })
+}
+
+test "the largest version is accepted" with scenarios {
+  with_server(() => {
+    song = outlined_song(outline_of([Section { name: "solo", measures: 64, beat_unit: 1 }]))
+    notes = List.filled_by(192, i => {
+      Note { tick: 10_000 + i / 8 * 2_000, length: 2_000, string: 1 + i % 8, fret: 24 }
+    })
+
+    measures = List.filled_by(64, i => Measure { number: i + 1, notes })
+    version = json.pretty(json.encode(Version { tuning: "F#1 B1 E2 A2 D3 G3 B3 E4", measures }))
+    admin = log_in("admin")
+    expect admin.post("{song}/sections/solo/claim", "").status() == 201
+    expect admin.post("{song}/sections/solo/versions", version).status() == 201
+  })
+}
