@@ -23,9 +23,10 @@ pub fn Outline.checked_shapes(self) -> Map<Text, Shape> {
   error.check(not @order.is_empty(), "the order needs at least one section")
 
   var shapes = Map<Text, Shape>()
+  played_names = Set.of(@order)
   for section in @sections {
     error.check(not shapes.has(section.name), "two sections have the same name")
-    error.check(@order.has(section.name), "every section has to be in the order")
+    error.check(played_names.has(section.name), "every section has to be in the order")
     shapes[section.name] = section.shape.value
   }
 

@@ -14,7 +14,9 @@ pub fn add_routes(edit router: http.Router<Text>) {
   router.read("GET /songs", list_songs)
   router.read("GET /songs/:id", show_song)
   router.write("DELETE /songs/:id", delete_song)
-  router.write("PUT /songs/:id/outline", outline_song)
+  router.with(http.Options { max_body: 256 << 10 }, group => {
+    group.write("PUT /songs/:id/outline", outline_song)
+  })
 }
 
 data SongSummary is Json { id: Text, title: Text, artist: Text, status: SongStatus }
