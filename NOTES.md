@@ -1,13 +1,26 @@
 # Notes
 
 ## Open questions
+- Should a stretch of over 5 frets that nobody wrote count as unplayable? It doesn't today, so it's
+  served without a warning. It can be in the commonest tuning when a rarer one is easy, or in the
+  candidate that moves least when another, which doubles fewer notes, is easy.
+- Should a version be refused if it can't be played with a measure that's already agreed? It isn't
+  today, and its player isn't shown what rings in from there. So a `complete` song can get 409 in
+  all of its players' tunings, until an editor restarts the section.
+- May a player release a claim and take it again at once? They may, so one account can keep ten
+  places for good. An editor can't end a claim without restarting or changing its section.
+- Should joins have a rate limit? Today a member who asks for a contrived tuning can keep 8 of them
+  running, for up to 10 seconds each.
 - Should timing have to match exactly? It does today, lengths included, so two players who let a
   chord ring for different times are in dispute.
 - May a note ring from one section into the next? Not today, since what follows a section can differ
   at each repeat. It may ring over the bar lines inside its section.
 - Is one person with two accounts a concern? Anyone may join, and an account counts as a player.
+  So someone who leaves and joins again can confirm their own work. They may also take a name that
+  misleads in the credits, such as "a former member".
 - Should a gap in a player's version be filled with the neighboring sections in mind? It isn't today,
-  so another mix of the agreed readings may move the hand less than any candidate does.
+  so another mix of the agreed readings may move the hand less than any candidate does. One song
+  that was tried jumps 14 frets where it needn't move at all.
 
 ## Rules that must always hold
 1. Versions with the same pitches and timing agree, whatever their fingering or tuning, and no others do.

@@ -75,15 +75,17 @@ measure, and a measure's `number` counts from 1 in its section.
 - If a song is joined, it plays its saved sections in the saved order, in one tuning, the same way at
   every repeat. Each sounds every agreed note at its agreed pitch and time, and no other. The JSON's
   measures for a section have just its notes, each in the measure that it starts in.
-- A section's credits list each player with just the measures that they agreed on.
+- A section's credits list each player with just the measures that they agreed on. Which of those
+  were picked is only tested.
 - A section's progress, the reason that a claim on it is refused, and what its holder is shown don't
   depend on its first version's notes while that's the only one, or on which other players sent its
   versions. The section gives out no notes at all until it has two versions.
 
 These proofs are about one step each, except for the two that begin "No route". That the routes pass
 each step's answer to the next is only tested. They take the pitch of a string and a fret, and a
-pitch's name, as given. They don't say that a join succeeds, or how many strings a doubled pitch gets.
-The last says nothing of timing. All assume that Stet's store works as it says.
+pitch's name, as given. A player means an account. They don't say that a join succeeds, that a hand
+can reach its frets, or how many strings a doubled pitch gets. The last says nothing of how long a
+reply takes. All assume that Stet's store works as it says.
 
 ## What's checked as it runs
 
@@ -110,4 +112,4 @@ has at most 100 requests waiting.
   is only tried there with versions that are refused.
 - Claims, their expiry and the queue, against a plain model of one section. The queue's order, the
   roles, and the pitches of strings and their names have fixed cases.
-- Races and crashes, in simulation, and the largest song, on the built server.
+- Races, crashes and the largest requests, in simulation, and the largest song, on the built server.
