@@ -1,6 +1,6 @@
 // Helpers for the tests that run the real server on a simulated network, disk and clock.
 import json
-import server/scenarios { TestClient, anonymous, as_user }
+import server/scenarios { Reply, TestClient, anonymous, as_user }
 import ./main
 
 pub fn with_server(scene: fn()) {
@@ -52,4 +52,41 @@ pub fn melody(notes: [(Int, Int)], tuning: Str = "E2 A2 D3 G3 B3 E4", first: Int
 pub fn transcribe(player: TestClient, song: Str, section: Str, version: Str) -> Text {
   expect player.post("{song}/sections/{section}/claim", "").status() == 201
   player.post("{song}/sections/{section}/versions", version).text_at("status")
+}
+
+// A version whose measures are each filled by a chord, given from string 6 down, as in "x 3 2 0 x
+// x".
+pub fn chords(shapes: [Str], tuning: Str = "E2 A2 D3 G3 B3 E4", first: Int = 1) -> Text {
+  measures = List.filled_by(shapes.size, i => {
+    var notes = List<Text>()
+    for at, fret in shapes[i].words().list() {
+      if fret == "x" { continue }
+      notes.push("\{\"tick\":0,\"length\":1920,\"string\":{6 - at},\"fret\":{fret}}")
+    }
+
+    "\{\"number\":{first + i},\"notes\":[{notes.join(",")}]}"
+  })
+
+  "\{\"tuning\":\"{tuning}\",\"measures\":[{measures.join(",")}]}"
+}
+
+// Reads a section of a tablature whose measures have one chord each, in the form that `chords`
+// takes.
+pub fn served_chords(tab: Reply, section: Int) -> List<Text> {
+  List.filled_by(tab.int_at("sections.{section}.measures.size"), index => {
+    notes = "sections.{section}.measures.{index}.notes"
+    var frets: List<Text> = List.filled(6, "x")
+    for i in 0..tab.int_at("{notes}.size") {
+      frets[6 - tab.int_at("{notes}.{i}.string")] = "{tab.int_at("{notes}.{i}.fret")}"
+    }
+
+    frets.join(" ")
+  })
+}
+
+// Outlines a song that has just a riff, and returns its path.
+pub fn riff_song(measures: Int) -> Text {
+  outlined_song(
+    "\{\"sections\":[\{\"name\":\"riff\",\"measures\":{measures}}],\"order\":[\"riff\"]}"
+  )
 }

@@ -1,0 +1,89 @@
+// What the server does about chords that no hand can reach.
+import server/scenarios
+import ./scenes {
+  chords, log_in, outlined_song, riff_song, served_chords, sign_up, transcribe, with_server,
+}
+
+const standard = "E2 A2 D3 G3 B3 E4"
+const dadgad = "D2 A2 D3 G3 A3 D4"
+
+// The verse is in standard tuning. The chorus is easy in DADGAD, and out of reach in standard.
+fn song_with_verse(chord: Str) -> Text {
+  song = outlined_song(
+    `{"sections":[{"name":"verse","measures":2},{"name":"chorus","measures":1}],"order":["verse","chorus","verse","chorus"]}`
+  )
+
+  for player in [sign_up("ann"), sign_up("bo")] {
+    _ = transcribe(player, song, "verse", chords([chord, chord]))
+    _ = transcribe(player, song, "chorus", chords(["x x 4 5 0 0"], dadgad))
+  }
+
+  song
+}
+
+fn riff_by(ann: [Str], bo: [Str]) -> Text {
+  song = riff_song(ann.size)
+  _ = transcribe(sign_up("ann"), song, "riff", chords(ann))
+  expect transcribe(sign_up("bo"), song, "riff", chords(bo)) == "agreed"
+  song
+}
+
+fn warnings(tab: scenarios.Reply) -> List<Text> {
+  List.filled_by(tab.int_at("sections.size"), i => tab.json_at("sections.{i}.out_of_reach"))
+}
+
+test "a rarer tuning is used if the commonest leaves a chord out of reach" with scenarios {
+  with_server(() => {
+    (path, reader) = ("{song_with_verse("x x x x x 0")}/tablature", log_in("admin"))
+    tab = reader.get(path)
+    expect tab.text_at("tuning") == dadgad and warnings(tab) == ["[]", "[]", "[]", "[]"]
+    expect served_chords(tab, 0) == ["x x x x x 2", "x x x x x 2"]
+    expect served_chords(tab, 1) == ["x x 4 5 0 0"]
+    expect reader.get("{path}.txt").body.count("[chorus] 4/4\n") == 2
+  })
+}
+
+test "a chord that has to be out of reach is served with a warning" with scenarios {
+  // Either the reader asks for standard tuning, or DADGAD can't play the verse.
+  (verse, query) = each(("x x x x x 0", "?tuning=E2+A2+D3+G3+B3+E4"), ("x x x x x 24", ""))
+  with_server(() => {
+    (path, reader) = ("{song_with_verse(verse)}/tablature", log_in("admin"))
+    tab = reader.get("{path}{query}")
+    expect tab.text_at("tuning") == standard and warnings(tab) == ["[]", "[1]", "[]", "[1]"]
+    for chorus in [1, 3] { expect served_chords(tab, chorus) == ["x 9 7 5 3 x"] }
+
+    page = reader.get("{path}.txt{query}").body
+    expect page.count("[chorus] 4/4 (measures out of reach: 1)\n") == 2
+    expect page.count("[verse] 4/4\n") == 2
+  })
+}
+
+test "a version that's within reach is picked over one that isn't" with scenarios {
+  with_server(() => {
+    song = riff_by(["x 7 9 9 0 0"], ["x 7 9 9 x x"])
+    tab = log_in("admin").get("{song}/tablature?tuning={dadgad.percent_encode()}")
+    expect served_chords(tab, 0) == ["x 7 9 9 x x"] and warnings(tab) == ["[]"]
+  })
+}
+
+test "one player's doublings are played once if that brings a section within reach" with scenarios {
+  with_server(() => {
+    song = riff_by(["x 7 9 9 0 0", "x 7 9 9 x x"], ["x 7 9 9 x x", "x 7 9 9 0 0"])
+    tab = log_in("admin").get("{song}/tablature?tuning={dadgad.percent_encode()}")
+    for index in 0..2 {
+      notes = "sections.0.measures.{index}.notes"
+      pitches = List.filled_by(tab.int_at("{notes}.size"), i => tab.text_at("{notes}.{i}.pitch"))
+      expect pitches == ["E3", "B3", "E4"]
+    }
+
+    expect warnings(tab) == ["[]"]
+  })
+}
+
+test "a wide stretch that a player wrote gets no warning" with scenarios {
+  with_server(() => {
+    song = riff_by(["x 9 7 5 3 x"], ["x 9 7 5 3 x"])
+    tab = log_in("admin").get("{song}/tablature")
+    expect served_chords(tab, 0) == ["x 9 7 5 3 x"] and warnings(tab) == ["[]"]
+  })
+}
