@@ -2,6 +2,7 @@
 import random { Rng }
 import ./agreement { Agreement, Measure, Reading }
 import ./arrangement { AgreedSection, arrangements }
+import ./drawn_reach { overlap, span }
 import ./drawn_songs { Fingered, Guitar, Heard, guitars, pick }
 import ./samples { note_in, tuned }
 import ./section { Shape }
@@ -57,8 +58,6 @@ fn Bar.agreement(self) -> Agreement {
   agreement
 }
 
-fn overlap(a: Heard, b: Heard) -> Bool { a.start < b.end and b.start < a.end }
-
 // Returns the frets of every way to play these notes on this guitar.
 fn fingerings(notes: [Heard], guitar: Guitar) -> List<List<Int>> {
   var ways: List<List<Int>> = [[]]
@@ -75,10 +74,6 @@ fn fingerings(notes: [Heard], guitar: Guitar) -> List<List<Int>> {
   }
 
   ways.map(strings => List.filled_by(notes.size, i => notes[i].pitch - guitar.open[strings[i]]))
-}
-
-fn span(a: Int, b: Int) -> Int {
-  if min(a, b) == 0 { 0 } else { max(a, b) - min(a, b) }
 }
 
 // Adds up the frets by which notes that sound together are further apart than `reach`, and than

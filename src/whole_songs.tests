@@ -2,16 +2,25 @@
 import json { Json }
 import random
 import server/scenarios { Reply, TestClient }
+import ./drawn_reach { can_reach_a_version, can_reach_shared_notes, measures_out_of_reach }
 import ./drawn_songs {
   DrawnSection, DrawnSong, Fingered, Guitar, Heard, Take, draw_song, guitars, heard_by_both,
-  heard_by_either, pick, players,
+  heard_by_either, players,
 }
 import ./scenes { outlined_song, sign_up, with_server }
 import ./staff_reader { chords_of, read_staves }
 
 data Note { tick: Int, length: Int, pitch: Text, string: Int, fret: Int }
 data Measure { number: Int, notes: List<Note> }
-data Section { name: Text, beats: Int, beat_unit: Int, measures: List<Measure> }
+
+data Section {
+  name: Text,
+  beats: Int,
+  beat_unit: Int,
+  measures: List<Measure>,
+  out_of_reach: List<Int> = [],
+}
+
 data Share { section: Text, player: Text, agreed_measures: List<Int>, picked_measures: List<Int> }
 data Credits { requested_by: Text, outlined_by: Text, transcribers: List<Share> }
 data Tablature is Json { tuning: Text, sections: List<Section>, credits: Credits }
@@ -26,13 +35,24 @@ test "a song is served with the notes that were agreed, and credits those who se
       song = draw_song(edit rng)
       path = "{send(song, clients)}/tablature"
       reader = clients.get("ann") else panic("Ann didn't sign up")
-      check_reply(reader.get(path), song, song.commonest_guitars_that_fit())
+      var within_reach = List<Guitar>()
+      for guitar in guitars {
+        reply = reader.get("{path}?tuning={guitar.tuning.percent_encode()}")
+        check_reply(reply, song, [guitar].filter(each => song.fits(each)))
+        if not song.fits(guitar) {
+          check_obstacle(reply.text_at("message"), song, guitar)
+        } else if json.decode<Tablature>(reply.body).sections
+            .all(each => each.out_of_reach.is_empty()) {
+          within_reach.push(guitar)
+        }
+      }
 
-      guitar = pick(edit rng, guitars)
-      query = "?tuning={guitar.tuning.percent_encode()}"
-      reply = reader.get(path + query)
-      check_reply(reply, song, [guitar].filter(each => song.fits(each)))
-      if not song.fits(guitar) { check_obstacle(reply.text_at("message"), song, guitar) }
+      var allowed = song.commonest_of(within_reach)
+      if allowed.is_empty() {
+        allowed = song.commonest_of(guitars.filter(each => song.fits(each)))
+      }
+
+      check_reply(reader.get(path), song, allowed)
     }
   })
 }
@@ -80,11 +100,12 @@ fn DrawnSong.fits(self, guitar: Guitar) -> Bool {
   @sections.all(section => guitar.can_play(section.agreed.flat_map(takes => heard_by_both(takes))))
 }
 
-fn DrawnSong.commonest_guitars_that_fit(self) -> List<Guitar> {
+// Returns those that the most agreed readings use, or none if no agreed reading uses any.
+fn DrawnSong.commonest_of(self, choices: [Guitar]) -> List<Guitar> {
   takes = @sections.flat_map(section => section.agreed.flat_map(pair => copy pair[..]))
-  fitting = takes.map(each => each.guitar).filter(guitar => @fits(guitar))
-  most = fitting.map(guitar => fitting.count(each => each == guitar)).max()
-  fitting.filter(guitar => most == fitting.count(each => each == guitar))
+  used = takes.map(each => each.guitar).filter(guitar => choices.has(guitar))
+  most = used.map(guitar => used.count(each => each == guitar)).max()
+  used.filter(guitar => most == used.count(each => each == guitar))
 }
 
 // The song has to be served for one of these guitars, or refused if there are none.
@@ -148,11 +169,20 @@ fn check_section(served: Section, drawn: DrawnSection, guitar: Guitar, credits: 
     picked.push(source)
   }
 
-  // A doubling is only left out if just one player had it, and the guitar is short of strings.
+  // The warnings are exact, and there are none if the section could have done without.
+  expect served.out_of_reach == measures_out_of_reach(drawn, played)
+  if can_reach_a_version(guitar, drawn) or can_reach_shared_notes(guitar, drawn) {
+    expect served.out_of_reach.is_empty()
+  }
+
+  // A doubling is only left out if just one player had it, and either the guitar is short of
+  // strings or that brings the section within reach.
   heard = played.map(note => note.heard).sorted()
   if heard != picked.flat_map(each => each.heard()) {
     expect heard == drawn.agreed.flat_map(takes => heard_by_both(takes))
-    expect not guitar.can_play(drawn.agreed.flat_map(takes => heard_by_either(takes)))
+    expect not can_reach_a_version(guitar, drawn)
+    expect served.out_of_reach.is_empty()
+      or not guitar.can_play(drawn.agreed.flat_map(takes => heard_by_either(takes)))
   }
 
   // One player's version for this very guitar is left as they wrote it.
@@ -205,8 +235,11 @@ fn check_text(page: Str, tab: Tablature) {
   expect blocks[0] == "Greensleeves - Traditional\nTuning: {tab.tuning}\n\n"
   expect blocks.size == 1 + tab.sections.size
   for at, section in tab.sections {
-    staves = blocks[at + 1].strip_prefix("{section.name}] {section.beats}/{section.beat_unit}\n")
-      else panic("a section has the wrong heading")
+    numbers = section.out_of_reach.map(number => "{number}").join(", ")
+    warning = if numbers.is_empty() { "" } else { " (measures out of reach: {numbers})" }
+    staves = blocks[at + 1].strip_prefix(
+      "{section.name}] {section.beats}/{section.beat_unit}{warning}\n"
+    ) else panic("a section has the wrong heading")
     expect read_staves(staves, tab.tuning) == section.measures.map(
       measure => chords_of(measure.notes.map(note => (note.tick, note.string, note.fret)))
     )

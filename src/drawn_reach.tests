@@ -1,0 +1,97 @@
+// What the rules on reach make of a drawn section. Like drawn_songs.tests, it uses none of the
+// service's code.
+import random
+import ./drawn_songs {
+  DrawnSection, Fingered, Guitar, Heard, draw_song, guitars, heard_by_both, players,
+}
+
+pub fn overlap(a: Heard, b: Heard) -> Bool { a.start < b.end and b.start < a.end }
+
+pub fn span(a: Int, b: Int) -> Int {
+  if min(a, b) == 0 { 0 } else { max(a, b) - min(a, b) }
+}
+
+fn agreed_notes_by(player: Str, section: DrawnSection) -> List<Fingered> {
+  takes = section.agreed.flat_map(pair => pair.filter(sent => sent.player == player))
+  takes.flat_map(sent => copy sent.notes)
+}
+
+fn was_written(section: DrawnSection, a: Fingered, b: Fingered) -> Bool {
+  players.any(player => {
+    notes = agreed_notes_by(player, section)
+    notes.any(x => notes.any(y => {
+      (x.heard, y.heard) == (a.heard, b.heard) and span(x.fret, y.fret) >= span(a.fret, b.fret)
+    }))
+  })
+}
+
+// Returns the measures that need a warning, if the section is played with these notes.
+pub fn measures_out_of_reach(section: DrawnSection, played: [Fingered]) -> List<Int> {
+  var numbers = List<Int>()
+  for a in played {
+    for b in played {
+      if overlap(a.heard, b.heard) and span(a.fret, b.fret) > 5 and not was_written(section, a, b) {
+        numbers.push_unique(max(a.heard.start, b.heard.start) / section.bar() + 1)
+      }
+    }
+  }
+
+  numbers.sorted()
+}
+
+// Follows every way to finger the notes within 5 frets, or as far apart as they're given.
+fn can_reach(guitar: Guitar, given: [Fingered]) -> Bool {
+  notes = given.sorted_by(note => note.heard)
+
+  // A way has the index, string and fret of each note that's ringing.
+  var ways = Set.of([List<(Int, Int, Int)>()])
+  for at, note in notes {
+    var next = Set<List<(Int, Int, Int)>>()
+    for way in ways {
+      ringing = way.filter(((i, _, _)) => overlap(notes[i].heard, note.heard))
+      for string, open in guitar.open {
+        fret = note.heard.pitch - open
+        fits = ringing.all(((i, held_string, held_fret)) => {
+          held_string != string and span(held_fret, fret) <= max(5, span(notes[i].fret, note.fret))
+        })
+
+        if 0 <= fret <= 24 and fits { _ = next.add(ringing + [(at, string, fret)]) }
+      }
+    }
+
+    ways = next
+  }
+
+  not ways.is_empty()
+}
+
+// Someone who agreed on every measure has a version that's within reach, with all its doublings.
+pub fn can_reach_a_version(guitar: Guitar, section: DrawnSection) -> Bool {
+  players.any(player => {
+    section.agreed.all(takes => takes.any(sent => sent.player == player))
+      and can_reach(guitar, agreed_notes_by(player, section))
+  })
+}
+
+// The notes that both players have are within 5 frets, whatever stretches anyone wrote.
+pub fn can_reach_shared_notes(guitar: Guitar, section: DrawnSection) -> Bool {
+  shared = section.agreed.flat_map(takes => heard_by_both(takes))
+  can_reach(guitar, shared.map(heard => Fingered { heard, string: 0, fret: 0 }))
+}
+
+test "the sections that are drawn are often hard to reach" {
+  var rng = random.new(1), by_stretch = 0, by_thinning = 0, by_neither = 0
+  for section in List.filled_by(40, _ => draw_song(edit rng)).flat_map(song => copy song.sections) {
+    for guitar in guitars {
+      if not guitar.can_play(section.agreed.flat_map(takes => heard_by_both(takes))) { continue }
+      match (can_reach_a_version(guitar, section), can_reach_shared_notes(guitar, section)) {
+        (true, false) => by_stretch += 1
+        (false, true) => by_thinning += 1
+        (false, false) => by_neither += 1
+        (true, true) => {}
+      }
+    }
+  }
+
+  expect by_stretch >= 10 and by_thinning >= 10 and by_neither >= 10
+}
