@@ -31,6 +31,7 @@
 5. The joined song never puts two simultaneous notes on one string.
 6. The joined song never changes an agreed pitch, and never drops, adds or moves a note in time.
 7. Only editors outline songs, and only the player who holds a claim submits for it.
+8. A tablature has notes out of reach in exactly the measures that it warns of.
 
 ## Other rules
 - A measure is agreed as soon as any two players match, however many others differ.
@@ -57,6 +58,9 @@
   or the stretch that one player wrote for them if that's wider. Failing that it's 5, and then any
   stretch at all, with as few frets too many as can be found. Where notes that ring together have
   over 64 fingerings, only the 64 with the least stretch are followed, unless those all fail.
+- Two fretted notes that sound together are out of reach if they're over 5 frets apart, unless one
+  player wrote both at least that far apart. That's any player whose readings of them were agreed,
+  picked or not. The warning names the measure in which the later note starts.
 - A join that takes over 10 seconds gets 504. That takes a contrived tuning, or a song near the size
   limit whose notes all ring into each other and have to be refingered.
 - Only players with an agreed measure are credited. One who leaves is "a former member", and their

@@ -35,6 +35,11 @@ pub Agreement is Equal
 
 pub fn Agreement.readings(self) -> List<Reading> { [@first, @second] }
 
+pub fn Agreement.reading_by(self, player: Str) -> read Reading? {
+  if @first.player == player { return @first }
+  if @second.player == player { @second } else { none }
+}
+
 // Keeps a pitch on several strings only as far as both players have it so.
 pub fn Agreement.without_lone_doublings(self) -> Agreement {
   claim sound_alike(result.first.notes, @first.notes)

@@ -1,7 +1,8 @@
 // Ways to play one agreed section in the joined song's tuning.
-import ./agreement { Agreement, Reading }
+import ./agreement { Agreement, Reading, sound_alike }
 import ./fingering { Unplayable, Written, refinger }
 import ./movement { HandPath, least_movement, path_of_measure, shift }
+import ./out_of_reach { measures_out_of_reach, warns_exactly }
 import ./passage { Note, Passage }
 import ./section { Shape }
 import ./tuning { Tuning }
@@ -27,13 +28,20 @@ pub spec fn is_faithful(notes: [Note], measures: [Agreement]) -> Bool {
     })
 }
 
-// `players` says whose version each measure came from.
-pub data Arrangement { passage: Passage, players: List<Text>, path: HandPath }
+// `players` says whose version each measure came from, and `out_of_reach` numbers the measures to
+// warn of.
+pub data Arrangement {
+  passage: Passage,
+  players: List<Text>,
+  path: HandPath,
+  out_of_reach: List<Int>,
+}
 
 pub spec fn Arrangement.plays(self, section: AgreedSection, tuning: Tuning) -> Bool {
   @passage.tuning == tuning
     and @passage.length == section.shape.ticks()
     and is_faithful(@passage.notes, section.measures)
+    and warns_exactly(@out_of_reach, @passage.notes, section)
 }
 
 pub data UnplayableMeasure { section: Text, measure: Int }
@@ -45,27 +53,35 @@ pub fn arrangements(section: AgreedSection, tuning: Tuning) -> List<Arrangement>
     every arrangement in result { arrangement.plays(section, tuning) }
   }
 
-  arrange_each(section, tuning) catch obstacle {
+  arrange_each(section, section.measures, tuning) catch obstacle {
     // A doubling that only one player has wasn't agreed, so it mustn't stand in the way.
     measures = section.measures.map(agreement => agreement.without_lone_doublings())
     if measures == section.measures { fail obstacle }
-    arrange_each(AgreedSection { ..section, measures }, tuning)
+    arrange_each(section, measures, tuning)
   }
 }
 
-fn arrange_each(section: AgreedSection, tuning: Tuning) -> List<Arrangement> {
+spec fn differ_only_in_doublings(a: [Agreement], b: [Agreement]) -> Bool {
+  a.size == b.size and every i in 0..a.size { sound_alike(a[i].first.notes, b[i].first.notes) }
+}
+
+// The notes come from `measures`, but the section's own readings say which stretches were written.
+fn arrange_each(
+  section: AgreedSection,
+  measures: [Agreement],
+  tuning: Tuning,
+) -> List<Arrangement> {
+  proved require differ_only_in_doublings(measures, section.measures)
   claim if succeeds {
     every arrangement in result { arrangement.plays(section, tuning) }
   }
 
   var leads = Set.of(section.readings().map(reading => reading.player)).keys()
-  leads.sort_by_int(
-    lead => version_of(lead, section.measures).count(reading => reading.tuning != tuning)
-  )
+  leads.sort_by_int(lead => version_of(lead, measures).count(reading => reading.tuning != tuning))
 
   var found = List<Arrangement>(), obstacle: Note? = none
   for lead in leads {
-    arrangement = arrange(section, lead, tuning) catch Unplayable { note } {
+    arrangement = arrange(section, version_of(lead, measures), tuning) catch Unplayable { note } {
       obstacle = note
       continue
     }
@@ -80,10 +96,16 @@ fn arrange_each(section: AgreedSection, tuning: Tuning) -> List<Arrangement> {
   found
 }
 
-fn arrange(section: AgreedSection, lead: Str, tuning: Tuning) -> Arrangement {
+// There's a reading of each measure, with the sounds that were agreed for it.
+spec fn is_version_of(readings: [Reading], measures: [Agreement]) -> Bool {
+  readings.size == measures.size
+    and every i in 0..measures.size { sound_alike(readings[i].notes, measures[i].first.notes) }
+}
+
+fn arrange(section: AgreedSection, readings: [Reading], tuning: Tuning) -> Arrangement {
+  proved require is_version_of(readings, section.measures)
   claim if succeeds { result.plays(section, tuning) }
 
-  readings = version_of(lead, section.measures)
   written = readings.flat_map(reading => reading.notes.map(note => Written {
     note,
     player: reading.player,
@@ -91,7 +113,12 @@ fn arrange(section: AgreedSection, lead: Str, tuning: Tuning) -> Arrangement {
 
   passage = refinger(written, tuning, section.shape.ticks())
   players = readings.map(reading => reading.player)
-  Arrangement { passage, players, path: hand_path(passage, section.shape, players) }
+  Arrangement {
+    passage,
+    players,
+    path: hand_path(passage, section.shape, players),
+    out_of_reach: measures_out_of_reach(passage.notes, section),
+  }
 }
 
 // Returns the lead's own reading wherever that was agreed. The gaps are filled with the agreed
@@ -109,8 +136,7 @@ fn version_of(lead: Str, measures: [Agreement]) -> List<Reading> {
 }
 
 fn choices_for(lead: Str, agreement: Agreement) -> List<Reading> {
-  if agreement.first.player == lead { return [agreement.first] }
-  if agreement.second.player == lead { [agreement.second] } else { agreement.readings() }
+  if agreement.reading_by(lead) is some(own) { [own] } else { agreement.readings() }
 }
 
 // Inside a section, there's a join wherever one player's measure follows another's.

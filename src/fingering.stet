@@ -4,7 +4,7 @@ import ./tuning { Fret, StringNumber, Tuning, max_fret, max_strings }
 
 // How many frets apart two notes that sound together can be, with ease and with an effort.
 const easy_reach = 3
-const full_reach = 5
+pub const full_reach = 5
 
 // No fingering gets past this note, since it's out of range or has no string left.
 pub data Unplayable { note: Note }
@@ -181,6 +181,6 @@ fn written_stretch(a: Written, b: Written) -> Int {
 }
 
 // An open string needs no finger.
-fn stretch(a: Fret, b: Fret) -> Int {
+pub fn stretch(a: Fret, b: Fret) -> Int {
   if a == 0 or b == 0 { 0 } else { (a - b).abs() }
 }

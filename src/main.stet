@@ -8,6 +8,7 @@
 // - An agreement is lost, or someone outlines, claims or submits who may not. `State.rules`.
 // - A string has two notes at once. The claims on `Passage`.
 // - The hand is stretched further than it has to be. Only tested, in reach.tests.
+// - A stretch that's out of reach gets no warning. The claim in out_of_reach.stet.
 // - The joined song misses a repeat or changes a note. The claims in joining.stet and
 //   tablature.stet.
 // - The credits leave someone out, or thank the wrong player. The claims in credits.stet.

@@ -1,5 +1,8 @@
 // What the server does about chords that no hand can reach.
 import server/scenarios
+import ./passage { Passage }
+import ./samples { agreed, fretted }
+import ./section { Section, Shape }
 import ./scenes {
   chords, log_in, outlined_song, riff_song, served_chords, sign_up, transcribe, with_server,
 }
@@ -86,4 +89,40 @@ test "a wide stretch that a player wrote gets no warning" with scenarios {
     tab = log_in("admin").get("{song}/tablature")
     expect served_chords(tab, 0) == ["x 9 7 5 3 x"] and warnings(tab) == ["[]"]
   })
+}
+
+test "the heading lists each measure that's out of reach" with scenarios {
+  with_server(() => {
+    (song, version) = (riff_song(3), chords(["x x 4 5 0 0", "x x 0 0 0 0", "x x 4 5 0 0"], dadgad))
+    for name in ["ann", "bo"] { _ = transcribe(sign_up(name), song, "riff", version) }
+    page = log_in("admin").get("{song}/tablature.txt?tuning={standard.percent_encode()}").body
+    expect page.contains("\n[riff] 4/4 (measures out of reach: 1, 3)\n")
+  })
+}
+
+// A low G rings through both measures, and each player has their own place for the A in the second.
+fn ringing_g(ann: Note, bo: Note) -> AgreedSection {
+  var section = Section(Shape { measures: 2 })
+  for (player, a) in [("ann", ann), ("bo", bo)] {
+    section.submit(player, Passage(samples.standard(), 3840, [fretted(6, 3, 0, 3840), a]))
+  }
+
+  agreed(section)
+}
+
+test "either player's stretch is trusted, but only as far as they wrote it" {
+  (low_g, near, far, farther) =
+    (fretted(6, 3, 0, 3840), fretted(1, 5, 1920), fretted(2, 10, 1920), fretted(3, 14, 1920))
+  expect measures_out_of_reach([low_g, far], ringing_g(near, near)) == [2]
+  expect measures_out_of_reach([low_g, far], ringing_g(near, each(far, farther))) == []
+  expect measures_out_of_reach([low_g, farther], ringing_g(far, near)) == [2]
+}
+
+test "five frets are within reach, and so is an open string or a note that has ended" {
+  section = ringing_g(fretted(1, 5, 1920), fretted(1, 5, 1920))
+  expect measures_out_of_reach([fretted(6, 3), fretted(1, 9)], section) == [1]
+  expect measures_out_of_reach(
+    [fretted(6, 3), each(fretted(1, 8), fretted(1, 0), fretted(1, 9, 480))],
+    section,
+  ) == []
 }

@@ -120,7 +120,14 @@ fn number_in_song(song: AgreedSong, obstacle: UnplayableMeasure) -> Int {
 }
 
 data ShownMeasure { number: Int, notes: List<ShownNote> }
-data ShownSection { name: Text, beats: Int, beat_unit: Int, measures: List<ShownMeasure> }
+
+data ShownSection {
+  name: Text,
+  beats: Int,
+  beat_unit: Int,
+  measures: List<ShownMeasure>,
+  out_of_reach: List<Int>,
+}
 
 data ShownTablature is Json {
   title: Text,
@@ -134,6 +141,7 @@ fn show_section(section: PlayedSection) -> ShownSection {
   claim result.name == section.name
     and result.beats == section.shape.beats
     and result.beat_unit == section.shape.beat_unit
+    and result.out_of_reach == section.arrangement.out_of_reach
 
   // Each measure shows the notes that start in it.
   claim result.measures.size == section.shape.measures
@@ -154,7 +162,13 @@ fn show_section(section: PlayedSection) -> ShownSection {
     ShownMeasure { number: index + 1, notes: show_notes(notes, shape) }
   })
 
-  ShownSection { name: section.name, beats: shape.beats, beat_unit: shape.beat_unit, measures }
+  ShownSection {
+    name: section.name,
+    beats: shape.beats,
+    beat_unit: shape.beat_unit,
+    measures,
+    out_of_reach: section.arrangement.out_of_reach,
+  }
 }
 
 fn show_json(_: SignedIn<Text>, request: Request, id: Str, wanted: Wanted) -> Response {
@@ -173,12 +187,18 @@ fn show_json(_: SignedIn<Text>, request: Request, id: Str, wanted: Wanted) -> Re
   http.json(200, body)
 }
 
+fn heading(section: PlayedSection) -> Text {
+  plain = "[{section.name}] {section.shape.beats}/{section.shape.beat_unit}"
+  numbers = section.arrangement.out_of_reach.map(number => "{number}")
+  if numbers.is_empty() { plain } else { "{plain} (measures out of reach: {numbers.join(", ")})" }
+}
+
 fn show_text(_: SignedIn<Text>, request: Request, id: Str, wanted: Wanted) -> Response {
   Tablature { song, joined, credits } = load(request, id, wanted)
   body = request.compute(() => {
     var page = "{song.title} - {song.artist}\nTuning: {joined.tuning}\n\n"
     for section in joined.played {
-      page.add("[{section.name}] {section.shape.beats}/{section.shape.beat_unit}\n")
+      page.add("{heading(section)}\n")
       page.add(staff.draw(section.arrangement.passage, section.shape))
     }
 

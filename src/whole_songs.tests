@@ -18,7 +18,7 @@ data Section {
   beats: Int,
   beat_unit: Int,
   measures: List<Measure>,
-  out_of_reach: List<Int> = [],
+  out_of_reach: List<Int>,
 }
 
 data Share { section: Text, player: Text, agreed_measures: List<Int>, picked_measures: List<Int> }

@@ -1,0 +1,127 @@
+// Finds the notes in an arranged section that no hand can reach.
+import ./agreement { Agreement, Reading }
+import ./arrangement { AgreedSection }
+import ./fingering { full_reach, stretch }
+import ./passage { Note }
+
+spec fn frets_apart(a: Note, b: Note) -> Int {
+  if a.fret > 0 and b.fret > 0 { max(a.fret, b.fret) - min(a.fret, b.fret) } else { 0 }
+}
+
+// These readings are one player's, and have both notes at least as far apart.
+spec fn has_as_wide(of_a: Reading, of_b: Reading, a: Note, b: Note) -> Bool {
+  of_a.player == of_b.player and any x in of_a.notes {
+    x.sound == a.sound and any y in of_b.notes {
+      y.sound == b.sound and frets_apart(x, y) >= frets_apart(a, b)
+    }
+  }
+}
+
+spec fn is_written(a: Note, b: Note, section: AgreedSection) -> Bool {
+  section.measures.get(section.shape.measure_number(a) - 1) is some(of_a)
+    and section.measures.get(section.shape.measure_number(b) - 1) is some(of_b)
+    and (has_as_wide(of_a.first, of_b.first, a, b)
+      or has_as_wide(of_a.first, of_b.second, a, b)
+      or has_as_wide(of_a.second, of_b.first, a, b)
+      or has_as_wide(of_a.second, of_b.second, a, b))
+}
+
+// The later note starts while the earlier one sounds, over 5 frets away, and nobody wrote that.
+spec fn is_out_of_reach(earlier: Note, later: Note, section: AgreedSection) -> Bool {
+  earlier.sound.start <= later.sound.start < earlier.sound.end
+    and frets_apart(earlier, later) > 5
+    and not is_written(earlier, later, section)
+}
+
+proof fn either_way_round(a: Note, b: Note, section: AgreedSection) {
+  claim is_written(a, b, section) == is_written(b, a, section)
+}
+
+spec fn needs_warning(note: Note, notes: [Note], section: AgreedSection) -> Bool {
+  any earlier in notes { is_out_of_reach(earlier, note, section) }
+}
+
+// The numbers rise, and are just those of the measures where the later note of such a pair starts.
+pub spec fn warns_exactly(numbers: [Int], notes: [Note], section: AgreedSection) -> Bool {
+  (every i in 1..numbers.size { numbers[i - 1] < numbers[i] })
+    and (every note in notes {
+      if needs_warning(note, notes, section) { numbers.has(section.shape.measure_number(note)) }
+    })
+    and (every number in numbers {
+      any note in notes {
+        section.shape.measure_number(note) == number and needs_warning(note, notes, section)
+      }
+    })
+}
+
+pub fn measures_out_of_reach(notes: [Note], section: AgreedSection) -> List<Int> {
+  require notes.map(note => note.sound.start).is_sorted()
+  claim warns_exactly(result, notes, section)
+
+  var numbers = List<Int>(), ringing = List<Note>()
+  for at, note in notes {
+    invariant every held in ringing { notes[..at].has(held) }
+    invariant every i in 0..at {
+      ringing.has(notes[i]) or notes[i].sound.end <= notes[at - 1].sound.start
+    }
+
+    invariant every i in 1..numbers.size { numbers[i - 1] < numbers[i] }
+    invariant every number in numbers {
+      at > 0 and number <= section.shape.measure_number(notes[at - 1])
+    }
+
+    invariant every j in 0..at {
+      every i in 0..at {
+        if is_out_of_reach(notes[i], notes[j], section) {
+          numbers.has(section.shape.measure_number(notes[j]))
+        }
+      }
+    }
+
+    invariant every number in numbers {
+      any later in notes {
+        section.shape.measure_number(later) == number and needs_warning(later, notes, section)
+      }
+    }
+
+    ringing.retain(held => held.sound.end > note.sound.start)
+    number = section.shape.measure_number(note)
+    if numbers.last() != number and ringing.any(held => is_too_far(held, note, section)) {
+      prove needs_warning(note, notes, section)
+      numbers.push(number)
+    }
+
+    prove every i in 0..at {
+      if is_out_of_reach(notes[i], note, section) { numbers.has(number) }
+    }
+
+    prove every i in 0..at {
+      if is_out_of_reach(note, notes[i], section) { is_out_of_reach(notes[i], note, section) }
+    } by {
+      either_way_round(note, notes[i], section)
+    }
+
+    ringing.push(note)
+  }
+
+  numbers
+}
+
+// Any player who agreed on both notes can vouch for a stretch, whether or not they were picked.
+fn is_too_far(a: Note, b: Note, section: AgreedSection) -> Bool {
+  claim result == (frets_apart(a, b) > 5 and not is_written(a, b, section))
+
+  if stretch(a.fret, b.fret) <= full_reach { return false }
+  of_a = section.measures[section.shape.measure_number(a) - 1]
+  of_b = section.measures[section.shape.measure_number(b) - 1]
+  not (wrote(of_a.first, of_b, a, b) or wrote(of_a.second, of_b, a, b))
+}
+
+fn wrote(of_a: Reading, of_b: Agreement, a: Note, b: Note) -> Bool {
+  own = of_b.reading_by(of_a.player) else return false
+  of_a.notes.any(
+    x => x.sound == a.sound and own.notes.any(y => {
+      y.sound == b.sound and stretch(x.fret, y.fret) >= stretch(a.fret, b.fret)
+    })
+  )
+}
