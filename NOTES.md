@@ -36,7 +36,8 @@
 ## Other rules
 - A measure is agreed as soon as any two players match, however many others differ.
 - A pitch that's doubled on two strings, with the same start and end, agrees with the single note.
-  If only one of the two players doubled it, it's played once where no version fits otherwise.
+  If only one of the two players doubled it, it's played once where no version fits otherwise. So
+  are all of a section's such doublings, if it takes that to give it a candidate within reach.
 - A note belongs to the measure that it starts in. A silent measure is sent with no notes.
 - A section has one time signature, which is 4/4 unless the outline gives another.
 - A section has places for two players, who aren't shown each other's notes. A dispute has one
@@ -52,6 +53,7 @@
   filled so as to move the hand least over that section's own bar lines, at the frets as written.
 - Movement at a join is the distance between the lowest frets of the last fretted chord before it
   and the first after it. It's 0 if either measure has only open strings or silence.
+- If any of a section's candidates has nothing out of reach, only those can be picked.
 - The candidates picked have the least movement over the whole song. For an outline so tangled that
   over 1,024 partial choices matter at once, only the best 1,024 are followed.
 - A refingered note stays near its written fret. Notes that sound together are kept within 3 frets,

@@ -44,29 +44,48 @@ pub spec fn Arrangement.plays(self, section: AgreedSection, tuning: Tuning) -> B
     and warns_exactly(@out_of_reach, @passage.notes, section)
 }
 
+pub fn Arrangement.is_within_reach(self) -> Bool { @out_of_reach.is_empty() }
+
 pub data UnplayableMeasure { section: Text, measure: Int }
 
-// Returns an arrangement of each player's version that can be played in this tuning. Those that
-// need the least refingering come first, so that they win ties.
+// Returns the candidates to pick among, which are just those within reach if there are any.
 pub fn arrangements(section: AgreedSection, tuning: Tuning) -> List<Arrangement> {
   claim if succeeds {
     every arrangement in result { arrangement.plays(section, tuning) }
   }
 
-  arrange_each(section, section.measures, tuning) catch obstacle {
-    // A doubling that only one player has wasn't agreed, so it mustn't stand in the way.
-    measures = section.measures.map(agreement => agreement.without_lone_doublings())
-    if measures == section.measures { fail obstacle }
-    arrange_each(section, measures, tuning)
+  // A doubling that only one player has wasn't agreed, so it mustn't stand in the way.
+  var found = candidates(section, section.measures, tuning) catch obstacle {
+    return prefer_within_reach(candidates(section, section.thinned() else fail obstacle, tuning))
   }
+
+  if not found.any(each => each.is_within_reach()) and section.thinned() is some(measures) {
+    thinner = candidates(section, measures, tuning)
+    if thinner.any(each => each.is_within_reach()) { found = thinner }
+  }
+
+  prefer_within_reach(found)
+}
+
+fn prefer_within_reach(take found: List<Arrangement>) -> List<Arrangement> {
+  if found.any(each => each.is_within_reach()) { found.retain(each => each.is_within_reach()) }
+  found
+}
+
+// Returns the measures without the doublings that only one player has, or none if there are none.
+fn AgreedSection.thinned(self) -> List<Agreement>? {
+  measures = @measures.map(agreement => agreement.without_lone_doublings())
+  if measures == @measures { none } else { measures }
 }
 
 spec fn differ_only_in_doublings(a: [Agreement], b: [Agreement]) -> Bool {
   a.size == b.size and every i in 0..a.size { sound_alike(a[i].first.notes, b[i].first.notes) }
 }
 
-// The notes come from `measures`, but the section's own readings say which stretches were written.
-fn arrange_each(
+// Returns an arrangement of each player's version that can be played in this tuning. Those that
+// need the least refingering come first, so that they win ties. The notes come from `measures`, but
+// the section's own readings say which stretches were written.
+pub fn candidates(
   section: AgreedSection,
   measures: [Agreement],
   tuning: Tuning,

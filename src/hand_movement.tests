@@ -1,7 +1,7 @@
 // Measures the hand's movement on the notes of joined songs, and compares it with every other
 // choice.
 import random
-import ./arrangement { AgreedSection, Arrangement, arrangements }
+import ./arrangement { AgreedSection, Arrangement, arrangements, candidates }
 import ./drawn_songs { DrawnSection, Take, draw_song, guitars, heard_by_either, pick }
 import ./joining { AgreedSong }
 import ./passage { Passage }
@@ -84,11 +84,11 @@ test "no other candidates move the hand less over a joined song" (seed: u32) {
     }
 
     joined = song.join() catch _ { continue }  // whole_songs.tests checks which songs are refused.
-    candidates = List.filled_by(song.sections.size, i => {
+    options = List.filled_by(song.sections.size, i => {
       arrangements(song.sections[i], joined.tuning).map(each => bars_of(each, drawn.sections[i]))
     })
 
-    least = combinations(candidates).map(picks => movement(drawn.order.map(i => picks[i]))).min()
+    least = combinations(options).map(picks => movement(drawn.order.map(i => picks[i]))).min()
     played = List.filled_by(
       drawn.order.size,
       at => bars_of(joined.played[at].arrangement, drawn.sections[drawn.order[at]]),
@@ -112,7 +112,14 @@ test "each agreeing player's version is a candidate, with its gaps filled from n
     guitar = pick(edit rng, guitars)
     if not guitar.can_play(drawn.agreed.flat_map(takes => heard_by_either(takes))) { continue }
 
-    found = arrangements(submitted(drawn), tuned(guitar.tuning)).map(each => copy each.players)
+    (section, tuning) = (submitted(drawn), tuned(guitar.tuning))
+    arranged = candidates(section, section.measures, tuning)
+    within_reach = arranged.filter(each => each.out_of_reach.is_empty())
+    offered = arrangements(section, tuning)
+    if not within_reach.is_empty() { expect offered == within_reach }
+    if offered.any(each => not each.out_of_reach.is_empty()) { expect offered == arranged }
+
+    found = arranged.map(each => copy each.players)
     leads = Set.of(drawn.agreed.flat_map(takes => takes.map(sent => sent.player)))
     expect found.size == leads.size
 

@@ -1,7 +1,7 @@
 // Measures the stretches in arranged sections, and compares them with every other fingering.
 import random { Rng }
 import ./agreement { Agreement, Measure, Reading }
-import ./arrangement { AgreedSection, arrangements }
+import ./arrangement { AgreedSection, candidates }
 import ./drawn_reach { overlap, span }
 import ./drawn_songs { Fingered, Guitar, Heard, guitars, pick }
 import ./samples { note_in, tuned }
@@ -107,7 +107,7 @@ test "no other fingering of a section stretches the hand less" (seed: u32) {
 
     measures = bars.map(bar => bar.agreement())
     section = AgreedSection { name: "verse", shape: Shape { measures: 2 }, measures }
-    for found in arrangements(section, tuned(guitar.tuning)) {
+    for found in candidates(section, measures, tuned(guitar.tuning)) {
       frets = found.passage.notes.map(note => Int(note.fret))
       least = ways.map(way => overreach(way, written, found.players)).min()
       expect overreach(frets, written, found.players) == least
