@@ -1,9 +1,6 @@
 # Notes
 
 ## Open questions
-- Should a stretch of over 5 frets that nobody wrote count as unplayable? It doesn't today, so it's
-  served without a warning. It can be in the commonest tuning when a rarer one is easy, or in the
-  candidate that moves least when another, which doubles fewer notes, is easy.
 - Should a version be refused if it can't be played with a measure that's already agreed? It isn't
   today, and its player isn't shown what rings in from there. So a `complete` song can get 409 in
   all of its players' tunings, until an editor restarts the section.
@@ -46,8 +43,9 @@
 - A version can't be edited or withdrawn, and a claim can't be extended.
 - An outline can be replaced at any time. But a section that has versions has to be restarted before
   it's dropped, renamed or given another length or time signature, or its song is deleted.
-- The joined song is in the commonest tuning among its agreed readings that can play all of it. If
-  none can, or the reader's own can't, the answer is 409 `unplayable`, with a measure's number.
+- The joined song is in the commonest tuning among its agreed readings that leaves nothing out of
+  reach, or else the commonest that can play all of it. If none can, or the reader's own can't, the
+  answer is 409 `unplayable`, with a measure's number.
 - A section's candidates are each agreeing player's version, with any measure that they lost or
   didn't send taken from another player. The seams that this makes count as joins too. The gaps are
   filled so as to move the hand least over that section's own bar lines, at the frets as written.

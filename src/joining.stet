@@ -1,5 +1,5 @@
 // Joins a song's agreed sections into one tablature, in one tuning.
-import ./arrangement { AgreedSection, Arrangement, arrangements }
+import ./arrangement { AgreedSection, Arrangement, UnplayableMeasure, arrangements }
 import ./movement { least_movement }
 import ./section { Shape }
 import ./tuning { Tuning }
@@ -23,6 +23,10 @@ pub spec fn JoinedSong.plays(self, song: AgreedSong) -> Bool {
   }
 }
 
+fn JoinedSong.is_within_reach(self) -> Bool {
+  @played.all(section => section.arrangement.is_within_reach())
+}
+
 pub fn AgreedSong.join_in(self, tuning: Tuning) -> JoinedSong {
   claim if succeeds { result.tuning == tuning and result.plays(self) }
 
@@ -37,19 +41,23 @@ pub fn AgreedSong.join_in(self, tuning: Tuning) -> JoinedSong {
   JoinedSong { tuning, played }
 }
 
-// Uses the commonest of the players' tunings that can play the whole song. If none can, it fails
-// with what stopped the commonest.
+// Uses the commonest of the players' tunings that leaves nothing out of reach, or else the
+// commonest that can play the whole song. If none can, it fails with what stopped the commonest.
 pub fn AgreedSong.join(self) -> JoinedSong {
   claim if succeeds { result.plays(self) }
 
-  tunings = @tunings_by_use()
-  @join_in(tunings[0]) catch obstacle {
-    for tuning in tunings[1..] {
-      return @join_in(tuning) catch _ { continue }
+  var playable: JoinedSong? = none, obstacle: UnplayableMeasure? = none
+  for tuning in @tunings_by_use() {
+    joined = @join_in(tuning) catch stopped {
+      if obstacle is none { obstacle = stopped }
+      continue
     }
 
-    fail obstacle
+    if joined.is_within_reach() { return joined }
+    if playable is none { playable = joined }
   }
+
+  playable else fail (obstacle else panic("a song has no tuning"))
 }
 
 fn AgreedSong.tunings_by_use(self) -> List<Tuning> {

@@ -1,4 +1,3 @@
-import ./arrangement { UnplayableMeasure }
 import ./passage { Passage }
 import ./samples { agreed, drop_d, fretted, note_in, standard, submit_melody, tuned }
 import ./section { Section }
