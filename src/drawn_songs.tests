@@ -46,12 +46,16 @@ pub fn heard_by_either(takes: [Take; 2]) -> List<Heard> {
   notes
 }
 
+// A version that has to be refused, which was sent just before the one at `turn`.
+pub data Clash { turn: Int, version: List<Take>, measure: Int }
+
 // `agreed` has the two takes that settled each measure.
 pub data DrawnSection {
   name: Text,
   beats: Int,
   beat_unit: Int,
   versions: List<List<Take>> = [],
+  clashes: List<Clash> = [],
   agreed: List<[Take; 2]> = [],
 }
 
@@ -95,7 +99,17 @@ fn transcribed(edit rng: Rng, take blank: DrawnSection) -> DrawnSection? {
     open = List.filled_by(count, i => i + 1).filter(number => agreed[number - 1] is none)
     if open.is_empty() { break }
 
+    // An ordinary version seldom clashes, so wild ones are tried too.
+    settled = agreed.filter_map(takes => takes)
+    for _ in 0..3 {
+      wild = draw_wild_version(edit rng, player, open, bar, count * bar)
+      measure = clashing_measure(wild, settled, bar) else continue
+      section.clashes.push(Clash { turn: section.versions.size, version: wild, measure })
+    }
+
     version = try draw_version(edit rng, player, open, hearings)
+    if clashing_measure(version, settled, bar) is not none { return none }
+
     earlier = section.versions.flat_map(takes => copy takes)
     for later in version {
       first = earlier.first_where(
@@ -109,6 +123,18 @@ fn transcribed(edit rng: Rng, take blank: DrawnSection) -> DrawnSection? {
 
   for takes in agreed { section.agreed.push(try takes) }
   section
+}
+
+// Returns none if the version's guitar, or that of an agreed take, can play it with the agreed
+// notes. Otherwise it's the first measure that the version's guitar can't get through.
+pub fn clashing_measure(version: [Take], agreed: [[Take; 2]], bar: Int) -> Int? {
+  (own, others) = (version[0].guitar, agreed.flat_map(takes => copy takes[..]))
+  notes = Set.of((others + version).flat_map(each => each.heard())).keys()
+  if own.can_play(notes) or others.any(each => each.guitar.can_play(notes)) { return none }
+
+  var number = 1
+  while own.can_play(notes.filter(heard => heard.start < number * bar)) { number += 1 }
+  number
 }
 
 // Returns what a measure really has, and then two ways to mishear it. Notes may ring over bar
@@ -168,6 +194,34 @@ fn draw_version(
   }
 
   none
+}
+
+// Fills most strings with long notes, near the ends of their ranges.
+pub fn draw_wild_version(
+  edit rng: Rng,
+  player: Str,
+  open: [Int],
+  bar: Int,
+  section_end: Int,
+) -> List<Take> {
+  guitar = pick(edit rng, guitars)
+  var version = List<Take>(), free_at = List.filled(guitar.open.size, 0)
+  for number in open {
+    var notes = List<Fingered>()
+    for at, lowest in guitar.open {
+      start = (number - 1) * bar + pick(edit rng, [0, bar / 2])
+      if free_at[at] > start or rng.chance(0.2) { continue }
+
+      fret = pick(edit rng, [0, 0, 2, 5, 24])
+      free_at[at] = min(start + pick(edit rng, [bar / 2, 2 * bar]), section_end)
+      heard = Heard { start, end: free_at[at], pitch: lowest + fret }
+      notes.push(Fingered { heard, string: at + 1, fret })
+    }
+
+    version.push(Take { player, guitar, number, notes })
+  }
+
+  version
 }
 
 // Puts each note on any string that reaches it and is free. Returns none if that gets stuck.
@@ -248,6 +302,7 @@ test "the songs that are drawn have all that's hard to join" {
 
   expect songs.count(song => song.order.size > song.sections.size > 1) >= 5
   expect sections.count(section => section.versions.size > 3) >= 5
+  expect sections.count(section => not section.clashes.is_empty()) >= 5
   expect agreed.count(takes => takes[0].guitar != takes[1].guitar) >= 20
   expect agreed.count(takes => takes[0].notes.is_empty()) >= 5
   expect agreed.count(takes => takes[0].notes.size != takes[1].notes.size) >= 5

@@ -23,6 +23,8 @@ data Section {
 
 data Share { section: Text, player: Text, agreed_measures: List<Int>, picked_measures: List<Int> }
 data Credits { requested_by: Text, outlined_by: Text, transcribers: List<Share> }
+data Reading { measure: Int, tuning: Text, notes: List<Note> }
+data Claimed is Json { agreed: List<Reading>? }
 data Tablature is Json { tuning: Text, sections: List<Section>, credits: Credits }
 
 test "a song is served with the notes that were agreed, and credits those who sent them" (seed: u32)
@@ -77,23 +79,47 @@ test "the text has the same strings, frets and credits as the JSON, in the same 
   })
 }
 
-// Returns the song's path. After each version, just the measures that no two players match are
-// open.
+// Returns the song's path. Just the versions that clash are refused, and after each of the others,
+// just the measures that no two players match are open.
 fn send(song: DrawnSong, clients: Map<Text, TestClient>) -> Text {
   path = outlined_song(song.outline_json())
   for section in song.sections {
     for turn, version in section.versions {
       client = clients.get(version[0].player) else panic("a player didn't sign up")
       expect client.get("{path}/tablature").text_at("error") == "incomplete"
-      expect client.post("{path}/sections/{section.name}/claim", "").status() == 201
+      claimed = client.post("{path}/sections/{section.name}/claim", "")
+      expect claimed.status() == 201
+      check_agreed(json.decode<Claimed>(claimed.body), section, version)
 
-      reply = client.post("{path}/sections/{section.name}/versions", section.version_json(version))
+      versions = "{path}/sections/{section.name}/versions"
+      for clash in section.clashes.filter(each => each.turn == turn) {
+        refused = client.post(versions, section.version_json(clash.version))
+        expect refused.status() == 409 and refused.text_at("error") == "clashes_with_agreed"
+        expect refused.text_at("message").starts_with("measure {clash.measure} ")
+      }
+
+      reply = client.post(versions, section.version_json(version))
       still_open = section.versions.get(turn + 1).map(next => next.map(sent => sent.number)) else []
       expect reply.json_at("open_measures") == json.encode(still_open)
     }
   }
 
   path
+}
+
+// A player is shown the earlier take of each measure that they don't have to send.
+fn check_agreed(claimed: Claimed, section: DrawnSection, version: [Take]) {
+  shown = claimed.agreed else return
+  earlier = section.agreed
+    .map(takes => takes[0])
+    .filter(first => not version.any(sent => sent.number == first.number))
+  expect shown.size == earlier.size
+  for at, first in earlier {
+    expect (shown[at].measure, shown[at].tuning) == (first.number, first.guitar.tuning)
+    start = (first.number - 1) * section.bar()
+    expect Set.of(shown[at].notes.map(note => note.played_on(first.guitar, start)))
+      == Set.of(first.notes)
+  }
 }
 
 fn DrawnSong.fits(self, guitar: Guitar) -> Bool {
