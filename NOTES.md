@@ -38,7 +38,8 @@
 - A note belongs to the measure that it starts in. A silent measure is sent with no notes.
 - A section has one time signature, which is 4/4 unless the outline gives another.
 - A section has places for two players, who aren't shown each other's notes. A dispute has one
-  place at a time, and its player sees the earlier readings without their authors' names.
+  place at a time. Its player sees the readings in dispute, and the earlier reading of each agreed
+  measure, without their authors' names.
 - A section that ten versions haven't settled is `deadlocked`, until an editor restarts it.
 - A version can't be edited or withdrawn, and a claim can't be extended.
 - An outline can be replaced at any time. But a section that has versions has to be restarted before

@@ -49,7 +49,7 @@ call $ann $song/tablature.txt
 | `DELETE /songs/:id` | editor | Deletes a song. Its requester may too, until it's outlined |
 | `GET /queue` | member | Lists the sections that you could claim, disputes first |
 | `POST`, `DELETE /songs/:id/sections/:name/claim` | member | Claims a section for 48 hours, or releases it |
-| `GET /claims` | member | Lists your claims, with the readings that are in dispute |
+| `GET /claims` | member | Lists your claims, with the readings that are `disputed` and `agreed` |
 | `POST /songs/:id/sections/:name/versions` | claim's holder | Submits exactly the section's `open_measures` |
 | `DELETE /songs/:id/sections/:name/versions` | editor | Restarts a section, dropping its versions and claims |
 | `GET /songs/:id/tablature`, `tablature.txt` | member | The finished song. `?tuning=D2+A2+D3+G3+A3+D4` refingers it |

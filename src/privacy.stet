@@ -15,18 +15,21 @@ pub proof fn first_version_is_sealed(section: Section) {
   require section.players.size < 2
 
   claim section.agreements() is none and section.disputed_readings().is_empty()
+  claim section.agreed_readings().is_empty()
 }
 
 spec fn must_look_alike(a: Section, b: Section) -> Bool {
   are_first_versions(a, b) or a.differs_only_in_names(b)
 }
 
-// This covers what a song's page and the queue say of a section, and the readings in dispute.
+// This covers what a song's page and the queue say of a section, and the readings that a claim
+// shows.
 pub proof fn section_keeps_secrets(name: Str, a: Section, b: Section) {
   require must_look_alike(a, b)
 
   claim identical(progress_of(name, a), progress_of(name, b))
   claim identical(a.disputed_readings(), b.disputed_readings())
+  claim identical(a.agreed_readings(), b.agreed_readings())
 }
 
 pub proof fn refusal_keeps_secrets(a: Section, b: Section, viewer: Str, holders: [Text]) {

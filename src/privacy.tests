@@ -70,7 +70,8 @@ test "nobody can tell who sent the readings that are in dispute" with scenarios 
     )
 
     _ = ann.get("/queue")  // It has the verse only if she didn't send it.
-    expect cy.post("{song}/sections/verse/claim", "").int_at("disputed.size") == 2
+    claimed = cy.post("{song}/sections/verse/claim", "")
+    expect claimed.int_at("disputed.size") == 2 and claimed.int_at("agreed.size") == 1
     expect di.post("{song}/sections/verse/claim", "").status() == 409
   })
 }

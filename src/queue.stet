@@ -6,7 +6,7 @@ import server/http { Created, Reply, Request, Response, SignedIn }
 import server/verbs { Verbs }
 import ./notation { ShownNote, show_notes }
 import ./paging { PageWanted }
-import ./section { Refusal, Section }
+import ./section { Refusal, Section, Shape, UnsignedReading }
 import ./songs { SectionProgress, progress_of }
 import ./state { database, SectionKey, State }
 import ./tuning { Tuning }
@@ -45,20 +45,21 @@ fn list_queue(caller: SignedIn<Text>, request: Request, wanted: PageWanted) -> T
   })
 }
 
-pub data DisputedReading is Json { measure: Int, tuning: Tuning, notes: List<ShownNote> }
+pub data ShownReading is Json { measure: Int, tuning: Tuning, notes: List<ShownNote> }
 
-fn show_dispute(section: Section) -> List<DisputedReading> {
-  section.disputed_readings().map(reading => DisputedReading {
+fn show_readings(readings: [UnsignedReading], shape: Shape) -> List<ShownReading> {
+  readings.map(reading => ShownReading {
     measure: reading.measure,
     tuning: reading.tuning,
-    notes: show_notes(reading.notes, section.shape),
+    notes: show_notes(reading.notes, shape),
   })
 }
 
 pub data Assignment is Json {
   task: format.Flat<Task>,
   expires: Moment,
-  disputed: List<DisputedReading>,
+  disputed: List<ShownReading>,
+  agreed: List<ShownReading>,
 }
 
 pub fn assignment(state: State, key: SectionKey, expires: Moment) -> Assignment {
@@ -66,7 +67,8 @@ pub fn assignment(state: State, key: SectionKey, expires: Moment) -> Assignment 
   Assignment {
     task: format.Flat { value: task_for(state, key, section) },
     expires,
-    disputed: show_dispute(section),
+    disputed: show_readings(section.disputed_readings(), section.shape),
+    agreed: show_readings(section.agreed_readings(), section.shape),
   }
 }
 

@@ -35,7 +35,7 @@ pub fn Shape.notes_in(self, index: Int, notes: [Note]) -> List<Note> {
 }
 
 // `players` has everyone who submitted a version, earliest first. `measures` is private, so that
-// notes only get out through `agreements` and `disputed_readings`.
+// notes only get out once they're agreed, or through `disputed_readings`.
 pub type Section {
   pub readonly shape: Shape,
   pub readonly players: List<Text>,
@@ -101,6 +101,10 @@ pub fn Section.players_wanted(self) -> Int {
 
 pub data UnsignedReading { measure: Int, tuning: Tuning, notes: List<Note> }
 
+fn unsigned(reading: Reading, measure: Int) -> UnsignedReading {
+  UnsignedReading { measure, tuning: reading.tuning, notes: reading.notes }
+}
+
 // Whoever settles a dispute sees what the others heard, but not who they are.
 pub fn Section.disputed_readings(self) -> List<UnsignedReading> {
   if @stage() != :disputed { return [] }
@@ -108,14 +112,26 @@ pub fn Section.disputed_readings(self) -> List<UnsignedReading> {
   var found = List<UnsignedReading>()
   for index, measure in @measures {
     :open(readings) = measure else continue
-    found.append(readings.map(reading => UnsignedReading {
-      measure: index + 1,
-      tuning: reading.tuning,
-      notes: reading.notes,
-    }))
+    found.append(readings.map(reading => unsigned(reading, index + 1)))
   }
 
   found
+}
+
+// They also see the earlier reading of each agreed measure, which their own notes have to fit.
+pub fn Section.agreed_readings(self) -> List<UnsignedReading> {
+  if @stage() != :disputed { return [] }
+
+  var found = List<UnsignedReading>()
+  for index, measure in @measures {
+    if measure is :agreed(agreement) { found.push(unsigned(agreement.first, index + 1)) }
+  }
+
+  found
+}
+
+spec fn differ_only_in_name(a: Reading, b: Reading) -> Bool {
+  identical(a.tuning, b.tuning) and identical(a.notes, b.notes)
 }
 
 // The same notes were sent in the same order, whoever sent them.
@@ -123,9 +139,9 @@ pub spec fn Section.differs_only_in_names(self, other: Section) -> Bool {
   @shape == other.shape and @players.size == other.players.size and every i in 0..@measures.size {
     match (@measures[i], other.measures[i]) {
       (:open(ours), :open(theirs)) => ours.size == theirs.size and every j in 0..ours.size {
-        identical(ours[j].tuning, theirs[j].tuning) and identical(ours[j].notes, theirs[j].notes)
+        differ_only_in_name(ours[j], theirs[j])
       }
-      (:agreed(_), :agreed(_)) => true
+      (:agreed(ours), :agreed(theirs)) => differ_only_in_name(ours.first, theirs.first)
       else => false
     }
   }

@@ -24,7 +24,7 @@ data Section {
 data Share { section: Text, player: Text, agreed_measures: List<Int>, picked_measures: List<Int> }
 data Credits { requested_by: Text, outlined_by: Text, transcribers: List<Share> }
 data Reading { measure: Int, tuning: Text, notes: List<Note> }
-data Claimed is Json { agreed: List<Reading>? }
+data Claimed is Json { agreed: List<Reading> }
 data Tablature is Json { tuning: Text, sections: List<Section>, credits: Credits }
 
 test "a song is served with the notes that were agreed, and credits those who sent them" (seed: u32)
@@ -109,7 +109,7 @@ fn send(song: DrawnSong, clients: Map<Text, TestClient>) -> Text {
 
 // A player is shown the earlier take of each measure that they don't have to send.
 fn check_agreed(claimed: Claimed, section: DrawnSection, version: [Take]) {
-  shown = claimed.agreed else return
+  shown = claimed.agreed
   earlier = section.agreed
     .map(takes => takes[0])
     .filter(first => not version.any(sent => sent.number == first.number))
