@@ -1,9 +1,9 @@
 # Notes
 
 ## Open questions
-- Should a version be refused if it can't be played with a measure that's already agreed? It isn't
-  today, and its player isn't shown what rings in from there. So a `complete` song can get 409 in
-  all of its players' tunings, until an editor restarts the section.
+- Should a pitch that both players doubled count once in the joined song, if it's short of strings?
+  It counts once when a version is checked, but the join plays both. So a `complete` section can
+  still get 409 in all of its players' tunings, until an editor restarts it.
 - May a player release a claim and take it again at once? They may, so one account can keep ten
   places for good. An editor can't end a claim without restarting or changing its section.
 - Should joins have a rate limit? Today a member who asks for a contrived tuning can keep 8 of them
@@ -29,6 +29,7 @@
 6. The joined song never changes an agreed pitch, and never drops, adds or moves a note in time.
 7. Only editors outline songs, and only the player who holds a claim submits for it.
 8. A tablature has notes out of reach in exactly the measures that it warns of.
+9. No version is saved that can't be played with its section's agreed notes.
 
 ## Other rules
 - A measure is agreed as soon as any two players match, however many others differ.
@@ -40,6 +41,13 @@
 - A section has places for two players, who aren't shown each other's notes. A dispute has one
   place at a time. Its player sees the readings in dispute, and the earlier reading of each agreed
   measure, without their authors' names.
+- A version gets 409 `clashes_with_agreed` unless its own tuning, or that of one of its section's
+  agreed readings, can play it together with the agreed notes. Stretch doesn't count, a doubled pitch
+  counts once, and every other refusal comes first. The message names the first measure that its own
+  tuning can't get through. Nothing is saved, and the claim stays.
+- That check doesn't hold up other calls, and gets 504 if it takes over 10 seconds. If the claim ends
+  meanwhile and the agreed notes change, the version gets `not_claimed`, even under a new claim.
+- A section that was saved with a clash stays as it is, until an editor restarts it.
 - A section that ten versions haven't settled is `deadlocked`, until an editor restarts it.
 - A version can't be edited or withdrawn, and a claim can't be extended.
 - An outline can be replaced at any time. But a section that has versions has to be restarted before

@@ -6,3 +6,5 @@ limits src/main.stet
   may read $BACKUP_SENT
   // `including` lets an operator link a subfolder to another disk, which they name in MORE_DATA.
   may edit ($DATA or data) including $MORE_DATA
+  // So every version that's saved has been checked against its section's agreed notes.
+  only src/fit may use src/section.Section.submit

@@ -21,7 +21,29 @@ pub fn refinger(written: [Written], tuning: Tuning, length: Ticks) -> Passage {
       and every i in 0..written.size { result.notes[i].sound == written[i].note.sound }
   }
 
-  strings = choose_strings(written, tuning)
+  strings = choose_strings(written, phrase => least_stretch(phrase, tuning))
+  on_strings(written, strings, tuning, length)
+}
+
+// Finds some fingering, however it stretches the hand. The notes have to be as for `refinger`, and
+// it fails at the first that no fingering gets past.
+pub fn finger_anyhow(notes: [Note], tuning: Tuning, length: Ticks) -> Passage {
+  claim if succeeds { result.tuning == tuning and result.notes.size == notes.size }
+  claim if succeeds {
+    every i in 0..notes.size { result.notes[i].sound == notes[i].sound }
+  }
+
+  written = notes.map(note => Written { note, player: "" })
+  strings = choose_strings(written, phrase => any_stretch(phrase, tuning))
+  on_strings(written, strings, tuning, length)
+}
+
+fn on_strings(
+  written: [Written],
+  strings: [StringNumber],
+  tuning: Tuning,
+  length: Ticks,
+) -> Passage {
   var notes = List<Note>()
   for at, each in written {
     sound = each.note.sound
@@ -33,12 +55,15 @@ pub fn refinger(written: [Written], tuning: Tuning, length: Ticks) -> Passage {
 }
 
 // A phrase ends where nothing is ringing, so its strings can be chosen by themselves.
-fn choose_strings(written: [Written], tuning: Tuning) -> List<StringNumber> {
+fn choose_strings(
+  written: [Written],
+  choose: fn([Written]) -> List<StringNumber> fails Unplayable,
+) -> List<StringNumber> {
   var strings = List<StringNumber>(), silent_at = 0
   for at, each in written {
     silent_at = max(silent_at, each.note.sound.end)
     if written.get(at + 1) is some(next) and next.note.sound.start < silent_at { continue }
-    strings.append(choose_for_phrase(written[strings.size..at + 1], tuning))
+    strings.append(choose(written[strings.size..at + 1]))
   }
 
   strings
@@ -57,7 +82,7 @@ const attempts = [
   Limits { reach: max_fret, max_ways: 64 },
 ]
 
-fn choose_for_phrase(phrase: [Written], tuning: Tuning) -> List<StringNumber> {
+fn least_stretch(phrase: [Written], tuning: Tuning) -> List<StringNumber> {
   // The search would only find this out by trying every fingering of the notes before it.
   for each in phrase {
     if places_for(each.note, tuning).is_empty() { fail Unplayable { note: each.note } }
@@ -68,6 +93,17 @@ fn choose_for_phrase(phrase: [Written], tuning: Tuning) -> List<StringNumber> {
   }
 
   search(phrase, tuning, Limits { reach: max_fret })
+}
+
+fn any_stretch(phrase: [Written], tuning: Tuning) -> List<StringNumber> {
+  // A note that's out of range only counts once those before it are known to fit.
+  in_range = phrase.find_where(each => places_for(each.note, tuning).is_empty()) else phrase.size
+  strings = search(phrase[..in_range], tuning, Limits { reach: max_fret, max_ways: 64 }) catch _ {
+    search(phrase[..in_range], tuning, Limits { reach: max_fret })
+  }
+
+  if phrase.get(in_range) is some(each) { fail Unplayable { note: each.note } }
+  strings
 }
 
 // The numbers here and in `Step` are small because a search can hold millions of them.

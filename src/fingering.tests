@@ -52,6 +52,15 @@ test "a pitch that's too low is refused, and not moved up an octave" {
   }
 }
 
+test "a string that's in use is found before a later note that's out of range" {
+  (low_e, low_g) = (note_in(drop_d(), 6, 2, 0, 1920), note_in(drop_d(), 6, 5, 480))
+  expect finger_anyhow(
+    [low_e, low_g, note_in(drop_d(), 6, 0, 960)],
+    standard(),
+    1920,
+  ) fails Unplayable { note: Note { fret: 5, .. } }
+}
+
 // Tries every string for every note.
 fn can_be_played(notes: [Note], tuning: Tuning, strings: List<Int>) -> Bool {
   next = notes.get(strings.size) else return true
@@ -83,5 +92,15 @@ test "notes are refused only if no fingering exists" (
     expect places(notes, tuning).size == notes.size
   } else {
     expect places(notes, tuning) fails Unplayable { .. }
+  }
+
+  // If stretch doesn't count, the note that's named is the first that can't be added.
+  stuck = List
+    .filled_by(notes.size, i => i)
+    .find_where(i => not can_be_played(notes[..i + 1], tuning, []))
+  if stuck is some(at) {
+    expect finger_anyhow(notes, tuning, 1920) fails Unplayable { note } and note == notes[at]
+  } else {
+    expect finger_anyhow(notes, tuning, 1920).notes.size == notes.size
   }
 }

@@ -4,9 +4,8 @@ import random
 import ./arrangement { AgreedSection, Arrangement, arrangements, candidates }
 import ./drawn_songs { DrawnSection, Take, draw_song, guitars, heard_by_either, pick }
 import ./joining { AgreedSong }
-import ./passage { Passage }
-import ./samples { agreed, note_in, tuned }
-import ./section { Section, Shape }
+import ./samples { agreed, passage_of, shape_of, tuned }
+import ./section { Section }
 
 // One measure as it's played: whose it is, and the start and fret of each note.
 data Bar { player: Text, frets: List<(Int, Int)> }
@@ -52,23 +51,9 @@ fn bars_of(arrangement: Arrangement, drawn: DrawnSection) -> List<Bar> {
 }
 
 fn submitted(drawn: DrawnSection) -> AgreedSection {
-  shape = Shape { measures: drawn.agreed.size, beats: drawn.beats, beat_unit: drawn.beat_unit }
-  var section = Section(shape)
+  var section = Section(shape_of(drawn))
   for version in drawn.versions {
-    tuning = tuned(version[0].guitar.tuning)
-    notes = version
-      .flat_map(sent => copy sent.notes)
-      .sorted_by(note => note.heard)
-      .map(
-        note => note_in(
-          tuning,
-          note.string,
-          note.fret,
-          note.heard.start,
-          note.heard.end - note.heard.start,
-        )
-      )
-    section.submit(version[0].player, Passage(tuning, shape.ticks(), notes))
+    section.submit(version[0].player, passage_of(version, section.shape))
   }
 
   agreed(section)

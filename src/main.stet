@@ -4,6 +4,8 @@
 // - Versions that sound alike are disputed, or others agree. The claims in agreement.stet.
 // - A player confirms their own work. The claims on `Agreement`, and `State.rules`.
 // - A version's notes are saved wrongly. The claims on `to_passage` and `Section.submit`.
+// - A version is saved that can't be played with the agreed notes. The claims in fit.stet, which
+//   is the only module that package.stet lets submit one.
 // - A reading is forged or replaced. The claims on `Section`, and `State.rules`.
 // - An agreement is lost, or someone outlines, claims or submits who may not. `State.rules`.
 // - A string has two notes at once. The claims on `Passage`.

@@ -1,7 +1,8 @@
 // Tunings and notes that the tests share.
 import ./arrangement { AgreedSection }
+import ./drawn_songs { DrawnSection, Take }
 import ./passage { Note, Passage, Sound, Ticks }
-import ./section { Section }
+import ./section { Section, Shape }
 import ./tuning { Fret, StringNumber, Tuning }
 
 pub fn tuned(names: Str) -> Tuning { Tuning.read(names) else panic("that isn't a tuning") }
@@ -36,4 +37,17 @@ pub fn submit_melody(edit section: Section, player: Str, melody: [(StringNumber,
 pub fn agreed(section: Section) -> AgreedSection {
   measures = section.agreements() else panic("a measure is still open")
   AgreedSection { name: "verse", shape: section.shape, measures }
+}
+
+pub fn shape_of(drawn: DrawnSection) -> Shape {
+  Shape { measures: drawn.agreed.size, beats: drawn.beats, beat_unit: drawn.beat_unit }
+}
+
+pub fn passage_of(version: [Take], shape: Shape) -> Passage {
+  tuning = tuned(version[0].guitar.tuning)
+  notes = version.flat_map(sent => copy sent.notes).sorted_by(note => note.heard).map(note => {
+    note_in(tuning, note.string, note.fret, note.heard.start, note.heard.end - note.heard.start)
+  })
+
+  Passage(tuning, shape.ticks(), notes)
 }

@@ -82,6 +82,21 @@ pub fn Section.agreements(self) -> List<Agreement>? {
   found
 }
 
+// Returns the agreements of the measures that have one.
+pub fn Section.agreed_so_far(self) -> List<Agreement> {
+  claim every measure in @measures {
+    if measure is :agreed(agreement) { result.has(agreement) }
+  }
+
+  claim every agreement in result { @measures.has(:agreed(agreement)) }
+
+  @measures.filter_map(measure => if measure is :agreed(agreement) { copy agreement } else { none })
+}
+
+pub fn Section.has_same_agreements(self, other: Section) -> Bool {
+  @shape == other.shape and @keeps_agreements_of(other) and other.keeps_agreements_of(self)
+}
+
 pub type Stage = transcribing | disputed | deadlocked | agreed
 
 pub fn Section.stage(self) -> Stage {
@@ -138,9 +153,8 @@ spec fn differ_only_in_name(a: Reading, b: Reading) -> Bool {
 pub spec fn Section.differs_only_in_names(self, other: Section) -> Bool {
   @shape == other.shape and @players.size == other.players.size and every i in 0..@measures.size {
     match (@measures[i], other.measures[i]) {
-      (:open(ours), :open(theirs)) => ours.size == theirs.size and every j in 0..ours.size {
-        differ_only_in_name(ours[j], theirs[j])
-      }
+      (:open(ours), :open(theirs)) => ours.size == theirs.size
+        and every j in 0..ours.size { differ_only_in_name(ours[j], theirs[j]) }
       (:agreed(ours), :agreed(theirs)) => differ_only_in_name(ours.first, theirs.first)
       else => false
     }
