@@ -1,5 +1,8 @@
 import server/scenarios { anonymous, power_loss, start }
-import ./scenes { greensleeves, log_in, melody, outlined_song, sign_up, transcribe, with_server }
+import ./scenes {
+  chords, greensleeves, log_in, melody, outlined_song, served_chords, sign_up, transcribe,
+  with_server,
+}
 
 const drop_d = "D2 A2 D3 G3 B3 E4"
 
@@ -84,5 +87,26 @@ test "the tablature comes as plain text too" with scenarios {
     expect page.count("G3 |-------------------------|-12----------------------|") == 2
     expect page.contains("[chorus] 3/4") and page.contains("D2 |-0-----------------|")
     expect page.ends_with("[verse] transcribed by ann, bo, cy\n[chorus] transcribed by ann, bo\n")
+  })
+}
+
+test "a gap at the end of a version is filled with the next section in mind" with scenarios {
+  with_server(() => {
+    song = outlined_song(
+      `{"sections":[{"name":"intro","measures":1},{"name":"verse","measures":3},{"name":"outro","measures":1}],"order":["intro","verse","outro"]}`
+    )
+
+    (high, low, silence) = ("x x 17 x x x", "x x x x x 3", "x x x x x x")
+    (ann, bo) = (sign_up("ann"), sign_up("bo"))
+    for player in [ann, bo] {
+      for section in ["intro", "outro"] { _ = transcribe(player, song, section, chords([high])) }
+    }
+
+    _ = transcribe(ann, song, "verse", chords([low, silence, low]))
+    _ = transcribe(bo, song, "verse", chords([high, silence, "x x 16 x x x"]))
+    expect transcribe(sign_up("cy"), song, "verse", chords([high], first: 3)) == "agreed"
+
+    tab = ann.get("{song}/tablature")
+    expect [0, 1, 2].map(at => served_chords(tab, at)) == [[high], [high, silence, high], [high]]
   })
 }
