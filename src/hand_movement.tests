@@ -89,7 +89,7 @@ fn written_movement(takes: [Take]) -> Int {
   ]))
 }
 
-test "each agreeing player's version is a candidate, with its gaps filled from nearest to hand" (
+test "a player's version is a candidate with each of its ends, and the nearest readings between" (
   seed: u32,
 ) {
   var rng = random.new(seed)
@@ -105,19 +105,23 @@ test "each agreeing player's version is a candidate, with its gaps filled from n
     if offered.any(each => not each.out_of_reach.is_empty()) { expect offered == arranged }
 
     found = arranged.map(each => copy each.players)
-    leads = Set.of(drawn.agreed.flat_map(takes => takes.map(sent => sent.player)))
-    expect found.size == leads.size
-
-    for lead in leads {
+    var allowed = List<List<Text>>()
+    for lead in Set.of(drawn.agreed.flat_map(takes => takes.map(sent => sent.player))) {
       versions = combinations(drawn.agreed.map(takes => {
         own = takes.filter(sent => sent.player == lead)
         if own.is_empty() { copy takes[..] } else { own }
       }))
 
-      least = versions.map(takes => written_movement(takes)).min()
-      expect versions.any(
-        takes => written_movement(takes) == least and found.has(takes.map(sent => sent.player))
-      )
+      for _, alike in versions.group_by(takes => (takes[0].player, takes[takes.size - 1].player)) {
+        least = alike.map(takes => written_movement(takes)).min()
+        nearest = alike
+          .filter(takes => written_movement(takes) == least)
+          .map(takes => takes.map(sent => sent.player))
+        expect nearest.any(players => found.has(players))
+        allowed.append(nearest)
+      }
     }
+
+    expect found.all(players => allowed.has(players))
   }
 }
