@@ -15,9 +15,6 @@
 - Is one person with two accounts a concern? Anyone may join, and an account counts as a player.
   So someone who leaves and joins again can confirm their own work. They may also take a name that
   misleads in the credits, such as "a former member".
-- Should a gap in a player's version be filled with the neighboring sections in mind? It isn't today,
-  so another mix of the agreed readings may move the hand less than any candidate does. One song
-  that was tried jumps 14 frets where it needn't move at all.
 
 ## Rules that must always hold
 1. Versions with the same pitches and timing agree, whatever their fingering or tuning, and no others do.
@@ -56,7 +53,8 @@
   reach, or else the commonest that can play all of it. If none can, or the reader's own can't, the
   answer is 409 `unplayable`, with a measure's number.
 - A section's candidates are each agreeing player's version, with any measure that they lost or
-  didn't send taken from another player. The seams that this makes count as joins too. The gaps are
+  didn't send taken from another player. The seams that this makes count as joins too. For a gap in
+  the first or last measure, each of its two agreed readings makes a candidate. The gaps between are
   filled so as to move the hand least over that section's own bar lines, at the frets as written.
 - Movement at a join is the distance between the lowest frets of the last fretted chord before it
   and the first after it. It's 0 if either measure has only open strings or silence.

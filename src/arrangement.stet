@@ -82,7 +82,7 @@ spec fn differ_only_in_doublings(a: [Agreement], b: [Agreement]) -> Bool {
   a.size == b.size and every i in 0..a.size { sound_alike(a[i].first.notes, b[i].first.notes) }
 }
 
-// Returns an arrangement of each player's version that can be played in this tuning. Those that
+// Returns an arrangement of each version that can be played in this tuning. Those that
 // need the least refingering come first, so that they win ties. The notes come from `measures`, but
 // the section's own readings say which stretches were written.
 pub fn candidates(
@@ -95,12 +95,12 @@ pub fn candidates(
     every arrangement in result { arrangement.plays(section, tuning) }
   }
 
-  var leads = Set.of(section.readings().map(reading => reading.player)).keys()
-  leads.sort_by_int(lead => version_of(lead, measures).count(reading => reading.tuning != tuning))
+  var versions = versions_of(measures)
+  versions.sort_by_int(version => version.count(reading => reading.tuning != tuning))
 
   var found = List<Arrangement>(), obstacle: Note? = none
-  for lead in leads {
-    arrangement = arrange(section, version_of(lead, measures), tuning) catch Unplayable { note } {
+  for version in versions {
+    arrangement = arrange(section, version, tuning) catch Unplayable { note } {
       obstacle = note
       continue
     }
@@ -140,18 +140,63 @@ fn arrange(section: AgreedSection, readings: [Reading], tuning: Tuning) -> Arran
   }
 }
 
-// Returns the lead's own reading wherever that was agreed. The gaps are filled with the agreed
-// readings that are nearest to hand.
-fn version_of(lead: Str, measures: [Agreement]) -> List<Reading> {
-  claim result.size == measures.size
-  claim every i in 0..measures.size {
-    result[i] == measures[i].first or result[i] == measures[i].second
+spec fn is_agreed(version: [Reading], measures: [Agreement]) -> Bool {
+  version.size == measures.size and every i in 0..measures.size {
+    version[i] == measures[i].first or version[i] == measures[i].second
+  }
+}
+
+// Each player's version has their own reading wherever that was agreed, and its gaps are filled
+// with the readings that are nearest to hand. But a gap at either end also joins other sections, so
+// its other reading makes a version too.
+fn versions_of(measures: [Agreement]) -> List<List<Reading>> {
+  claim every version in result { is_agreed(version, measures) }
+
+  var nearest = List<List<Reading>>(), others = List<List<Reading>>()
+  for lead in Set.of(measures.flat_map(each => [each.first.player, each.second.player])) {
+    invariant every each in nearest { is_agreed(each, measures) }
+    invariant every each in others { is_agreed(each, measures) }
+
+    choices = measures.map(agreement => choices_for(lead, agreement))
+    version = nearest_to_hand(choices)
+    others.append(with_other_ends(version, choices))
+    nearest.push(version)
   }
 
-  choices = measures.map(agreement => choices_for(lead, agreement))
+  var versions = nearest + others, seen = Set<List<Text>>()
+  versions.retain(version => seen.add(version.map(reading => reading.player)))
+  versions
+}
+
+spec fn is_among(version: [Reading], choices: [List<Reading>]) -> Bool {
+  version.size == choices.size and every i in 0..choices.size { choices[i].has(version[i]) }
+}
+
+fn with_other_ends(version: [Reading], choices: [List<Reading>]) -> List<List<Reading>> {
+  claim every other in result { is_among(other, choices) }
+
+  var found = List<List<Reading>>()
+  end = choices.size - 1
+  for first in choices[0] {
+    for last in choices[end] {
+      if first.player == version[0].player and last.player == version[end].player { continue }
+      var pinned = copy choices
+      pinned[0] = [first]
+      pinned[end] = [last]
+      found.push(nearest_to_hand(pinned))
+    }
+  }
+
+  found
+}
+
+// Takes one reading for each measure, so as to move the hand least over the bar lines.
+fn nearest_to_hand(choices: [List<Reading>]) -> List<Reading> {
+  claim is_among(result, choices)
+
   paths = choices.map(readings => readings.map(reading => path_of_measure(reading.notes)))
-  picks = least_movement(paths, List.filled_by(measures.size, i => Size(i)))
-  List.filled_by(measures.size, i => choices[i][picks[i]])
+  picks = least_movement(paths, List.filled_by(choices.size, i => Size(i)))
+  List.filled_by(choices.size, i => choices[i][picks[i]])
 }
 
 fn choices_for(lead: Str, agreement: Agreement) -> List<Reading> {

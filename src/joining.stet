@@ -30,7 +30,7 @@ fn JoinedSong.is_within_reach(self) -> Bool {
 pub fn AgreedSong.join_in(self, tuning: Tuning) -> JoinedSong {
   claim if succeeds { result.tuning == tuning and result.plays(self) }
 
-  options = @sections.map(section => arrangements(section, tuning))
+  options = @sections.map(section => contenders(section, tuning))
   picks = least_movement(options.map(found => found.map(option => option.path)), @order)
   played = @order.map(i => PlayedSection {
     name: @sections[i].name,
@@ -39,6 +39,24 @@ pub fn AgreedSong.join_in(self, tuning: Tuning) -> JoinedSong {
   })
 
   JoinedSong { tuning, played }
+}
+
+// Of the candidates that begin and end at the same frets, only the first that moves least can be
+// picked. Keeping the rest would take the largest songs past a request's memory limit.
+fn contenders(section: AgreedSection, tuning: Tuning) -> List<Arrangement> {
+  claim if succeeds {
+    every option in result { option.plays(section, tuning) }
+  }
+
+  options = arrangements(section, tuning)
+  var kept = List<Arrangement>()
+  for at, option in options {
+    best =
+      options.find_min_by(other => (not other.path.has_ends_of(option.path), other.path.inside))
+    if best == at { kept.push(option) }
+  }
+
+  kept
 }
 
 // Uses the commonest of the players' tunings that leaves nothing out of reach, or else the

@@ -11,6 +11,10 @@ fn hand_position(chord: [Note]) -> Fret? { chord.min_by(note => note.fret)?.fret
 // Where the hand is as a piece begins and ends, and how far it moves at any joins inside it.
 pub data HandPath { first: Fret?, last: Fret?, inside: Int = 0 }
 
+pub fn HandPath.has_ends_of(self, other: HandPath) -> Bool {
+  @first == other.first and @last == other.last
+}
+
 // The notes have to be in order of their starts.
 pub fn path_of_measure(notes: [Note]) -> HandPath {
   fretted = notes.filter(note => note.fret > 0)
