@@ -70,6 +70,9 @@
   picked or not. The warning names the measure in which the later note starts.
 - A join that takes over 10 seconds gets 504. That takes a contrived tuning, or a song near the size
   limit whose notes all ring into each other and have to be refingered.
+- The search for a better tablature stops 8 seconds into a request. The reader then gets the one that
+  was found first, with its warnings. That's in the commonest tuning that can play the song, keeps
+  every doubling that fits, and fills a gap at a section's end like any other.
 - Only players with an agreed measure are credited. One who leaves is "a former member", and their
   work stays.
 - A song has at most 1,000 measures with its repeats, a section 64, and a measure 192 notes. A

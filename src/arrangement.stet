@@ -14,6 +14,10 @@ pub fn AgreedSection.readings(self) -> List<Reading> {
   @measures.flat_map(agreement => agreement.readings())
 }
 
+pub fn players_of(measures: [Agreement]) -> Set<Text> {
+  Set.of(measures.flat_map(agreement => [agreement.first.player, agreement.second.player]))
+}
+
 // These notes sound everything that was agreed, at the agreed time, and nothing else.
 pub spec fn is_faithful(notes: [Note], measures: [Agreement]) -> Bool {
   (every note in notes {
@@ -48,19 +52,30 @@ pub fn Arrangement.is_within_reach(self) -> Bool { @out_of_reach.is_empty() }
 
 pub data UnplayableMeasure { section: Text, measure: Int }
 
+// A quick join finds a way to play the song, and a thorough one also looks for a better way: it
+// tries other readings at a section's ends, and fewer doublings or other tunings to get within
+// reach.
+pub type Effort = quick | thorough
+
 // Returns the candidates to pick among, which are just those within reach if there are any.
-pub fn arrangements(section: AgreedSection, tuning: Tuning) -> List<Arrangement> {
+pub fn arrangements(
+  section: AgreedSection,
+  tuning: Tuning,
+  effort: Effort = :thorough,
+) -> List<Arrangement> {
   claim if succeeds {
     every arrangement in result { arrangement.plays(section, tuning) }
   }
 
   // A doubling that only one player has wasn't agreed, so it mustn't stand in the way.
-  var found = candidates(section, section.measures, tuning) catch obstacle {
-    return prefer_within_reach(candidates(section, section.thinned() else fail obstacle, tuning))
+  var found = candidates(section, section.measures, tuning, effort) catch obstacle {
+    measures = section.thinned() else fail obstacle
+    return prefer_within_reach(candidates(section, measures, tuning, effort))
   }
 
-  if not found.any(each => each.is_within_reach()) and section.thinned() is some(measures) {
-    thinner = candidates(section, measures, tuning)
+  is_too_wide = not found.any(each => each.is_within_reach())
+  if effort == :thorough and is_too_wide and section.thinned() is some(measures) {
+    thinner = candidates(section, measures, tuning, effort)
     if thinner.any(each => each.is_within_reach()) { found = thinner }
   }
 
@@ -73,7 +88,7 @@ fn prefer_within_reach(take found: List<Arrangement>) -> List<Arrangement> {
 }
 
 // Returns the measures without the doublings that only one player has, or none if there are none.
-fn AgreedSection.thinned(self) -> List<Agreement>? {
+pub fn AgreedSection.thinned(self) -> List<Agreement>? {
   measures = @measures.map(agreement => agreement.without_lone_doublings())
   if measures == @measures { none } else { measures }
 }
@@ -89,13 +104,14 @@ pub fn candidates(
   section: AgreedSection,
   measures: [Agreement],
   tuning: Tuning,
+  effort: Effort = :thorough,
 ) -> List<Arrangement> {
   proved require differ_only_in_doublings(measures, section.measures)
   claim if succeeds {
     every arrangement in result { arrangement.plays(section, tuning) }
   }
 
-  var versions = versions_of(measures)
+  var versions = versions_of(measures, effort)
   versions.sort_by_int(version => version.count(reading => reading.tuning != tuning))
 
   var found = List<Arrangement>(), obstacle: Note? = none
@@ -149,17 +165,17 @@ spec fn is_agreed(version: [Reading], measures: [Agreement]) -> Bool {
 // Each player's version has their own reading wherever that was agreed, and its gaps are filled
 // with the readings that are nearest to hand. But a gap at either end also joins other sections, so
 // its other reading makes a version too.
-fn versions_of(measures: [Agreement]) -> List<List<Reading>> {
+fn versions_of(measures: [Agreement], effort: Effort) -> List<List<Reading>> {
   claim every version in result { is_agreed(version, measures) }
 
   var nearest = List<List<Reading>>(), others = List<List<Reading>>()
-  for lead in Set.of(measures.flat_map(each => [each.first.player, each.second.player])) {
+  for lead in players_of(measures) {
     invariant every each in nearest { is_agreed(each, measures) }
     invariant every each in others { is_agreed(each, measures) }
 
     choices = measures.map(agreement => choices_for(lead, agreement))
     version = nearest_to_hand(choices)
-    others.append(with_other_ends(version, choices))
+    if effort == :thorough { others.append(with_other_ends(version, choices)) }
     nearest.push(version)
   }
 

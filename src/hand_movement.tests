@@ -1,8 +1,8 @@
 // Measures the hand's movement on the notes of joined songs, and compares it with every other
 // choice.
 import random
-import ./arrangement { AgreedSection, Arrangement, arrangements, candidates }
-import ./drawn_songs { DrawnSection, Take, draw_song, guitars, heard_by_either, pick }
+import ./arrangement { AgreedSection, Arrangement, UnplayableMeasure, arrangements, candidates }
+import ./drawn_songs { DrawnSection, DrawnSong, Take, draw_song, guitars, heard_by_either, pick }
 import ./joining { AgreedSong }
 import ./samples { agreed, passage_of, shape_of, tuned }
 import ./section { Section }
@@ -59,15 +59,18 @@ fn submitted(drawn: DrawnSection) -> AgreedSection {
   agreed(section)
 }
 
+fn submitted_song(drawn: DrawnSong) -> AgreedSong {
+  AgreedSong {
+    sections: drawn.sections.map(section => submitted(section)),
+    order: drawn.order.map(index => Size(index)),
+  }
+}
+
 test "no other candidates move the hand less over a joined song" (seed: u32) {
   var rng = random.new(seed)
   for _ in 0..5 {
     drawn = draw_song(edit rng)
-    song = AgreedSong {
-      sections: drawn.sections.map(section => submitted(section)),
-      order: drawn.order.map(index => Size(index)),
-    }
-
+    song = submitted_song(drawn)
     joined = song.join() catch _ { continue }  // whole_songs.tests checks which songs are refused.
     options = List.filled_by(song.sections.size, i => {
       arrangements(song.sections[i], joined.tuning).map(each => bars_of(each, drawn.sections[i]))
@@ -79,6 +82,27 @@ test "no other candidates move the hand less over a joined song" (seed: u32) {
       at => bars_of(joined.played[at].arrangement, drawn.sections[drawn.order[at]]),
     )
     expect movement(played) == least
+  }
+}
+
+test "a thorough join plays all that a quick one does, and is only skipped if it's the same" (
+  seed: u32,
+) {
+  var rng = random.new(seed)
+  for _ in 0..5 {
+    song = submitted_song(draw_song(edit rng))
+    if (song.join(:quick) catch _ { none }) is some(quick) {
+      expect song.join() == quick or song.may_improve_on(quick, may_retune: true)
+    } else {
+      expect song.join() fails UnplayableMeasure { .. }
+    }
+
+    tuning = tuned(pick(edit rng, guitars).tuning)
+    if (song.join_in(tuning, :quick) catch _ { none }) is some(quick) {
+      expect song.join_in(tuning) == quick or song.may_improve_on(quick, may_retune: false)
+    } else {
+      expect song.join_in(tuning) fails UnplayableMeasure { .. }
+    }
   }
 }
 

@@ -1,5 +1,7 @@
 // Joins a song's agreed sections into one tablature, in one tuning.
-import ./arrangement { AgreedSection, Arrangement, UnplayableMeasure, arrangements }
+import ./arrangement {
+  AgreedSection, Arrangement, Effort, UnplayableMeasure, arrangements, players_of,
+}
 import ./movement { least_movement }
 import ./section { Shape }
 import ./tuning { Tuning }
@@ -27,10 +29,10 @@ fn JoinedSong.is_within_reach(self) -> Bool {
   @played.all(section => section.arrangement.is_within_reach())
 }
 
-pub fn AgreedSong.join_in(self, tuning: Tuning) -> JoinedSong {
+pub fn AgreedSong.join_in(self, tuning: Tuning, effort: Effort = :thorough) -> JoinedSong {
   claim if succeeds { result.tuning == tuning and result.plays(self) }
 
-  options = @sections.map(section => contenders(section, tuning))
+  options = @sections.map(section => contenders(section, tuning, effort))
   picks = least_movement(options.map(found => found.map(option => option.path)), @order)
   played = @order.map(i => PlayedSection {
     name: @sections[i].name,
@@ -43,12 +45,12 @@ pub fn AgreedSong.join_in(self, tuning: Tuning) -> JoinedSong {
 
 // Of the candidates that begin and end at the same frets, only the first that moves least can be
 // picked. Keeping the rest would take the largest songs past a request's memory limit.
-fn contenders(section: AgreedSection, tuning: Tuning) -> List<Arrangement> {
+fn contenders(section: AgreedSection, tuning: Tuning, effort: Effort) -> List<Arrangement> {
   claim if succeeds {
     every option in result { option.plays(section, tuning) }
   }
 
-  options = arrangements(section, tuning)
+  options = arrangements(section, tuning, effort)
   var kept = List<Arrangement>()
   for at, option in options {
     best =
@@ -61,21 +63,30 @@ fn contenders(section: AgreedSection, tuning: Tuning) -> List<Arrangement> {
 
 // Uses the commonest of the players' tunings that leaves nothing out of reach, or else the
 // commonest that can play the whole song. If none can, it fails with what stopped the commonest.
-pub fn AgreedSong.join(self) -> JoinedSong {
+pub fn AgreedSong.join(self, effort: Effort = :thorough) -> JoinedSong {
   claim if succeeds { result.plays(self) }
 
   var playable: JoinedSong? = none, obstacle: UnplayableMeasure? = none
   for tuning in @tunings_by_use() {
-    joined = @join_in(tuning) catch stopped {
+    joined = @join_in(tuning, effort) catch stopped {
       if obstacle is none { obstacle = stopped }
       continue
     }
 
-    if joined.is_within_reach() { return joined }
+    if effort == :quick or joined.is_within_reach() { return joined }
     if playable is none { playable = joined }
   }
 
   playable else fail (obstacle else panic("a song has no tuning"))
+}
+
+// Returns false if a thorough join would only repeat this quick one.
+pub fn AgreedSong.may_improve_on(self, quick: JoinedSong, may_retune: Bool) -> Bool {
+  // A measure has two players, so any third has a gap at each end.
+  if @sections.any(section => players_of(section.measures).size > 2) { return true }
+  if quick.is_within_reach() { return false }
+  (may_retune and @tunings_by_use().size > 1)
+    or @sections.any(section => section.thinned() is not none)
 }
 
 fn AgreedSong.tunings_by_use(self) -> List<Tuning> {

@@ -1,9 +1,10 @@
 // The routes that give out a finished song.
 import error
 import json { Json }
+import tasks
 import server/http { Request, Response, SignedIn }
 import server/verbs { Verbs }
-import ./arrangement { AgreedSection, UnplayableMeasure }
+import ./arrangement { AgreedSection, Effort, UnplayableMeasure }
 import ./credits { Credits, contributions }
 import ./joining { AgreedSong, JoinedSong, PlayedSection }
 import ./notation { ShownNote, show_notes, shows_all }
@@ -21,10 +22,21 @@ pub fn add_routes(edit router: http.Router<Text>) {
 }
 
 data Wanted is http.Query { tuning: Tuning? }
-data Tablature { song: Song, joined: JoinedSong, credits: Credits }
+data Tablature { song: Song, joined: JoinedSong, credits: Credits, may_improve: Bool }
+
+// How much of the route's time limit is kept for writing out the tablature.
+const time_to_reply = 2s
 
 fn load(request: Request, id: Str, wanted: Wanted) -> Tablature {
-  var tablature = database.read(request, state => assemble(state, id, wanted))
+  var tablature = database.read(request, state => assemble(state, id, wanted, :quick))
+
+  // The search for a better tablature may run out of time, and the reader still gets this one.
+  if tablature.may_improve and tasks.deadline_left() > time_to_reply {
+    tasks.limit_waits(tasks.deadline_left() - time_to_reply, () => {
+      tablature = database.read(request, state => assemble(state, id, wanted, :thorough))
+    }) catch error.Error { status: 503, .. } {}
+  }
+
   everyone = database.members()
   tablature.credits =
     tablature.credits.with_names(member => everyone.get(member)?.name else "a former member")
@@ -49,7 +61,7 @@ spec fn plays_saved_song(joined: JoinedSong, state: State, id: Str, order: [Text
   }
 }
 
-fn assemble(state: State, id: Str, wanted: Wanted) -> Tablature {
+fn assemble(state: State, id: Str, wanted: Wanted, effort: Effort) -> Tablature {
   claim if succeeds {
     state.songs.row(id) == result.song
       and plays_saved_song(result.joined, state, id, result.song.order)
@@ -64,9 +76,9 @@ fn assemble(state: State, id: Str, wanted: Wanted) -> Tablature {
 
   agreed = agreed_song(state, id, song.order)
   joined = (if wanted.tuning is some(tuning) {
-    agreed.join_in(tuning)
+    agreed.join_in(tuning, effort)
   } else {
-    agreed.join()
+    agreed.join(effort)
   }) catch obstacle {
     number = number_in_song(agreed, obstacle)
     fail error.conflict("measure {number} of the song needs another tuning", code: "unplayable")
@@ -78,7 +90,9 @@ fn assemble(state: State, id: Str, wanted: Wanted) -> Tablature {
     transcribers: contributions(agreed, joined),
   }
 
-  Tablature { song, joined, credits }
+  may_improve =
+    effort == :quick and agreed.may_improve_on(joined, may_retune: wanted.tuning is none)
+  Tablature { song, joined, credits, may_improve }
 }
 
 fn agreed_song(state: State, id: Str, order: [Text]) -> AgreedSong {
@@ -172,7 +186,7 @@ fn show_section(section: PlayedSection) -> ShownSection {
 }
 
 fn show_json(_: SignedIn<Text>, request: Request, id: Str, wanted: Wanted) -> Response {
-  Tablature { song, joined, credits } = load(request, id, wanted)
+  Tablature { song, joined, credits, .. } = load(request, id, wanted)
   body = request.compute(() => {
     sections = joined.played.map(section => show_section(section))
     json.encode(ShownTablature {
@@ -194,7 +208,7 @@ fn heading(section: PlayedSection) -> Text {
 }
 
 fn show_text(_: SignedIn<Text>, request: Request, id: Str, wanted: Wanted) -> Response {
-  Tablature { song, joined, credits } = load(request, id, wanted)
+  Tablature { song, joined, credits, .. } = load(request, id, wanted)
   body = request.compute(() => {
     var page = "{song.title} - {song.artist}\nTuning: {joined.tuning}\n\n"
     for section in joined.played {

@@ -21,6 +21,22 @@ fn strumming(measures: Int, drop: Int) -> List<Measure> {
   })
 }
 
+// Each of eight more players settles one measure, which gives a section the most candidates.
+fn transcribe_with_ten_players(id: Str, sections: [Section]) {
+  for turn in 0..10 {
+    player = sign_in("/join", "player-{turn}")
+    for section in sections {
+      var measures = strumming(section.measures, 0)
+      for edit measure in measures {
+        if turn > 0 and turn < measure.number <= 9 { measure.notes[0].length = turn }
+      }
+
+      if turn >= 2 { measures.retain(measure => turn <= measure.number <= 9) }
+      transcribe(player, id, section.name, "E2 A2 D3 G3 B3 E4", measures)
+    }
+  }
+}
+
 fn main() {
   var server = start()
   admin = sign_in("/login", "admin")
@@ -43,13 +59,19 @@ fn main() {
     }
   }
 
-  // The song is really on the disk.
+  disputed = request_song(admin)
+  put_outline(admin, disputed, sections)
+  transcribe_with_ten_players(disputed, sections)
+
+  // The songs are really on the disk.
   _ = exec.stop(server, :kill, 0s)
   server = start()
-  played = admin.get_json<Tablature>("/songs/{id}/tablature").sections
-  if played.map(section => section.measures)
-      != sections.map(section => strumming(section.measures, 0)) {
-    panic("the tablature isn't what was agreed")
+  for song in [id, disputed] {
+    played = admin.get_json<Tablature>("/songs/{song}/tablature").sections
+    if played.map(section => section.measures)
+        != sections.map(section => strumming(section.measures, 0)) {
+      panic("the tablature isn't what was agreed")
+    }
   }
 
   _ = admin.get("/songs/{id}/tablature.txt")
