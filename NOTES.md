@@ -4,17 +4,9 @@
 - Should a pitch that both players doubled count once in the joined song, if it's short of strings?
   It counts once when a version is checked, but the join plays both. So a `complete` section can
   still get 409 in all of its players' tunings, until an editor restarts it.
-- May a player release a claim and take it again at once? They may, so one account can keep ten
-  places for good. An editor can't end a claim without restarting or changing its section.
-- Should joins have a rate limit? Today a member who asks for a contrived tuning can keep 8 of them
-  running, for up to 10 seconds each.
-- Should timing have to match exactly? It does today, lengths included, so two players who let a
-  chord ring for different times are in dispute.
-- May a note ring from one section into the next? Not today, since what follows a section can differ
-  at each repeat. It may ring over the bar lines inside its section.
-- Is one person with two accounts a concern? Anyone may join, and an account counts as a player.
-  So someone who leaves and joins again can confirm their own work. They may also take a name that
-  misleads in the credits, such as "a former member".
+- Should a song that's too slow to search be served the same way every time? The best tablature
+  isn't waited for past 8 seconds, so that no song loses the one that it had. For a song near the
+  size limit, the fingering or the tuning can then depend on how busy the server is.
 
 ## Rules that must always hold
 1. Versions with the same pitches and timing agree, whatever their fingering or tuning, and no others do.
@@ -27,12 +19,18 @@
 7. Only editors outline songs, and only the player who holds a claim submits for it.
 8. A tablature has notes out of reach in exactly the measures that it warns of.
 9. No version is saved that can't be played with its section's agreed notes.
+10. A song that can be played is never refused for its stretches, or for the time that it takes to
+    look for easier ones.
 
 ## Other rules
 - A measure is agreed as soon as any two players match, however many others differ.
 - A pitch that's doubled on two strings, with the same start and end, agrees with the single note.
   If only one of the two players doubled it, it's played once where no version fits otherwise. So
   are all of a section's such doublings, if it takes that to give it a candidate within reach.
+- Lengths have to match exactly, so two players who let a chord ring for different times are in
+  dispute. A note may ring over the bar lines inside its section, and never past its end.
+- An account is a player, under any free name. The service can't tell that two accounts are one
+  person, so someone who joins again can confirm their own work.
 - A note belongs to the measure that it starts in. A silent measure is sent with no notes.
 - A section has one time signature, which is 4/4 unless the outline gives another.
 - A section has places for two players, who aren't shown each other's notes. A dispute has one
@@ -44,9 +42,11 @@
   tuning can't get through. Nothing is saved, and the claim stays.
 - That check doesn't hold up other calls, and gets 504 if it takes over 10 seconds. If the claim ends
   meanwhile and the agreed notes change, the version gets `not_claimed`, even under a new claim.
-- A section that was saved with a clash stays as it is, until an editor restarts it.
+- A section that was saved with a clash stays as it is, until an editor restarts it. If its agreed
+  notes clash with each other, it can still be claimed, but takes no more versions.
 - A section that ten versions haven't settled is `deadlocked`, until an editor restarts it.
-- A version can't be edited or withdrawn, and a claim can't be extended.
+- A version can't be edited or withdrawn, and a claim can't be extended. But a released claim may be
+  taken again at once.
 - An outline can be replaced at any time. But a section that has versions has to be restarted before
   it's dropped, renamed or given another length or time signature, or its song is deleted.
 - The joined song is in the commonest tuning among its agreed readings that leaves nothing out of
@@ -69,7 +69,7 @@
   player wrote both at least that far apart. That's any player whose readings of them were agreed,
   picked or not. The warning names the measure in which the later note starts.
 - A join that takes over 10 seconds gets 504. That takes a contrived tuning, or a song near the size
-  limit whose notes all ring into each other and have to be refingered.
+  limit whose notes all ring into each other and have to be refingered. Joins have no rate limit.
 - The search for a better tablature stops 8 seconds into a request. The reader then gets the one that
   was found first, with its warnings. That's in the commonest tuning that can play the song, keeps
   every doubling that fits, and fills a gap at a section's end like any other.

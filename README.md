@@ -62,6 +62,27 @@ A tuning names 4 to 8 open strings, with string 1 last. With a capo, name the pi
 Frets go from 0 to 24. A quarter note is 480 ticks, a note's `tick` counts from the start of its
 measure, and a measure's `number` counts from 1 in its section.
 
+## What to expect
+
+- **Timing.** Lengths have to match exactly, so a difference of one tick is a dispute. No note rings
+  past its section.
+- **Clashes.** A claim on a dispute shows the `agreed` measures, whose notes may ring into yours. A
+  version that can't be played with them, in your tuning or any of theirs, gets 409
+  `clashes_with_agreed` and the measure's number. You keep the claim, and can send another.
+- **Reach.** Two fretted notes that sound together are out of reach if they're over 5 frets apart,
+  unless one player wrote both at least that far apart. The service avoids that by its choice of
+  version, by playing one player's doublings once, and, unless you ask for a tuning, by using another
+  of the players' tunings. What's left is listed in each section's `out_of_reach`, and in the text as
+  `[chorus] 4/4 (measures out of reach: 1, 3)`.
+- **Hand movement.** Where a player's version lacks its section's first or last measure, both agreed
+  readings are tried against the sections around it. The gaps between are filled by that section's
+  own bar lines alone, so another mix of readings may still move the hand less.
+- **Accounts.** An account is a player, under any free name. The service can't tell that two accounts
+  are one person.
+- **Limits.** A released claim may be taken again at once, and joining a song has no rate limit. A
+  join, or the check for a clash, gets 504 after 10 seconds, as it may in a contrived tuning. If
+  just the search for an easier tablature is too slow, you get the first that was found.
+
 ## What's proved
 
 - Two players' readings of a measure agree exactly when they have the same pitches, starts and ends,
@@ -70,11 +91,16 @@ measure, and a measure's `number` counts from 1 in its section.
   open measure takes those that start in it, and is agreed exactly when they match an earlier reading.
 - No route saves a version unless its player holds a claim and is new to that section. The version
   adds one reading to each open measure, under that player's name, and alters nobody else's.
+- A version is only submitted once a fingering has been found that sounds all of its notes and its
+  section's agreed ones, in its own tuning or one of theirs. That a version which fits is never
+  refused is only tested.
 - No route gives a claim to a player who has transcribed that section, undoes an agreement except by
   an editor's restart, or lets anyone but an editor change an outline.
 - If a song is joined, it plays its saved sections in the saved order, in one tuning, the same way at
   every repeat. Each sounds every agreed note at its agreed pitch and time, and no other. The JSON's
   measures for a section have just its notes, each in the measure that it starts in.
+- A section's `out_of_reach` has just the measures, in rising order, where the later note of a pair
+  that's out of reach starts. That the text's heading lists them is only tested.
 - A section's credits list each player with just the measures that they agreed on. Which of those
   were picked is only tested.
 - A section's progress, the reason that a claim on it is refused, and what its holder is shown don't
@@ -83,15 +109,15 @@ measure, and a measure's `number` counts from 1 in its section.
 
 These proofs are about one step each, except for the two that begin "No route". That the routes pass
 each step's answer to the next is only tested. They take the pitch of a string and a fret, and a
-pitch's name, as given. A player means an account. They don't say that a join succeeds, that a hand
-can reach its frets, or how many strings a doubled pitch gets. The last says nothing of how long a
+pitch's name, as given. A player means an account. They don't say that a join succeeds, that it avoids
+what's out of reach, or how many strings a doubled pitch gets. The last says nothing of how long a
 reply takes. All assume that Stet's store works as it says.
 
 ## What's checked as it runs
 
-The search for a fingering isn't proved. Every submitted version and every joined section goes
-through a proved check that no string has two notes at once, that each string and fret sounds its
-pitch, and that nothing rings into the next section.
+The search for a fingering isn't proved. Every submitted version, its fingering with the agreed
+notes, and every joined section goes through a proved check that no string has two notes at once,
+that each string and fret sounds its pitch, and that nothing rings into the next section.
 
 Every saved change is checked too. A player can't make or end someone else's claim, a claim takes a
 free place and is never extended, a song has just the sections that its outline plays, and a member
@@ -103,6 +129,9 @@ has at most 100 requests waiting.
   ring over bar lines, and sent to the server. The notes, tuning and credits that it serves are
   compared with what was sent, and it may refuse a tuning only if no fingering exists. These songs
   have up to 4 sections of 4 measures.
+- That such a song gets no warning if a whole version of a player's, or the notes that both have, can
+  be fingered within reach, and that it's in the commonest tuning that needs none.
+- Which versions clash, and the measure that's named, against a model that follows every fingering.
 - That the candidates picked move the hand least. That's measured on the notes of such songs, against
   every other choice of candidates. So is the filling of gaps in a player's version.
 - That no fingering stretches the hand less, against every other fingering of up to 8 notes.
@@ -112,4 +141,5 @@ has at most 100 requests waiting.
   is only tried there with versions that are refused.
 - Claims, their expiry and the queue, against a plain model of one section. The queue's order, the
   roles, and the pitches of strings and their names have fixed cases.
-- Races, crashes and the largest requests, in simulation, and the largest song, on the built server.
+- Races, crashes and the largest requests, in simulation, and the largest songs, on the built server.
+  So are the answers to a join and a version that are too slow to search.

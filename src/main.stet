@@ -11,6 +11,8 @@
 // - A string has two notes at once. The claims on `Passage`.
 // - The hand is stretched further than it has to be. Only tested, in reach.tests.
 // - A stretch that's out of reach gets no warning. The claim in out_of_reach.stet.
+// - The search for an easier tablature costs a song its only one, or a version's check holds up
+//   other members. Only tested, in test/contrived.stet.
 // - The joined song misses a repeat or changes a note. The claims in joining.stet and
 //   tablature.stet.
 // - The credits leave someone out, or thank the wrong player. The claims in credits.stet.
