@@ -97,9 +97,9 @@ spec fn differ_only_in_doublings(a: [Agreement], b: [Agreement]) -> Bool {
   a.size == b.size and every i in 0..a.size { sound_alike(a[i].first.notes, b[i].first.notes) }
 }
 
-// Returns an arrangement of each version that can be played in this tuning. Those that
-// need the least refingering come first, so that they win ties. The notes come from `measures`, but
-// the section's own readings say which stretches were written.
+// Returns an arrangement of each version that can be played in this tuning. Those that need the
+// least refingering come first, so that they win ties. The notes come from `measures`, but the
+// section's own readings say which stretches were written.
 pub fn candidates(
   section: AgreedSection,
   measures: [Agreement],

@@ -15,7 +15,7 @@ pub proof fn first_version_is_sealed(section: Section) {
   require section.players.size < 2
 
   claim section.agreements() is none and section.disputed_readings().is_empty()
-  claim section.agreed_readings().is_empty()
+  claim section.agreed_readings().is_empty() and section.agreed_so_far().is_empty()
 }
 
 spec fn must_look_alike(a: Section, b: Section) -> Bool {
