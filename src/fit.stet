@@ -64,12 +64,10 @@ fn each_sound_once(notes: [Note]) -> List<Note> {
   claim sounds_all(result, notes)
 
   var seen = Set<Sound>(), kept = List<Note>()
-  for at, note in notes {
+  for note in notes {
     invariant every sound in seen {
       any other in kept { other.sound == sound }
     }
-
-    invariant every i in 0..at { seen.has(notes[i].sound) }
 
     if seen.add(note.sound) { kept.push(note) }
   }

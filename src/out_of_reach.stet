@@ -70,6 +70,7 @@ pub fn measures_out_of_reach(notes: [Note], section: AgreedSection) -> List<Int>
       at > 0 and number <= section.shape.measure_number(notes[at - 1])
     }
 
+    // No warning is missed so far.
     invariant every j in 0..at {
       every i in 0..at {
         if is_out_of_reach(notes[i], notes[j], section) {
@@ -78,6 +79,7 @@ pub fn measures_out_of_reach(notes: [Note], section: AgreedSection) -> List<Int>
       }
     }
 
+    // And none is false.
     invariant every number in numbers {
       any later in notes {
         section.shape.measure_number(later) == number and needs_warning(later, notes, section)
