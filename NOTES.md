@@ -1,15 +1,14 @@
 # Notes
 
 ## Open questions
-- Should a pitch that both players doubled count once in the joined song, if it's short of strings?
-  It counts once when a version is checked, but the join plays both. So a `complete` section can
-  still get 409 in all of its players' tunings, until an editor restarts it.
-- Should a song that's too slow to search be served the same way every time? The best tablature
-  isn't waited for past 8 seconds, so that no song loses the one that it had. For a song near the
-  size limit, the fingering or the tuning can then depend on how busy the server is.
+- Is a bend part of "the two pitches" that a player linked? It's taken to be, since a bend counts as
+  pitch. So the link in `7b9 p5` is dropped if the first note is agreed as a plain `7`.
+- Should links also break a tie between two readings that could fill a gap in the middle of a
+  version? They only break ties between candidates, so another mix of readings may have more links.
 
 ## Rules that must always hold
 1. Versions with the same pitches and timing agree, whatever their fingering or tuning, and no others do.
+   A bend counts as pitch, and a link as fingering.
 2. Nobody confirms their own work: it takes two different players to agree on a measure, and a
    disputed measure goes to someone who hasn't transcribed that section.
 3. An agreed measure stays as it was agreed, unless an editor restarts its section.
@@ -19,14 +18,23 @@
 7. Only editors outline songs, and only the player who holds a claim submits for it.
 8. A tablature has notes out of reach in exactly the measures that it warns of.
 9. No version is saved that can't be played with its section's agreed notes.
-10. A song that can be played is never refused for its stretches, or for the time that it takes to
-    look for easier ones.
+10. A song that can be played is never refused for its stretches or its links, or for the time that
+    it takes to look for better ones.
+11. The tablature has every agreed bend, on a fretted note, and no other.
+12. Every link that's served was written by the picked player and can be played as shown. Every one
+    of theirs that's left out is warned of.
+13. A song without bends or links keeps the tablature that it had before there were any, apart from
+    its empty `links_dropped`.
 
 ## Other rules
 - A measure is agreed as soon as any two players match, however many others differ.
-- A pitch that's doubled on two strings, with the same start and end, agrees with the single note.
-  If only one of the two players doubled it, it's played once where no version fits otherwise. So
-  are all of a section's such doublings, if it takes that to give it a candidate within reach.
+- A pitch that's doubled on two strings, with the same start, end and bend, agrees with the single
+  note. If only one of the two players doubled it, it's played once where no version fits otherwise.
+  So are all of a section's such doublings, if it takes that to give it a candidate within reach.
+- A pitch that both players doubled is played once only if the song would otherwise be `unplayable`:
+  in the reader's tuning, or with none asked for, in all of its players'. Then every doubling is
+  played once in each section that doesn't fit otherwise, and the other sections keep theirs.
+- A doubling that's played once keeps a link if it had any. If it had two, one counts as dropped.
 - Lengths have to match exactly, so two players who let a chord ring for different times are in
   dispute. A note may ring over the bar lines inside its section, and never past its end.
 - An account is a player, under any free name. The service can't tell that two accounts are one
@@ -61,18 +69,30 @@
 - If any of a section's candidates has nothing out of reach, only those can be picked.
 - The candidates picked have the least movement over the whole song. For an outline so tangled that
   over 1,024 partial choices matter at once, only the best 1,024 are followed.
+- Between choices of candidates that move the hand equally, the one that serves more links wins,
+  counting each repeat. Other ties come after that.
 - A refingered note stays near its written fret. Notes that sound together are kept within 3 frets,
   or the stretch that one player wrote for them if that's wider. Failing that it's 5, and then any
   stretch at all, with as few frets too many as can be found. Where notes that ring together have
   over 64 fingerings, only the 64 with the least stretch are followed, unless those all fail.
+- Refingering never puts a bent note on an open string. A tuning that has no other place for it
+  can't play it, in a join or in the check for a clash.
+- A link is kept only if the served notes still fit it, and have the two pitches that its player
+  linked. A hammer or pull that was written with an open string isn't kept between two fretted notes
+  over 5 frets apart.
+- Refingering keeps as many links as it can find a way to, following the best 64 fingerings at each
+  note. It always keeps a whole run of linked notes during which nothing else sounds, if one string
+  can take it. A link may stretch the hand from 3 frets to 5, but never puts notes out of reach.
 - Two fretted notes that sound together are out of reach if they're over 5 frets apart, unless one
   player wrote both at least that far apart. That's any player whose readings of them were agreed,
   picked or not. The warning names the measure in which the later note starts.
 - A join that takes over 10 seconds gets 504. That takes a contrived tuning, or a song near the size
   limit whose notes all ring into each other and have to be refingered. Joins have no rate limit.
 - The search for a better tablature stops 8 seconds into a request. The reader then gets the one that
-  was found first, with its warnings. That's in the commonest tuning that can play the song, keeps
-  every doubling that fits, and fills a gap at a section's end like any other.
+  was found first, with its warnings, so a song that's too slow to search may be served differently
+  when the server is busy. That one is in the commonest tuning that can play the song, keeps every
+  doubling that fits, and fills a gap at a section's end like any other. It moves notes for the sake
+  of a link only in a run during which nothing else sounds.
 - Only players with an agreed measure are credited. One who leaves is "a former member", and their
   work stays.
 - A song has at most 1,000 measures with its repeats, a section 64, and a measure 192 notes. A
