@@ -8,7 +8,7 @@ pub data Reading { player: Text, tuning: Tuning, notes: List<Note> }
 
 pub fn sounds(notes: [Note]) -> List<Sound> { notes.map(note => note.sound) }
 
-// Every note of each has one in the other with the same pitch, start and end.
+// Every note of each has one in the other with the same pitch, bend, start and end.
 pub spec fn sound_alike(a: [Note], b: [Note]) -> Bool {
   (every x in a {
     any y in b { x.sound == y.sound }

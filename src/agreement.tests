@@ -1,4 +1,4 @@
-import ./samples { drop_d, fretted, note_in, standard }
+import ./samples { bent, drop_d, fretted, note_in, standard }
 
 fn by_player(player: Str, notes: [Note]) -> Reading {
   Reading { player, tuning: standard(), notes: copy notes }
@@ -24,6 +24,13 @@ test "a pitch, a start, a length or an extra note does" {
   )
   expect not agree([fretted(1, 0)], [fretted(1, 0), fretted(2, 0)])
   expect not agree([fretted(1, 0)], [])
+}
+
+test "a bend counts as pitch, and so a bent note doesn't double a plain one" {
+  (plain, whole_tone) = (fretted(3, 7), bent(fretted(3, 7), 2))
+  expect agree([whole_tone], [bent(fretted(2, 3), 2)])
+  expect not agree([whole_tone], [each(plain, bent(plain, 1), fretted(3, 9))])
+  expect not agree([whole_tone], [whole_tone, fretted(2, 3)])
 }
 
 test "two silent measures agree, and so does a unison with a single note" {

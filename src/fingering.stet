@@ -114,6 +114,7 @@ fn places_for(note: Note, tuning: Tuning) -> List<Place> {
   var found = List<Place>()
   for string in reverse 1..=tuning.string_count() {
     fret = tuning.fret_for(string, note.sound.pitch) else continue
+    if fret == 0 and note.sound.bend is not none { continue }
     found.push(Place { string: u8(string), fret: u8(fret) })
   }
 

@@ -4,7 +4,7 @@ import random
 import tasks
 import server/scenarios { Reply, TestClient }
 import ./drawn_songs { clashing_measure, draw_song, draw_wild_version }
-import ./samples { drop_d, fretted, note_in, passage_of, shape_of, tuned }
+import ./samples { bent, drop_d, fretted, note_in, passage_of, shape_of, tuned }
 import ./scenes { log_in, riff_song, sign_up, transcribe, with_server }
 import ./section { Shape }
 
@@ -168,6 +168,12 @@ test "stretch doesn't count, and a doubled pitch counts once" {
 
   // A pitch that's struck again while it rings isn't a doubling.
   expect check(low_f, [fretted(6, 1, 1920)]) fails Clash { measure: 2 }
+}
+
+test "a bent note can't make way by moving to an open string" {
+  (low_f, low_a) = (disputed_after([fretted(6, 1, 0, 3840)]), fretted(6, 5, 1920))
+  _ = check(low_f, [low_a])
+  expect check(low_f, [bent(low_a, 1)]) fails Clash { measure: 2 }
 }
 
 test "a version isn't saved if the agreed notes have changed since its check" {

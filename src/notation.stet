@@ -1,7 +1,7 @@
 // Notes as the API has them, where time counts from the start of each measure.
 import error
 import json { Json }
-import ./passage { FlawedNote, Note, Passage, Sound, Ticks }
+import ./passage { Bend, FlawedNote, Note, Passage, Sound, Ticks }
 import ./section { MeasureNumber, Shape }
 import ./tuning { Fret, StringNumber, Tuning, pitch_name }
 
@@ -9,7 +9,13 @@ const max_notes_per_measure = 192
 
 type NoteLength = Ticks where it >= 1
 
-pub data SentNote { tick: Ticks, length: NoteLength, string: StringNumber, fret: Fret }
+pub data SentNote {
+  tick: Ticks,
+  length: NoteLength,
+  string: StringNumber,
+  fret: Fret,
+  bend: Bend? = none,
+}
 
 type SentNotes = List<SentNote> where it.size <= max_notes_per_measure
 
@@ -23,6 +29,7 @@ spec fn SentNote.is_played_as(self, note: Note, number: Int, tuning: Tuning, sha
     and @tick < shape.measure_ticks()
     and note.sound.end == note.sound.start + @length
     and tuning.pitch_at(@string, @fret) == note.sound.pitch
+    and note.sound.bend == @bend
     and note.string == @string
     and note.fret == @fret
 }
@@ -63,6 +70,7 @@ pub fn SentVersion.to_passage(self, shape: Shape) -> Passage {
     match flaw {
       :string_in_use =>
         fail error.bad_request("measure {number} has two notes at once on string {note.string}")
+      :bent_open_string => fail error.bad_request("measure {number} bends an open string")
       :wrong_pitch | :rings_too_long => panic("to_note let a bad note through")
     }
   }
@@ -82,10 +90,18 @@ fn SentNote.to_note(self, number: MeasureNumber, tuning: Tuning, shape: Shape) -
   pitch = tuning.pitch_at(@string, @fret)
     else fail error.bad_request("measure {number} uses a string that the tuning doesn't have")
 
-  Note { sound: Sound { start, end, pitch }, string: @string, fret: @fret }
+  Note { sound: Sound { start, end, pitch, bend: @bend }, string: @string, fret: @fret }
 }
 
-pub data ShownNote { tick: Int, length: Int, pitch: Text, string: Int, fret: Int }
+pub data ShownNote {
+  tick: Int,
+  length: Int,
+  pitch: Text,
+  string: Int,
+  fret: Int,
+  bend: Bend? = none,
+}
+
 pub ShownNote is Json
 
 // Each note is shown in its turn, at its time in the measure that it starts in.
@@ -96,6 +112,7 @@ pub spec fn shows_all(shown: [ShownNote], notes: [Note], shape: Shape) -> Bool {
       and shown[i].pitch == pitch_name(note.sound.pitch)
       and shown[i].string == note.string
       and shown[i].fret == note.fret
+      and shown[i].bend == note.sound.bend
   }
 }
 
@@ -108,5 +125,6 @@ pub fn show_notes(notes: [Note], shape: Shape) -> List<ShownNote> {
     pitch: pitch_name(note.sound.pitch),
     string: note.string,
     fret: note.fret,
+    bend: note.sound.bend,
   })
 }

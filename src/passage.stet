@@ -6,8 +6,11 @@ pub const ticks_per_quarter = 480
 // A time from the start of a section. The longest section is well within this.
 pub type Ticks = Int where 0 <= it <= 10_000_000
 
-// What a listener hears of a note.
-pub data Sound { start: Ticks, end: Ticks, pitch: Pitch } where start < end
+// The semitones that a note rises by.
+pub type Bend = u8 where 1 <= it <= 4
+
+// What a listener hears of a note. A bent note's pitch is the one that it starts at.
+pub data Sound { start: Ticks, end: Ticks, pitch: Pitch, bend: Bend? = none } where start < end
 
 pub data Note { sound: Sound, string: StringNumber, fret: Fret }
 
@@ -23,6 +26,8 @@ pub type Passage {
 }
   // Each string and fret sounds the pitch that it's meant to.
   claim every note in @notes { @tuning.pitch_at(note.string, note.fret) == note.sound.pitch }
+  // No open string is bent.
+  claim every note in @notes { note.sound.bend is none or note.fret > 0 }
   // Nothing rings on into whatever is played next.
   claim every note in @notes { note.sound.end <= @length }
   // No string has two notes at once.
@@ -30,7 +35,7 @@ pub type Passage {
     every i in 0..j { not clash(@notes[i], @notes[j]) }
   }
 
-pub type Flaw = wrong_pitch | rings_too_long | string_in_use
+pub type Flaw = wrong_pitch | bent_open_string | rings_too_long | string_in_use
 pub data FlawedNote { note: Note, flaw: Flaw }
 
 spec fn is_in_order(notes: [Note]) -> Bool {
@@ -42,6 +47,7 @@ spec fn is_in_order(notes: [Note]) -> Bool {
 spec fn can_be_played(notes: [Note], tuning: Tuning, length: Ticks) -> Bool {
   every j, note in notes {
     tuning.pitch_at(note.string, note.fret) == note.sound.pitch
+      and (note.sound.bend is none or note.fret > 0)
       and note.sound.end <= length
       and every i in 0..j { not clash(notes[i], note) }
   }
@@ -71,6 +77,10 @@ pub fn Passage.new(tuning: Tuning, length: Ticks, take notes: List<Note>) -> Pas
 
     if tuning.pitch_at(note.string, note.fret) != note.sound.pitch {
       fail FlawedNote { note, flaw: :wrong_pitch }
+    }
+
+    if note.sound.bend is not none and note.fret == 0 {
+      fail FlawedNote { note, flaw: :bent_open_string }
     }
 
     if note.sound.end > length { fail FlawedNote { note, flaw: :rings_too_long } }

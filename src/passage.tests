@@ -1,4 +1,4 @@
-import ./samples { drop_d, fretted, standard }
+import ./samples { bent, drop_d, fretted, standard }
 
 test "a chord, and a note that starts as another ends, can be played" {
   notes: List<Note> = [fretted(1, 0), fretted(2, 1), fretted(1, 3, 480, 1440)]
@@ -16,6 +16,11 @@ expect Passage(standard(), 1920, [fretted(1, 0, 1441)]) fails FlawedNote {
 }
 
 expect Passage(drop_d(), 1920, [fretted(6, 0)]) fails FlawedNote { flaw: :wrong_pitch, .. }
+
+expect Passage(standard(), 1920, [bent(fretted(1, 0), 1)]) fails FlawedNote {
+  flaw: :bent_open_string,
+  ..,
+}
 
 type Few = Int where 1 <= it <= 4
 

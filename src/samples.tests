@@ -1,7 +1,7 @@
 // Tunings and notes that the tests share.
 import ./arrangement { AgreedSection }
 import ./drawn_songs { DrawnSection, Take }
-import ./passage { Note, Passage, Sound, Ticks }
+import ./passage { Bend, Note, Passage, Sound, Ticks }
 import ./section { Section, Shape }
 import ./tuning { Fret, StringNumber, Tuning }
 
@@ -24,6 +24,8 @@ pub fn note_in(
 pub fn fretted(string: StringNumber, fret: Fret, start: Ticks = 0, length: Ticks = 480) -> Note {
   note_in(standard(), string, fret, start, length)
 }
+
+pub fn bent(note: Note, bend: Bend) -> Note { Note { ..note, sound: Sound { ..note.sound, bend } } }
 
 // Submits a version in standard tuning that has one note in each measure, as (string, fret).
 pub fn submit_melody(edit section: Section, player: Str, melody: [(StringNumber, Fret)]) {

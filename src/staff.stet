@@ -32,11 +32,16 @@ fn draw_measure(notes: [Note], ticks: Int, string_count: Int) -> List<Text> {
   var lines: List<Text> = List.filled(string_count, "-")
   for chord in notes.chunks_by(note => note.sound.start) {
     fill_to(edit lines, 1 + chord[0].sound.start % ticks / ticks_per_column)
-    for note in chord { lines[note.string - 1].add("{note.fret}-") }
+    for note in chord { lines[note.string - 1].add("{fret_text(note)}-") }
   }
 
   fill_to(edit lines, 1 + ticks / ticks_per_column)
   lines.map(line => "{line}|")
+}
+
+// A bend is followed by the fret that it sounds like.
+fn fret_text(note: Note) -> Text {
+  if note.sound.bend is some(bend) { "{note.fret}b{note.fret + bend}" } else { "{note.fret}" }
 }
 
 // Makes the lines equally long, and at least this wide.
