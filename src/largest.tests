@@ -5,7 +5,7 @@ import ./scenes { log_in, outlined_song, with_server }
 
 data Section { name: Text, measures: Int, beats: Int = 32, beat_unit: Int = 32 }
 data Outline is Json { sections: List<Section>, order: List<Text> }
-data Note { tick: Int, length: Int, string: Int, fret: Int }
+data Note { tick: Int, length: Int, string: Int, fret: Int, bend: Int, link: Text? }
 data Measure { number: Int, notes: List<Note> }
 data Version is Json { tuning: Text, measures: List<Measure> }
 
@@ -31,8 +31,13 @@ test "the largest outline is accepted" with scenarios {
 test "the largest version is accepted" with scenarios {
   with_server(() => {
     song = outlined_song(outline_of([Section { name: "solo", measures: 64, beat_unit: 1 }]))
-    notes = List.filled_by(192, i => {
-      Note { tick: 10_000 + i / 8 * 2_000, length: 2_000, string: 1 + i % 8, fret: 24 }
+    notes = List.filled_by(192, i => Note {
+      tick: 10_000 + i / 8 * 2_000,
+      length: 2_000,
+      string: 1 + i % 8,
+      fret: 23 + i / 8 % 2,
+      bend: 4,
+      link: if i < 8 { none } else if i / 8 % 2 == 1 { "hammer" } else { "slide" },
     })
 
     measures = List.filled_by(64, i => Measure { number: i + 1, notes })

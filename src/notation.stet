@@ -1,6 +1,7 @@
 // Notes as the API has them, where time counts from the start of each measure.
 import error
 import json { Json }
+import ./link { Link, LinkKind }
 import ./passage { Bend, FlawedNote, Note, Passage, Sound, Ticks }
 import ./section { MeasureNumber, Shape }
 import ./tuning { Fret, StringNumber, Tuning, pitch_name }
@@ -9,12 +10,14 @@ const max_notes_per_measure = 192
 
 type NoteLength = Ticks where it >= 1
 
+// `link` is read as text, so that the refusal of an unknown one can name its measure.
 pub data SentNote {
   tick: Ticks,
   length: NoteLength,
   string: StringNumber,
   fret: Fret,
   bend: Bend? = none,
+  link: Text? = none,
 }
 
 type SentNotes = List<SentNote> where it.size <= max_notes_per_measure
@@ -34,6 +37,19 @@ spec fn SentNote.is_played_as(self, note: Note, number: Int, tuning: Tuning, sha
     and note.fret == @fret
 }
 
+// The note has this link, which remembers whether it was written with an open string.
+spec fn SentNote.is_linked_as(self, note: Note) -> Bool {
+  match (@link, note.link) {
+    (none, none) => true
+    (some(name), some(link)) => LinkKind.from_name(name) == link.kind
+      and link.had_open_string == (@fret == 0 or note.sound.pitch - @fret == link.from_pitch)
+    else => false
+  }
+}
+
+// The note that ends on each string at each time.
+type Endings = Map<(Int, Int), Note>
+
 // Works out each note's pitch. Fails with a 400 if the version can't be played as it's written.
 pub fn SentVersion.to_passage(self, shape: Shape) -> Passage {
   claim if succeeds { result.tuning == @tuning and result.length == shape.ticks() }
@@ -46,7 +62,9 @@ pub fn SentVersion.to_passage(self, shape: Shape) -> Passage {
   claim if succeeds {
     every measure in @measures {
       every sent in measure.notes {
-        any note in result.notes { sent.is_played_as(note, measure.number, @tuning, shape) }
+        any note in result.notes {
+          sent.is_played_as(note, measure.number, @tuning, shape) and sent.is_linked_as(note)
+        }
       }
     }
   }
@@ -54,14 +72,20 @@ pub fn SentVersion.to_passage(self, shape: Shape) -> Passage {
   claim if succeeds {
     every note in result.notes {
       any measure in @measures {
-        any sent in measure.notes { sent.is_played_as(note, measure.number, @tuning, shape) }
+        any sent in measure.notes {
+          sent.is_played_as(note, measure.number, @tuning, shape) and sent.is_linked_as(note)
+        }
       }
     }
   }
 
   var notes = List<Note>()
+  endings = @endings(shape)
   for measure in @measures {
-    for sent in measure.notes { notes.push(sent.to_note(measure.number, @tuning, shape)) }
+    for sent in measure.notes {
+      note = sent.to_note(measure.number, @tuning, shape)
+      notes.push(Note { ..note, link: sent.link_to(note, endings, measure.number) })
+    }
   }
 
   notes.sort_by(note => (note.sound.start, note.sound.pitch))
@@ -71,8 +95,36 @@ pub fn SentVersion.to_passage(self, shape: Shape) -> Passage {
       :string_in_use =>
         fail error.bad_request("measure {number} has two notes at once on string {note.string}")
       :bent_open_string => fail error.bad_request("measure {number} bends an open string")
+      :broken_link => fail error.bad_request("measure {number} has a link that its frets don't fit")
       :wrong_pitch | :rings_too_long => panic("to_note let a bad note through")
     }
+  }
+}
+
+fn SentVersion.endings(self, shape: Shape) -> Endings {
+  var endings = Endings()
+  for measure in @measures {
+    for sent in measure.notes {
+      note = sent.to_note(measure.number, @tuning, shape)
+      endings[(note.string, note.sound.end)] = note
+    }
+  }
+
+  endings
+}
+
+fn SentNote.link_to(self, note: Note, endings: Endings, number: MeasureNumber) -> Link? {
+  name = try @link
+  kind = LinkKind.from_name(name)
+    else fail error.bad_request("measure {number} has a link that isn't hammer, pull or slide")
+  from = endings.get((note.string, note.sound.start))
+    else fail error.bad_request("measure {number} has a link from no note of this version")
+
+  Link {
+    kind,
+    from_pitch: u8(from.sound.pitch),
+    from_bend: from.sound.bend,
+    had_open_string: min(from.fret, note.fret) == 0,
   }
 }
 
@@ -100,6 +152,7 @@ pub data ShownNote {
   string: Int,
   fret: Int,
   bend: Bend? = none,
+  link: LinkKind? = none,
 }
 
 pub ShownNote is Json
@@ -113,6 +166,7 @@ pub spec fn shows_all(shown: [ShownNote], notes: [Note], shape: Shape) -> Bool {
       and shown[i].string == note.string
       and shown[i].fret == note.fret
       and shown[i].bend == note.sound.bend
+      and shown[i].link == note.link?.kind
   }
 }
 
@@ -126,5 +180,6 @@ pub fn show_notes(notes: [Note], shape: Shape) -> List<ShownNote> {
     string: note.string,
     fret: note.fret,
     bend: note.sound.bend,
+    link: note.link?.kind,
   })
 }

@@ -1,4 +1,5 @@
 // Notes, and passages of them that one guitar can play.
+import ./link { Link, can_join }
 import ./tuning { Fret, Pitch, StringNumber, Tuning }
 
 pub const ticks_per_quarter = 480
@@ -12,10 +13,16 @@ pub type Bend = u8 where 1 <= it <= 4
 // What a listener hears of a note. A bent note's pitch is the one that it starts at.
 pub data Sound { start: Ticks, end: Ticks, pitch: Pitch, bend: Bend? = none } where start < end
 
-pub data Note { sound: Sound, string: StringNumber, fret: Fret }
+pub data Note { sound: Sound, string: StringNumber, fret: Fret, link: Link? = none }
 
 pub spec fn clash(a: Note, b: Note) -> Bool {
   a.string == b.string and a.sound.start < b.sound.end and b.sound.start < a.sound.end
+}
+
+spec fn is_reached_from(note: Note, earlier: [Note]) -> Bool {
+  if note.link is some(link) {
+    any from in earlier { can_join(link, from, note) }
+  }
 }
 
 // A section's notes, as a player submitted them or as the joined song has them.
@@ -34,8 +41,10 @@ pub type Passage {
   claim every j in 0..@notes.size {
     every i in 0..j { not clash(@notes[i], @notes[j]) }
   }
+  // Every link can be played as it's shown.
+  claim every j, note in @notes { is_reached_from(note, @notes[..j]) }
 
-pub type Flaw = wrong_pitch | bent_open_string | rings_too_long | string_in_use
+pub type Flaw = wrong_pitch | bent_open_string | rings_too_long | string_in_use | broken_link
 pub data FlawedNote { note: Note, flaw: Flaw }
 
 spec fn is_in_order(notes: [Note]) -> Bool {
@@ -49,6 +58,7 @@ spec fn can_be_played(notes: [Note], tuning: Tuning, length: Ticks) -> Bool {
     tuning.pitch_at(note.string, note.fret) == note.sound.pitch
       and (note.sound.bend is none or note.fret > 0)
       and note.sound.end <= length
+      and is_reached_from(note, notes[..j])
       and every i in 0..j { not clash(notes[i], note) }
   }
 }
@@ -86,6 +96,11 @@ pub fn Passage.new(tuning: Tuning, length: Ticks, take notes: List<Note>) -> Pas
     if note.sound.end > length { fail FlawedNote { note, flaw: :rings_too_long } }
     if note.sound.start < free_at[note.string - 1] {
       fail FlawedNote { note, flaw: :string_in_use }
+    }
+
+    // The search goes backward, so it only passes the notes since this string's last.
+    if note.link is some(link) and notes[..at].last_where(from => link.joins(from, note)) is none {
+      fail FlawedNote { note, flaw: :broken_link }
     }
 
     free_at[note.string - 1] = note.sound.end

@@ -7,13 +7,13 @@ pub const standard = "E2 A2 D3 G3 B3 E4"
 pub const dadgad = "D2 A2 D3 G3 A3 D4"
 pub const capo_1 = "F2 A#2 D#3 G#3 C4 F4"
 
-data Note { tick: Int, length: Int, string: Int, fret: Int, bend: Int? }
+data Note { tick: Int, length: Int, string: Int, fret: Int, bend: Int?, link: Text? }
 data Measure { number: Int, notes: List<Note> }
 data Version is Json { tuning: Text, measures: List<Measure> }
 data Section { measures: List<Measure> }
 data Tablature is Json { sections: List<Section> }
 
-// A version in quarter notes, such as "3:5 - 7b9 2:5+1:5 | 5". A string's number and a colon hold
+// A version in quarter notes, such as "3:5 h7 - 2:5+1:5 | 7b9". A string's number and a colon hold
 // until the next, a dash is a rest, and a plus joins the notes of a chord.
 pub fn riff(text: Str, tuning: Str = standard, first: Int = 1) -> Text {
   var measures = List<Measure>(), string = 0
@@ -37,9 +37,16 @@ pub fn riff(text: Str, tuning: Str = standard, first: Int = 1) -> Text {
 fn number(digits: Str) -> Int { digits.to_int() else panic("that isn't a number") }
 
 fn read_note(word: Str, tick: Int, string: Int) -> Note {
-  (digits, bent_to) = word.cut('b')
+  link: Text? = match word[0] {
+    'h' => "hammer"
+    'p' => "pull"
+    '/' | '\\' => "slide"
+    else => none
+  }
+
+  (digits, bent_to) = word[if link is none { 0 } else { 1 }..].cut('b')
   fret = number(digits)
-  Note { tick, length: 480, string, fret, bend: bent_to.map(to => number(to) - fret) }
+  Note { tick, length: 480, string, fret, bend: bent_to.map(to => number(to) - fret), link }
 }
 
 // Whether a section of this tablature has just these notes, which are written as for `riff`.
