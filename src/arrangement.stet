@@ -1,6 +1,8 @@
 // Ways to play one agreed section in the joined song's tuning.
 import ./agreement { Agreement, Reading, sound_alike }
+import ./dropped_links { has_only_picked_links, links_dropped, lists_dropped_links }
 import ./fingering { Unplayable, Written, refinger }
+import ./linking { with_links }
 import ./movement { HandPath, least_movement, path_of_measure, shift }
 import ./out_of_reach { measures_out_of_reach, warns_exactly }
 import ./passage { Note, Passage }
@@ -32,13 +34,14 @@ pub spec fn is_faithful(notes: [Note], measures: [Agreement]) -> Bool {
     })
 }
 
-// `players` says whose version each measure came from, and `out_of_reach` numbers the measures to
-// warn of.
+// `players` says whose version each measure came from. `out_of_reach` and `links_dropped` number
+// the measures to warn of.
 pub data Arrangement {
   passage: Passage,
   players: List<Text>,
   path: HandPath,
   out_of_reach: List<Int>,
+  links_dropped: List<Int>,
 }
 
 pub spec fn Arrangement.plays(self, section: AgreedSection, tuning: Tuning) -> Bool {
@@ -46,6 +49,8 @@ pub spec fn Arrangement.plays(self, section: AgreedSection, tuning: Tuning) -> B
     and @passage.length == section.shape.ticks()
     and is_faithful(@passage.notes, section.measures)
     and warns_exactly(@out_of_reach, @passage.notes, section)
+    and has_only_picked_links(@passage.notes, @players, section)
+    and lists_dropped_links(@links_dropped, @passage.notes, @players, section)
 }
 
 pub fn Arrangement.is_within_reach(self) -> Bool { @out_of_reach.is_empty() }
@@ -146,13 +151,14 @@ fn arrange(section: AgreedSection, readings: [Reading], tuning: Tuning) -> Arran
     player: reading.player,
   }))
 
-  passage = refinger(written, tuning, section.shape.ticks())
+  passage = with_links(written, refinger(written, tuning, section.shape.ticks()))
   players = readings.map(reading => reading.player)
   Arrangement {
     passage,
     players,
     path: hand_path(passage, section.shape, players),
     out_of_reach: measures_out_of_reach(passage.notes, section),
+    links_dropped: links_dropped(passage.notes, players, section),
   }
 }
 

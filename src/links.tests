@@ -1,6 +1,6 @@
 // What the server does with hammer-ons, pull-offs and slides.
 import server/scenarios
-import ./riffs { riff }
+import ./riffs { agreed_riff, dadgad, page, riff, serves, standard, tablature }
 import ./scenes { riff_song, sign_up, transcribe, with_server }
 
 test "a link that can't be played is refused with its measure, and keeps its claim" with scenarios {
@@ -32,5 +32,64 @@ test "a link may cross a bar line, but only from a note in the same version" wit
     versions = "{song}/sections/riff/versions"
     expect cy.post(versions, riff("3:h7", first: 2)).status() == 400
     expect cy.post(versions, riff("3:7", first: 2)).text_at("status") == "agreed"
+  })
+}
+
+fn links_dropped(tab: scenarios.Reply) -> Text { tab.json_at("sections.0.links_dropped") }
+
+test "links and bends are served as they were written" with scenarios {
+  with_server(() => {
+    notes = `3:5 h7 p5 /7 | \5 7b9`
+    song = agreed_riff(notes)
+    tab = tablature(song)
+    expect serves(tab, notes) and links_dropped(tab) == "[]"
+    expect tab.json_at("sections.0.measures.0.notes.0")
+      == `{"tick":0,"length":480,"pitch":"C4","string":3,"fret":5}`
+    expect tab.text_at("sections.0.measures.1.notes.0.link") == "slide"
+    expect tab.json_at("sections.0.measures.1.notes.1")
+      == `{"tick":480,"length":480,"pitch":"D4","string":3,"fret":7,"bend":2}`
+    expect page(song).contains("\n[riff] 4/4\n")
+    expect page(song).contains(`G3 |-5----h7----p5----/7-----|-\5----7b9---------------|`)
+  })
+}
+
+test "a pull to an open string isn't kept as a wide one between frets" with scenarios {
+  with_server(() => {
+    song = agreed_riff("2:12 p0")
+    expect serves(tablature(song), "2:12 p0") and links_dropped(tablature(song)) == "[]"
+
+    retuned = tablature(song, dadgad)
+    expect serves(retuned, "2:14 2") and links_dropped(retuned) == "[1]"
+    expect page(song, dadgad).contains("\n[riff] 4/4 (links dropped: 1)\n")
+  })
+}
+
+test "a pull may span five frets, or any number if it was written between frets" with scenarios {
+  with_server(() => {
+    tab = tablature(agreed_riff("2:5 p0 | 6 p0 | 13 p1"), dadgad)
+    expect serves(tab, "2:7 p2 | 8 2 | 15 p3") and links_dropped(tab) == "[2]"
+  })
+}
+
+test "a link is dropped if the note before it is agreed at another pitch" with scenarios {
+  settled = each("4", "5b6")
+  with_server(() => {
+    song = riff_song(2)
+    _ = transcribe(sign_up("ann"), song, "riff", riff("- - - 3:5 | h7"))
+    _ = transcribe(sign_up("bo"), song, "riff", riff("- - - 3:6 | h7"))
+    for name in ["cy", "di"] {
+      _ = transcribe(sign_up(name), song, "riff", riff("- - - 3:{settled}"))
+    }
+
+    tab = tablature(song)
+    expect serves(tab, "- - - 3:{settled} | 7") and links_dropped(tab) == "[2]"
+  })
+}
+
+test "a heading has the measures out of reach, and then those with dropped links" with scenarios {
+  with_server(() => {
+    song = agreed_riff(`4:4+3:5+2:0+1:0 | 6:2 /4 | 4 \2`, dadgad)
+    expect page(song, standard)
+      .contains("\n[riff] 4/4 (measures out of reach: 1) (links dropped: 2, 3)\n")
   })
 }

@@ -27,16 +27,29 @@ pub fn draw(passage: Passage, shape: Shape) -> Text {
   "{page}{lines.join("\n")}\n\n"
 }
 
-// Each chord is placed by its time, or further right if it would touch the one before.
+// Each chord is placed by its time, or further right if it would touch the one before. A link's
+// mark goes in the column before the frets.
 fn draw_measure(notes: [Note], ticks: Int, string_count: Int) -> List<Text> {
   var lines: List<Text> = List.filled(string_count, "-")
   for chord in notes.chunks_by(note => note.sound.start) {
-    fill_to(edit lines, 1 + chord[0].sound.start % ticks / ticks_per_column)
-    for note in chord { lines[note.string - 1].add("{fret_text(note)}-") }
+    mark_width = if chord.any(note => note.link is not none) { 1 } else { 0 }
+    fill_to(edit lines, 1 + chord[0].sound.start % ticks / ticks_per_column - mark_width)
+    for note in chord {
+      lines[note.string - 1].add("{mark(note).pad_start(mark_width, '-')}{fret_text(note)}-")
+    }
   }
 
   fill_to(edit lines, 1 + ticks / ticks_per_column)
   lines.map(line => "{line}|")
+}
+
+fn mark(note: Note) -> Str {
+  link = note.link else return ""
+  match link.kind {
+    :hammer => "h"
+    :pull => "p"
+    :slide => if link.from_pitch < note.sound.pitch { "/" } else { `\` }
+  }
 }
 
 // A bend is followed by the fret that it sounds like.

@@ -1,4 +1,5 @@
-import ./samples { fretted, note_in, standard }
+import ./link { Link, LinkKind }
+import ./samples { bent, fretted, note_in, standard }
 import ./staff_reader { chords_of, read_staves }
 import ./tuning { Fret, StringNumber, Tuning }
 import ./section { BeatUnit, Beats }
@@ -21,6 +22,30 @@ test "chords line up, and quick notes don't run together" {
     """
 
   expect draw(Passage(standard(), 3840, notes), Shape { measures: 2 }) == "{expected}\n\n"
+}
+
+fn reached(kind: LinkKind, from: Note, to: Note) -> Note {
+  (from_pitch, from_bend) = (u8(from.sound.pitch), from.sound.bend)
+  Note { ..to, link: Link { kind, from_pitch, from_bend, had_open_string: false } }
+}
+
+test "a chord's frets line up after its marks, and a mark never touches the note before" {
+  (high, low) = (bent(fretted(1, 9, 0, 10), 3), fretted(3, 5, 0, 10))
+  hammered = reached(:hammer, low, fretted(3, 12, 10, 470))
+  notes: List<Note> = [
+    high,
+    low,
+    reached(:pull, high, fretted(1, 7, 10)),
+    fretted(2, 8, 10),
+    hammered,
+    reached(:slide, hammered, fretted(3, 2, 480)),
+  ]
+
+  expect draw(Passage(standard(), 1920, notes), Shape { measures: 1 }).lines()[..3] == [
+    `E4 |-9b12-p7-----------------|`,
+    `B3 |-------8-----------------|`,
+    `G3 |-5----h12-\2-------------|`,
+  ]
 }
 
 test "a long section wraps between measures" {

@@ -141,6 +141,7 @@ data ShownSection {
   beat_unit: Int,
   measures: List<ShownMeasure>,
   out_of_reach: List<Int>,
+  links_dropped: List<Int>,
 }
 
 data ShownTablature is Json {
@@ -156,6 +157,7 @@ fn show_section(section: PlayedSection) -> ShownSection {
     and result.beats == section.shape.beats
     and result.beat_unit == section.shape.beat_unit
     and result.out_of_reach == section.arrangement.out_of_reach
+    and result.links_dropped == section.arrangement.links_dropped
 
   // Each measure shows the notes that start in it.
   claim result.measures.size == section.shape.measures
@@ -182,6 +184,7 @@ fn show_section(section: PlayedSection) -> ShownSection {
     beat_unit: shape.beat_unit,
     measures,
     out_of_reach: section.arrangement.out_of_reach,
+    links_dropped: section.arrangement.links_dropped,
   }
 }
 
@@ -202,9 +205,14 @@ fn show_json(_: SignedIn<Text>, request: Request, id: Str, wanted: Wanted) -> Re
 }
 
 fn heading(section: PlayedSection) -> Text {
-  plain = "[{section.name}] {section.shape.beats}/{section.shape.beat_unit}"
-  numbers = section.arrangement.out_of_reach.map(number => "{number}")
-  if numbers.is_empty() { plain } else { "{plain} (measures out of reach: {numbers.join(", ")})" }
+  "[{section.name}] {section.shape.beats}/{section.shape.beat_unit}"
+    + warning("measures out of reach", section.arrangement.out_of_reach)
+    + warning("links dropped", section.arrangement.links_dropped)
+}
+
+fn warning(label: Str, measures: [Int]) -> Text {
+  if measures.is_empty() { return "" }
+  " ({label}: {measures.map(number => "{number}").join(", ")})"
 }
 
 fn show_text(_: SignedIn<Text>, request: Request, id: Str, wanted: Wanted) -> Response {
