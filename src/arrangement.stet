@@ -233,5 +233,6 @@ fn hand_path(passage: Passage, shape: Shape, players: [Text]) -> HandPath {
     if players[i - 1] != players[i] { inside += shift(paths[i - 1], paths[i]) }
   }
 
-  HandPath { first: paths[0].first, last: paths[paths.size - 1].last, inside }
+  links = passage.notes.count(note => note.link is not none)
+  HandPath { first: paths[0].first, last: paths[paths.size - 1].last, inside, links }
 }

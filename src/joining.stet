@@ -43,8 +43,9 @@ pub fn AgreedSong.join_in(self, tuning: Tuning, effort: Effort = :thorough) -> J
   JoinedSong { tuning, played }
 }
 
-// Of the candidates that begin and end at the same frets, only the first that moves least can be
-// picked. Keeping the rest would take the largest songs past a request's memory limit.
+// Of the candidates that begin and end at the same frets, only the first that moves least and then
+// has the most links can be picked. Keeping the rest would take the largest songs past a request's
+// memory limit.
 fn contenders(section: AgreedSection, tuning: Tuning, effort: Effort) -> List<Arrangement> {
   claim if succeeds {
     every option in result { option.plays(section, tuning) }
@@ -53,8 +54,10 @@ fn contenders(section: AgreedSection, tuning: Tuning, effort: Effort) -> List<Ar
   options = arrangements(section, tuning, effort)
   var kept = List<Arrangement>()
   for at, option in options {
-    best =
-      options.find_min_by(other => (not other.path.has_ends_of(option.path), other.path.inside))
+    best = options.find_min_by(other => {
+      (not other.path.has_ends_of(option.path), other.path.inside, -other.path.links)
+    })
+
     if best == at { kept.push(option) }
   }
 

@@ -1,7 +1,7 @@
 // What the server does with hammer-ons, pull-offs and slides.
 import server/scenarios
 import ./riffs { agreed_riff, dadgad, page, riff, serves, standard, tablature }
-import ./scenes { riff_song, sign_up, transcribe, with_server }
+import ./scenes { outlined_song, riff_song, sign_up, transcribe, with_server }
 
 test "a link that can't be played is refused with its measure, and keeps its claim" with scenarios {
   with_server(() => {
@@ -91,5 +91,28 @@ test "a heading has the measures out of reach, and then those with dropped links
     song = agreed_riff(`4:4+3:5+2:0+1:0 | 6:2 /4 | 4 \2`, dadgad)
     expect page(song, standard)
       .contains("\n[riff] 4/4 (measures out of reach: 1) (links dropped: 2, 3)\n")
+  })
+}
+
+test "a link causes no dispute, and wins a tie between two versions" with scenarios {
+  with_server(() => {
+    song = riff_song(1)
+    _ = transcribe(sign_up("ann"), song, "riff", riff("3:5 7"))
+    expect transcribe(sign_up("bo"), song, "riff", riff("3:5 h7")) == "agreed"
+
+    tab = tablature(song)
+    expect serves(tab, "3:5 h7")
+      and tab.json_at("credits.transcribers.1")
+        == `{"section":"riff","player":"bo","agreed_measures":[1],"picked_measures":[1]}`
+  })
+}
+
+test "a link doesn't outweigh moving the hand, and isn't missed if it wasn't picked"
+    with scenarios {
+  with_server(() => {
+    song = outlined_song(`{"sections":[{"name":"riff","measures":1}],"order":["riff","riff"]}`)
+    _ = transcribe(sign_up("ann"), song, "riff", riff("3:5 h9"))
+    _ = transcribe(sign_up("bo"), song, "riff", riff("3:5 2:5"))
+    expect serves(tablature(song), "3:5 2:5") and links_dropped(tablature(song)) == "[]"
   })
 }

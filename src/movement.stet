@@ -9,7 +9,8 @@ const max_plans = 1_024
 fn hand_position(chord: [Note]) -> Fret? { chord.min_by(note => note.fret)?.fret }
 
 // Where the hand is as a piece begins and ends, and how far it moves at any joins inside it.
-pub data HandPath { first: Fret?, last: Fret?, inside: Int = 0 }
+// `links` counts the links that it serves, which break ties.
+pub data HandPath { first: Fret?, last: Fret?, inside: Int = 0, links: Int = 0 }
 
 pub fn HandPath.has_ends_of(self, other: HandPath) -> Bool {
   @first == other.first and @last == other.last
@@ -29,7 +30,8 @@ pub fn shift(from: HandPath, to: HandPath) -> Int {
 }
 
 // A choice for each of the first few pieces, and the movement within and between those.
-data Plan { picks: List<Size>, movement: Int }
+// `turn` is its place among the plans that were made with it, and breaks the ties that links don't.
+data Plan { picks: List<Size>, movement: Int, links: Int, turn: Int }
 
 // Picks one option for each piece, which is used wherever `order` has that piece.
 pub fn least_movement(options: [List<HandPath>], order: [Size]) -> List<Size> {
@@ -45,7 +47,7 @@ pub fn least_movement(options: [List<HandPath>], order: [Size]) -> List<Size> {
     needed_until[earlier] = max(needed_until[earlier], later)
   }
 
-  var plans: List<Plan> = [Plan { picks: [], movement: 0 }]
+  var plans: List<Plan> = [Plan { picks: [], movement: 0, links: 0, turn: 0 }]
   for piece, paths in options {
     plays = order.count(each => each == piece)
     var longer = List<Plan>()
@@ -55,7 +57,12 @@ pub fn least_movement(options: [List<HandPath>], order: [Size]) -> List<Size> {
         at_joins = joins[piece].sum(
           ((from, to)) => shift(options[from][picks[from]], options[to][picks[to]])
         )
-        longer.push(Plan { picks, movement: plan.movement + plays * path.inside + at_joins })
+        longer.push(Plan {
+          picks,
+          movement: plan.movement + plays * path.inside + at_joins,
+          links: plan.links + plays * path.links,
+          turn: longer.size,
+        })
       }
     }
 
@@ -68,12 +75,14 @@ pub fn least_movement(options: [List<HandPath>], order: [Size]) -> List<Size> {
 
 // Of plans that agree on the pieces with joins still to count, only the cheapest can win.
 fn best_plans(take plans: List<Plan>, still_needed: [Int]) -> List<Plan> {
-  plans.sort_by_int(plan => plan.movement)
+  plans.sort_by(plan => (plan.movement, -plan.links))
   var best = List<Plan>(), seen = Set<List<Size>>()
   for plan in take plans {
     if seen.add(still_needed.map(piece => plan.picks[piece])) { best.push(plan) }
     if best.size == max_plans { break }
   }
 
+  // Having its links earlier in the song mustn't put a plan ahead in a later tie.
+  best.sort_by(plan => (plan.movement, plan.turn))
   best
 }

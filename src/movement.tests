@@ -60,3 +60,28 @@ test "no other choice moves the hand less" (
   expect total_movement(options, order, least_movement(options, order))
     == least_possible(options, order, [])
 }
+
+type Few = Int where 0 <= it <= 2
+
+// Without links, a tie goes to the choice that moves least before its last piece, then before the
+// piece before that, and so on, and then to the earlier options.
+fn rank(options: [List<HandPath>], order: [Size], picks: List<Size>) -> List<Int> {
+  links = order.sum(piece => options[piece][picks[piece]].links)
+  var key: List<Int> = [total_movement(options, order, picks), -links]
+  for count in reverse 1..options.size {
+    runs = order.split_where(piece => piece >= count)
+    key.push(runs.sum(run => total_movement(options, run, picks)))
+  }
+
+  key + picks.map(pick => Int(pick))
+}
+
+test "links break a tie in movement, and leave any other tie as it was" (
+  drawn: [[(Few, Few, Few); 2]; 5],
+  played: List<Piece>,
+) {
+  options = drawn.map(paths => paths.map(((first, last, links)) => HandPath { first, last, links }))
+  order = played.map(piece => Size(piece))
+  choices = List.filled_by(32, bits => List.filled_by(5, piece => Size((bits >> piece) & 1)))
+  expect least_movement(options, order) == choices.min_by(picks => rank(options, order, picks))
+}
