@@ -16,6 +16,12 @@ pub fn AgreedSection.readings(self) -> List<Reading> {
   @measures.flat_map(agreement => agreement.readings())
 }
 
+pub fn AgreedSection.has_links(self) -> Bool {
+  @measures.any(agreement => has_links(agreement.first) or has_links(agreement.second))
+}
+
+fn has_links(reading: Reading) -> Bool { reading.notes.any(note => note.link is not none) }
+
 pub fn players_of(measures: [Agreement]) -> Set<Text> {
   Set.of(measures.flat_map(agreement => [agreement.first.player, agreement.second.player]))
 }
@@ -58,8 +64,8 @@ pub fn Arrangement.is_within_reach(self) -> Bool { @out_of_reach.is_empty() }
 pub data UnplayableMeasure { section: Text, measure: Int }
 
 // A quick join finds a way to play the song, and a thorough one also looks for a better way: it
-// tries other readings at a section's ends, and fewer doublings or other tunings to get within
-// reach.
+// tries other readings at a section's ends, fewer doublings or other tunings to get within reach,
+// and other fingerings to keep the links among notes that sound together.
 pub type Effort = quick | thorough
 
 // Returns the candidates to pick among, which are just those within reach if there are any.
@@ -121,7 +127,7 @@ pub fn candidates(
 
   var found = List<Arrangement>(), obstacle: Note? = none
   for version in versions {
-    arrangement = arrange(section, version, tuning) catch Unplayable { note } {
+    arrangement = arrange(section, version, tuning, effort) catch Unplayable { note } {
       obstacle = note
       continue
     }
@@ -142,7 +148,12 @@ spec fn is_version_of(readings: [Reading], measures: [Agreement]) -> Bool {
     and every i in 0..measures.size { sound_alike(readings[i].notes, measures[i].first.notes) }
 }
 
-fn arrange(section: AgreedSection, readings: [Reading], tuning: Tuning) -> Arrangement {
+fn arrange(
+  section: AgreedSection,
+  readings: [Reading],
+  tuning: Tuning,
+  effort: Effort,
+) -> Arrangement {
   proved require is_version_of(readings, section.measures)
   claim if succeeds { result.plays(section, tuning) }
 
@@ -151,7 +162,7 @@ fn arrange(section: AgreedSection, readings: [Reading], tuning: Tuning) -> Arran
     player: reading.player,
   }))
 
-  passage = with_links(written, refinger(written, tuning, section.shape.ticks()))
+  passage = with_links(written, refinger(written, tuning, section.shape.ticks()), effort)
   players = readings.map(reading => reading.player)
   Arrangement {
     passage,

@@ -3,7 +3,7 @@ import ./passage { Note, Passage, Ticks }
 import ./tuning { Fret, StringNumber, Tuning, max_fret, max_strings }
 
 // How many frets apart two notes that sound together can be, with ease and with an effort.
-const easy_reach = 3
+pub const easy_reach = 3
 pub const full_reach = 5
 
 // No fingering gets past this note, since it's out of range or has no string left.
@@ -38,7 +38,7 @@ pub fn finger_anyhow(notes: [Note], tuning: Tuning, length: Ticks) -> Passage {
   on_strings(written, strings, tuning, length)
 }
 
-fn on_strings(
+pub fn on_strings(
   written: [Written],
   strings: [StringNumber],
   tuning: Tuning,
@@ -107,10 +107,10 @@ fn any_stretch(phrase: [Written], tuning: Tuning) -> List<StringNumber> {
 }
 
 // The numbers here and in `Step` are small because a search can hold millions of them.
-data Place { string: u8 = 0, fret: u8 = 0 }
+pub data Place { string: u8 = 0, fret: u8 = 0 }
 
 // Returns the places that sound this note, with the nearest to how it was written first.
-fn places_for(note: Note, tuning: Tuning) -> List<Place> {
+pub fn places_for(note: Note, tuning: Tuning) -> List<Place> {
   var found = List<Place>()
   for string in reverse 1..=tuning.string_count() {
     fret = tuning.fret_for(string, note.sound.pitch) else continue
@@ -132,7 +132,7 @@ const no_grip: Grip = [Place {}; max_strings]
 
 // A note's string, and which of the ways before it this one continues. Eight strings have at most
 // 8! = 40,320 grips.
-data Step { string: u8 = 0, previous: u16 = 0 }
+pub data Step { string: u8 = 0, previous: u16 = 0 }
 
 // A way to play a phrase as far as some note.
 data Way { grip: Grip = no_grip, strain: Strain = Strain {}, step: Step = Step {} }
@@ -201,7 +201,7 @@ fn next_grip(grip: Grip, place: Place, rings_on: [Bool]) -> Grip {
 }
 
 // Nothing rings after a phrase's last note, so there's just one way to its end.
-fn trace_back(steps: [List<Step>]) -> List<StringNumber> {
+pub fn trace_back(steps: [List<Step>]) -> List<StringNumber> {
   var strings = List<StringNumber>(), way = 0
   for choices in reverse steps {
     strings.push(choices[way].string)
@@ -213,7 +213,7 @@ fn trace_back(steps: [List<Step>]) -> List<StringNumber> {
 
 // A stretch that one player wrote is taken to be playable. Where a note rings into another
 // player's measure, nobody has tried the two together.
-fn written_stretch(a: Written, b: Written) -> Int {
+pub fn written_stretch(a: Written, b: Written) -> Int {
   if a.player == b.player { stretch(a.note.fret, b.note.fret) } else { 0 }
 }
 

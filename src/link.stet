@@ -26,18 +26,12 @@ pub spec fn can_join(link: Link, from: Note, to: Note) -> Bool {
 pub fn Link.joins(self, from: Note, to: Note) -> Bool {
   claim result == can_join(self, from, to)
 
-  if from.string != to.string or not @may_start_at(from, to) { return false }
+  if from.string != to.string or from.sound.end != to.sound.start { return false }
+  if from.sound.pitch != @from_pitch or from.sound.bend != @from_bend { return false }
   if @had_open_string and stretch(from.fret, to.fret) > full_reach { return false }
   match @kind {
     :hammer => from.fret < to.fret
     :pull => from.fret > to.fret
     :slide => from.fret != to.fret and min(from.fret, to.fret) > 0
   }
-}
-
-// Whether `from` sounds like the note that the player came from, wherever it's fingered.
-pub fn Link.may_start_at(self, from: Note, to: Note) -> Bool {
-  from.sound.end == to.sound.start
-    and from.sound.pitch == @from_pitch
-    and from.sound.bend == @from_bend
 }

@@ -1,6 +1,6 @@
 // What the server does with hammer-ons, pull-offs and slides.
 import server/scenarios
-import ./riffs { agreed_riff, dadgad, page, riff, serves, standard, tablature }
+import ./riffs { agreed_riff, capo_1, dadgad, page, riff, serves, standard, tablature }
 import ./scenes { outlined_song, riff_song, sign_up, transcribe, with_server }
 
 test "a link that can't be played is refused with its measure, and keeps its claim" with scenarios {
@@ -114,5 +114,47 @@ test "a link doesn't outweigh moving the hand, and isn't missed if it wasn't pic
     _ = transcribe(sign_up("ann"), song, "riff", riff("3:5 h9"))
     _ = transcribe(sign_up("bo"), song, "riff", riff("3:5 2:5"))
     expect serves(tablature(song), "3:5 2:5") and links_dropped(tablature(song)) == "[]"
+  })
+}
+
+test "a run of links moves to one string, where plain notes are split" with scenarios {
+  with_server(() => {
+    tab = tablature(agreed_riff("2:0 h2 h3 | 0 2 3", dadgad), standard)
+    expect serves(tab, "3:2 h4 h5 | 3:2 2:0 1") and links_dropped(tab) == "[]"
+  })
+}
+
+test "a link from another player's measure brings both notes onto one string" with scenarios {
+  with_server(() => {
+    song = riff_song(2)
+    _ = transcribe(sign_up("ann"), song, "riff", riff("3:1 - - 5 | h7"))
+    _ = transcribe(sign_up("bo"), song, "riff", riff("3:2 - - 5 | h7"))
+    for name in ["cy", "di"] {
+      _ = transcribe(sign_up(name), song, "riff", riff("- - - 2:1"))
+    }
+
+    expect serves(tablature(song), "- - - 2:1 | h3") and links_dropped(tablature(song)) == "[]"
+  })
+}
+
+test "a run that no string can take keeps the links that it can" with scenarios {
+  with_server(() => {
+    tab = tablature(agreed_riff("2:12 p0 h2 h3", dadgad), standard)
+    expect serves(tab, "2:10 3:2 h4 h5") and links_dropped(tab) == "[1]"
+  })
+}
+
+test "links are kept among notes that sound together" with scenarios {
+  with_server(() => {
+    tab = tablature(agreed_riff("3:1+2:1 3:/3+2:/3"), capo_1)
+    expect serves(tab, "4:5+3:4 4:/7+3:/6") and links_dropped(tab) == "[]"
+  })
+}
+
+test "a link is worth a stretch of five frets, and no more" with scenarios {
+  with_server(() => {
+    // The slide can't start on an open string, and the bass note has just one place.
+    tab = tablature(agreed_riff("6:2+1:1 1:/3 | 6:1+1:1 1:/3"), "E2 A2 D3 G3 A#3 F4")
+    expect serves(tab, "6:2+2:7 2:/9 | 6:1+1:0 1:2") and links_dropped(tab) == "[2]"
   })
 }
