@@ -40,9 +40,20 @@ pub fn Agreement.reading_by(self, player: Str) -> read Reading? {
   if @second.player == player { @second } else { none }
 }
 
+spec fn Reading.is_thinned_from(self, whole: Reading) -> Bool {
+  @player == whole.player
+    and sound_alike(@notes, whole.notes)
+    and every note in @notes { whole.notes.has(note) }
+}
+
+// The same players have the same sounds, with no note that they didn't write.
+pub spec fn Agreement.is_thinned_from(self, whole: Agreement) -> Bool {
+  @first.is_thinned_from(whole.first) and @second.is_thinned_from(whole.second)
+}
+
 // Keeps a pitch on several strings only as far as both players have it so.
 pub fn Agreement.without_lone_doublings(self) -> Agreement {
-  claim sound_alike(result.first.notes, @first.notes)
+  claim result.is_thinned_from(self)
 
   Agreement {
     first: Reading { ..@first, notes: shared_notes(@first.notes, @second.notes) },
@@ -52,7 +63,7 @@ pub fn Agreement.without_lone_doublings(self) -> Agreement {
 
 fn shared_notes(ours: [Note], theirs: [Note]) -> List<Note> {
   proved require sound_alike(ours, theirs)
-  claim sound_alike(result, ours)
+  claim sound_alike(result, ours) and every note in result { ours.has(note) }
 
   var unmatched = sounds(theirs), kept = List<Note>()
   for note in ours {
@@ -66,6 +77,35 @@ fn shared_notes(ours: [Note], theirs: [Note]) -> List<Note> {
   }
 
   kept
+}
+
+pub fn Agreement.has_shared_doubling(self) -> Bool {
+  shared_notes(@first.notes, @second.notes).size > each_sound_once(@first.notes).size
+}
+
+pub fn Agreement.without_doublings(self) -> Agreement {
+  claim result.is_thinned_from(self)
+
+  Agreement {
+    first: Reading { ..@first, notes: each_sound_once(@first.notes) },
+    second: Reading { ..@second, notes: each_sound_once(@second.notes) },
+  }
+}
+
+// Keeps the first note of each doubling, and sorts the notes by their starts.
+pub fn each_sound_once(notes: [Note]) -> List<Note> {
+  claim sound_alike(result, notes) and every note in result { notes.has(note) }
+
+  var seen = Set<Sound>(), kept = List<Note>()
+  for note in notes {
+    invariant every sound in seen {
+      any other in kept { other.sound == sound }
+    }
+
+    if seen.add(note.sound) { kept.push(note) }
+  }
+
+  kept.sorted_by(note => (note.sound.start, note.sound.pitch))
 }
 
 // An open measure keeps every reading. An agreed one keeps only the two that agree.

@@ -16,6 +16,10 @@ pub fn AgreedSection.readings(self) -> List<Reading> {
   @measures.flat_map(agreement => agreement.readings())
 }
 
+pub fn AgreedSection.has_shared_doublings(self) -> Bool {
+  @measures.any(agreement => agreement.has_shared_doubling())
+}
+
 pub fn AgreedSection.has_links(self) -> Bool {
   @measures.any(agreement => has_links(agreement.first) or has_links(agreement.second))
 }
@@ -93,6 +97,20 @@ pub fn arrangements(
   prefer_within_reach(found)
 }
 
+// The last resort for a section that's short of strings for a pitch that both players doubled.
+pub fn arrangements_without_doublings(
+  section: AgreedSection,
+  tuning: Tuning,
+  effort: Effort,
+) -> List<Arrangement> {
+  claim if succeeds {
+    every arrangement in result { arrangement.plays(section, tuning) }
+  }
+
+  measures = section.measures.map(agreement => agreement.without_doublings())
+  prefer_within_reach(candidates(section, measures, tuning, effort))
+}
+
 fn prefer_within_reach(take found: List<Arrangement>) -> List<Arrangement> {
   if found.any(each => each.is_within_reach()) { found.retain(each => each.is_within_reach()) }
   found
@@ -105,7 +123,7 @@ pub fn AgreedSection.thinned(self) -> List<Agreement>? {
 }
 
 spec fn differ_only_in_doublings(a: [Agreement], b: [Agreement]) -> Bool {
-  a.size == b.size and every i in 0..a.size { sound_alike(a[i].first.notes, b[i].first.notes) }
+  a.size == b.size and every i in 0..a.size { a[i].is_thinned_from(b[i]) }
 }
 
 // Returns an arrangement of each version that can be played in this tuning. Those that need the

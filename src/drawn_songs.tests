@@ -36,6 +36,8 @@ pub fn heard_by_both(takes: [Take; 2]) -> List<Heard> {
   shared
 }
 
+pub fn heard_once(takes: [Take; 2]) -> List<Heard> { Set.of(takes[0].heard()).keys() }
+
 // The notes with every doubling that either take has.
 pub fn heard_by_either(takes: [Take; 2]) -> List<Heard> {
   var notes = takes[0].heard() + takes[1].heard()

@@ -1,7 +1,7 @@
 // Checks that a version can be played along with its section's agreed notes.
-import ./agreement { Agreement }
+import ./agreement { Agreement, each_sound_once }
 import ./fingering { Unplayable, finger_anyhow }
-import ./passage { Note, Passage, Sound, Ticks }
+import ./passage { Note, Passage, Ticks }
 import ./section { Section }
 import ./tuning { Tuning }
 
@@ -58,21 +58,6 @@ pub fn FittedVersion.submit_to(self, edit section: Section, player: Str) -> Bool
   if not section.has_same_agreements(@section) { return false }
   section.submit(player, @version)
   true
-}
-
-fn each_sound_once(notes: [Note]) -> List<Note> {
-  claim sounds_all(result, notes)
-
-  var seen = Set<Sound>(), kept = List<Note>()
-  for note in notes {
-    invariant every sound in seen {
-      any other in kept { other.sound == sound }
-    }
-
-    if seen.add(note.sound) { kept.push(note) }
-  }
-
-  kept.sorted_by(note => (note.sound.start, note.sound.pitch))
 }
 
 fn other_tunings(agreed: [Agreement], own: Tuning) -> List<Tuning> {

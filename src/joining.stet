@@ -1,6 +1,7 @@
 // Joins a song's agreed sections into one tablature, in one tuning.
 import ./arrangement {
-  AgreedSection, Arrangement, Effort, UnplayableMeasure, arrangements, players_of,
+  AgreedSection, Arrangement, Effort, UnplayableMeasure, arrangements,
+  arrangements_without_doublings, players_of,
 }
 import ./movement { least_movement }
 import ./section { Shape }
@@ -29,10 +30,18 @@ fn JoinedSong.is_within_reach(self) -> Bool {
   @played.all(section => section.arrangement.is_within_reach())
 }
 
-pub fn AgreedSong.join_in(self, tuning: Tuning, effort: Effort = :thorough) -> JoinedSong {
+// What becomes of the pitches that both players doubled, in a section that can't play them all.
+pub type Doublings = required | once_if_needed
+
+pub fn AgreedSong.join_in(
+  self,
+  tuning: Tuning,
+  effort: Effort = :thorough,
+  doublings: Doublings = :once_if_needed,
+) -> JoinedSong {
   claim if succeeds { result.tuning == tuning and result.plays(self) }
 
-  options = @sections.map(section => contenders(section, tuning, effort))
+  options = @sections.map(section => contenders(section, tuning, effort, doublings))
   picks = least_movement(options.map(found => found.map(option => option.path)), @order)
   played = @order.map(i => PlayedSection {
     name: @sections[i].name,
@@ -46,12 +55,21 @@ pub fn AgreedSong.join_in(self, tuning: Tuning, effort: Effort = :thorough) -> J
 // Of the candidates that begin and end at the same frets, only the first that moves least and then
 // has the most links can be picked. Keeping the rest would take the largest songs past a request's
 // memory limit.
-fn contenders(section: AgreedSection, tuning: Tuning, effort: Effort) -> List<Arrangement> {
+fn contenders(
+  section: AgreedSection,
+  tuning: Tuning,
+  effort: Effort,
+  doublings: Doublings,
+) -> List<Arrangement> {
   claim if succeeds {
     every option in result { option.plays(section, tuning) }
   }
 
-  options = arrangements(section, tuning, effort)
+  options = arrangements(section, tuning, effort) catch obstacle {
+    if doublings == :required or not section.has_shared_doublings() { fail obstacle }
+    arrangements_without_doublings(section, tuning, effort)
+  }
+
   var kept = List<Arrangement>()
   for at, option in options {
     best = options.find_min_by(other => {
@@ -64,14 +82,24 @@ fn contenders(section: AgreedSection, tuning: Tuning, effort: Effort) -> List<Ar
   kept
 }
 
+// Any of the players' tunings that has room for the doublings is better than one that hasn't.
+pub fn AgreedSong.join(self, effort: Effort = :thorough) -> JoinedSong {
+  claim if succeeds { result.plays(self) }
+
+  @join_in_best_tuning(effort, :required) catch obstacle {
+    if not @sections.any(section => section.has_shared_doublings()) { fail obstacle }
+    @join_in_best_tuning(effort, :once_if_needed)
+  }
+}
+
 // Uses the commonest of the players' tunings that leaves nothing out of reach, or else the
 // commonest that can play the whole song. If none can, it fails with what stopped the commonest.
-pub fn AgreedSong.join(self, effort: Effort = :thorough) -> JoinedSong {
+fn AgreedSong.join_in_best_tuning(self, effort: Effort, doublings: Doublings) -> JoinedSong {
   claim if succeeds { result.plays(self) }
 
   var playable: JoinedSong? = none, obstacle: UnplayableMeasure? = none
   for tuning in @tunings_by_use() {
-    joined = @join_in(tuning, effort) catch stopped {
+    joined = @join_in(tuning, effort, doublings) catch stopped {
       if obstacle is none { obstacle = stopped }
       continue
     }

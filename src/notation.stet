@@ -88,7 +88,8 @@ pub fn SentVersion.to_passage(self, shape: Shape) -> Passage {
     }
   }
 
-  notes.sort_by(note => (note.sound.start, note.sound.pitch))
+  // A doubling that's played once keeps its first note, so one with a link goes first.
+  notes.sort_by(note => (note.sound.start, note.sound.pitch, note.link is none))
   Passage(@tuning, shape.ticks(), notes) catch FlawedNote { note, flaw } {
     number = shape.measure_number(note)
     match flaw {

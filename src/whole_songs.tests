@@ -5,7 +5,7 @@ import server/scenarios { Reply, TestClient }
 import ./drawn_reach { can_reach_a_version, can_reach_shared_notes, measures_out_of_reach }
 import ./drawn_songs {
   DrawnSection, DrawnSong, Fingered, Guitar, Heard, Take, draw_song, guitars, heard_by_both,
-  heard_by_either, players,
+  heard_by_either, heard_once, players,
 }
 import ./scenes { outlined_song, sign_up, with_server }
 import ./staff_reader { chords_of, read_staves }
@@ -49,11 +49,11 @@ test "a song is served with the notes that were agreed, and credits those who se
         }
       }
 
-      var allowed = song.commonest_of(within_reach)
-      if allowed.is_empty() {
-        allowed = song.commonest_of(guitars.filter(each => song.fits(each)))
-      }
+      var usable = guitars.filter(each => song.fits_with_doublings(each))
+      if song.commonest_of(usable).is_empty() { usable = guitars.filter(each => song.fits(each)) }
 
+      var allowed = song.commonest_of(usable.filter(each => within_reach.has(each)))
+      if allowed.is_empty() { allowed = song.commonest_of(usable) }
       check_reply(reader.get(path), song, allowed)
     }
   })
@@ -123,6 +123,10 @@ fn check_agreed(claimed: Claimed, section: DrawnSection, version: [Take]) {
 }
 
 fn DrawnSong.fits(self, guitar: Guitar) -> Bool {
+  @sections.all(section => guitar.can_play(section.agreed.flat_map(takes => heard_once(takes))))
+}
+
+fn DrawnSong.fits_with_doublings(self, guitar: Guitar) -> Bool {
   @sections.all(section => guitar.can_play(section.agreed.flat_map(takes => heard_by_both(takes))))
 }
 
@@ -162,7 +166,7 @@ fn check_obstacle(message: Str, song: DrawnSong, guitar: Guitar) {
     agreed = song.sections[index].agreed
     if number <= agreed.size {
       expect song.order.find(index) == at
-      expect not guitar.can_play(agreed[..number].flat_map(takes => heard_by_both(takes)))
+      expect not guitar.can_play(agreed[..number].flat_map(takes => heard_once(takes)))
       return
     }
 
@@ -201,10 +205,12 @@ fn check_section(served: Section, drawn: DrawnSection, guitar: Guitar, credits: 
     expect served.out_of_reach.is_empty()
   }
 
-  // A doubling is only left out if just one player had it, and either the guitar is short of
-  // strings or that brings the section within reach.
+  // A doubling that both players had is only left out if the guitar is short of strings, and one
+  // player's also if that brings the section within reach.
   heard = played.map(note => note.heard).sorted()
-  if heard != picked.flat_map(each => each.heard()) {
+  if not guitar.can_play(drawn.agreed.flat_map(takes => heard_by_both(takes))) {
+    expect heard == drawn.agreed.flat_map(takes => heard_once(takes))
+  } else if heard != picked.flat_map(each => each.heard()) {
     expect heard == drawn.agreed.flat_map(takes => heard_by_both(takes))
     expect not can_reach_a_version(guitar, drawn)
     expect served.out_of_reach.is_empty()
