@@ -55,7 +55,7 @@ fn can_reach(guitar: Guitar, given: [Fingered]) -> Bool {
           held_string != string and span(held_fret, fret) <= max(5, span(notes[i].fret, note.fret))
         })
 
-        if 0 <= fret <= 24 and fits { _ = next.add(ringing + [(at, string, fret)]) }
+        if note.heard.allows(fret) and fits { _ = next.add(ringing + [(at, string, fret)]) }
       }
     }
 

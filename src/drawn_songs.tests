@@ -15,11 +15,25 @@ pub const guitars: List<Guitar> = [
   Guitar { tuning: "C2 A3 D3 B3", open: [59, 50, 57, 36] },
 ]
 
-// Times count from the start of the section.
-pub data Heard { start: Int, end: Int, pitch: Int }
+// Times count from the start of the section. A plain note has a bend of 0.
+pub data Heard { start: Int, end: Int, pitch: Int, bend: Int = 0 }
 pub Heard is Ordered
 
-pub data Fingered { heard: Heard, string: Int, fret: Int }
+pub data Fingered { heard: Heard, string: Int, fret: Int, link: Text? = none }
+
+// Returns the kinds of link that a player may write from one fret to another.
+pub fn links_between(from: Int, to: Int) -> List<Text> {
+  var kinds = List<Text>()
+  if to > from { kinds.push("hammer") }
+  if to < from { kinds.push("pull") }
+  if to != from and to != 0 and from != 0 { kinds.push("slide") }
+  kinds
+}
+
+// Returns the note that ends on this one's string just as it starts.
+pub fn Fingered.origin_in(self, notes: [Fingered]) -> Fingered? {
+  notes.first_where(other => other.string == @string and other.heard.end == @heard.start)
+}
 
 // What one player sent for one measure.
 pub data Take { player: Text, guitar: Guitar, number: Int, notes: List<Fingered> }
@@ -68,10 +82,13 @@ pub data DrawnSong { sections: List<DrawnSection>, order: List<Int> }
 
 pub const players: List<Text> = ["ann", "bo", "cy", "di", "ed"]
 
-pub fn draw_song(edit rng: Rng) -> DrawnSong {
+// A plain song has no bends or links. A solo has runs of notes, which its players often link.
+pub type Style = plain | solo
+
+pub fn draw_song(edit rng: Rng, style: Style = :plain) -> DrawnSong {
   var song = DrawnSong { sections: [], order: [] }
   for index in 0..rng.between(1, 4) {
-    song.sections.push(draw_section(edit rng, "part-{index}"))
+    song.sections.push(draw_section(edit rng, "part-{index}", style))
     for _ in 0..rng.between(1, 3) { song.order.push(index) }
   }
 
@@ -81,20 +98,20 @@ pub fn draw_song(edit rng: Rng) -> DrawnSong {
 
 pub fn pick<T: Copy>(edit rng: Rng, items: [T]) -> T { items[rng.below(items.size)] }
 
-fn draw_section(edit rng: Rng, name: Str) -> DrawnSection {
+fn draw_section(edit rng: Rng, name: Str, style: Style) -> DrawnSection {
   loop {
     (beats, beat_unit) = pick(edit rng, [(4, 4), (3, 4), (7, 8), (2, 2), (5, 16)])
-    if transcribed(edit rng, DrawnSection { name, beats, beat_unit }) is some(section) {
+    if transcribed(edit rng, DrawnSection { name, beats, beat_unit }, style) is some(section) {
       return section
     }
   }
 }
 
 // Players send the open measures in turn. Returns none if they don't settle every one.
-fn transcribed(edit rng: Rng, take blank: DrawnSection) -> DrawnSection? {
+fn transcribed(edit rng: Rng, take blank: DrawnSection, style: Style) -> DrawnSection? {
   var section = blank
   (count, bar) = (rng.between(1, 4), section.bar())
-  hearings = List.filled_by(count, i => draw_hearings(edit rng, i * bar, bar, count * bar))
+  hearings = List.filled_by(count, i => draw_hearings(edit rng, i * bar, bar, count * bar, style))
   var agreed: List<[Take; 2]?> = List.filled(count, none)
 
   for player in rng.sample(players, players.size) {
@@ -109,7 +126,8 @@ fn transcribed(edit rng: Rng, take blank: DrawnSection) -> DrawnSection? {
       section.clashes.push(Clash { turn: section.versions.size, version: wild, measure })
     }
 
-    version = try draw_version(edit rng, player, open, hearings)
+    var version = try draw_version(edit rng, player, open, hearings, style)
+    if style == :solo { add_links(edit rng, edit version) }
     if clashing_measure(version, settled, bar) is not none { return none }
 
     earlier = section.versions.flat_map(takes => copy takes)
@@ -141,9 +159,15 @@ pub fn clashing_measure(version: [Take], agreed: [[Take; 2]], bar: Int) -> Int? 
 
 // Returns what a measure really has, and then two ways to mishear it. Notes may ring over bar
 // lines.
-fn draw_hearings(edit rng: Rng, from: Int, bar: Int, section_end: Int) -> List<List<Heard>> {
+fn draw_hearings(
+  edit rng: Rng,
+  from: Int,
+  bar: Int,
+  section_end: Int,
+  style: Style,
+) -> List<List<Heard>> {
   var real = List<Heard>()
-  for _ in 0..rng.between(0, 4) {
+  for _ in 0..rng.between(0, if style == :solo { 1 } else { 4 }) {
     start = from + pick(edit rng, [0, 0, 1, bar / 3, bar / 2, bar / 2, bar - 1])
     length = pick(edit rng, [1, bar / 4, bar / 4, bar / 2, bar, 2 * bar])
     pitch = if rng.chance(0.1) {
@@ -155,7 +179,40 @@ fn draw_hearings(edit rng: Rng, from: Int, bar: Int, section_end: Int) -> List<L
     real.push(Heard { start, end: min(start + length, section_end), pitch })
   }
 
-  [real, misheard(edit rng, real, from), misheard(edit rng, real, from)]
+  if style == :plain {
+    return [real, misheard(edit rng, real, from), misheard(edit rng, real, from)]
+  }
+
+  real.append(draw_run(edit rng, from, bar))
+  var rebent = copy real
+  if edit rebent.last() is some(last) { last.bend = (last.bend + 1) % 5 }
+  [real, misheard(edit rng, real, from), rebent]
+}
+
+// The pitches are near to those of open strings, where links are hardest to keep.
+fn draw_run(edit rng: Rng, from: Int, bar: Int) -> List<Heard> {
+  var run = List<Heard>()
+  lowest = pick(edit rng, [40, 45, 55, 57, 57, 59, 59])
+  for start in from..from + bar by bar / 4 {
+    if rng.chance(0.15) { continue }
+    pitch = lowest + pick(edit rng, [0, 0, 1, 2, 3, 5, 7, 12])
+    bend = if rng.chance(0.15) { rng.between(1, 4) } else { 0 }
+    run.push(Heard { start, end: start + bar / 4, pitch, bend })
+  }
+
+  run
+}
+
+fn add_links(edit rng: Rng, edit version: List<Take>) {
+  notes = version.flat_map(sent => copy sent.notes)
+  for edit sent in version {
+    for edit note in sent.notes {
+      origin = note.origin_in(notes) else continue
+      if rng.chance(0.8) {
+        note.link = rng.choice(links_between(origin.fret, note.fret))
+      }
+    }
+  }
 }
 
 fn misheard(edit rng: Rng, real: [Heard], from: Int) -> List<Heard> {
@@ -181,6 +238,7 @@ fn draw_version(
   player: Str,
   open: [Int],
   hearings: [List<List<Heard>>],
+  style: Style,
 ) -> List<Take>? {
   for _ in 0..20 {
     guitar = guitars[if rng.chance(0.3) { 0 } else { rng.below(guitars.size) }]
@@ -188,7 +246,7 @@ fn draw_version(
     for number in open {
       var heard = copy hearings[number - 1][pick(edit rng, [0, 0, 0, 0, 1, 2])]
       if rng.chance(0.3) and rng.choice(heard) is some(doubled) { heard.push(doubled) }
-      notes = finger(edit rng, heard.sorted(), guitar, edit free_at) else break
+      notes = finger(edit rng, heard.sorted(), guitar, edit free_at, style) else break
       version.push(Take { player, guitar, number, notes })
     }
 
@@ -226,11 +284,21 @@ pub fn draw_wild_version(
   version
 }
 
-// Puts each note on any string that reaches it and is free. Returns none if that gets stuck.
-fn finger(edit rng: Rng, notes: [Heard], guitar: Guitar, edit free_at: [Int]) -> List<Fingered>? {
+// Puts each note on any string that reaches it and is free, though a solo mostly stays on one.
+// Returns none if that gets stuck.
+fn finger(
+  edit rng: Rng,
+  notes: [Heard],
+  guitar: Guitar,
+  edit free_at: [Int],
+  style: Style,
+) -> List<Fingered>? {
   var fingered = List<Fingered>()
   for heard in notes {
-    at = try rng.choice(guitar.strings_for(heard, free_at))
+    free = guitar.strings_for(heard, free_at)
+    just_freed = free.filter(at => free_at[at] == heard.start)
+    stays = style == :solo and not just_freed.is_empty() and rng.chance(0.8)
+    at = try rng.choice(if stays { just_freed } else { free })
     free_at[at] = heard.end
     fingered.push(Fingered { heard, string: at + 1, fret: heard.pitch - guitar.open[at] })
   }
@@ -242,8 +310,11 @@ fn finger(edit rng: Rng, notes: [Heard], guitar: Guitar, edit free_at: [Int]) ->
 fn Guitar.strings_for(self, heard: Heard, free_at: [Int]) -> List<Int> {
   List
     .filled_by(@open.size, at => Int(at))
-    .filter(at => 0 <= heard.pitch - @open[at] <= 24 and free_at[at] <= heard.start)
+    .filter(at => heard.allows(heard.pitch - @open[at]) and free_at[at] <= heard.start)
 }
+
+// An open string can't be bent.
+pub fn Heard.allows(self, fret: Int) -> Bool { 0 <= fret <= 24 and (fret > 0 or @bend == 0) }
 
 // Follows every way to finger the notes.
 pub fn Guitar.can_play(self, notes: [Heard]) -> Bool {
@@ -278,7 +349,7 @@ pub fn DrawnSong.outline_json(self) -> Text {
   json.encode(Outline { sections, order: @order.map(index => @sections[index].name) })
 }
 
-data SentNote { tick: Int, length: Int, string: Int, fret: Int }
+data SentNote { tick: Int, length: Int, string: Int, fret: Int, bend: Int?, link: Text? }
 data SentMeasure { number: Int, notes: List<SentNote> }
 data SentVersion is Json { tuning: Text, measures: List<SentMeasure> }
 
@@ -290,6 +361,8 @@ pub fn DrawnSection.version_json(self, version: [Take]) -> Text {
       length: note.heard.end - note.heard.start,
       string: note.string,
       fret: note.fret,
+      bend: if note.heard.bend > 0 { note.heard.bend } else { none },
+      link: note.link,
     }),
   })
 

@@ -3,7 +3,7 @@ import json { Json }
 import random
 import tasks
 import server/scenarios { Reply, TestClient }
-import ./drawn_songs { clashing_measure, draw_song, draw_wild_version }
+import ./drawn_songs { Style, clashing_measure, draw_song, draw_wild_version }
 import ./samples { bent, drop_d, fretted, note_in, passage_of, shape_of, tuned }
 import ./scenes { log_in, riff_song, sign_up, transcribe, with_server }
 import ./section { Shape }
@@ -185,21 +185,21 @@ test "a version isn't saved if the agreed notes have changed since its check" {
 
 test "a wild version is refused just if the plain model can't play it" (seed: u32) {
   var rng = random.new(seed)
-  for drawn in draw_song(edit rng).sections {
+  for drawn in draw_song(edit rng, each(Style.all)).sections {
     var section = Section(shape_of(drawn))
     for sent in drawn.versions {
       open = sent.map(each => each.number)
       settled = drawn.agreed.filter(takes => not open.has(takes[0].number))
       wild = draw_wild_version(edit rng, "zed", open, drawn.bar(), section.shape.ticks())
       found: Int? = {
-        _ = FittedVersion(section, passage_of(wild, section.shape))
+        _ = FittedVersion(section, passage_of(wild, drawn))
         none
       } catch Clash { measure } {
         measure
       }
 
       expect found == clashing_measure(wild, settled, drawn.bar())
-      section.submit(sent[0].player, passage_of(sent, section.shape))
+      section.submit(sent[0].player, passage_of(sent, drawn))
     }
   }
 }

@@ -53,7 +53,7 @@ fn bars_of(arrangement: Arrangement, drawn: DrawnSection) -> List<Bar> {
 fn submitted(drawn: DrawnSection) -> AgreedSection {
   var section = Section(shape_of(drawn))
   for version in drawn.versions {
-    section.submit(version[0].player, passage_of(version, section.shape))
+    section.submit(version[0].player, passage_of(version, drawn))
   }
 
   agreed(section)

@@ -1,6 +1,8 @@
 // Tunings and notes that the tests share.
+import json
 import ./arrangement { AgreedSection }
 import ./drawn_songs { DrawnSection, Take }
+import ./notation { SentVersion }
 import ./passage { Bend, Note, Passage, Sound, Ticks }
 import ./section { Section, Shape }
 import ./tuning { Fret, StringNumber, Tuning }
@@ -45,11 +47,6 @@ pub fn shape_of(drawn: DrawnSection) -> Shape {
   Shape { measures: drawn.agreed.size, beats: drawn.beats, beat_unit: drawn.beat_unit }
 }
 
-pub fn passage_of(version: [Take], shape: Shape) -> Passage {
-  tuning = tuned(version[0].guitar.tuning)
-  notes = version.flat_map(sent => copy sent.notes).sorted_by(note => note.heard).map(note => {
-    note_in(tuning, note.string, note.fret, note.heard.start, note.heard.end - note.heard.start)
-  })
-
-  Passage(tuning, shape.ticks(), notes)
+pub fn passage_of(version: [Take], drawn: DrawnSection) -> Passage {
+  json.decode<SentVersion>(drawn.version_json(version)).to_passage(shape_of(drawn))
 }

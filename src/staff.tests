@@ -76,7 +76,7 @@ test "the text has every string and fret, in order and in its measure" (
 
   expected = List.filled_by(measures, index => {
     within = notes.filter(note => note.sound.start / bar == index)
-    chords_of(within.map(note => (Int(note.sound.start), Int(note.string), Int(note.fret))))
+    chords_of(within.map(note => (Int(note.sound.start), Int(note.string), "{note.fret}")))
   })
 
   passage = Passage(tuning, measures * bar, notes.sorted_by(note => note.sound.start))

@@ -1,12 +1,12 @@
 // Reads text tablature back, as a guitarist would.
 
-// The notes that are played together, each as (string, fret), with string 1 first.
-pub type Chord = List<(Int, Int)>
+// The notes that are played together, each as its string and its text, with string 1 first.
+pub type Chord = List<(Int, Text)>
 
-// Groups notes, given as (start, string, fret), in the order that they're played.
-pub fn chords_of(notes: [(Int, Int, Int)]) -> List<Chord> {
+// Groups notes, given as (start, string, text), in the order that they're played.
+pub fn chords_of(notes: [(Int, Int, Text)]) -> List<Chord> {
   in_order = notes.sorted()
-  in_order.chunks_by(note => note.0).map(chord => chord.map(((_, string, fret)) => (string, fret)))
+  in_order.chunks_by(note => note.0).map(chord => chord.map(((_, string, text)) => (string, text)))
 }
 
 // Returns each measure's chords. Every staff has to be labeled with the tuning's strings.
@@ -26,26 +26,30 @@ pub fn read_staves(text: Str, tuning: Str) -> List<List<Chord>> {
   measures
 }
 
-// Numbers that begin in the same column are a chord, and have to end before the next one begins.
+// Frets that begin in the same column are a chord, and have to end before the next one begins.
 fn read_measure(lines: [Str]) -> List<Chord> {
-  var notes = List<(Int, Int, Int)>()
+  var notes = List<(Int, Int, Text)>()
   for index, line in lines {
     var column = 0
-    for digits in line.split('-') {
-      if not digits.is_empty() {
-        notes.push((column, index + 1, digits.to_int() else panic("that isn't a fret")))
-      }
-
-      column += digits.size + 1
+    for text in line.split('-') {
+      if not text.is_empty() { notes.push((column + mark_size(text), index + 1, text)) }
+      column += text.size + 1
     }
   }
 
-  for (column, _, fret) in notes {
-    expect not notes.any(other => column < other.0 <= column + "{fret}".size)
+  for (column, _, text) in notes {
+    end = column - mark_size(text) + text.size
+    expect notes.all(other => other.0 <= column or other.0 - mark_size(other.2) > end)
   }
 
   chords_of(notes)
 }
 
+fn mark_size(text: Str) -> Int {
+  if text[0].is_digit() { 0 } else { 1 }
+}
+
 expect read_staves("B3 |-10-1-|--|\nE2 |-0----|-3|\n\n", "E2 B3")
-  == [[[(1, 10), (2, 0)], [(1, 1)]], [[(2, 3)]]]
+  == [[[(1, "10"), (2, "0")], [(1, "1")]], [[(2, "3")]]]
+
+expect read_staves("B3 |-h7b9-|\nE2 |--0---|\n\n", "E2 B3") == [[[(1, "h7b9"), (2, "0")]]]

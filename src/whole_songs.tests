@@ -2,15 +2,16 @@
 import json { Json }
 import random
 import server/scenarios { Reply, TestClient }
+import ./drawn_links { check_links }
 import ./drawn_reach { can_reach_a_version, can_reach_shared_notes, measures_out_of_reach }
 import ./drawn_songs {
-  DrawnSection, DrawnSong, Fingered, Guitar, Heard, Take, draw_song, guitars, heard_by_both,
+  DrawnSection, DrawnSong, Fingered, Guitar, Heard, Style, Take, draw_song, guitars, heard_by_both,
   heard_by_either, heard_once, players,
 }
 import ./scenes { outlined_song, sign_up, with_server }
-import ./staff_reader { chords_of, read_staves }
+import ./staff_reader { Chord, chords_of, read_staves }
 
-data Note { tick: Int, length: Int, pitch: Text, string: Int, fret: Int }
+data Note { tick: Int, length: Int, pitch: Text, string: Int, fret: Int, bend: Int?, link: Text? }
 data Measure { number: Int, notes: List<Note> }
 
 data Section {
@@ -19,6 +20,7 @@ data Section {
   beat_unit: Int,
   measures: List<Measure>,
   out_of_reach: List<Int>,
+  links_dropped: List<Int>,
 }
 
 data Share { section: Text, player: Text, agreed_measures: List<Int>, picked_measures: List<Int> }
@@ -33,8 +35,8 @@ test "a song is served with the notes that were agreed, and credits those who se
   with_server(() => {
     var rng = random.new(seed)
     clients = Map.of(players, name => (name, sign_up(name)))
-    for _ in 0..3 {
-      song = draw_song(edit rng)
+    for style in [Style.plain, :plain, :plain, :solo, :solo] {
+      song = draw_song(edit rng, style)
       path = "{send(song, clients)}/tablature"
       reader = clients.get("ann") else panic("Ann didn't sign up")
       var within_reach = List<Guitar>()
@@ -62,10 +64,11 @@ test "a song is served with the notes that were agreed, and credits those who se
 test "the text has the same strings, frets and credits as the JSON, in the same order" (seed: u32)
     with scenarios {
   set_time_limit(120s)
+  style = each(Style.all)
   with_server(() => {
     var rng = random.new(seed)
     clients = Map.of(players, name => (name, sign_up(name)))
-    path = "{send(draw_song(edit rng), clients)}/tablature"
+    path = "{send(draw_song(edit rng, style), clients)}/tablature"
     reader = clients.get("ann") else panic("Ann didn't sign up")
     for query in [Text("")] + guitars.map(guitar => "?tuning={guitar.tuning.percent_encode()}") {
       (as_json, as_text) = (reader.get(path + query), reader.get("{path}.txt{query}"))
@@ -182,7 +185,9 @@ const note_names = ["C", "C#", "D", "D#", "E", "F", "F#", "G", "G#", "A", "A#", 
 fn Note.played_on(self, guitar: Guitar, measure_start: Int) -> Fingered {
   (start, pitch) = (measure_start + @tick, guitar.open[@string - 1] + @fret)
   expect 0 <= @fret <= 24 and @pitch == "{note_names[pitch % 12]}{pitch / 12 - 1}"
-  Fingered { heard: Heard { start, end: start + @length, pitch }, string: @string, fret: @fret }
+  expect @bend is none or (@bend != 0 and @fret > 0)
+  heard = Heard { start, end: start + @length, pitch, bend: @bend else 0 }
+  Fingered { heard, string: @string, fret: @fret, link: @link }
 }
 
 fn check_section(served: Section, drawn: DrawnSection, guitar: Guitar, credits: Credits) {
@@ -198,6 +203,8 @@ fn check_section(served: Section, drawn: DrawnSection, guitar: Guitar, credits: 
     played.append(notes)
     picked.push(source)
   }
+
+  check_links(played, served.links_dropped, picked, drawn, guitar)
 
   // The warnings are exact, and there are none if the section could have done without.
   expect served.out_of_reach == measures_out_of_reach(drawn, played)
@@ -261,20 +268,49 @@ fn check_credits(credits: Credits, song: DrawnSong) {
   expect shares.all(share => share.picked_measures.all(number => share.agreed_measures.has(number)))
 }
 
+// Returns each measure's chords, as the text has to show them.
+fn Section.chords(self) -> List<List<Chord>> {
+  var measures = List<List<Chord>>(), last_fret = [0; 9]
+  for measure in @measures {
+    var notes = List<(Int, Int, Text)>()
+    for note in measure.notes.sorted_by(note => note.tick) {
+      mark = match note.link else "" {
+        "hammer" => "h"
+        "pull" => "p"
+        "slide" => if note.fret > last_fret[note.string] { "/" } else { `\` }
+        else => ""
+      }
+
+      bend = note.bend.map(rise => "b{note.fret + rise}") else ""
+      notes.push((note.tick, note.string, "{mark}{note.fret}{bend}"))
+      last_fret[note.string] = note.fret
+    }
+
+    measures.push(chords_of(notes))
+  }
+
+  measures
+}
+
 fn check_text(page: Str, tab: Tablature) {
   (music, thanks) = page.cut_text("Requested by admin\nOutlined by admin\n")
   blocks = music.split('[').list()
   expect blocks[0] == "Greensleeves - Traditional\nTuning: {tab.tuning}\n\n"
   expect blocks.size == 1 + tab.sections.size
   for at, section in tab.sections {
-    numbers = section.out_of_reach.map(number => "{number}").join(", ")
-    warning = if numbers.is_empty() { "" } else { " (measures out of reach: {numbers})" }
+    var warning = ""
+    for (label, numbers) in [
+      ("measures out of reach", section.out_of_reach),
+      ("links dropped", section.links_dropped),
+    ] {
+      if numbers.is_empty() { continue }
+      warning.add(" ({label}: {numbers.map(number => "{number}").join(", ")})")
+    }
+
     staves = blocks[at + 1].strip_prefix(
       "{section.name}] {section.beats}/{section.beat_unit}{warning}\n"
     ) else panic("a section has the wrong heading")
-    expect read_staves(staves, tab.tuning) == section.measures.map(
-      measure => chords_of(measure.notes.map(note => (note.tick, note.string, note.fret)))
-    )
+    expect read_staves(staves, tab.tuning) == section.chords()
   }
 
   var lines = ""
