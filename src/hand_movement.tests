@@ -1,14 +1,15 @@
 // Measures the hand's movement on the notes of joined songs, and compares it with every other
 // choice.
 import random
-import ./arrangement { AgreedSection, Arrangement, UnplayableMeasure, arrangements, candidates }
-import ./drawn_songs { DrawnSection, DrawnSong, Take, draw_song, guitars, heard_by_either, pick }
-import ./joining { AgreedSong }
-import ./samples { agreed, passage_of, shape_of, tuned }
-import ./section { Section }
+import ./arrangement {
+  Arrangement, UnplayableMeasure, arrangements, arrangements_without_doublings, candidates,
+}
+import ./drawn_songs { DrawnSection, Style, Take, draw_song, guitars, heard_by_either, pick }
+import ./samples { submitted, submitted_song, tuned }
 
-// One measure as it's played: whose it is, and the start and fret of each note.
-data Bar { player: Text, frets: List<(Int, Int)> }
+// One measure as it's played: whose it is, the start and fret of each note, and how many are
+// linked.
+data Bar { player: Text, frets: List<(Int, Int)>, links: Int = 0 }
 
 // From the lowest fret of one measure's last fretted chord to that of the next one's first.
 fn travel(from: Bar, to: Bar) -> Int {
@@ -42,46 +43,41 @@ fn combinations<T: Copy>(choices: [List<T>]) -> List<List<T>> {
 }
 
 fn bars_of(arrangement: Arrangement, drawn: DrawnSection) -> List<Bar> {
-  List.filled_by(drawn.agreed.size, index => Bar {
-    player: arrangement.players[index],
-    frets: arrangement.passage.notes
-      .filter(note => note.sound.start / drawn.bar() == index)
-      .map(note => (Int(note.sound.start), Int(note.fret))),
+  List.filled_by(drawn.agreed.size, index => {
+    notes = arrangement.passage.notes.filter(note => note.sound.start / drawn.bar() == index)
+    Bar {
+      player: arrangement.players[index],
+      frets: notes.map(note => (Int(note.sound.start), Int(note.fret))),
+      links: notes.count(note => note.link is not none),
+    }
   })
 }
 
-fn submitted(drawn: DrawnSection) -> AgreedSection {
-  var section = Section(shape_of(drawn))
-  for version in drawn.versions {
-    section.submit(version[0].player, passage_of(version, drawn))
-  }
-
-  agreed(section)
+fn cost(played: [List<Bar>]) -> (Int, Int) {
+  (movement(played), -played.sum(bars => bars.sum(bar => bar.links)))
 }
 
-fn submitted_song(drawn: DrawnSong) -> AgreedSong {
-  AgreedSong {
-    sections: drawn.sections.map(section => submitted(section)),
-    order: drawn.order.map(index => Size(index)),
-  }
-}
-
-test "no other candidates move the hand less over a joined song" (seed: u32) {
+test "no other candidates move the hand less, or as little with more links" (seed: u32) {
   var rng = random.new(seed)
+  style = each(Style.all)
   for _ in 0..5 {
-    drawn = draw_song(edit rng)
+    drawn = draw_song(edit rng, style)
     song = submitted_song(drawn)
     joined = song.join() catch _ { continue }  // whole_songs.tests checks which songs are refused.
     options = List.filled_by(song.sections.size, i => {
-      arrangements(song.sections[i], joined.tuning).map(each => bars_of(each, drawn.sections[i]))
+      offered = arrangements(song.sections[i], joined.tuning) catch _ {
+        arrangements_without_doublings(song.sections[i], joined.tuning, :thorough)
+      }
+
+      offered.map(each => bars_of(each, drawn.sections[i]))
     })
 
-    least = combinations(options).map(picks => movement(drawn.order.map(i => picks[i]))).min()
+    least = combinations(options).map(picks => cost(drawn.order.map(i => picks[i]))).min()
     played = List.filled_by(
       drawn.order.size,
       at => bars_of(joined.played[at].arrangement, drawn.sections[drawn.order[at]]),
     )
-    expect movement(played) == least
+    expect cost(played) == least
   }
 }
 
@@ -89,8 +85,9 @@ test "a thorough join plays all that a quick one does, and is only skipped if it
   seed: u32,
 ) {
   var rng = random.new(seed)
+  style = each(Style.all)
   for _ in 0..5 {
-    song = submitted_song(draw_song(edit rng))
+    song = submitted_song(draw_song(edit rng, style))
     if (song.join(:quick) catch _ { none }) is some(quick) {
       expect song.join() == quick or song.may_improve_on(quick, may_retune: true)
     } else {

@@ -59,7 +59,7 @@ fn Bar.agreement(self) -> Agreement {
 }
 
 // Returns the frets of every way to play these notes on this guitar.
-fn fingerings(notes: [Heard], guitar: Guitar) -> List<List<Int>> {
+pub fn fingerings(notes: [Heard], guitar: Guitar) -> List<List<Int>> {
   var ways: List<List<Int>> = [[]]
   for at, note in notes {
     var longer = List<List<Int>>()
@@ -78,7 +78,7 @@ fn fingerings(notes: [Heard], guitar: Guitar) -> List<List<Int>> {
 
 // Adds up the frets by which notes that sound together are further apart than `reach`, and than
 // their player wrote them. `players` says whose version each measure came from.
-fn frets_beyond(reach: Int, frets: [Int], written: [Fingered], players: [Text]) -> Int {
+pub fn frets_beyond(reach: Int, frets: [Int], written: [Fingered], players: [Text]) -> Int {
   var total = 0
   for j, b in written {
     for i, a in written[..j] {

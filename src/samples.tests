@@ -1,7 +1,8 @@
 // Tunings and notes that the tests share.
 import json
 import ./arrangement { AgreedSection }
-import ./drawn_songs { DrawnSection, Take }
+import ./drawn_songs { DrawnSection, DrawnSong, Take }
+import ./joining { AgreedSong }
 import ./notation { SentVersion }
 import ./passage { Bend, Note, Passage, Sound, Ticks }
 import ./section { Section, Shape }
@@ -49,4 +50,20 @@ pub fn shape_of(drawn: DrawnSection) -> Shape {
 
 pub fn passage_of(version: [Take], drawn: DrawnSection) -> Passage {
   json.decode<SentVersion>(drawn.version_json(version)).to_passage(shape_of(drawn))
+}
+
+pub fn submitted(drawn: DrawnSection) -> AgreedSection {
+  var section = Section(shape_of(drawn))
+  for version in drawn.versions {
+    section.submit(version[0].player, passage_of(version, drawn))
+  }
+
+  agreed(section)
+}
+
+pub fn submitted_song(drawn: DrawnSong) -> AgreedSong {
+  AgreedSong {
+    sections: drawn.sections.map(section => submitted(section)),
+    order: drawn.order.map(index => Size(index)),
+  }
 }
