@@ -256,7 +256,12 @@ fn choices_for(lead: Str, agreement: Agreement) -> List<Reading> {
 
 // Inside a section, there's a join wherever one player's measure follows another's.
 fn hand_path(passage: Passage, shape: Shape, players: [Text]) -> HandPath {
-  paths = List.filled_by(players.size, i => path_of_measure(shape.notes_in(i, passage.notes)))
+  starts = List.filled_by(players.size + 1, i => {
+    passage.notes.partition_point(note => shape.measure_number(note) <= i)
+  })
+
+  paths =
+    List.filled_by(players.size, i => path_of_measure(passage.notes[starts[i]..starts[i + 1]]))
   var inside = 0
   for i in 1..paths.size {
     if players[i - 1] != players[i] { inside += shift(paths[i - 1], paths[i]) }

@@ -15,7 +15,8 @@ import ./tuning { Tuning }
 pub fn add_routes(edit router: http.Router<Text>) {
   // The largest song takes about a second, or several if it's awkward to refinger. But a contrived
   // tuning, such as eight strings in unison, can make the search for a fingering take minutes.
-  router.with(http.Options { time_limit: 10s }, group => {
+  // The memory allows for the room that every note has for a bend and a link.
+  router.with(http.Options { time_limit: 10s, memory: 384 << 20 }, group => {
     group.read("GET /songs/:id/tablature", show_json)
     group.read("GET /songs/:id/tablature.txt", show_text)
   })
