@@ -5,7 +5,7 @@ import ./fingering { Unplayable, Written, refinger }
 import ./linking { with_links }
 import ./movement { HandPath, least_movement, path_of_measure, shift }
 import ./out_of_reach { measures_out_of_reach, warns_exactly }
-import ./passage { Note, Passage }
+import ./passage { Note, Passage, Ticks }
 import ./section { Shape }
 import ./tuning { Tuning }
 
@@ -160,10 +160,55 @@ pub fn candidates(
   found
 }
 
-// There's a reading of each measure, with the sounds that were agreed for it.
+// There's a reading of each measure, with the sounds that were agreed for it, and only notes that
+// its player wrote.
 spec fn is_version_of(readings: [Reading], measures: [Agreement]) -> Bool {
-  readings.size == measures.size
-    and every i in 0..measures.size { sound_alike(readings[i].notes, measures[i].first.notes) }
+  readings.size == measures.size and every i in 0..measures.size {
+    sound_alike(readings[i].notes, measures[i].first.notes)
+      and measures[i].reading_by(readings[i].player) is some(own)
+      and every note in readings[i].notes { own.notes.has(note) }
+  }
+}
+
+// These notes have just the readings' sounds, and no link that the readings lack.
+spec fn is_fingering_of(notes: [Note], readings: [Reading]) -> Bool {
+  (every note in notes {
+    any reading in readings {
+      any written in reading.notes {
+        note.sound == written.sound and (note.link is none or note.link == written.link)
+      }
+    }
+  })
+    and (every reading in readings {
+      every written in reading.notes {
+        any note in notes { note.sound == written.sound }
+      }
+    })
+}
+
+fn finger_version(readings: [Reading], tuning: Tuning, length: Ticks, effort: Effort) -> Passage {
+  claim if succeeds { result.tuning == tuning and result.length == length }
+  claim if succeeds { is_fingering_of(result.notes, readings) }
+
+  written = readings.flat_map(reading => reading.notes.map(note => Written {
+    note,
+    player: reading.player,
+  }))
+
+  with_links(written, refinger(written, tuning, length), effort)
+}
+
+proof fn plays_agreed_notes(
+  notes: [Note],
+  readings: [Reading],
+  players: [Text],
+  section: AgreedSection,
+) {
+  require is_version_of(readings, section.measures), is_fingering_of(notes, readings)
+  require players == readings.map(reading => reading.player)
+
+  claim is_faithful(notes, section.measures)
+  claim has_only_picked_links(notes, players, section)
 }
 
 fn arrange(
@@ -175,13 +220,9 @@ fn arrange(
   proved require is_version_of(readings, section.measures)
   claim if succeeds { result.plays(section, tuning) }
 
-  written = readings.flat_map(reading => reading.notes.map(note => Written {
-    note,
-    player: reading.player,
-  }))
-
-  passage = with_links(written, refinger(written, tuning, section.shape.ticks()), effort)
+  passage = finger_version(readings, tuning, section.shape.ticks(), effort)
   players = readings.map(reading => reading.player)
+  proof plays_agreed_notes(passage.notes, readings, players, section)
   Arrangement {
     passage,
     players,

@@ -49,6 +49,12 @@ pub fn links_dropped(notes: [Note], players: [Text], section: AgreedSection) -> 
   var numbers = List<Int>()
   served = linked(notes)
   for index, agreement in section.measures {
+    invariant every i in 1..numbers.size { numbers[i - 1] < numbers[i] }
+    invariant every number in numbers { 1 <= number <= index }
+    invariant every i in 0..index {
+      numbers.has(i + 1) == not has_every_link(i, notes, players, section)
+    }
+
     picked = agreement.reading_by(players[index]) else panic("a picked reading wasn't agreed")
     if links_of(section.shape.notes_in(index, served)) != links_of(linked(picked.notes)) {
       numbers.push(index + 1)

@@ -17,8 +17,9 @@ pub data Written { note: Note, player: Str }
 pub fn refinger(written: [Written], tuning: Tuning, length: Ticks) -> Passage {
   claim if succeeds { result.tuning == tuning and result.length == length }
   claim if succeeds {
-    result.notes.size == written.size
-      and every i in 0..written.size { result.notes[i].sound == written[i].note.sound }
+    result.notes.size == written.size and every i in 0..written.size {
+      result.notes[i].sound == written[i].note.sound and result.notes[i].link is none
+    }
   }
 
   strings = choose_strings(written, phrase => least_stretch(phrase, tuning))
@@ -44,6 +45,11 @@ pub fn on_strings(
   tuning: Tuning,
   length: Ticks,
 ) -> Passage {
+  claim result.tuning == tuning and result.length == length
+  claim result.notes.size == written.size and every i in 0..written.size {
+    result.notes[i].sound == written[i].note.sound and result.notes[i].link is none
+  }
+
   var notes = List<Note>()
   for at, each in written {
     sound = each.note.sound

@@ -27,7 +27,7 @@ pub data SentVersion { tuning: Tuning, measures: List<SentMeasure> }
 pub SentVersion is Json
 
 // The note that's heard when this is played in the measure with this number.
-spec fn SentNote.is_played_as(self, note: Note, number: Int, tuning: Tuning, shape: Shape) -> Bool {
+spec fn SentNote.is_heard_as(self, note: Note, number: Int, tuning: Tuning, shape: Shape) -> Bool {
   note.sound.start == (number - 1) * shape.measure_ticks() + @tick
     and @tick < shape.measure_ticks()
     and note.sound.end == note.sound.start + @length
@@ -47,8 +47,13 @@ spec fn SentNote.is_linked_as(self, note: Note) -> Bool {
   }
 }
 
-// The note that ends on each string at each time.
-type Endings = Map<(Int, Int), Note>
+spec fn SentNote.is_played_as(self, note: Note, number: Int, tuning: Tuning, shape: Shape) -> Bool {
+  opaque
+  @is_heard_as(note, number, tuning, shape) and @is_linked_as(note)
+}
+
+// The sound that ends on each string at each time.
+type Endings = Map<(Int, Int), Sound>
 
 // Works out each note's pitch. Fails with a 400 if the version can't be played as it's written.
 pub fn SentVersion.to_passage(self, shape: Shape) -> Passage {
@@ -62,9 +67,7 @@ pub fn SentVersion.to_passage(self, shape: Shape) -> Passage {
   claim if succeeds {
     every measure in @measures {
       every sent in measure.notes {
-        any note in result.notes {
-          sent.is_played_as(note, measure.number, @tuning, shape) and sent.is_linked_as(note)
-        }
+        any note in result.notes { sent.is_played_as(note, measure.number, @tuning, shape) }
       }
     }
   }
@@ -72,9 +75,7 @@ pub fn SentVersion.to_passage(self, shape: Shape) -> Passage {
   claim if succeeds {
     every note in result.notes {
       any measure in @measures {
-        any sent in measure.notes {
-          sent.is_played_as(note, measure.number, @tuning, shape) and sent.is_linked_as(note)
-        }
+        any sent in measure.notes { sent.is_played_as(note, measure.number, @tuning, shape) }
       }
     }
   }
@@ -83,8 +84,7 @@ pub fn SentVersion.to_passage(self, shape: Shape) -> Passage {
   endings = @endings(shape)
   for measure in @measures {
     for sent in measure.notes {
-      note = sent.to_note(measure.number, @tuning, shape)
-      notes.push(Note { ..note, link: sent.link_to(note, endings, measure.number) })
+      notes.push(sent.to_linked_note(measure.number, @tuning, shape, endings))
     }
   }
 
@@ -107,30 +107,39 @@ fn SentVersion.endings(self, shape: Shape) -> Endings {
   for measure in @measures {
     for sent in measure.notes {
       note = sent.to_note(measure.number, @tuning, shape)
-      endings[(note.string, note.sound.end)] = note
+      endings[(note.string, note.sound.end)] = note.sound
     }
   }
 
   endings
 }
 
-fn SentNote.link_to(self, note: Note, endings: Endings, number: MeasureNumber) -> Link? {
-  name = try @link
+fn SentNote.to_linked_note(
+  self,
+  number: MeasureNumber,
+  tuning: Tuning,
+  shape: Shape,
+  endings: Endings,
+) -> Note {
+  claim if succeeds { @is_played_as(result, number, tuning, shape) }
+
+  note = @to_note(number, tuning, shape)
+  name = @link else return note
   kind = LinkKind.from_name(name)
     else fail error.bad_request("measure {number} has a link that isn't hammer, pull or slide")
   from = endings.get((note.string, note.sound.start))
     else fail error.bad_request("measure {number} has a link from no note of this version")
 
-  Link {
-    kind,
-    from_pitch: u8(from.sound.pitch),
-    from_bend: from.sound.bend,
-    had_open_string: min(from.fret, note.fret) == 0,
-  }
+  had_open_string = note.fret == 0 or tuning.pitch_at(note.string, 0) == from.pitch
+  link = Link { kind, from_pitch: u8(from.pitch), from_bend: from.bend, had_open_string }
+  Note { ..note, link }
 }
 
 fn SentNote.to_note(self, number: MeasureNumber, tuning: Tuning, shape: Shape) -> Note {
-  claim if succeeds { @is_played_as(result, number, tuning, shape) }
+  claim if succeeds {
+    @is_heard_as(result, number, tuning, shape) and result.link is none
+  }
+
   claim succeeds
     == (@tick < shape.measure_ticks()
       and (number - 1) * shape.measure_ticks() + @tick + @length <= shape.ticks()
