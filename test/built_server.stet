@@ -12,7 +12,16 @@ data Joined is Json { token: Text }
 data Song is Json { id: Text }
 pub data Section { name: Text, measures: Int }
 data Outline is Json { sections: List<Section>, order: List<Text> }
-pub data Note { tick: Int, length: Int, string: Int, fret: Int }
+
+pub data Note {
+  tick: Int,
+  length: Int,
+  string: Int,
+  fret: Int,
+  bend: Int? = none,
+  link: Text? = none,
+}
+
 pub data Measure { number: Int, notes: List<Note> }
 data Version is Json { tuning: Text, measures: List<Measure> }
 

@@ -1,6 +1,7 @@
 // Runs the largest song through the built server, on real sockets and files.
 import exec
 import json { Json }
+import web
 import ./built_server {
   Measure, Note, Section, put_outline, request_song, sign_in, start, stop, transcribe,
 }
@@ -35,6 +36,40 @@ fn transcribe_with_ten_players(id: Str, sections: [Section]) {
       transcribe(player, id, section.name, "E2 A2 D3 G3 B3 E4", measures)
     }
   }
+}
+
+// Each measure is one run on this string, which climbs and falls, and ends in a bend.
+fn soloing(measures: Int, string: Int, lowest_fret: Int) -> List<Measure> {
+  notes = List.filled_by(192, i => Note {
+    tick: 10 * i,
+    length: 10,
+    string,
+    fret: lowest_fret + [0, 2, 4, 2][i % 4],
+    bend: if i == 191 { 2 } else { none },
+    link: if i == 0 { none } else { Text(["pull", "hammer", "slide", "slide"][i % 4]) },
+  })
+
+  List.filled_by(measures, index => Measure { number: index + 1, notes })
+}
+
+// The lowest note is out of the second string's range in standard tuning, so every run has to move.
+fn longest_solo_keeps_its_links(admin: web.Client, sections: List<Section>) {
+  id = request_song(admin)
+  put_outline(admin, id, sections)
+  for name in ["cy", "di"] {
+    player = sign_in("/join", name)
+    for section in sections {
+      transcribe(player, id, section.name, "D2 A2 D3 G3 A3 D4", soloing(section.measures, 2, 1))
+    }
+  }
+
+  played = admin.get_json<Tablature>("/songs/{id}/tablature?tuning=E2+A2+D3+G3+B3+E4").sections
+  if played.map(section => section.measures)
+      != sections.map(section => soloing(section.measures, 3, 3)) {
+    panic("the solo isn't on one string, with its links and bends")
+  }
+
+  _ = admin.get("/songs/{id}/tablature.txt")
 }
 
 fn main() {
@@ -75,5 +110,6 @@ fn main() {
   }
 
   _ = admin.get("/songs/{id}/tablature.txt")
+  longest_solo_keeps_its_links(admin, sections)
   stop(server)
 }
