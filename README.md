@@ -62,10 +62,26 @@ A tuning names 4 to 8 open strings, with string 1 last. With a capo, name the pi
 Frets go from 0 to 24. A quarter note is 480 ticks, a note's `tick` counts from the start of its
 measure, and a measure's `number` counts from 1 in its section.
 
+A note may have a `bend`, which is the 1 to 4 semitones that a fretted note rises from its `pitch`.
+It may have a `link`, if it's reached without picking from the note that ends on its string just as
+it starts, even over a bar line. That's a `hammer` to a higher fret, a `pull` to a lower one, or a
+`slide` between two different frets, neither open. Any other link gets 400, naming its measure. JSON
+shows `bend` and `link` only on the notes that have them, and the text has `h7`, `p5`, `/7`, `\5`
+and `7b9`.
+
 ## What to expect
 
 - **Timing.** Lengths have to match exactly, so a difference of one tick is a dispute. No note rings
   past its section.
+- **Bends.** A bend counts as pitch, so two players have to hear the same one. Refingering never puts
+  it on an open string, so a tuning that has no other place for it can't play the song.
+- **Links.** Both notes of a link have to be in the version that you send. So you can't link from
+  another section, or from an agreed measure when you settle a dispute. A link is fingering, and
+  never causes a dispute or a clash. A measure has the links of the reading that was picked, and
+  refingering keeps them where it can. One that no longer fits leaves a plain note, and its measure is
+  listed in the section's `links_dropped`, and in the text as `[solo] 4/4 (links dropped: 2, 3)`.
+- **Doublings.** If a song would otherwise be `unplayable`, a pitch that both players doubled is
+  played once, in just the sections that need it.
 - **Clashes.** A claim on a dispute shows the `agreed` measures, whose notes may ring into yours. A
   version that can't be played with them, in your tuning or any of theirs, gets 409
   `clashes_with_agreed` and the measure's number. You keep the claim, and can send another.
@@ -76,19 +92,23 @@ measure, and a measure's `number` counts from 1 in its section.
   `[chorus] 4/4 (measures out of reach: 1, 3)`.
 - **Hand movement.** Where a player's version lacks its section's first or last measure, both agreed
   readings are tried against the sections around it. The gaps between are filled by that section's
-  own bar lines alone, so another mix of readings may still move the hand less.
+  own bar lines alone, so another mix of readings may still move the hand less. Between
+  choices that move it equally, the one with more links wins.
 - **Accounts.** An account is a player, under any free name. The service can't tell that two accounts
   are one person.
 - **Limits.** A released claim may be taken again at once, and joining a song has no rate limit. A
   join, or the check for a clash, gets 504 after 10 seconds, as it may in a contrived tuning. If
-  just the search for an easier tablature is too slow, you get the first that was found.
+  just the search for a better tablature is too slow, you get the first that was found. That may
+  drop more links among notes that sound together, and warns of them.
 
 ## What's proved
 
-- Two players' readings of a measure agree exactly when they have the same pitches, starts and ends,
-  whatever their strings, frets and tunings. An agreement is always between two different players.
-- A version's notes keep the times, strings and frets that were sent, and none is lost or added. Each
-  open measure takes those that start in it, and is agreed exactly when they match an earlier reading.
+- Two players' readings of a measure agree exactly when they have the same pitches, bends, starts
+  and ends, whatever their strings, frets, links and tunings. An agreement is always between two
+  different players.
+- A version's notes keep the times, strings, frets, bends and links that were sent, and none is lost
+  or added. Each open measure takes those that start in it, and is agreed exactly when they match an
+  earlier reading.
 - No route saves a version unless its player holds a claim and is new to that section. The version
   adds one reading to each open measure, under that player's name, and alters nobody else's.
 - A version is only submitted once a fingering has been found that sounds all of its notes and its
@@ -97,8 +117,11 @@ measure, and a measure's `number` counts from 1 in its section.
 - No route gives a claim to a player who has transcribed that section, undoes an agreement except by
   an editor's restart, or lets anyone but an editor change an outline.
 - If a song is joined, it plays its saved sections in the saved order, in one tuning, the same way at
-  every repeat. Each sounds every agreed note at its agreed pitch and time, and no other. The JSON's
-  measures for a section have just its notes, each in the measure that it starts in.
+  every repeat. Each sounds every agreed note at its agreed pitch, bend and time, and no other. The
+  JSON's measures for a section have just its notes, each in the measure that it starts in.
+- Every link that's served is one that a picked reading has on that note. A section's `links_dropped`
+  has just the measures, in rising order, whose links aren't their picked reading's, one for one.
+  That the text's heading lists them is only tested.
 - A section's `out_of_reach` has just the measures, in rising order, where the later note of a pair
   that's out of reach starts. That the text's heading lists them is only tested.
 - A section's credits list each player with just the measures that they agreed on. Which of those
@@ -110,14 +133,16 @@ measure, and a measure's `number` counts from 1 in its section.
 These proofs are about one step each, except for the two that begin "No route". That the routes pass
 each step's answer to the next is only tested. They take the pitch of a string and a fret, and a
 pitch's name, as given. A player means an account. They don't say that a join succeeds, that it avoids
-what's out of reach, or how many strings a doubled pitch gets. The last says nothing of how long a
-reply takes. All assume that Stet's store works as it says.
+what's out of reach, that it keeps any link, or how many strings a doubled pitch gets. The last says
+nothing of how long a reply takes. All assume that Stet's store works as it says.
 
 ## What's checked as it runs
 
 The search for a fingering isn't proved. Every submitted version, its fingering with the agreed
 notes, and every joined section goes through a proved check that no string has two notes at once,
-that each string and fret sounds its pitch, and that nothing rings into the next section.
+that each string and fret sounds its pitch, and that nothing rings into the next section. It also
+checks that no open string is bent, and that each link can be played as shown, between the two
+pitches that its player linked.
 
 Every saved change is checked too. A player can't make or end someone else's claim, a claim takes a
 free place and is never extended, a song has just the sections that its outline plays, and a member
@@ -125,17 +150,22 @@ has at most 100 requests waiting.
 
 ## What's only tested
 
-- Whole songs, which are drawn with mixed tunings, disputes, repeats, doubled pitches and notes that
-  ring over bar lines, and sent to the server. The notes, tuning and credits that it serves are
-  compared with what was sent, and it may refuse a tuning only if no fingering exists. These songs
-  have up to 4 sections of 4 measures.
+- Whole songs, which are drawn with mixed tunings, disputes, repeats, doubled pitches, bends, links
+  and notes that ring over bar lines, and sent to the server. The notes, tuning and credits that it
+  serves are compared with what was sent, and it may refuse a tuning only if no fingering exists, even
+  with each doubling played once. These songs have up to 4 sections of 4 measures.
+- That a run of links during which nothing else sounds is kept if one string can take it, and that no
+  candidate is refused or put out of reach by its links. That no fingering within reach keeps more
+  links is tried on 200 fixed riffs of 6 notes.
 - That such a song gets no warning if a whole version of a player's, or the notes that both have, can
   be fingered within reach, and that it's in the commonest tuning that needs none.
 - Which versions clash, and the measure that's named, against a model that follows every fingering.
-- That the candidates picked move the hand least. That's measured on the notes of such songs, against
-  every other choice of candidates. So is the filling of gaps in a player's version.
-- That no fingering stretches the hand less, against every other fingering of up to 8 notes.
-- That the text has the JSON's strings, frets and credits, in the same order, by reading it back.
+- That the candidates picked move the hand least, and then serve the most links. That's measured on
+  the notes of such songs, against every other choice of candidates. So is the filling of gaps in a
+  player's version.
+- That no fingering stretches the hand less, against every other fingering of up to 8 unlinked notes.
+- That the text has the JSON's strings, frets, bends, links and credits, in the same order, by
+  reading it back.
 - That no route gives away a first version or a dispute's authors. Each is called in two worlds that
   differ in that secret. A second version is meant to tell whether it matches the first, so its route
   is only tried there with versions that are refused.

@@ -9,6 +9,11 @@
 // - A reading is forged or replaced. The claims on `Section`, and `State.rules`.
 // - An agreement is lost, or someone outlines, claims or submits who may not. `State.rules`.
 // - A string has two notes at once. The claims on `Passage`.
+// - An open string is bent, or a link can't be played as it's shown. The claims on `Passage`.
+// - A link is served that the picked player didn't write, or is left out with no warning. The
+//   claims in dropped_links.stet and arrangement.stet.
+// - A run of links is split for no reason, or kept at the price of reach. Only tested, in
+//   linking.tests.
 // - The hand is stretched further than it has to be. Only tested, in reach.tests.
 // - A stretch that's out of reach gets no warning. The claim in out_of_reach.stet.
 // - The search for an easier tablature costs a song its only one, or a version's check holds up
