@@ -1,10 +1,9 @@
 # Notes
 
 ## Open questions
-- Is a bend part of "the two pitches" that a player linked? It's taken to be, since a bend counts as
-  pitch. So the link in `7b9 p5` is dropped if the first note is agreed as a plain `7`.
-- Should links also break a tie between two readings that could fill a gap in the middle of a
-  version? They only break ties between candidates, so another mix of readings may have more links.
+- What becomes of a note that's still ringing where a short repeat stops? The ticket doesn't say. It's
+  cut off there, so its `length` is less than was agreed. Left to ring, it could share a string with
+  the next section's first note, against rule 5.
 
 ## Rules that must always hold
 1. Versions with the same pitches and timing agree, whatever their fingering or tuning, and no others do.
@@ -12,9 +11,11 @@
 2. Nobody confirms their own work: it takes two different players to agree on a measure, and a
    disputed measure goes to someone who hasn't transcribed that section.
 3. An agreed measure stays as it was agreed, unless an editor restarts its section.
-4. A repeated section is transcribed once, and appears the same at every repeat.
+4. A repeated section is transcribed once, and appears the same at every repeat. A short repeat has
+   just its first measures, with the strings and frets that they have when it's played whole.
 5. The joined song never puts two simultaneous notes on one string.
 6. The joined song never changes an agreed pitch, and never drops, adds or moves a note in time.
+   A short repeat only leaves out what would sound after its stop.
 7. Only editors outline songs, and only the player who holds a claim submits for it.
 8. A tablature has notes out of reach in exactly the measures that it warns of.
 9. No version is saved that can't be played with its section's agreed notes.
@@ -25,6 +26,9 @@
     of theirs that's left out is warned of.
 13. A song without bends or links keeps the tablature that it had before there were any, apart from
     its empty `links_dropped`.
+14. A song with no short repeat keeps the tablature that it had before there were any.
+15. Every section is played whole somewhere in its song, and a short repeat stops before its
+    section's end.
 
 ## Other rules
 - A measure is agreed as soon as any two players match, however many others differ.
@@ -57,15 +61,21 @@
   taken again at once.
 - An outline can be replaced at any time. But a section that has versions has to be restarted before
   it's dropped, renamed or given another length or time signature, or its song is deleted.
+- A short repeat may come before its section is first played whole.
 - The joined song is in the commonest tuning among its agreed readings that leaves nothing out of
   reach, or else the commonest that can play all of it. If none can, or the reader's own can't, the
-  answer is 409 `unplayable`, with a measure's number.
+  answer is 409 `unplayable`, with a measure's number. That counts the measures that are played, up
+  to where this one first is.
 - A section's candidates are each agreeing player's version, with any measure that they lost or
   didn't send taken from another player. The seams that this makes count as joins too. For a gap in
   the first or last measure, each of its two agreed readings makes a candidate. The gaps between are
   filled so as to move the hand least over that section's own bar lines, at the frets as written.
+  Links don't break a tie between their readings, so another mix of readings may have more links.
 - Movement at a join is the distance between the lowest frets of the last fretted chord before it
   and the first after it. It's 0 if either measure has only open strings or silence.
+- After a short repeat, the hand moves from the last measure played. In every other way it counts as
+  whole when versions and the tuning are picked: all of its section's seams and links count, and a
+  gap in the measure that it stops after is filled like any other gap between the ends.
 - If any of a section's candidates has nothing out of reach, only those can be picked.
 - The candidates picked have the least movement over the whole song. For an outline so tangled that
   over 1,024 partial choices matter at once, only the best 1,024 are followed.
@@ -78,8 +88,9 @@
 - Refingering never puts a bent note on an open string. A tuning that has no other place for it
   can't play it, in a join or in the check for a clash.
 - A link is kept only if the served notes still fit it, and have the two pitches that its player
-  linked. A hammer or pull that was written with an open string isn't kept between two fretted notes
-  over 5 frets apart.
+  linked. A bend is part of those, so the link in `7b9 p5` is dropped if the first note is agreed as
+  a plain `7`. A hammer or pull that was written with an open string isn't kept between two fretted
+  notes over 5 frets apart.
 - Refingering keeps as many links as it can find a way to, following the best 64 fingerings at each
   note. It always keeps a whole run of linked notes during which nothing else sounds, if one string
   can take it. A link may stretch the hand from 3 frets to 5, but never puts notes out of reach.
@@ -95,5 +106,5 @@
   of a link only in a run during which nothing else sounds.
 - Only players with an agreed measure are credited. One who leaves is "a former member", and their
   work stays.
-- A song has at most 1,000 measures with its repeats, a section 64, and a measure 192 notes. A
+- A song plays at most 1,000 measures with its repeats. A section has 64, and a measure 192 notes. A
   member may have 10 claims, 100 requests waiting for an outline, and 8 calls open at once.
