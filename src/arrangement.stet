@@ -3,7 +3,7 @@ import ./agreement { Agreement, Reading, sound_alike }
 import ./dropped_links { has_only_picked_links, links_dropped, lists_dropped_links }
 import ./fingering { Unplayable, Written, refinger }
 import ./linking { with_links }
-import ./movement { HandPath, least_movement, path_of_measure, shift }
+import ./movement { HandPath, Playing, least_movement, path_of_measure, shift }
 import ./out_of_reach { measures_out_of_reach, warns_exactly }
 import ./passage { Note, Passage, Ticks }
 import ./section { Shape }
@@ -287,7 +287,7 @@ fn nearest_to_hand(choices: [List<Reading>]) -> List<Reading> {
   claim is_among(result, choices)
 
   paths = choices.map(readings => readings.map(reading => path_of_measure(reading.notes)))
-  picks = least_movement(paths, List.filled_by(choices.size, i => Size(i)))
+  picks = least_movement(paths, List.filled_by(choices.size, i => Playing { piece: i }))
   List.filled_by(choices.size, i => choices[i][picks[i]])
 }
 
@@ -309,5 +309,7 @@ fn hand_path(passage: Passage, shape: Shape, players: [Text]) -> HandPath {
   }
 
   links = passage.notes.count(note => note.link is not none)
-  HandPath { first: paths[0].first, last: paths[paths.size - 1].last, inside, links }
+  end = paths.size - 1
+  at_bar_lines = paths[..end].map(path => path.last)
+  HandPath { first: paths[0].first, last: paths[end].last, inside, links, at_bar_lines }
 }

@@ -13,7 +13,8 @@ test "a measure that a player lost is filled with the nearer of the agreed ones"
 
   [ann, bo, ..] = arrangements(agreed(section), standard()) else panic("too few arrangements")
   expect frets(ann) == [1, 3, 1] and ann.players == ["ann", "cy", "ann"] and ann.path.inside == 4
-  expect frets(bo) == [10, 12, 10] and bo.path == HandPath { first: 10, last: 10, inside: 0 }
+  expect frets(bo) == [10, 12, 10]
+  expect bo.path == HandPath { first: 10, last: 10, inside: 0, at_bar_lines: [10, 12] }
 }
 
 test "a note that rings into another player's measure doesn't share a string with it" {

@@ -3,25 +3,36 @@ import ./arrangement {
   AgreedSection, Arrangement, Effort, UnplayableMeasure, arrangements,
   arrangements_without_doublings, players_of,
 }
-import ./movement { least_movement }
-import ./section { Shape }
+import ./movement { Playing, least_movement }
+import ./section { MeasureNumber, Shape }
 import ./tuning { Tuning }
 
-// `order` has an index into `sections` for each time that one is played.
-pub data AgreedSong { sections: List<AgreedSection>, order: List<Size> }
+// Each piece in `order` is an index into `sections`.
+pub data AgreedSong { sections: List<AgreedSection>, order: List<Playing> }
 
-pub data PlayedSection { name: Text, shape: Shape, arrangement: Arrangement }
+// The shape and the arrangement are the whole section's, even in a short repeat. Repeats share
+// their arrangement, since a song may have hundreds of short ones of a long section.
+pub data PlayedSection {
+  name: Text,
+  shape: Shape,
+  arrangement: Frozen<Arrangement>,
+  stops_after: MeasureNumber?,
+}
+
 pub data JoinedSong { tuning: Tuning, played: List<PlayedSection> }
 
 // It follows the outline, sounds just the agreed notes, and has the same fingering at every repeat.
 pub spec fn JoinedSong.plays(self, song: AgreedSong) -> Bool {
   @played.size == song.order.size and every i in 0..song.order.size {
-    song.sections.get(song.order[i]) is some(section)
+    song.sections.get(song.order[i].piece) is some(section)
       and @played[i].name == section.name
       and @played[i].shape == section.shape
+      and @played[i].stops_after == song.order[i].stops_after
       and @played[i].arrangement.plays(section, @tuning)
       and every j in 0..i {
-        if song.order[j] == song.order[i] { @played[j] == @played[i] }
+        if song.order[j].piece == song.order[i].piece {
+          @played[j].arrangement == @played[i].arrangement
+        }
       }
   }
 }
@@ -41,22 +52,33 @@ pub fn AgreedSong.join_in(
 ) -> JoinedSong {
   claim if succeeds { result.tuning == tuning and result.plays(self) }
 
-  options = @sections.map(section => contenders(section, tuning, effort, doublings))
+  options = List.filled_by(@sections.size, i => {
+    contenders(@sections[i], @stops_of(i), tuning, effort, doublings)
+  })
+
   picks = least_movement(options.map(found => found.map(option => option.path)), @order)
-  played = @order.map(i => PlayedSection {
-    name: @sections[i].name,
-    shape: @sections[i].shape,
-    arrangement: options[i][picks[i]],
+  picked = List.filled_by(options.size, i => Frozen.of(options[i][picks[i]]))
+  played = @order.map(playing => PlayedSection {
+    name: @sections[playing.piece].name,
+    shape: @sections[playing.piece].shape,
+    arrangement: picked[playing.piece],
+    stops_after: playing.stops_after,
   })
 
   JoinedSong { tuning, played }
 }
 
-// Of the candidates that begin and end at the same frets, only the first that moves least and then
-// has the most links can be picked. Keeping the rest would take the largest songs past a request's
-// memory limit.
+// Returns the measures that a section's short repeats stop after.
+fn AgreedSong.stops_of(self, piece: Size) -> List<MeasureNumber> {
+  Set.of(@order.filter(each => each.piece == piece).filter_map(each => each.stops_after)).keys()
+}
+
+// Of the candidates that begin, stop and end at the same frets, only the first that moves least and
+// then has the most links can be picked. Keeping the rest would take the largest songs past a
+// request's memory limit.
 fn contenders(
   section: AgreedSection,
+  stops: [MeasureNumber],
   tuning: Tuning,
   effort: Effort,
   doublings: Doublings,
@@ -73,7 +95,7 @@ fn contenders(
   var kept = List<Arrangement>()
   for at, option in options {
     best = options.find_min_by(other => {
-      (not other.path.has_ends_of(option.path), other.path.inside, -other.path.links)
+      (not other.path.has_ends_of(option.path, stops), other.path.inside, -other.path.links)
     })
 
     if best == at { kept.push(option) }

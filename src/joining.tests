@@ -1,5 +1,5 @@
 import ./passage { Passage }
-import ./samples { agreed, drop_d, fretted, note_in, standard, submit_melody, tuned }
+import ./samples { agreed, drop_d, fretted, note_in, standard, submit_melody, tuned, whole }
 import ./section { Section }
 import ./tuning { Fret, StringNumber }
 
@@ -28,24 +28,25 @@ fn frets(song: JoinedSong) -> List<Int> {
 test "the verse that's picked depends on where the chorus is played" {
   verse = either((1, 1), (4, 15))
   (low_chorus, high_chorus) = (either((6, 3), (6, 3)), either((1, 12), (2, 17)))
-  expect frets(AgreedSong { sections: [verse, low_chorus], order: [0, 1, 0] }.join()) == [1, 3, 1]
-  expect frets(AgreedSong { sections: [verse, high_chorus], order: [0, 1, 0] }.join())
+  expect frets(AgreedSong { sections: [verse, low_chorus], order: whole([0, 1, 0]) }.join())
+    == [1, 3, 1]
+  expect frets(AgreedSong { sections: [verse, high_chorus], order: whole([0, 1, 0]) }.join())
     == [15, 17, 15]
 }
 
 test "the commonest tuning is used, unless the song needs another" {
   verse = either((6, 3), (6, 3))
-  plain = AgreedSong { sections: [both_in(drop_d(), 6, 2), verse, verse], order: [0, 1, 2] }
+  plain = AgreedSong { sections: [both_in(drop_d(), 6, 2), verse, verse], order: whole([0, 1, 2]) }
   expect plain.join().tuning == standard() and frets(plain.join()) == [0, 3, 3]
 
-  low = AgreedSong { sections: [both_in(drop_d(), 6, 0), verse, verse], order: [0, 1, 2] }
+  low = AgreedSong { sections: [both_in(drop_d(), 6, 0), verse, verse], order: whole([0, 1, 2]) }
   expect low.join().tuning == drop_d() and frets(low.join()) == [0, 5, 5]
 }
 
 test "a song that no player's tuning covers can still be joined in one that does" {
   song = AgreedSong {
     sections: [both_in(tuned("C2 G2 C3 F3 A3 D4"), 6, 0), both_in(standard(), 1, 24)],
-    order: [0, 1],
+    order: whole([0, 1]),
   }
 
   expect song.join() fails UnplayableMeasure { measure: 1, .. }
@@ -58,9 +59,20 @@ test "a doubling that only one player has doesn't make a song unplayable" {
   var section = Section(Shape { measures: 2 })
   section.submit("ann", Passage(standard(), 3840, [first, fretted(6, 5), second]))
   section.submit("bo", Passage(standard(), 3840, [first, second, fretted(6, 5, 1920)]))
-  song = AgreedSong { sections: [agreed(section)], order: [0] }
+  song = AgreedSong { sections: [agreed(section)], order: whole([0]) }
   expect frets(song.join()).size == 3
 
   // With a capo at the second fret, only the sixth string reaches that A.
   expect frets(song.join_in(tuned("F#2 B2 E3 A3 C#4 F#4"))) == [3, 3]
+}
+
+test "of two versions with the same ends, a short repeat picks the one that stops nearer" {
+  var verse = Section(Shape { measures: 3 })
+  submit_melody(edit verse, "ann", [(3, 5), (1, 1), (3, 5)])
+  submit_melody(edit verse, "bo", [(3, 5), (3, 10), (3, 5)])
+  sections: List<AgreedSection> = [agreed(verse), either((1, 12), (1, 12))]
+  for (stops_after, fret) in [(1, 1), (2, 10)] {
+    order = whole([0]) + [Playing { piece: 0, stops_after }] + whole([1])
+    expect frets(AgreedSong { sections, order }.join())[..3] == [5, fret, 5]
+  }
 }

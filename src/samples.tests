@@ -3,6 +3,7 @@ import json
 import ./arrangement { AgreedSection }
 import ./drawn_songs { DrawnSection, DrawnSong, Take }
 import ./joining { AgreedSong }
+import ./movement { Playing }
 import ./notation { SentVersion }
 import ./passage { Bend, Note, Passage, Sound, Ticks }
 import ./section { Section, Shape }
@@ -44,6 +45,9 @@ pub fn agreed(section: Section) -> AgreedSection {
   AgreedSection { name: "verse", shape: section.shape, measures }
 }
 
+// An order with no short repeats.
+pub fn whole(pieces: [Int]) -> List<Playing> { pieces.map(piece => Playing { piece }) }
+
 pub fn shape_of(drawn: DrawnSection) -> Shape {
   Shape { measures: drawn.agreed.size, beats: drawn.beats, beat_unit: drawn.beat_unit }
 }
@@ -64,6 +68,6 @@ pub fn submitted(drawn: DrawnSection) -> AgreedSection {
 pub fn submitted_song(drawn: DrawnSong) -> AgreedSong {
   AgreedSong {
     sections: drawn.sections.map(section => submitted(section)),
-    order: drawn.order.map(index => Size(index)),
+    order: whole(drawn.order),
   }
 }

@@ -7,6 +7,7 @@ import server/verbs { Verbs }
 import ./arrangement { AgreedSection, Effort, UnplayableMeasure }
 import ./credits { Credits, contributions }
 import ./joining { AgreedSong, JoinedSong, PlayedSection }
+import ./movement { Playing }
 import ./notation { ShownNote, show_notes, shows_all }
 import ./staff
 import ./state { database, Song, State }
@@ -98,8 +99,10 @@ fn assemble(state: State, id: Str, wanted: Wanted, effort: Effort) -> Tablature 
 
 fn agreed_song(state: State, id: Str, order: [Text]) -> AgreedSong {
   claim result.order.size == order.size
-  claim every i, index in result.order {
-    index < result.sections.size and result.sections[index].name == order[i]
+  claim every i, playing in result.order {
+    playing.piece < result.sections.size
+      and result.sections[playing.piece].name == order[i]
+      and playing.stops_after is none
   }
 
   claim every j, section in result.sections {
@@ -112,7 +115,7 @@ fn agreed_song(state: State, id: Str, order: [Text]) -> AgreedSong {
   var song = AgreedSong { sections: [], order: [] }
   for name in order {
     index = song.sections.find_where(section => section.name == name) else song.sections.size
-    song.order.push(index)
+    song.order.push(Playing { piece: index })
     if index < song.sections.size { continue }
 
     section = state.sections.get((id, name)) else panic("an outlined section is missing")
@@ -126,9 +129,10 @@ fn agreed_song(state: State, id: Str, order: [Text]) -> AgreedSong {
 // Counts from the start of the song to where this measure is first played.
 fn number_in_song(song: AgreedSong, obstacle: UnplayableMeasure) -> Int {
   var number = obstacle.measure
-  for index in song.order {
-    if song.sections[index].name == obstacle.section { break }
-    number += song.sections[index].shape.measures
+  for playing in song.order {
+    section = song.sections[playing.piece]
+    if section.name == obstacle.section { break }
+    number += section.shape.measures
   }
 
   number
