@@ -19,6 +19,15 @@ pub data PlayedSection {
   stops_after: MeasureNumber?,
 }
 
+pub fn PlayedSection.played_shape(self) -> Shape {
+  Shape { ..@shape, measures: @stops_after else @shape.measures }
+}
+
+// Leaves out the measures that come after a short repeat's stop.
+pub fn PlayedSection.only_played(self, numbers: [Int]) -> List<Int> {
+  if @stops_after is some(last) { numbers.filter(number => number <= last) } else { copy numbers }
+}
+
 pub data JoinedSong { tuning: Tuning, played: List<PlayedSection> }
 
 // It follows the outline, sounds just the agreed notes, and has the same fingering at every repeat.

@@ -15,6 +15,18 @@ pub data Sound { start: Ticks, end: Ticks, pitch: Pitch, bend: Bend? = none } wh
 
 pub data Note { sound: Sound, string: StringNumber, fret: Fret, link: Link? = none }
 
+// Ends the note at `stop`, if it's ringing then.
+pub fn Note.cut_off_at(self, stop: Ticks) -> Note {
+  claim result == Note { ..self, sound: Sound { ..@sound, end: result.sound.end } }
+  claim result.sound.end == if @sound.start < stop { min(@sound.end, stop) } else { @sound.end }
+
+  if @sound.start < stop < @sound.end {
+    return Note { ..self, sound: Sound { ..@sound, end: stop } }
+  }
+
+  self
+}
+
 pub spec fn clash(a: Note, b: Note) -> Bool {
   a.string == b.string and a.sound.start < b.sound.end and b.sound.start < a.sound.end
 }

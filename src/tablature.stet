@@ -131,8 +131,9 @@ fn number_in_song(song: AgreedSong, obstacle: UnplayableMeasure) -> Int {
   var number = obstacle.measure
   for playing in song.order {
     section = song.sections[playing.piece]
-    if section.name == obstacle.section { break }
-    number += section.shape.measures
+    played = playing.stops_after else section.shape.measures
+    if section.name == obstacle.section and obstacle.measure <= played { break }
+    number += played
   }
 
   number
@@ -144,6 +145,7 @@ data ShownSection {
   name: Text,
   beats: Int,
   beat_unit: Int,
+  stops_after: Int?,
   measures: List<ShownMeasure>,
   out_of_reach: List<Int>,
   links_dropped: List<Int>,
@@ -157,39 +159,50 @@ data ShownTablature is Json {
   credits: Credits,
 }
 
+spec fn lists_played(shown: [Int], all: [Int], stops_after: Int?) -> Bool {
+  if stops_after is some(last) {
+    shown == all.filter(number => number <= last)
+  } else {
+    shown == all
+  }
+}
+
 fn show_section(section: PlayedSection) -> ShownSection {
   claim result.name == section.name
     and result.beats == section.shape.beats
     and result.beat_unit == section.shape.beat_unit
-    and result.out_of_reach == section.arrangement.out_of_reach
-    and result.links_dropped == section.arrangement.links_dropped
+    and result.stops_after == section.stops_after
+    and lists_played(result.out_of_reach, section.arrangement.out_of_reach, section.stops_after)
+    and lists_played(result.links_dropped, section.arrangement.links_dropped, section.stops_after)
 
-  // Each measure shows the notes that start in it.
-  claim result.measures.size == section.shape.measures
+  // Each measure that's played shows the notes that start in it, until the last measure ends.
+  claim result.measures.size == (section.stops_after else section.shape.measures)
   claim every i, measure in result.measures {
     measure.number == i + 1
       and shows_all(
         measure.notes,
-        section.arrangement.passage.notes.filter(
-          note => section.shape.measure_number(note) == i + 1
-        ),
+        section.arrangement.passage.notes
+          .filter(note => section.shape.measure_number(note) == i + 1)
+          .map(note => note.cut_off_at(result.measures.size * section.shape.measure_ticks())),
         section.shape,
       )
   }
 
-  shape = section.shape
+  shape = section.played_shape()
   measures = List.filled_by(shape.measures, index => {
     notes = shape.notes_in(index, section.arrangement.passage.notes)
-    ShownMeasure { number: index + 1, notes: show_notes(notes, shape) }
+    heard = notes.map(note => note.cut_off_at(shape.ticks()))
+    ShownMeasure { number: index + 1, notes: show_notes(heard, shape) }
   })
 
   ShownSection {
     name: section.name,
     beats: shape.beats,
     beat_unit: shape.beat_unit,
+    stops_after: section.stops_after,
     measures,
-    out_of_reach: section.arrangement.out_of_reach,
-    links_dropped: section.arrangement.links_dropped,
+    out_of_reach: section.only_played(section.arrangement.out_of_reach),
+    links_dropped: section.only_played(section.arrangement.links_dropped),
   }
 }
 
@@ -211,8 +224,9 @@ fn show_json(_: SignedIn<Text>, request: Request, id: Str, wanted: Wanted) -> Re
 
 fn heading(section: PlayedSection) -> Text {
   "[{section.name}] {section.shape.beats}/{section.shape.beat_unit}"
-    + warning("measures out of reach", section.arrangement.out_of_reach)
-    + warning("links dropped", section.arrangement.links_dropped)
+    + (section.stops_after.map(number => " (stops after measure {number})") else "")
+    + warning("measures out of reach", section.only_played(section.arrangement.out_of_reach))
+    + warning("links dropped", section.only_played(section.arrangement.links_dropped))
 }
 
 fn warning(label: Str, measures: [Int]) -> Text {
@@ -226,7 +240,7 @@ fn show_text(_: SignedIn<Text>, request: Request, id: Str, wanted: Wanted) -> Re
     var page = "{song.title} - {song.artist}\nTuning: {joined.tuning}\n\n"
     for section in joined.played {
       page.add("{heading(section)}\n")
-      page.add(staff.draw(section.arrangement.passage, section.shape))
+      page.add(staff.draw(section.arrangement.passage, section.played_shape()))
     }
 
     page + credits.to_text()
