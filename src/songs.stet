@@ -93,7 +93,7 @@ fn outline_song(editor: Staff<Text>, request: Request, id: Str, outline: Outline
     song = error.found(state.songs.get(id))
     state.songs.put(id, Song {
       ..song,
-      order: outline.order.map(name => Text(name)),
+      order: outline.order.map(entry => entry.text()),
       outlined_by: tx.user_id,
     })
 

@@ -2,6 +2,7 @@
 import error
 import server/saved_state { Tx }
 import server/store
+import ./outline { Entry, played_whole }
 import ./section { Section }
 
 // Each role includes those below it.
@@ -19,13 +20,17 @@ fn is_title(text: Str) -> Bool {
     and not text.chars.any(c => c.is_unsafe_to_print() or c is '\n' | '\t')
 }
 
-// `order` names the sections as they're played, and is empty until the song is outlined.
+// `order` has the outline's entries as they were sent, and is empty until the song is outlined.
 pub data Song {
   title: Title,
   artist: Title,
   requested_by: Text,
   outlined_by: Text? = none,
   order: List<Text> = [],
+}
+
+pub fn Song.entries(self) -> List<Entry> {
+  @order.map(text => Entry.read(text) else panic("a saved order has a bad entry"))
 }
 
 pub fn Song.is_waiting_request_of(self, member: Str) -> Bool {
@@ -83,8 +88,18 @@ pub fn State.status_of(self, song: Str) -> SongStatus {
 
 fn State.has_outlined_sections(self, id: Str) -> Bool {
   song = @songs.get(id) else return @sections.count_under(id) == 0
-  names = Set.of(song.order)
+  names = Set.of(song.entries().map(entry => Text(entry.name)))
   @sections.count_under(id) == names.size and names.all(name => @sections.has((id, name)))
+}
+
+fn State.has_valid_stops(self, id: Str) -> Bool {
+  order = @songs.get(id)?.entries() else return true
+  whole_names = played_whole(order)
+  order.all(entry => {
+    whole_names.has(entry.name)
+      and @sections.get((id, entry.name)) is some(section)
+      and entry.fits(section.shape)
+  })
 }
 
 // Refuses if that would throw away someone's work.
@@ -159,6 +174,13 @@ pub State is saved_state.Stored {
       })
 
     tx.guard_rule("a song has just the sections that its outline plays", follows_outline)
+
+    stops_early = songs.all_changes(before.songs, (id, _, _) => after.has_valid_stops(id))
+      and sections.all_changes(before.sections, ((id, _), was, now) => {
+        was is none or now is none or was?.shape == now?.shape or after.has_valid_stops(id)
+      })
+
+    tx.guard_rule("a short repeat stops inside a section that's also played whole", stops_early)
 
     // A section with no players has no readings either, by the claims on its type.
     by_holder = sections.all_changes(before.sections, (key, was, now) => {

@@ -24,7 +24,7 @@ fn broken_rule(member: Str, make_edit: fn(edit State)) -> Text? {
   var before = State {}
   before.songs.put("song", Song { ..request_by("ann"), order: ["verse"] })
   before.sections.put(verse, verse_by(["ann", "bo"]))
-  before.songs.put("untouched", Song { ..request_by("ann"), order: ["verse"] })
+  before.songs.put("untouched", Song { ..request_by("ann"), order: ["verse", "verse:1"] })
   before.sections.put(("untouched", "verse"), verse_by([]))
   before.claims.put(("song", "verse", "cy"), Moment.epoch() + 1h)
 
@@ -65,6 +65,16 @@ test "a song has just the sections that its outline plays" {
   expect broken_rule("editor", state => set_order(edit state, ["verse", "solo"])) == rule
   expect broken_rule("editor", state => state.sections.put(("song", "solo"), verse_by([]))) == rule
   expect broken_rule("editor", state => state.sections.remove(("untouched", "verse"))) == rule
+}
+
+test "a short repeat stops inside a section that's also played whole" {
+  rule = "a short repeat stops inside a section that's also played whole"
+  expect is_allowed("editor", state => set_order(edit state, ["verse:1", "verse"]))
+  expect broken_rule("editor", state => set_order(edit state, ["verse:1"])) == rule
+  expect broken_rule("editor", state => set_order(edit state, ["verse", "verse:2"])) == rule
+  expect broken_rule("editor", state => {
+    state.sections.put(("untouched", "verse"), Section(Shape { measures: 1 }))
+  }) == rule
 }
 
 test "a version comes from the player who holds the claim" {

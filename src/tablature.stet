@@ -9,6 +9,7 @@ import ./credits { Credits, contributions }
 import ./joining { AgreedSong, JoinedSong, PlayedSection }
 import ./movement { Playing }
 import ./notation { ShownNote, show_notes, shows_all }
+import ./outline { Entry }
 import ./staff
 import ./state { database, Song, State }
 import ./tuning { Tuning }
@@ -47,10 +48,11 @@ fn load(request: Request, id: Str, wanted: Wanted) -> Tablature {
 
 // It follows the saved outline, sounds just what the saved sections agreed, and has the same
 // fingering at every repeat.
-spec fn plays_saved_song(joined: JoinedSong, state: State, id: Str, order: [Text]) -> Bool {
+spec fn plays_saved_song(joined: JoinedSong, state: State, id: Str, order: [Entry]) -> Bool {
   joined.played.size == order.size and every i, played in joined.played {
-    played.name == order[i]
-      and state.sections.row((id, order[i])) is some(saved)
+    played.name == order[i].name
+      and played.stops_after == order[i].stops_after
+      and state.sections.row((id, order[i].name)) is some(saved)
       and played.shape == saved.shape
       and saved.agreements() is some(measures)
       and played.arrangement.plays(
@@ -58,7 +60,7 @@ spec fn plays_saved_song(joined: JoinedSong, state: State, id: Str, order: [Text
         joined.tuning,
       )
       and every j in 0..i {
-        if order[j] == order[i] { joined.played[j] == played }
+        if order[j].name == order[i].name { joined.played[j].arrangement == played.arrangement }
       }
   }
 }
@@ -66,7 +68,7 @@ spec fn plays_saved_song(joined: JoinedSong, state: State, id: Str, order: [Text
 fn assemble(state: State, id: Str, wanted: Wanted, effort: Effort) -> Tablature {
   claim if succeeds {
     state.songs.row(id) == result.song
-      and plays_saved_song(result.joined, state, id, result.song.order)
+      and plays_saved_song(result.joined, state, id, result.song.entries())
   }
 
   claim if succeeds and wanted.tuning is some(tuning) { result.joined.tuning == tuning }
@@ -76,7 +78,7 @@ fn assemble(state: State, id: Str, wanted: Wanted, effort: Effort) -> Tablature 
     fail error.conflict("not every measure of this song is agreed yet", code: "incomplete")
   }
 
-  agreed = agreed_song(state, id, song.order)
+  agreed = agreed_song(state, id, song.entries())
   joined = (if wanted.tuning is some(tuning) {
     agreed.join_in(tuning, effort)
   } else {
@@ -97,12 +99,12 @@ fn assemble(state: State, id: Str, wanted: Wanted, effort: Effort) -> Tablature 
   Tablature { song, joined, credits, may_improve }
 }
 
-fn agreed_song(state: State, id: Str, order: [Text]) -> AgreedSong {
+fn agreed_song(state: State, id: Str, order: [Entry]) -> AgreedSong {
   claim result.order.size == order.size
   claim every i, playing in result.order {
     playing.piece < result.sections.size
-      and result.sections[playing.piece].name == order[i]
-      and playing.stops_after is none
+      and result.sections[playing.piece].name == order[i].name
+      and playing.stops_after == order[i].stops_after
   }
 
   claim every j, section in result.sections {
@@ -113,9 +115,10 @@ fn agreed_song(state: State, id: Str, order: [Text]) -> AgreedSong {
   }
 
   var song = AgreedSong { sections: [], order: [] }
-  for name in order {
+  for entry in order {
+    name = entry.name
     index = song.sections.find_where(section => section.name == name) else song.sections.size
-    song.order.push(Playing { piece: index })
+    song.order.push(Playing { piece: index, stops_after: entry.stops_after })
     if index < song.sections.size { continue }
 
     section = state.sections.get((id, name)) else panic("an outlined section is missing")
