@@ -77,8 +77,10 @@ pub data DrawnSection {
 
 pub fn DrawnSection.bar(self) -> Int { 1920 * @beats / @beat_unit }
 
-// `order` has indexes into `sections`.
-pub data DrawnSong { sections: List<DrawnSection>, order: List<Int> }
+// One time that the section at this index is played.
+pub data Turn { index: Int, stops_after: Int? = none }
+
+pub data DrawnSong { sections: List<DrawnSection>, order: List<Turn> }
 
 pub const players: List<Text> = ["ann", "bo", "cy", "di", "ed"]
 
@@ -89,10 +91,23 @@ pub fn draw_song(edit rng: Rng, style: Style = :plain) -> DrawnSong {
   var song = DrawnSong { sections: [], order: [] }
   for index in 0..rng.between(1, 4) {
     song.sections.push(draw_section(edit rng, "part-{index}", style))
-    for _ in 0..rng.between(1, 3) { song.order.push(index) }
+    for _ in 0..rng.between(1, 3) { song.order.push(Turn { index }) }
   }
 
   rng.shuffle(edit song.order)
+  song
+}
+
+// Puts up to four short repeats anywhere in the order.
+pub fn with_short_repeats(edit rng: Rng, take song: DrawnSong) -> DrawnSong {
+  for _ in 0..rng.between(0, 4) {
+    index = rng.below(song.sections.size)
+    measures = song.sections[index].agreed.size
+    if measures == 1 { continue }
+    turn = Turn { index, stops_after: rng.between(1, measures - 1) }
+    song.order.insert(rng.between(0, song.order.size), turn)
+  }
+
   song
 }
 
@@ -346,7 +361,11 @@ pub fn DrawnSong.outline_json(self) -> Text {
     beat_unit: section.beat_unit,
   })
 
-  json.encode(Outline { sections, order: @order.map(index => @sections[index].name) })
+  order = @order.map(turn => {
+    @sections[turn.index].name + (turn.stops_after.map(number => ":{number}") else "")
+  })
+
+  json.encode(Outline { sections, order })
 }
 
 data SentNote { tick: Int, length: Int, string: Int, fret: Int, bend: Int?, link: Text? }
@@ -384,4 +403,20 @@ test "the songs that are drawn have all that's hard to join" {
   expect sections.count(section => section.agreed.any(takes => {
     takes[0].heard().any(heard => heard.end > takes[0].number * section.bar())
   })) >= 10
+}
+
+test "the short repeats that are drawn often come first, and stop while a note rings" {
+  var rng = random.new(1), first = 0, ringing = 0
+  for _ in 0..20 {
+    song = with_short_repeats(edit rng, draw_song(edit rng))
+    for at, turn in song.order {
+      last = turn.stops_after else continue
+      section = song.sections[turn.index]
+      notes = section.agreed[..last].flat_map(takes => takes[0].heard())
+      if song.order[..at].all(earlier => earlier.index != turn.index) { first += 1 }
+      if notes.any(heard => heard.end > last * section.bar()) { ringing += 1 }
+    }
+  }
+
+  expect first >= 5 and ringing >= 5
 }

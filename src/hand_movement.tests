@@ -4,7 +4,9 @@ import random
 import ./arrangement {
   Arrangement, UnplayableMeasure, arrangements, arrangements_without_doublings, candidates,
 }
-import ./drawn_songs { DrawnSection, Style, Take, draw_song, guitars, heard_by_either, pick }
+import ./drawn_songs {
+  DrawnSection, Style, Take, Turn, draw_song, guitars, heard_by_either, pick, with_short_repeats,
+}
 import ./samples { submitted, submitted_song, tuned }
 
 // One measure as it's played: whose it is, the start and fret of each note, and how many are
@@ -20,10 +22,12 @@ fn travel(from: Bar, to: Bar) -> Int {
 
 fn Bar.fretted(self) -> List<(Int, Int)> { @frets.filter(((_, fret)) => fret > 0) }
 
-// There's a join where a section begins, and where one player's measure follows another's.
-fn movement(played: [List<Bar>]) -> Int {
+// There's a join where a section begins, and where one player's measure follows another's. A
+// short repeat has all of its section's bars here, but the next section follows the last one
+// played.
+fn movement(played: [List<Bar>], order: [Turn] = []) -> Int {
   var total = 0, previous: Bar? = none
-  for bars in played {
+  for at, bars in played {
     for index, bar in bars {
       if previous is some(before) and (index == 0 or before.player != bar.player) {
         total += travel(before, bar)
@@ -31,6 +35,8 @@ fn movement(played: [List<Bar>]) -> Int {
 
       previous = bar
     }
+
+    if order.get(at)?.stops_after is some(last) { previous = bars[last - 1] }
   }
 
   total
@@ -53,15 +59,15 @@ fn bars_of(arrangement: Arrangement, drawn: DrawnSection) -> List<Bar> {
   })
 }
 
-fn cost(played: [List<Bar>]) -> (Int, Int) {
-  (movement(played), -played.sum(bars => bars.sum(bar => bar.links)))
+fn cost(played: [List<Bar>], order: [Turn]) -> (Int, Int) {
+  (movement(played, order), -played.sum(bars => bars.sum(bar => bar.links)))
 }
 
 test "no other candidates move the hand less, or as little with more links" (seed: u32) {
   var rng = random.new(seed)
   style = each(Style.all)
   for _ in 0..5 {
-    drawn = draw_song(edit rng, style)
+    drawn = with_short_repeats(edit rng, draw_song(edit rng, style))
     song = submitted_song(drawn)
     joined = song.join() catch _ { continue }  // whole_songs.tests checks which songs are refused.
     options = List.filled_by(song.sections.size, i => {
@@ -72,12 +78,14 @@ test "no other candidates move the hand less, or as little with more links" (see
       offered.map(each => bars_of(each, drawn.sections[i]))
     })
 
-    least = combinations(options).map(picks => cost(drawn.order.map(i => picks[i]))).min()
+    least = combinations(options)
+      .map(picks => cost(drawn.order.map(turn => picks[turn.index]), drawn.order))
+      .min()
     played = List.filled_by(
       drawn.order.size,
-      at => bars_of(joined.played[at].arrangement, drawn.sections[drawn.order[at]]),
+      at => bars_of(joined.played[at].arrangement, drawn.sections[drawn.order[at].index]),
     )
-    expect cost(played) == least
+    expect cost(played, drawn.order) == least
   }
 }
 
@@ -87,7 +95,7 @@ test "a thorough join plays all that a quick one does, and is only skipped if it
   var rng = random.new(seed)
   style = each(Style.all)
   for _ in 0..5 {
-    song = submitted_song(draw_song(edit rng, style))
+    song = submitted_song(with_short_repeats(edit rng, draw_song(edit rng, style)))
     if (song.join(:quick) catch _ { none }) is some(quick) {
       expect song.join() == quick or song.may_improve_on(quick, may_retune: true)
     } else {

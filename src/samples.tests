@@ -68,6 +68,6 @@ pub fn submitted(drawn: DrawnSection) -> AgreedSection {
 pub fn submitted_song(drawn: DrawnSong) -> AgreedSong {
   AgreedSong {
     sections: drawn.sections.map(section => submitted(section)),
-    order: whole(drawn.order),
+    order: drawn.order.map(turn => Playing { piece: turn.index, stops_after: turn.stops_after }),
   }
 }

@@ -6,7 +6,7 @@ import ./drawn_links { check_links }
 import ./drawn_reach { can_reach_a_version, can_reach_shared_notes, measures_out_of_reach }
 import ./drawn_songs {
   DrawnSection, DrawnSong, Fingered, Guitar, Heard, Style, Take, draw_song, guitars, heard_by_both,
-  heard_by_either, heard_once, players,
+  heard_by_either, heard_once, players, Turn, with_short_repeats,
 }
 import ./scenes { outlined_song, sign_up, with_server }
 import ./staff_reader { Chord, chords_of, read_staves }
@@ -18,6 +18,7 @@ data Section {
   name: Text,
   beats: Int,
   beat_unit: Int,
+  stops_after: Int?,
   measures: List<Measure>,
   out_of_reach: List<Int>,
   links_dropped: List<Int>,
@@ -36,7 +37,7 @@ test "a song is served with the notes that were agreed, and credits those who se
     var rng = random.new(seed)
     clients = Map.of(players, name => (name, sign_up(name)))
     for style in [Style.plain, :plain, :plain, :solo, :solo] {
-      song = draw_song(edit rng, style)
+      song = with_short_repeats(edit rng, draw_song(edit rng, style))
       path = "{send(song, clients)}/tablature"
       reader = clients.get("ann") else panic("Ann didn't sign up")
       var within_reach = List<Guitar>()
@@ -68,7 +69,8 @@ test "the text has the same strings, frets and credits as the JSON, in the same 
   with_server(() => {
     var rng = random.new(seed)
     clients = Map.of(players, name => (name, sign_up(name)))
-    path = "{send(draw_song(edit rng, style), clients)}/tablature"
+    song = with_short_repeats(edit rng, draw_song(edit rng, style))
+    path = "{send(song, clients)}/tablature"
     reader = clients.get("ann") else panic("Ann didn't sign up")
     for query in [Text("")] + guitars.map(guitar => "?tuning={guitar.tuning.percent_encode()}") {
       (as_json, as_text) = (reader.get(path + query), reader.get("{path}.txt{query}"))
@@ -152,28 +154,53 @@ fn check_reply(reply: Reply, song: DrawnSong, allowed: [Guitar]) {
   tab = json.decode<Tablature>(reply.body)
   guitar = allowed.first_where(each => each.tuning == tab.tuning) else panic("the wrong tuning")
   expect tab.sections.size == song.order.size
-  for at, index in song.order {
-    first_time = song.order.find(index) else panic("a section is never played")
-    expect tab.sections[at] == tab.sections[first_time]
-    check_section(tab.sections[at], song.sections[index], guitar, tab.credits)
+  for at, turn in song.order {
+    first_time = song.order.find(Turn { index: turn.index }) else panic("a section is never whole")
+    whole = tab.sections[first_time]
+    if turn.stops_after is some(last) {
+      expect tab.sections[at] == whole.stopped_after(last)
+    } else {
+      expect tab.sections[at] == whole and whole.stops_after is none
+      check_section(whole, song.sections[turn.index], guitar, tab.credits)
+    }
   }
 
   check_strings(tab)
   check_credits(tab.credits, song)
 }
 
-// The guitar can't get through the measure that's named, which is in its section's first playing.
+// What a short repeat has of this whole section.
+fn Section.stopped_after(self, last: Int) -> Section {
+  var measures = copy @measures[..last]
+  for edit measure in measures {
+    ticks_left = (last - measure.number + 1) * 1920 * @beats / @beat_unit
+    for edit note in measure.notes { note.length = min(note.length, ticks_left - note.tick) }
+  }
+
+  Section {
+    ..self,
+    stops_after: last,
+    measures,
+    out_of_reach: @out_of_reach.filter(number => number <= last),
+    links_dropped: @links_dropped.filter(number => number <= last),
+  }
+}
+
+// The guitar can't get through the measure that's named, which hasn't been played before.
 fn check_obstacle(message: Str, song: DrawnSong, guitar: Guitar) {
   var number = message.words().get(1)?.to_int() else panic("no measure is named")
-  for at, index in song.order {
-    agreed = song.sections[index].agreed
-    if number <= agreed.size {
-      expect song.order.find(index) == at
+  var played = Set<(Int, Int)>()
+  for turn in song.order {
+    agreed = song.sections[turn.index].agreed
+    length = turn.stops_after else agreed.size
+    if number <= length {
+      expect not played.has((turn.index, number))
       expect not guitar.can_play(agreed[..number].flat_map(takes => heard_once(takes)))
       return
     }
 
-    number -= agreed.size
+    for measure in 1..=length { _ = played.add((turn.index, measure)) }
+    number -= length
   }
 
   panic("the song has no such measure")
@@ -298,7 +325,7 @@ fn check_text(page: Str, tab: Tablature) {
   expect blocks[0] == "Greensleeves - Traditional\nTuning: {tab.tuning}\n\n"
   expect blocks.size == 1 + tab.sections.size
   for at, section in tab.sections {
-    var warning = ""
+    var warning = section.stops_after.map(last => " (stops after measure {last})") else ""
     for (label, numbers) in [
       ("measures out of reach", section.out_of_reach),
       ("links dropped", section.links_dropped),
