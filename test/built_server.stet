@@ -37,8 +37,10 @@ pub fn request_song(member: web.Client) -> Text {
   member.post_json<Song>("/songs", `{"title":"Marathon","artist":"Traditional"}`).id
 }
 
-pub fn put_outline(editor: web.Client, id: Str, sections: List<Section>) {
-  outline = json.encode(Outline { sections, order: sections.map(section => section.name) })
+// Each section is played once, and then come the repeats.
+pub fn put_outline(editor: web.Client, id: Str, sections: List<Section>, repeats: List<Text> = []) {
+  order = sections.map(section => section.name) + repeats
+  outline = json.encode(Outline { sections, order })
   _ = editor.request("/songs/{id}/outline", web.Request { method: "PUT", body: :json(outline) })
 }
 

@@ -72,6 +72,23 @@ fn longest_solo_keeps_its_links(admin: web.Client, sections: List<Section>) {
   _ = admin.get("/songs/{id}/tablature.txt")
 }
 
+// A copy of the whole section for each of these repeats would be past a request's memory limit.
+fn most_short_repeats_are_served(admin: web.Client) {
+  id = request_song(admin)
+  put_outline(admin, id, [Section { name: "drone", measures: 64 }], List.filled(936, "drone:1"))
+  for name in ["ed", "flo"] {
+    transcribe(sign_in("/join", name), id, "drone", "E2 A2 D3 G3 B3 E4", strumming(64, 0))
+  }
+
+  played = admin.get_json<Tablature>("/songs/{id}/tablature").sections
+  if played.map(section => section.measures)
+      != [strumming(64, 0)] + List.filled(936, strumming(1, 0)) {
+    panic("the short repeats aren't the drone's first measure")
+  }
+
+  _ = admin.get("/songs/{id}/tablature.txt")
+}
+
 fn main() {
   var server = start()
   admin = sign_in("/login", "admin")
@@ -111,5 +128,6 @@ fn main() {
 
   _ = admin.get("/songs/{id}/tablature.txt")
   longest_solo_keeps_its_links(admin, sections)
+  most_short_repeats_are_served(admin)
   stop(server)
 }
