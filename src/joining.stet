@@ -65,8 +65,13 @@ pub fn AgreedSong.join_in(
     contenders(@sections[i], @stops_of(i), tuning, effort, doublings)
   })
 
+  prove every i, found in options {
+    every option in found { option.plays(@sections[i], tuning) }
+  }
+
   picks = least_movement(options.map(found => found.map(option => option.path)), @order)
   picked = List.filled_by(options.size, i => Frozen.of(options[i][picks[i]]))
+  prove every i, arrangement in picked { arrangement.plays(@sections[i], tuning) }
   played = @order.map(playing => PlayedSection {
     name: @sections[playing.piece].name,
     shape: @sections[playing.piece].shape,

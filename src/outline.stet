@@ -41,6 +41,10 @@ pub fn Entry.fits(self, shape: Shape) -> Bool {
 }
 
 pub fn played_whole(order: [Entry]) -> Set<Text> {
+  claim every name in result {
+    any entry in order { entry.name == name and entry.stops_after is none }
+  }
+
   Set.of(order.filter(entry => entry.stops_after is none).map(entry => Text(entry.name)))
 }
 
@@ -50,11 +54,21 @@ pub Outline is Json
 
 // Returns each section's shape, or fails with a 400 that says what's wrong with the outline.
 pub fn Outline.checked_shapes(self) -> Map<Text, Shape> {
+  claim if succeeds {
+    every entry in @order {
+      result.get(entry.name) is some(shape)
+        and (entry.stops_after else 0) < shape.measures
+        and any whole in @order { whole.name == entry.name and whole.stops_after is none }
+    }
+  }
+
   error.check(not @order.is_empty(), "the order needs at least one section")
 
   var shapes = Map<Text, Shape>()
   whole_names = played_whole(@order)
   for section in @sections {
+    invariant every name, _ in shapes { whole_names.has(name) }
+
     error.check(not shapes.has(section.name), "two sections have the same name")
     error.check(whole_names.has(section.name), "every section has to be played whole in the order")
     shapes[section.name] = section.shape.value

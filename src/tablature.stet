@@ -191,6 +191,27 @@ fn show_section(section: PlayedSection) -> ShownSection {
       )
   }
 
+  // Nothing rings on into whatever is played next.
+  claim every i, measure in result.measures {
+    every note in measure.notes {
+      note.tick + note.length <= (result.measures.size - i) * section.shape.measure_ticks()
+    }
+  }
+
+  // No note of a whole section is cut off.
+  claim if section.stops_after is none
+      and section.arrangement.passage.length == section.shape.ticks() {
+    every i, measure in result.measures {
+      shows_all(
+        measure.notes,
+        section.arrangement.passage.notes.filter(
+          note => section.shape.measure_number(note) == i + 1
+        ),
+        section.shape,
+      )
+    }
+  }
+
   shape = section.played_shape()
   measures = List.filled_by(shape.measures, index => {
     notes = shape.notes_in(index, section.arrangement.passage.notes)
