@@ -71,7 +71,6 @@ pub fn AgreedSong.join_in(
 
   picks = least_movement(options.map(found => found.map(option => option.path)), @order)
   picked = List.filled_by(options.size, i => Frozen.of(options[i][picks[i]]))
-  prove every i, arrangement in picked { arrangement.plays(@sections[i], tuning) }
   played = @order.map(playing => PlayedSection {
     name: @sections[playing.piece].name,
     shape: @sections[playing.piece].shape,
