@@ -58,6 +58,11 @@ call $ann $song/tablature.txt
 The song list and the queue take `limit`, and `from`, which is the last page's `next`. An error has
 an `error` code and a `message`.
 
+An entry in an outline's `order` is a section's name, or a short repeat such as `chorus:6`, which
+plays just the first 6 measures. The number is plain digits with no leading zero, from 1 to one less
+than the section's measures, and every section has to be played whole somewhere in the order. Only
+played measures count towards a song's 1,000.
+
 A tuning names 4 to 8 open strings, with string 1 last. With a capo, name the pitches at the capo.
 Frets go from 0 to 24. A quarter note is 480 ticks, a note's `tick` counts from the start of its
 measure, and a measure's `number` counts from 1 in its section.
@@ -73,6 +78,11 @@ and `7b9`.
 
 - **Timing.** Lengths have to match exactly, so a difference of one tick is a dispute. No note rings
   past its section.
+- **Short repeats.** One has the strings and frets of the whole section, and a note that's still
+  ringing where it stops is cut off there. In JSON it has the section's plain `name` and
+  `stops_after`, and its heading is `[chorus] 4/4 (stops after measure 6)`. It warns only of the
+  measures that it plays. The hand moves on from the last of those, but otherwise versions and the
+  tuning are picked as if it were whole.
 - **Bends.** A bend counts as pitch, so two players have to hear the same one. Refingering never puts
   it on an open string, so a tuning that has no other place for it can't play the song.
 - **Links.** Both notes of a link have to be in the version that you send. So you can't link from
@@ -116,9 +126,16 @@ and `7b9`.
   refused is only tested.
 - No route gives a claim to a player who has transcribed that section, undoes an agreement except by
   an editor's restart, or lets anyone but an editor change an outline.
-- If a song is joined, it plays its saved sections in the saved order, in one tuning, the same way at
-  every repeat. Each sounds every agreed note at its agreed pitch, bend and time, and no other. The
-  JSON's measures for a section have just its notes, each in the measure that it starts in.
+- An outline passes its check only if each entry's section is also played whole, and each short repeat
+  stops before its section's end. Reading an entry such as `chorus:6`, the limit of 1,000 measures,
+  and that a good outline is taken are only tested.
+- If a song is joined, it plays its saved sections in the saved order, in one tuning, with the same
+  fingering at every repeat, whole or short. Each whole section sounds every agreed note at its agreed
+  pitch, bend and time, and no other. The JSON's measures for a section have just its notes, each in
+  the measure that it starts in.
+- A short repeat's JSON has just the measures up to its stop, with the whole section's notes and
+  warnings for those. The only difference is that a note which would ring past the stop ends there.
+  That the text stops there too is only tested.
 - Every link that's served is one that a picked reading has on that note. A section's `links_dropped`
   has just the measures, in rising order, whose links aren't their picked reading's, one for one.
   That the text's heading lists them is only tested.
@@ -145,15 +162,16 @@ checks that no open string is bent, and that each link can be played as shown, b
 pitches that its player linked.
 
 Every saved change is checked too. A player can't make or end someone else's claim, a claim takes a
-free place and is never extended, a song has just the sections that its outline plays, and a member
-has at most 100 requests waiting.
+free place and is never extended, a song has just the sections that its outline plays, a short repeat
+stops inside a section that's also played whole, and a member has at most 100 requests waiting.
 
 ## What's only tested
 
-- Whole songs, which are drawn with mixed tunings, disputes, repeats, doubled pitches, bends, links
-  and notes that ring over bar lines, and sent to the server. The notes, tuning and credits that it
-  serves are compared with what was sent, and it may refuse a tuning only if no fingering exists, even
-  with each doubling played once. These songs have up to 4 sections of 4 measures.
+- Whole songs, which are drawn with mixed tunings, disputes, whole and short repeats, doubled pitches,
+  bends, links and notes that ring over bar lines, and sent to the server. The notes, tuning and
+  credits that it serves are compared with what was sent, and it may refuse a tuning only if no
+  fingering exists, even with each doubling played once. These songs have up to 4 sections of 4
+  measures.
 - That a run of links during which nothing else sounds is kept if one string can take it, and that no
   candidate is refused or put out of reach by its links. That no fingering within reach keeps more
   links is tried on 200 fixed riffs of 6 notes.

@@ -20,6 +20,11 @@
 //   other members. Only tested, in test/contrived.stet.
 // - The joined song misses a repeat or changes a note. The claims in joining.stet and
 //   tablature.stet.
+// - A short repeat is fingered differently, or rings into the next section. The same claims.
+// - A section is never played whole, or a repeat stops past its end. The claim in outline.stet, and
+//   `State.rules`.
+// - A song with no short repeat gets another tablature. Only tested, by the fixed cases and the
+//   ties in movement.tests.
 // - The credits leave someone out, or thank the wrong player. The claims in credits.stet.
 // - A player learns a first version's notes, or a dispute's authors. privacy.stet and its tests.
 
