@@ -113,45 +113,60 @@ and `7b9`.
 
 ## What's proved
 
-- Two players' readings of a measure agree exactly when they have the same pitches, bends, starts
-  and ends, whatever their strings, frets, links and tunings. An agreement is always between two
-  different players.
+A *version* is what one player sends for a section, and a *reading* is one measure of it. A player
+means an account. The list at the end says where these proofs stop.
+
+**Versions**
+- Two readings of a measure agree exactly when they have the same pitches, bends, starts and ends,
+  whatever their strings, frets, links and tunings. An agreement is always between two different
+  players.
 - A version's notes keep the times, strings, frets, bends and links that were sent, and none is lost
   or added. Each open measure takes those that start in it, and is agreed exactly when they match an
   earlier reading.
-- No route saves a version unless its player holds a claim and is new to that section. The version
-  adds one reading to each open measure, under that player's name, and alters nobody else's.
-- A version is only submitted once a fingering has been found that sounds all of its notes and its
-  section's agreed ones, in its own tuning or one of theirs. That a version which fits is never
-  refused is only tested.
-- No route gives a claim to a player who has transcribed that section, undoes an agreement except by
-  an editor's restart, or lets anyone but an editor change an outline.
-- An outline passes its check only if each entry's section is also played whole, and each short repeat
-  stops before its section's end. Reading an entry such as `chorus:6`, the limit of 1,000 measures,
-  and that a good outline is taken are only tested.
-- If a song is joined, it plays its saved sections in the saved order, in one tuning, with the same
-  fingering at every repeat, whole or short. Each whole section sounds every agreed note at its agreed
-  pitch, bend and time, and no other. The JSON's measures for a section have just its notes, each in
-  the measure that it starts in.
-- A short repeat's JSON has just the measures up to its stop, with the whole section's notes and
-  warnings for those. The only difference is that a note which would ring past the stop ends there.
-  That the text stops there too is only tested.
-- Every link that's served is one that a picked reading has on that note. A section's `links_dropped`
-  has just the measures, in rising order, whose links aren't their picked reading's, one for one.
-  That the text's heading lists them is only tested.
-- A section's `out_of_reach` has just the measures, in rising order, where the later note of a pair
-  that's out of reach starts. That the text's heading lists them is only tested.
-- A section's credits list each player with just the measures that they agreed on. Which of those
-  were picked is only tested.
-- A section's progress, the reason that a claim on it is refused, and what its holder is shown don't
-  depend on its first version's notes while that's the only one, or on which other players sent its
-  versions. The section gives out no notes at all until it has two versions.
+- A version is only saved if it fits on one guitar's strings together with its section's agreed notes,
+  in its own tuning or one of theirs. Stretch doesn't count here.
+- A section shows no notes until it has two versions. Until then, its progress, what a claim on it
+  shows and the reason that a claim is refused don't depend on the first version's notes. They never
+  depend on which other players sent its versions.
 
-These proofs are about one step each, except for the two that begin "No route". That the routes pass
-each step's answer to the next is only tested. They take the pitch of a string and a fret, and a
-pitch's name, as given. A player means an account. They don't say that a join succeeds, that it avoids
-what's out of reach, that it keeps any link, or how many strings a doubled pitch gets. The last says
-nothing of how long a reply takes. All assume that Stet's store works as it says.
+**Who may change what, by any route**
+- A version is only saved from a player who holds a claim and hasn't transcribed that section. It adds
+  one reading to each open measure, under that player's name, and can't rewrite anyone else's. Once a
+  measure is agreed, only the two readings that match are kept.
+- A claim never goes to a player who has transcribed that section.
+- Only an editor's restart undoes an agreement, and only an editor changes an outline.
+
+**Outlines**
+- An outline is only taken if every section in its order is played whole somewhere, and each short
+  repeat stops before its section's end.
+
+**The tablature's JSON**
+- It plays the song's sections in the outline's order, in one tuning, with the same fingering at every
+  repeat.
+- A whole section has every agreed note at its agreed pitch, bend and time, and no other. Each is
+  shown in the measure that it starts in.
+- A short repeat has just the measures up to its stop, with the whole section's notes and warnings for
+  those. The only difference is that a note which would ring past the stop ends there.
+- Every link is one that the picked reading has on that note. `links_dropped` lists just the measures
+  that lack one of their picked reading's links, in rising order.
+- `out_of_reach` lists just the measures where a note starts out of reach of one that's sounding, in
+  rising order.
+- A section's credits list each player with just the measures that they agreed on.
+
+**Not proved, and only tested**
+- That a good outline or version is taken, and that a song which can be played gets a tablature.
+- That the tablature is a good one: that it moves the hand little, avoids what's out of reach, keeps
+  any link, or gives a doubled pitch the right number of strings.
+- All of the text tablature, with its stops and warnings.
+- The names in the credits, and their `picked_measures`.
+- Who counts as an editor, and when a claim expires.
+- Reading an entry such as `chorus:6`, and the limit of 1,000 measures.
+- The pitch of a string and a fret, and a pitch's name.
+- That the routes put the proved steps together correctly, and send out nothing more. Only "Who may
+  change what" is proved of whole routes.
+
+The proofs assume that Stet's store works as it says. They say nothing of what could be learned from
+how long a reply takes.
 
 ## What's checked as it runs
 
