@@ -83,11 +83,44 @@ test "one player's doublings are played once if that brings a section within rea
   })
 }
 
-test "a wide stretch that a player wrote gets no warning" with scenarios {
+test "a wide stretch that both players wrote gets no warning" with scenarios {
+  chord = each("x 9 7 5 3 x", "1 x x x x 13")
   with_server(() => {
-    song = riff_by(["x 9 7 5 3 x"], ["x 9 7 5 3 x"])
-    tab = log_in("admin").get("{song}/tablature")
-    expect served_chords(tab, 0) == ["x 9 7 5 3 x"] and warnings(tab) == ["[]"]
+    tab = log_in("admin").get("{riff_by([chord], [chord])}/tablature")
+    expect served_chords(tab, 0) == [chord] and warnings(tab) == ["[]"]
+  })
+}
+
+const slip = "1 20 x x x x"
+const barre = "1 x x x x 1"
+
+test "one player's slip gives way to the other's chord, whoever sends first" with scenarios {
+  (ann, bo, picked) = each((slip, barre, 1), (barre, slip, 0))
+  with_server(() => {
+    tab = log_in("admin").get("{riff_by([ann], [bo])}/tablature")
+    expect served_chords(tab, 0) == [barre] and warnings(tab) == ["[]"]
+    expect tab.json_at("credits.transcribers.{picked}.picked_measures") == "[1]"
+  })
+}
+
+test "a slip is refingered if each player has one" with scenarios {
+  with_server(() => {
+    tab = log_in("admin").get("{riff_by([slip, barre], [barre, slip])}/tablature")
+    expect served_chords(tab, 0) == [barre, barre] and warnings(tab) == ["[]"]
+  })
+}
+
+test "one player's stretch is avoided by another tuning, or else warned of" with scenarios {
+  with_server(() => {
+    (song, reader, drop_d) = (riff_song(1), log_in("admin"), "D2 A2 D3 G3 B3 E4")
+    _ = transcribe(sign_up("ann"), song, "riff", chords(["1 x x x x 8"]))
+    _ = transcribe(sign_up("bo"), song, "riff", chords(["3 x x x x 8"], drop_d))
+    tab = reader.get("{song}/tablature")
+    expect tab.text_at("tuning") == drop_d
+    expect served_chords(tab, 0) == ["3 x x x x 8"] and warnings(tab) == ["[]"]
+
+    asked = reader.get("{song}/tablature?tuning={standard.percent_encode()}")
+    expect served_chords(asked, 0) == ["1 x x x x 8"] and warnings(asked) == ["[1]"]
   })
 }
 
