@@ -16,13 +16,13 @@ fn agreed_notes_by(player: Str, section: DrawnSection) -> List<Fingered> {
   takes.flat_map(sent => copy sent.notes)
 }
 
-fn was_written(section: DrawnSection, a: Fingered, b: Fingered) -> Bool {
-  players.any(player => {
-    notes = agreed_notes_by(player, section)
-    notes.any(x => notes.any(y => {
-      (x.heard, y.heard) == (a.heard, b.heard) and span(x.fret, y.fret) >= span(a.fret, b.fret)
-    }))
-  })
+// Whether a hand is taken to reach these two notes when they're so many frets apart.
+fn is_in_reach(section: DrawnSection, a: Heard, b: Heard, frets: Int) -> Bool {
+  frets <= 5
+    or 2 <= players.count(player => {
+      notes = agreed_notes_by(player, section)
+      notes.any(x => notes.any(y => (x.heard, y.heard) == (a, b) and span(x.fret, y.fret) >= frets))
+    })
 }
 
 // Returns the measures that need a warning, if the section is played with these notes.
@@ -30,7 +30,8 @@ pub fn measures_out_of_reach(section: DrawnSection, played: [Fingered]) -> List<
   var numbers = List<Int>()
   for a in played {
     for b in played {
-      if overlap(a.heard, b.heard) and span(a.fret, b.fret) > 5 and not was_written(section, a, b) {
+      if overlap(a.heard, b.heard)
+          and not is_in_reach(section, a.heard, b.heard, span(a.fret, b.fret)) {
         numbers.push_unique(max(a.heard.start, b.heard.start) / section.bar() + 1)
       }
     }
@@ -39,8 +40,9 @@ pub fn measures_out_of_reach(section: DrawnSection, played: [Fingered]) -> List<
   numbers.sorted()
 }
 
-// Follows every way to finger the notes within 5 frets, or as far apart as they're given.
-fn can_reach(guitar: Guitar, given: [Fingered]) -> Bool {
+// Follows every way to finger the notes within reach, and within 5 frets or as far apart as they're
+// given.
+fn can_reach(guitar: Guitar, given: [Fingered], section: DrawnSection) -> Bool {
   notes = given.sorted_by(note => note.heard)
 
   // A way has the index, string and fret of each note that's ringing.
@@ -52,7 +54,10 @@ fn can_reach(guitar: Guitar, given: [Fingered]) -> Bool {
       for string, open in guitar.open {
         fret = note.heard.pitch - open
         fits = ringing.all(((i, held_string, held_fret)) => {
-          held_string != string and span(held_fret, fret) <= max(5, span(notes[i].fret, note.fret))
+          frets = span(held_fret, fret)
+          held_string != string
+            and frets <= max(5, span(notes[i].fret, note.fret))
+            and is_in_reach(section, notes[i].heard, note.heard, frets)
         })
 
         if note.heard.allows(fret) and fits { _ = next.add(ringing + [(at, string, fret)]) }
@@ -69,14 +74,14 @@ fn can_reach(guitar: Guitar, given: [Fingered]) -> Bool {
 pub fn can_reach_a_version(guitar: Guitar, section: DrawnSection) -> Bool {
   players.any(player => {
     section.agreed.all(takes => takes.any(sent => sent.player == player))
-      and can_reach(guitar, agreed_notes_by(player, section))
+      and can_reach(guitar, agreed_notes_by(player, section), section)
   })
 }
 
 // The notes that both players have are within 5 frets, whatever stretches anyone wrote.
 pub fn can_reach_shared_notes(guitar: Guitar, section: DrawnSection) -> Bool {
   shared = section.agreed.flat_map(takes => heard_by_both(takes))
-  can_reach(guitar, shared.map(heard => Fingered { heard, string: 0, fret: 0 }))
+  can_reach(guitar, shared.map(heard => Fingered { heard, string: 0, fret: 0 }), section)
 }
 
 test "the sections that are drawn are often hard to reach" {
@@ -94,4 +99,12 @@ test "the sections that are drawn are often hard to reach" {
   }
 
   expect by_stretch >= 10 and by_thinning >= 10 and by_neither >= 10
+}
+
+test "the sections that are drawn often have a stretch that just one player wrote" {
+  var rng = random.new(1)
+  sections = List.filled_by(40, _ => draw_song(edit rng)).flat_map(song => copy song.sections)
+  expect sections.count(section => players.any(player => {
+    not measures_out_of_reach(section, agreed_notes_by(player, section)).is_empty()
+  })) >= 10
 }

@@ -17,24 +17,24 @@ spec fn has_as_wide(of_a: Reading, of_b: Reading, a: Note, b: Note) -> Bool {
   }
 }
 
-spec fn is_written(a: Note, b: Note, section: AgreedSection) -> Bool {
+// Two players wrote it. An agreement's readings are always those of different players.
+spec fn is_written_twice(a: Note, b: Note, section: AgreedSection) -> Bool {
   section.measures.get(section.shape.measure_number(a) - 1) is some(of_a)
     and section.measures.get(section.shape.measure_number(b) - 1) is some(of_b)
-    and (has_as_wide(of_a.first, of_b.first, a, b)
-      or has_as_wide(of_a.first, of_b.second, a, b)
-      or has_as_wide(of_a.second, of_b.first, a, b)
-      or has_as_wide(of_a.second, of_b.second, a, b))
+    and (has_as_wide(of_a.first, of_b.first, a, b) or has_as_wide(of_a.first, of_b.second, a, b))
+    and (has_as_wide(of_a.second, of_b.first, a, b) or has_as_wide(of_a.second, of_b.second, a, b))
 }
 
-// The later note starts while the earlier one sounds, over 5 frets away, and nobody wrote that.
+// The later note starts while the earlier one sounds, over 5 frets away, and no two players wrote
+// that.
 spec fn is_out_of_reach(earlier: Note, later: Note, section: AgreedSection) -> Bool {
   earlier.sound.start <= later.sound.start < earlier.sound.end
     and frets_apart(earlier, later) > 5
-    and not is_written(earlier, later, section)
+    and not is_written_twice(earlier, later, section)
 }
 
 proof fn either_way_round(a: Note, b: Note, section: AgreedSection) {
-  claim is_written(a, b, section) == is_written(b, a, section)
+  claim is_written_twice(a, b, section) == is_written_twice(b, a, section)
 }
 
 spec fn needs_warning(note: Note, notes: [Note], section: AgreedSection) -> Bool {
@@ -111,7 +111,7 @@ pub fn measures_out_of_reach(notes: [Note], section: AgreedSection) -> List<Int>
 
 // Any player who agreed on both notes can vouch for a stretch, whether or not they were picked.
 fn is_too_far(a: Note, b: Note, section: AgreedSection) -> Bool {
-  claim result == (frets_apart(a, b) > 5 and not is_written(a, b, section))
+  claim result == (frets_apart(a, b) > 5 and not is_written_twice(a, b, section))
 
   if stretch(a.fret, b.fret) <= full_reach { return false }
   of_a = section.measures[section.shape.measure_number(a) - 1]

@@ -143,12 +143,13 @@ fn ringing_g(ann: Note, bo: Note) -> AgreedSection {
   agreed(section)
 }
 
-test "either player's stretch is trusted, but only as far as they wrote it" {
+test "a stretch is trusted only as far as both players wrote it" {
   (low_g, near, far, farther) =
     (fretted(6, 3, 0, 3840), fretted(1, 5, 1920), fretted(2, 10, 1920), fretted(3, 14, 1920))
   expect measures_out_of_reach([low_g, far], ringing_g(near, near)) == [2]
-  expect measures_out_of_reach([low_g, far], ringing_g(near, each(far, farther))) == []
-  expect measures_out_of_reach([low_g, farther], ringing_g(far, near)) == [2]
+  expect measures_out_of_reach([low_g, far], ringing_g(near, each(far, farther))) == [2]
+  expect measures_out_of_reach([low_g, far], ringing_g(far, each(far, farther))) == []
+  expect measures_out_of_reach([low_g, farther], ringing_g(far, each(near, farther))) == [2]
 }
 
 test "five frets are within reach, and so is an open string or a note that has ended" {

@@ -251,9 +251,11 @@ fn check_section(served: Section, drawn: DrawnSection, guitar: Guitar, credits: 
       or not guitar.can_play(drawn.agreed.flat_map(takes => heard_by_either(takes)))
   }
 
-  // One player's version for this very guitar is left as they wrote it.
-  if picked.all(each => each.player == picked[0].player and each.guitar == guitar) {
-    expect Set.of(played) == Set.of(picked.flat_map(each => copy each.notes))
+  // One player's version for this very guitar is left as they wrote it, if that's within reach.
+  written = picked.flat_map(each => copy each.notes)
+  if picked.all(each => each.player == picked[0].player and each.guitar == guitar)
+      and measures_out_of_reach(drawn, written).is_empty() {
+    expect Set.of(played) == Set.of(written)
   }
 }
 
