@@ -24,11 +24,13 @@
 11. The tablature has every agreed bend, on a fretted note, and no other.
 12. Every link that's served was written by the picked player and can be played as shown. Every one
     of theirs that's left out is warned of.
-13. A song without bends or links keeps the tablature that it had before there were any, apart from
+13. The rules on bends and links change nothing in the tablature of a song without any, apart from
     its empty `links_dropped`.
-14. A song with no short repeat keeps the tablature that it had before there were any.
+14. The rules on short repeats change nothing in the tablature of a song without any.
 15. Every section is played whole somewhere in its song, and a short repeat stops before its
     section's end.
+16. The rule on slips changes nothing in the tablature of a song in which nobody wrote a stretch over
+    5 frets.
 
 ## Other rules
 - A measure is agreed as soon as any two players match, however many others differ.
@@ -80,11 +82,12 @@
 - The candidates picked have the least movement over the whole song. For an outline so tangled that
   over 1,024 partial choices matter at once, only the best 1,024 are followed.
 - Between choices of candidates that move the hand equally, the one that serves more links wins,
-  counting each repeat. Other ties come after that.
+  counting each repeat. Other ties come after that, and a version with a slip loses those.
 - A refingered note stays near its written fret. Notes that sound together are kept within 3 frets,
-  or the stretch that one player wrote for them if that's wider. Failing that it's 5, and then any
-  stretch at all, with as few frets too many as can be found. Where notes that ring together have
-  over 64 fingerings, only the 64 with the least stretch are followed, unless those all fail.
+  or the stretch that their player wrote for them if that's wider. For a slip, that's only as far as
+  the other player wrote them. Failing that it's 5, and then any stretch at all, with as few frets too
+  many as can be found. Where notes that ring together have over 64 fingerings, only the 64 with the
+  least stretch are followed, unless those all fail.
 - Refingering never puts a bent note on an open string. A tuning that has no other place for it
   can't play it, in a join or in the check for a clash.
 - A link is kept only if the served notes still fit it, and have the two pitches that its player
@@ -94,9 +97,11 @@
 - Refingering keeps as many links as it can find a way to, following the best 64 fingerings at each
   note. It always keeps a whole run of linked notes during which nothing else sounds, if one string
   can take it. A link may stretch the hand from 3 frets to 5, but never puts notes out of reach.
-- Two fretted notes that sound together are out of reach if they're over 5 frets apart, unless one
-  player wrote both at least that far apart. That's any player whose readings of them were agreed,
-  picked or not. The warning names the measure in which the later note starts.
+- Two fretted notes that sound together are out of reach if they're over 5 frets apart, unless two
+  different players each wrote both at least that far apart. Those are players whose readings of them
+  were agreed, picked or not. The warning names the measure in which the later note starts.
+- A stretch that's out of reach as its player wrote it is a slip. A version that has one is refingered,
+  even in its own tuning, and is still a candidate.
 - A join that takes over 10 seconds gets 504. That takes a contrived tuning, or a song near the size
   limit whose notes all ring into each other and have to be refingered. Joins have no rate limit.
 - The search for a better tablature stops 8 seconds into a request. The reader then gets the one that

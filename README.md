@@ -96,10 +96,10 @@ and `7b9`.
   version that can't be played with them, in your tuning or any of theirs, gets 409
   `clashes_with_agreed` and the measure's number. You keep the claim, and can send another.
 - **Reach.** Two fretted notes that sound together are out of reach if they're over 5 frets apart,
-  unless one player wrote both at least that far apart. The service avoids that by its choice of
-  version, by playing one player's doublings once, and, unless you ask for a tuning, by using another
-  of the players' tunings. What's left is listed in each section's `out_of_reach`, and in the text as
-  `[chorus] 4/4 (measures out of reach: 1, 3)`.
+  unless two players whose readings of them were agreed each wrote both at least that far apart. The
+  service avoids that by its choice of version and fingering, by playing one player's doublings once,
+  and, unless you ask for a tuning, by using another of the players' tunings. What's left is listed in
+  each section's `out_of_reach`, and in the text as `[chorus] 4/4 (measures out of reach: 1, 3)`.
 - **Hand movement.** Where a player's version lacks its section's first or last measure, both agreed
   readings are tried against the sections around it. The gaps between are filled by that section's
   own bar lines alone, so another mix of readings may still move the hand less. Between

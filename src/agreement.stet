@@ -40,6 +40,11 @@ pub fn Agreement.reading_by(self, player: Str) -> read Reading? {
   if @second.player == player { @second } else { none }
 }
 
+// Returns the reading that agreed with this player's.
+pub fn Agreement.witness_for(self, player: Str) -> read Reading {
+  if @first.player == player { @second } else { @first }
+}
+
 spec fn Reading.is_thinned_from(self, whole: Reading) -> Bool {
   @player == whole.player
     and sound_alike(@notes, whole.notes)

@@ -1,11 +1,11 @@
 // Ways to play one agreed section in the joined song's tuning.
 import ./agreement { Agreement, Reading, sound_alike }
 import ./dropped_links { has_only_picked_links, links_dropped, lists_dropped_links }
-import ./fingering { Unplayable, Written, refinger }
+import ./fingering { Unplayable, Written, has_slip, refinger }
 import ./linking { with_links }
 import ./movement { HandPath, Playing, least_movement, path_of_measure, shift }
 import ./out_of_reach { measures_out_of_reach, warns_exactly }
-import ./passage { Note, Passage, Ticks }
+import ./passage { Note, Passage }
 import ./section { Shape }
 import ./tuning { Tuning }
 
@@ -127,8 +127,8 @@ spec fn differ_only_in_doublings(a: [Agreement], b: [Agreement]) -> Bool {
 }
 
 // Returns an arrangement of each version that can be played in this tuning. Those that need the
-// least refingering come first, so that they win ties. The notes come from `measures`, but the
-// section's own readings say which stretches were written.
+// least refingering come first, so that they win ties, and those that had a slip come last. The
+// notes come from `measures`, but the section's own readings say which stretches were written.
 pub fn candidates(
   section: AgreedSection,
   measures: [Agreement],
@@ -143,16 +143,21 @@ pub fn candidates(
   var versions = versions_of(measures, effort)
   versions.sort_by_int(version => version.count(reading => reading.tuning != tuning))
 
-  var found = List<Arrangement>(), obstacle: Note? = none
+  var found = List<Arrangement>(), slipped = List<Arrangement>(), obstacle: Note? = none
   for version in versions {
     arrangement = arrange(section, version, tuning, effort) catch Unplayable { note } {
       obstacle = note
       continue
     }
 
-    found.push(arrangement)
+    if has_slip(as_written(version, section)) {
+      slipped.push(arrangement)
+    } else {
+      found.push(arrangement)
+    }
   }
 
+  found.append(slipped)
   if found.is_empty() and obstacle is some(note) {
     fail UnplayableMeasure { section: section.name, measure: section.shape.measure_number(note) }
   }
@@ -186,16 +191,28 @@ spec fn is_fingering_of(notes: [Note], readings: [Reading]) -> Bool {
     })
 }
 
-fn finger_version(readings: [Reading], tuning: Tuning, length: Ticks, effort: Effort) -> Passage {
-  claim if succeeds { result.tuning == tuning and result.length == length }
-  claim if succeeds { is_fingering_of(result.notes, readings) }
-
-  written = readings.flat_map(reading => reading.notes.map(note => Written {
+fn as_written(readings: [Reading], section: AgreedSection) -> List<Written> {
+  readings.flat_map(reading => reading.notes.map(note => Written {
     note,
     player: reading.player,
+    witness: section.measures[section.shape.measure_number(note) - 1].witness_for(reading.player),
   }))
+}
 
-  with_links(written, refinger(written, tuning, length), effort)
+fn finger_version(
+  readings: [Reading],
+  section: AgreedSection,
+  tuning: Tuning,
+  effort: Effort,
+) -> Passage {
+  claim if succeeds {
+    result.tuning == tuning and result.length == section.shape.ticks()
+  }
+
+  claim if succeeds { is_fingering_of(result.notes, readings) }
+
+  written = as_written(readings, section)
+  with_links(written, refinger(written, tuning, section.shape.ticks()), effort)
 }
 
 proof fn plays_agreed_notes(
@@ -220,7 +237,7 @@ fn arrange(
   proved require is_version_of(readings, section.measures)
   claim if succeeds { result.plays(section, tuning) }
 
-  passage = finger_version(readings, tuning, section.shape.ticks(), effort)
+  passage = finger_version(readings, section, tuning, effort)
   players = readings.map(reading => reading.player)
   proof plays_agreed_notes(passage.notes, readings, players, section)
   Arrangement {

@@ -1,4 +1,5 @@
 // Fits notes from any players' tunings onto one guitar.
+import ./agreement { Reading }
 import ./passage { Note, Passage, Ticks }
 import ./tuning { Fret, StringNumber, Tuning, max_fret, max_strings }
 
@@ -9,8 +10,9 @@ pub const full_reach = 5
 // No fingering gets past this note, since it's out of range or has no string left.
 pub data Unplayable { note: Note }
 
-// A note as this player wrote it.
-pub data Written { note: Note, player: Str }
+// A note as this player wrote it. `witness` is the reading that agreed with theirs, and without one
+// they're taken at their word.
+pub data Written { note: Note, player: Str, witness: read Reading? = none }
 
 // Stretches the hand as little as it can, and then keeps each note near the fret where it was
 // written. The notes have to be in order of their starts, and end within `length`.
@@ -147,7 +149,7 @@ data Way { grip: Grip = no_grip, strain: Strain = Strain {}, step: Step = Step {
 fn search(phrase: [Written], tuning: Tuning, limits: Limits) -> List<StringNumber> {
   var ways: List<Way> = [Way {}], ringing = List<Written>(), steps = List<List<Step>>()
   for at, written in phrase {
-    written_stretches = ringing.map(held => written_stretch(held, written))
+    trusted_stretches = ringing.map(held => trusted_stretch(held, written))
     next_start = phrase.get(at + 1)?.note.sound.start else Int.max_value()
     ringing.push(written)
     rings_on = ringing.map(held => held.note.sound.end > next_start)
@@ -157,7 +159,7 @@ fn search(phrase: [Written], tuning: Tuning, limits: Limits) -> List<StringNumbe
     places = places_for(written.note, tuning)
     for previous, way in ways {
       for place in places {
-        strain = way.strain_with(place, written_stretches, limits.reach) else continue
+        strain = way.strain_with(place, trusted_stretches, limits.reach) else continue
         step = Step { string: place.string, previous: u16(previous) }
         longer.push(Way { grip: next_grip(way.grip, place, rings_on), strain, step })
       }
@@ -180,15 +182,15 @@ fn best_ways(take ways: List<Way>, max_ways: Int) -> List<Way> {
   ways
 }
 
-// Returns none if the string is in use, or the place is out of reach. There's a written stretch for
+// Returns none if the string is in use, or the place is out of reach. There's a trusted stretch for
 // each ringing note.
-fn Way.strain_with(self, place: Place, written_stretches: [Int], reach: Int) -> Strain? {
+fn Way.strain_with(self, place: Place, trusted_stretches: [Int], reach: Int) -> Strain? {
   var strain = @strain
-  for i, written in written_stretches {
+  for i, trusted in trusted_stretches {
     frets = stretch(@grip[i].fret, place.fret)
-    if @grip[i].string == place.string or frets > max(reach, written) { return none }
-    strain.beyond_full += max(frets - max(full_reach, written), 0)
-    strain.beyond_easy += max(frets - max(easy_reach, written), 0)
+    if @grip[i].string == place.string or frets > max(reach, trusted) { return none }
+    strain.beyond_full += max(frets - max(full_reach, trusted), 0)
+    strain.beyond_easy += max(frets - max(easy_reach, trusted), 0)
   }
 
   strain
@@ -217,10 +219,50 @@ pub fn trace_back(steps: [List<Step>]) -> List<StringNumber> {
   strings.reversed()
 }
 
-// A stretch that one player wrote is taken to be playable. Where a note rings into another
-// player's measure, nobody has tried the two together.
-pub fn written_stretch(a: Written, b: Written) -> Int {
+// Where a note rings into another player's measure, nobody has tried the two together.
+fn written_stretch(a: Written, b: Written) -> Int {
   if a.player == b.player { stretch(a.note.fret, b.note.fret) } else { 0 }
+}
+
+// A stretch that a player wrote is taken to be playable. But one that's beyond a full reach may be
+// a slip, so it only counts as far as a second player wrote it too.
+pub fn trusted_stretch(a: Written, b: Written) -> Int {
+  written = written_stretch(a, b)
+  if written <= full_reach { return written }
+  of_a = a.witness else return written
+  of_b = b.witness else return written
+  if of_a.player != of_b.player { return 0 }
+
+  var widest = 0
+  for x in starting_at(of_a.notes, a.note.sound.start) {
+    if x.sound != a.note.sound { continue }
+    for y in starting_at(of_b.notes, b.note.sound.start) {
+      if y.sound == b.note.sound { widest = max(widest, stretch(x.fret, y.fret)) }
+    }
+  }
+
+  min(written, widest)
+}
+
+// The notes have to be in order of their starts.
+fn starting_at(notes: [Note], start: Ticks) -> [Note] {
+  rest = notes[notes.partition_point(note => note.sound.start < start)..]
+  rest[..rest.find_where(note => note.sound.start > start) else rest.size]
+}
+
+// Whether a player wrote notes that sound together further apart than is trusted.
+pub fn has_slip(written: [Written]) -> Bool {
+  var ringing = List<Written>()
+  for each in written {
+    ringing.retain(held => held.note.sound.end > each.note.sound.start)
+    if ringing.any(held => trusted_stretch(held, each) < written_stretch(held, each)) {
+      return true
+    }
+
+    ringing.push(each)
+  }
+
+  false
 }
 
 // An open string needs no finger.

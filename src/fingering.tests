@@ -5,7 +5,7 @@ fn places(notes: [Note], tuning: Tuning) -> List<(Int, Int)> {
   refinger(written, tuning, 1920).notes.map(note => (Int(note.string), Int(note.fret)))
 }
 
-test "a version in the song's own tuning is left as written, however wide its stretch" {
+test "a version in the song's own tuning is left as written, however wide a trusted stretch" {
   expect places([fretted(6, 1), fretted(2, 12), fretted(4, 14, 480)], standard())
     == [(6, 1), (2, 12), (4, 14)]
 }

@@ -4,7 +4,7 @@
 import ./arrangement { Effort }
 import ./fingering {
   Place, Step, Written, easy_reach, full_reach, on_strings, places_for, stretch, trace_back,
-  written_stretch,
+  trusted_stretch,
 }
 import ./passage { Note, Passage }
 import ./tuning { StringNumber, Tuning, max_strings }
@@ -134,7 +134,7 @@ fn best_ways(take ways: List<Way>, plain_grip: Grip) -> List<Way> {
 }
 
 // Returns none if the string is in use, or if a ringing note is beyond a full reach, and further
-// away than it was written or is in the plain fingering.
+// away than is trusted or than it is in the plain fingering.
 fn Phrase.strain_at(self, at: Size, place: Place, grip: Grip) -> Int? {
   var strain = 0
   for index, slot in grip {
@@ -145,12 +145,12 @@ fn Phrase.strain_at(self, at: Size, place: Place, grip: Grip) -> Int? {
     frets = stretch(held.fret, place.fret)
     if frets <= easy_reach { continue }
 
-    written = written_stretch(@written[held.at], @written[at])
-    if frets > max(max(full_reach, written), stretch(@plain[held.at].fret, @plain[at].fret)) {
+    trusted = trusted_stretch(@written[held.at], @written[at])
+    if frets > max(max(full_reach, trusted), stretch(@plain[held.at].fret, @plain[at].fret)) {
       return none
     }
 
-    strain += max(frets - max(easy_reach, written), 0)
+    strain += max(frets - max(easy_reach, trusted), 0)
   }
 
   strain

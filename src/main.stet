@@ -15,7 +15,9 @@
 // - A run of links is split for no reason, or kept at the price of reach. Only tested, in
 //   linking.tests.
 // - The hand is stretched further than it has to be. Only tested, in reach.tests.
-// - A stretch that's out of reach gets no warning. The claim in out_of_reach.stet.
+// - A stretch that's out of reach gets no warning, even if one player wrote it. The claim in
+//   out_of_reach.stet.
+// - One player's slip is served where it could be avoided. Only tested, in whole_songs.tests.
 // - The search for an easier tablature costs a song its only one, or a version's check holds up
 //   other members. Only tested, in test/contrived.stet.
 // - The joined song misses a repeat or changes a note. The claims in joining.stet and

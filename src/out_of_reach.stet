@@ -109,14 +109,14 @@ pub fn measures_out_of_reach(notes: [Note], section: AgreedSection) -> List<Int>
   numbers
 }
 
-// Any player who agreed on both notes can vouch for a stretch, whether or not they were picked.
+// It takes both players who agreed on the notes to vouch for a stretch, whoever was picked.
 fn is_too_far(a: Note, b: Note, section: AgreedSection) -> Bool {
   claim result == (frets_apart(a, b) > 5 and not is_written_twice(a, b, section))
 
   if stretch(a.fret, b.fret) <= full_reach { return false }
   of_a = section.measures[section.shape.measure_number(a) - 1]
   of_b = section.measures[section.shape.measure_number(b) - 1]
-  not (wrote(of_a.first, of_b, a, b) or wrote(of_a.second, of_b, a, b))
+  not (wrote(of_a.first, of_b, a, b) and wrote(of_a.second, of_b, a, b))
 }
 
 fn wrote(of_a: Reading, of_b: Agreement, a: Note, b: Note) -> Bool {
