@@ -108,7 +108,8 @@
   was found first, with its warnings, so a song that's too slow to search may be served differently
   when the server is busy. That one is in the commonest tuning that can play the song, keeps every
   doubling that fits, and fills a gap at a section's end like any other. It moves notes for the sake
-  of a link only in a run during which nothing else sounds.
+  of a link only in a run during which nothing else sounds. It avoids a slip only by picking another
+  version.
 - Only players with an agreed measure are credited. One who leaves is "a former member", and their
   work stays.
 - A song plays at most 1,000 measures with its repeats. A section has 64, and a measure 192 notes. A

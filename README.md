@@ -109,7 +109,7 @@ and `7b9`.
 - **Limits.** A released claim may be taken again at once, and joining a song has no rate limit. A
   join, or the check for a clash, gets 504 after 10 seconds, as it may in a contrived tuning. If
   just the search for a better tablature is too slow, you get the first that was found. That may
-  drop more links among notes that sound together, and warns of them.
+  drop more links among notes that sound together, or leave more out of reach, and warns of both.
 
 ## What's proved
 

@@ -26,6 +26,10 @@ pub fn AgreedSection.has_links(self) -> Bool {
 
 fn has_links(reading: Reading) -> Bool { reading.notes.any(note => note.link is not none) }
 
+pub fn AgreedSection.has_slips(self) -> Bool {
+  versions_of(@measures, :quick).any(version => has_slip(as_written(version, self, :thorough)))
+}
+
 pub fn players_of(measures: [Agreement]) -> Set<Text> {
   Set.of(measures.flat_map(agreement => [agreement.first.player, agreement.second.player]))
 }
@@ -69,7 +73,7 @@ pub data UnplayableMeasure { section: Text, measure: Int }
 
 // A quick join finds a way to play the song, and a thorough one also looks for a better way: it
 // tries other readings at a section's ends, fewer doublings or other tunings to get within reach,
-// and other fingerings to keep the links among notes that sound together.
+// and other fingerings to mend a slip or to keep the links among notes that sound together.
 pub type Effort = quick | thorough
 
 // Returns the candidates to pick among, which are just those within reach if there are any.
@@ -150,7 +154,7 @@ pub fn candidates(
       continue
     }
 
-    if has_slip(as_written(version, section)) {
+    if has_slip(as_written(version, section, effort)) {
       slipped.push(arrangement)
     } else {
       found.push(arrangement)
@@ -191,11 +195,16 @@ spec fn is_fingering_of(notes: [Note], readings: [Reading]) -> Bool {
     })
 }
 
-fn as_written(readings: [Reading], section: AgreedSection) -> List<Written> {
+// Refingering a slip may be slow, so a quick join takes each player at their word.
+fn as_written(readings: [Reading], section: AgreedSection, effort: Effort) -> List<Written> {
   readings.flat_map(reading => reading.notes.map(note => Written {
     note,
     player: reading.player,
-    witness: section.measures[section.shape.measure_number(note) - 1].witness_for(reading.player),
+    witness: if effort == :thorough {
+      section.measures[section.shape.measure_number(note) - 1].witness_for(reading.player)
+    } else {
+      none
+    },
   }))
 }
 
@@ -211,7 +220,7 @@ fn finger_version(
 
   claim if succeeds { is_fingering_of(result.notes, readings) }
 
-  written = as_written(readings, section)
+  written = as_written(readings, section, effort)
   with_links(written, refinger(written, tuning, section.shape.ticks()), effort)
 }
 

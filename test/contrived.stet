@@ -59,6 +59,29 @@ fn slow_tuning_is_passed_over(admin: web.Client, players: [web.Client]) {
   }
 }
 
+// Each player's last chord is a slip. That it can't be mended only shows once every fingering has
+// been tried.
+fn slow_slip_is_warned_of(admin: web.Client, players: [web.Client]) {
+  id = request_song(admin)
+  put_outline(admin, id, [Section { name: "verse", measures: 64 }])
+  for i, player in players {
+    notes = [(7, 21 - i), (8, 10 + i)].map(((string, fret)) => Note {
+      tick: 0,
+      length: 480,
+      string,
+      fret,
+    })
+
+    measures = rolling([1, 2, 3, 4, 1, 2], 63) + [Measure { number: 64, notes }]
+    transcribe(player, id, "verse", "E4 F#3 F#3 F#3 F#3 F#3 F#3 F#3", measures)
+  }
+
+  tab = admin.get_json<Tablature>("/songs/{id}/tablature")
+  if tab.sections.map(section => section.out_of_reach) != [[64]] {
+    panic("the slip isn't warned of")
+  }
+}
+
 // The last measure needs a ninth string, which only shows once every fingering has been tried.
 fn slow_check_holds_nobody_up(admin: web.Client, players: [web.Client]) {
   id = request_song(admin)
@@ -95,5 +118,6 @@ fn main() {
   (admin, players) = (sign_in("/login", "admin"), ["ann", "bo"].map(name => sign_in("/join", name)))
   slow_check_holds_nobody_up(admin, players)
   slow_tuning_is_passed_over(admin, players)
+  slow_slip_is_warned_of(admin, players)
   stop(server)
 }
