@@ -2,7 +2,7 @@
 // service's code.
 import random
 import ./drawn_songs {
-  DrawnSection, Fingered, Guitar, Heard, draw_song, guitars, heard_by_both, players,
+  DrawnSection, Fingered, Guitar, Heard, draw_song, draw_strumming, guitars, heard_by_both, players,
 }
 
 pub fn overlap(a: Heard, b: Heard) -> Bool { a.start < b.end and b.start < a.end }
@@ -38,6 +38,27 @@ pub fn measures_out_of_reach(section: DrawnSection, played: [Fingered]) -> List<
   }
 
   numbers.sorted()
+}
+
+// Goes across the neck at each fret. A finger lies over the strings until one has to sound lower.
+fn fingers_at(time: Int, played: [Fingered]) -> Int {
+  sounding = played.filter(note => note.heard.start <= time < note.heard.end)
+  var fingers = 0
+  for fret in 1..=24 {
+    var is_down = false
+    for note in sounding.sorted_by(note => note.string) {
+      if note.fret == fret and not is_down { fingers += 1 }
+      if note.fret <= fret { is_down = note.fret == fret }
+    }
+  }
+
+  fingers
+}
+
+// `bar` is the ticks in a measure.
+pub fn measures_short_of_fingers(played: [Fingered], bar: Int) -> List<Int> {
+  starts = played.map(note => note.heard.start).filter(time => fingers_at(time, played) > 4)
+  Set.of(starts.map(time => time / bar + 1)).keys().sorted()
 }
 
 // Follows every way to finger the notes within reach, and within 5 frets or as far apart as they're
@@ -107,4 +128,14 @@ test "the sections that are drawn often have a stretch that just one player wrot
   expect sections.count(section => players.any(player => {
     not measures_out_of_reach(section, agreed_notes_by(player, section)).is_empty()
   })) >= 10
+}
+
+test "the strumming that's drawn often needs too many fingers, and often doesn't" {
+  var rng = random.new(1), listed = 0
+  for _ in 0..20 {
+    section = draw_strumming(edit rng).sections[0]
+    listed += measures_short_of_fingers(agreed_notes_by("ann", section), section.bar()).size
+  }
+
+  expect 20 <= listed <= 60
 }

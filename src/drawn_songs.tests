@@ -1,5 +1,6 @@
 // Draws whole songs at random, along with what their players send and what the rules make of that.
 // It uses none of the service's code, so that it can't share a mistake with it.
+import arrays
 import json { Json }
 import random { Rng }
 
@@ -96,6 +97,31 @@ pub fn draw_song(edit rng: Rng, style: Style = :plain) -> DrawnSong {
 
   rng.shuffle(edit song.order)
   song
+}
+
+// Ann and Bo both send one section, whose notes fill most strings and ring into each other.
+pub fn draw_strumming(edit rng: Rng) -> DrawnSong {
+  var section = DrawnSection { name: "riff", beats: 4, beat_unit: 4, versions: [[], []] }
+  var free_at = [0; 8]
+  guitar = pick(edit rng, guitars[..5])
+  for number in 1..=4 {
+    var notes = List<Fingered>()
+    for at, lowest in guitar.open {
+      start = (number - 1) * 1920 + pick(edit rng, [0, 0, 0, 960])
+      if free_at[at] > start { continue }
+
+      fret = pick(edit rng, [0, 1, 2, 2, 3, 3, 4, 5])
+      free_at[at] = min(start + pick(edit rng, [960, 1920, 1920, 1921]), 4 * 1920)
+      heard = Heard { start, end: free_at[at], pitch: lowest + fret }
+      notes.push(Fingered { heard, string: at + 1, fret })
+    }
+
+    takes = arrays.map(["ann", "bo"], player => Take { player, guitar, number, notes })
+    for turn, sent in takes { section.versions[turn].push(sent) }
+    section.agreed.push(takes)
+  }
+
+  DrawnSong { sections: [section], order: [Turn { index: 0 }] }
 }
 
 // Puts up to four short repeats anywhere in the order.

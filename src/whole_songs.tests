@@ -3,10 +3,12 @@ import json { Json }
 import random
 import server/scenarios { Reply, TestClient }
 import ./drawn_links { check_links }
-import ./drawn_reach { can_reach_a_version, can_reach_shared_notes, measures_out_of_reach }
+import ./drawn_reach {
+  can_reach_a_version, can_reach_shared_notes, measures_out_of_reach, measures_short_of_fingers,
+}
 import ./drawn_songs {
-  DrawnSection, DrawnSong, Fingered, Guitar, Heard, Style, Take, draw_song, guitars, heard_by_both,
-  heard_by_either, heard_once, players, Turn, with_short_repeats,
+  DrawnSection, DrawnSong, Fingered, Guitar, Heard, Style, Take, draw_song, draw_strumming, guitars,
+  heard_by_both, heard_by_either, heard_once, players, Turn, with_short_repeats,
 }
 import ./scenes { outlined_song, sign_up, with_server }
 import ./staff_reader { Chord, chords_of, read_staves }
@@ -22,6 +24,7 @@ data Section {
   measures: List<Measure>,
   out_of_reach: List<Int>,
   links_dropped: List<Int>,
+  too_many_fingers: List<Int>,
 }
 
 data Share { section: Text, player: Text, agreed_measures: List<Int>, picked_measures: List<Int> }
@@ -80,6 +83,24 @@ test "the text has the same strings, frets and credits as the JSON, in the same 
       } else {
         expect as_text.body == as_json.body
       }
+    }
+  })
+}
+
+// The other songs seldom have five notes at once.
+test "a strummed song is served with exact warnings, in every tuning" (seed: u32) with scenarios {
+  set_time_limit(120s)
+  with_server(() => {
+    var rng = random.new(seed)
+    clients = Map.of(["ann", "bo"], name => (Text(name), sign_up(name)))
+    song = with_short_repeats(edit rng, draw_strumming(edit rng))
+    path = "{send(song, clients)}/tablature"
+    reader = clients.get("ann") else panic("Ann didn't sign up")
+    for guitar in guitars.filter(each => song.fits(each)) {
+      query = "?tuning={guitar.tuning.percent_encode()}"
+      reply = reader.get(path + query)
+      check_reply(reply, song, [guitar])
+      check_text(reader.get("{path}.txt{query}").body, json.decode<Tablature>(reply.body))
     }
   })
 }
@@ -183,6 +204,7 @@ fn Section.stopped_after(self, last: Int) -> Section {
     measures,
     out_of_reach: @out_of_reach.filter(number => number <= last),
     links_dropped: @links_dropped.filter(number => number <= last),
+    too_many_fingers: @too_many_fingers.filter(number => number <= last),
   }
 }
 
@@ -234,6 +256,7 @@ fn check_section(served: Section, drawn: DrawnSection, guitar: Guitar, credits: 
   check_links(played, served.links_dropped, picked, drawn, guitar)
 
   // The warnings are exact, and there are none if the section could have done without.
+  expect served.too_many_fingers == measures_short_of_fingers(played, drawn.bar())
   expect served.out_of_reach == measures_out_of_reach(drawn, played)
   if can_reach_a_version(guitar, drawn) or can_reach_shared_notes(guitar, drawn) {
     expect served.out_of_reach.is_empty()
@@ -331,6 +354,7 @@ fn check_text(page: Str, tab: Tablature) {
     for (label, numbers) in [
       ("measures out of reach", section.out_of_reach),
       ("links dropped", section.links_dropped),
+      ("too many fingers", section.too_many_fingers),
     ] {
       if numbers.is_empty() { continue }
       warning.add(" ({label}: {numbers.map(number => "{number}").join(", ")})")
