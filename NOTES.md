@@ -17,7 +17,8 @@
 6. The joined song never changes an agreed pitch, and never drops, adds or moves a note in time.
    A short repeat only leaves out what would sound after its stop.
 7. Only editors outline songs, and only the player who holds a claim submits for it.
-8. A tablature has notes out of reach in exactly the measures that it warns of.
+8. A tablature has notes out of reach in exactly the measures that it warns of for that, and likewise
+   for notes that need more than four fingers.
 9. No version is saved that can't be played with its section's agreed notes.
 10. A song that can be played is never refused for its stretches or its links, or for the time that
     it takes to look for better ones.
@@ -30,7 +31,7 @@
 15. Every section is played whole somewhere in its song, and a short repeat stops before its
     section's end.
 16. The rule on slips changes nothing in the tablature of a song in which nobody wrote a stretch over
-    5 frets.
+    5 frets. The count of fingers changes nothing in any tablature, apart from its own warning.
 
 ## Other rules
 - A measure is agreed as soon as any two players match, however many others differ.

@@ -100,6 +100,11 @@ and `7b9`.
   service avoids that by its choice of version and fingering, by playing one player's doublings once,
   and, unless you ask for a tuning, by using another of the players' tunings. What's left is listed in
   each section's `out_of_reach`, and in the text as `[chorus] 4/4 (measures out of reach: 1, 3)`.
+- **Fingers.** A section's `too_many_fingers` lists each measure where, just as a note starts, the notes
+  that are sounding need more than four fingers. An open string needs none, and notes at one fret share
+  a finger, unless a string between them is sounding open or at a lower fret. The thumb isn't counted.
+  In the text it comes after any other warnings, as in `[riff] 4/4 (too many fingers: 1, 3)`. It's only
+  a warning, and changes no choice of version, fingering or tuning.
 - **Hand movement.** Where a player's version lacks its section's first or last measure, both agreed
   readings are tried against the sections around it. The gaps between are filled by that section's
   own bar lines alone, so another mix of readings may still move the hand less. Between
@@ -151,6 +156,8 @@ means an account. The list at the end says where these proofs stop.
   that lack one of their picked reading's links, in rising order.
 - `out_of_reach` lists just the measures where a note starts out of reach of one that's sounding, in
   rising order.
+- `too_many_fingers` lists just the measures where a note starts and the notes that are then sounding
+  are counted as needing over four fingers, in rising order. The count for a chord is only tested.
 - A section's credits list each player with just the measures that they agreed on.
 
 **Not proved, and only tested**
@@ -196,6 +203,7 @@ stops inside a section that's also played whole, and a member has at most 100 re
 - That the candidates picked move the hand least, and then serve the most links. That's measured on
   the notes of such songs, against every other choice of candidates. So is the filling of gaps in a
   player's version.
+- The fingers that a chord needs, against a separate model, on such songs and on strummed ones.
 - That no fingering stretches the hand less, against every other fingering of up to 8 unlinked notes.
 - That the text has the JSON's strings, frets, bends, links and credits, in the same order, by
   reading it back.

@@ -3,6 +3,7 @@ import ./arrangement {
   AgreedSection, Arrangement, Effort, UnplayableMeasure, arrangements,
   arrangements_without_doublings, players_of,
 }
+import ./fingers { lists_too_many_fingers, measures_with_too_many_fingers }
 import ./movement { Playing, least_movement }
 import ./section { MeasureNumber, Shape }
 import ./tuning { Tuning }
@@ -10,13 +11,19 @@ import ./tuning { Tuning }
 // Each piece in `order` is an index into `sections`.
 pub data AgreedSong { sections: List<AgreedSection>, order: List<Playing> }
 
-// The shape and the arrangement are the whole section's, even in a short repeat. Repeats share
-// their arrangement, since a song may have hundreds of short ones of a long section.
+// The shape, the arrangement and `too_many_fingers` are the whole section's, even in a short
+// repeat. Repeats share their arrangement, since a song may have hundreds of short ones of a long
+// section.
 pub data PlayedSection {
   name: Text,
   shape: Shape,
   arrangement: Frozen<Arrangement>,
+  too_many_fingers: List<Int>,
   stops_after: MeasureNumber?,
+}
+
+pub spec fn PlayedSection.warns_of_fingers(self) -> Bool {
+  lists_too_many_fingers(@too_many_fingers, @arrangement.passage.notes, @shape)
 }
 
 pub fn PlayedSection.played_shape(self) -> Shape {
@@ -38,6 +45,7 @@ pub spec fn JoinedSong.plays(self, song: AgreedSong) -> Bool {
       and @played[i].shape == section.shape
       and @played[i].stops_after == song.order[i].stops_after
       and @played[i].arrangement.plays(section, @tuning)
+      and @played[i].warns_of_fingers()
       and every j in 0..i {
         if song.order[j].piece == song.order[i].piece {
           @played[j].arrangement == @played[i].arrangement
@@ -71,10 +79,17 @@ pub fn AgreedSong.join_in(
 
   picks = least_movement(options.map(found => found.map(option => option.path)), @order)
   picked = List.filled_by(options.size, i => Frozen.of(options[i][picks[i]]))
+
+  // Fingers are only counted once everything is picked, so they can't sway a choice.
+  too_many_fingers = List.filled_by(picked.size, i => {
+    measures_with_too_many_fingers(picked[i].passage.notes, @sections[i].shape)
+  })
+
   played = @order.map(playing => PlayedSection {
     name: @sections[playing.piece].name,
     shape: @sections[playing.piece].shape,
     arrangement: picked[playing.piece],
+    too_many_fingers: too_many_fingers[playing.piece],
     stops_after: playing.stops_after,
   })
 

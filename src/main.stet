@@ -18,6 +18,8 @@
 // - A stretch that's out of reach gets no warning, even if one player wrote it. The claim in
 //   out_of_reach.stet.
 // - One player's slip is served where it could be avoided. Only tested, in whole_songs.tests.
+// - A measure that needs too many fingers gets no warning, or another gets one. The claim in
+//   fingers.stet.
 // - The search for an easier tablature costs a song its only one, or a version's check holds up
 //   other members. Only tested, in test/contrived.stet.
 // - The joined song misses a repeat or changes a note. The claims in joining.stet and

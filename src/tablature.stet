@@ -59,6 +59,7 @@ spec fn plays_saved_song(joined: JoinedSong, state: State, id: Str, order: [Entr
         AgreedSection { name: played.name, shape: saved.shape, measures },
         joined.tuning,
       )
+      and played.warns_of_fingers()
       and every j in 0..i {
         if order[j].name == order[i].name { joined.played[j].arrangement == played.arrangement }
       }
@@ -152,6 +153,7 @@ data ShownSection {
   measures: List<ShownMeasure>,
   out_of_reach: List<Int>,
   links_dropped: List<Int>,
+  too_many_fingers: List<Int>,
 }
 
 data ShownTablature is Json {
@@ -177,6 +179,7 @@ fn show_section(section: PlayedSection) -> ShownSection {
     and result.stops_after == section.stops_after
     and lists_played(result.out_of_reach, section.arrangement.out_of_reach, section.stops_after)
     and lists_played(result.links_dropped, section.arrangement.links_dropped, section.stops_after)
+    and lists_played(result.too_many_fingers, section.too_many_fingers, section.stops_after)
 
   // Each measure that's played shows the notes that start in it, until the last measure ends.
   claim result.measures.size == (section.stops_after else section.shape.measures)
@@ -227,6 +230,7 @@ fn show_section(section: PlayedSection) -> ShownSection {
     measures,
     out_of_reach: section.only_played(section.arrangement.out_of_reach),
     links_dropped: section.only_played(section.arrangement.links_dropped),
+    too_many_fingers: section.only_played(section.too_many_fingers),
   }
 }
 
@@ -251,6 +255,7 @@ fn heading(section: PlayedSection) -> Text {
     + (section.stops_after.map(number => " (stops after measure {number})") else "")
     + warning("measures out of reach", section.only_played(section.arrangement.out_of_reach))
     + warning("links dropped", section.only_played(section.arrangement.links_dropped))
+    + warning("too many fingers", section.only_played(section.too_many_fingers))
 }
 
 fn warning(label: Str, measures: [Int]) -> Text {
