@@ -1,0 +1,25 @@
+// What the server does when members, editors and admins delete their accounts.
+import server/scenarios { TestClient, start }
+import ./scenes { log_in, sign_up, with_server }
+
+// Restarts the server with another ADMIN_NAME, and logs that admin in.
+fn add_admin(name: Str) -> TestClient {
+  start(["ADMIN_NAME={name}", "ADMIN_PASSWORD={name} plays guitar"])
+  log_in(name)
+}
+
+test "an admin may leave only while another remains" with scenarios {
+  with_server(() => {
+    (admin, ann) = (log_in("admin"), sign_up("ann"))
+    refused = admin.delete("/me")
+    expect refused.status() == 409 and refused.text_at("error") == "last_admin"
+    expect admin.put("/editors/ann", "").status() == 204
+    expect admin.delete("/me").text_at("error") == "last_admin"
+    expect ann.delete("/me").status() == 204
+
+    second = add_admin("second")
+    expect admin.delete("/me").status() == 204
+    expect admin.get("/songs").status() == 401
+    expect second.delete("/me").text_at("error") == "last_admin"
+  })
+}
