@@ -1,4 +1,5 @@
 // What the server does when members, editors and admins delete their accounts.
+import tasks
 import server/scenarios { TestClient, start }
 import ./scenes { log_in, sign_up, with_server }
 
@@ -21,5 +22,20 @@ test "an admin may leave only while another remains" with scenarios {
     expect admin.delete("/me").status() == 204
     expect admin.get("/songs").status() == 401
     expect second.delete("/me").text_at("error") == "last_admin"
+  })
+}
+
+test "however many admins leave at once, and whatever fails, one remains" with scenarios {
+  set_time_limit(120s)
+  count = each(2, 3)
+  with_server(() => {
+    _ = sign_up("ann")
+    admins = [log_in("admin")] + List.filled_by(count - 1, i => add_admin("admin-{i}"))
+    _ = simulate(() => tasks.map_index(count, i => admins[i].delete("/me")))
+
+    // Those whose calls were cut off try again.
+    for admin in admins { _ = admin.delete("/me") }
+    statuses = admins.map(admin => admin.put("/editors/ann", "").status())
+    expect statuses.sorted() == [204] + List.filled(count - 1, 401)
   })
 }

@@ -1,5 +1,6 @@
 // The stored data, and the rules that every change to it follows.
 import error
+import server/members { Members }
 import server/saved_state { Tx }
 import server/store
 import ./outline { Entry, played_whole }
@@ -11,6 +12,10 @@ pub const editor_role = 1
 pub const admin_role = 2
 
 const max_waiting_requests = 100
+
+pub fn count_admins(everyone: Members) -> Int {
+  everyone.list().items.count(member => member.role >= admin_role)
+}
 
 pub type Title = Text where is_title(it), "must be one line of 1 to 200 characters"
 
@@ -231,5 +236,9 @@ pub State is saved_state.Stored {
       songs.count_by(it => it.waiting_requester, tx.user_id) <= max_waiting_requests,
       message: "You have too many requests waiting for an outline.",
     )
+
+    // Only an admin's own change can cost them their role, so other changes needn't count.
+    is_demoted = tx.role >= admin_role and tx.members.get(tx.user_id)?.role != tx.role
+    tx.guard_rule("an admin remains", not is_demoted or count_admins(tx.members) > 0)
   }
 }

@@ -158,3 +158,11 @@ test "a member has at most 100 requests waiting" {
     is_allowed("ann", state => for i in 0..count { state.songs.put("{i}", request_by("ann")) })
   expect allowed == (count == 100)
 }
+
+test "an admin's change has to leave an admin" {
+  // This transaction has no members, as if its author had just removed their own account.
+  role = each(editor_role, admin_role)
+  var tx = saved_state.fake_tx("ann", Moment.epoch(), role)
+  saved_state.run_rules(State {}, State {}, edit tx)
+  expect (tx.broken_rule is none) == (role == editor_role)
+}
