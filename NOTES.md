@@ -32,6 +32,7 @@
     section's end.
 16. The rule on slips changes nothing in the tablature of a song in which nobody wrote a stretch over
     5 frets. The count of fingers changes nothing in any tablature, apart from its own warning.
+17. No request leaves the service without an admin.
 
 ## Other rules
 - A measure is agreed as soon as any two players match, however many others differ.
@@ -113,5 +114,6 @@
   version.
 - Only players with an agreed measure are credited. One who leaves is "a former member", and their
   work stays.
+- `DELETE /me` checks an old session's password before it answers `last_admin`.
 - A song plays at most 1,000 measures with its repeats. A section has 64, and a measure 192 notes. A
   member may have 10 claims, 100 requests waiting for an outline, and 8 calls open at once.

@@ -36,13 +36,18 @@ call $bo $song/sections/riff/versions --json '{"tuning": "D2 A2 D3 G3 B3 E4", "m
 call $ann $song/tablature.txt
 ```
 
+To add another admin, or to replace one who's lost, restart the server with a new `ADMIN_NAME` and
+its `ADMIN_PASSWORD`. The name mustn't be a member's, or have been an `ADMIN_NAME` before. Otherwise
+nobody is added, and no password is reset. An admin may leave while another remains. Nobody else can
+remove or dismiss one, so a lost account is still an admin, and counts as the one who remains.
+
 ## Routes
 
 | Route | Who | What it does |
 |-|-|-|
 | `POST /join`, `POST /login` | anyone | Takes `name` and `password`, and returns a bearer `token` |
-| `POST /logout`, `DELETE /me` | member | Logs out, or deletes the account |
-| `PUT`, `DELETE /editors/:name` | admin | Appoints or dismisses an editor. The admin is one too |
+| `POST /logout`, `DELETE /me` | member | Logs out, or deletes the account. The last admin gets 409 `last_admin` |
+| `PUT`, `DELETE /editors/:name` | admin | Appoints or dismisses an editor. An admin is one too |
 | `POST /songs` | member | Requests a song |
 | `GET /songs`, `GET /songs/:id` | member | Lists songs, or shows one with each section's progress |
 | `PUT /songs/:id/outline` | editor | Lists the distinct sections, and their `order` with repeats |
@@ -185,7 +190,8 @@ pitches that its player linked.
 
 Every saved change is checked too. A player can't make or end someone else's claim, a claim takes a
 free place and is never extended, a song has just the sections that its outline plays, a short repeat
-stops inside a section that's also played whole, and a member has at most 100 requests waiting.
+stops inside a section that's also played whole, a member has at most 100 requests waiting, and an
+admin who leaves isn't the last.
 
 ## What's only tested
 

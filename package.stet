@@ -8,3 +8,5 @@ limits src/main.stet
   may edit ($DATA or data) including $MORE_DATA
   // So every version that's saved has been checked against its section's agreed notes.
   only src/fit may use src/section.Section.submit
+  // It would remove an admin without running `State.rules`.
+  nobody may use members.delete_account

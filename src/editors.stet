@@ -1,4 +1,4 @@
-// The routes by which the admin appoints and dismisses editors.
+// The routes by which an admin appoints and dismisses editors.
 import error
 import server/http { Request, Response }
 import server/members

@@ -8,6 +8,7 @@
 //   is the only module that package.stet lets submit one.
 // - A reading is forged or replaced. The claims on `Section`, and `State.rules`.
 // - An agreement is lost, or someone outlines, claims or submits who may not. `State.rules`.
+// - The service is left without an admin. `State.rules`, and the limits in package.stet.
 // - A string has two notes at once. The claims on `Passage`.
 // - An open string is bent, or a link can't be played as it's shown. The claims on `Passage`.
 // - A link is served that the picked player didn't write, or is left out with no warning. The
