@@ -48,3 +48,15 @@ test "a tuning that only has a bent note on an open string can't play it" with s
     expect refused.status() == 409 and refused.text_at("error") == "unplayable"
   })
 }
+
+test "a bend that's out of range is told that it must be 1 to 4" with scenarios {
+  with_server(() => {
+    (ann, path) = (sign_up("ann"), "{riff_song(1)}/sections/riff")
+    _ = ann.post("{path}/claim", "")
+    for bend in [-1, 0, 5, 256] {
+      refused = ann.post("{path}/versions", riff("3:7b{7 + bend}"))
+      expect refused.status() == 400
+      expect refused.text_at("message").ends_with("bend: must be 1 to 4")
+    }
+  })
+}
