@@ -2,10 +2,11 @@
 import json { Json }
 import server/scenarios
 import ./scenes { log_in, outlined_song, with_server }
+import ./tuning { pitch_name }
 
 data Section { name: Text, measures: Int, beats: Int = 32, beat_unit: Int = 32 }
 data Outline is Json { sections: List<Section>, order: List<Text> }
-data Note { tick: Int, length: Int, string: Int, fret: Int, bend: Int, link: Text? }
+data Note { tick: Int, length: Int, pitch: Text, string: Int, fret: Int, bend: Int, link: Text? }
 data Measure { number: Int, notes: List<Note> }
 data Version is Json { tuning: Text, measures: List<Measure> }
 
@@ -31,9 +32,11 @@ test "the largest outline is accepted" with scenarios {
 test "the largest version is accepted" with scenarios {
   with_server(() => {
     song = outlined_song(outline_of([Section { name: "solo", measures: 64, beat_unit: 1 }]))
+    open = [64, 59, 55, 50, 45, 40, 35, 30]
     notes = List.filled_by(192, i => Note {
       tick: 10_000 + i / 8 * 2_000,
       length: 2_000,
+      pitch: pitch_name(open[i % 8] + 23 + i / 8 % 2),
       string: 1 + i % 8,
       fret: 23 + i / 8 % 2,
       bend: 4,

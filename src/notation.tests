@@ -1,4 +1,6 @@
-import ./samples { drop_d }
+import random
+import ./drawn_songs { draw_song }
+import ./samples { drop_d, passage_of, shape_of }
 
 type OneToSix = Int where 1 <= it <= 6
 type Within = Int where 0 <= it < 1680  // A measure of 7/8.
@@ -29,4 +31,80 @@ test "measures and notes can be sent in any order" {
 
   expect version.to_passage(Shape { measures: 2 }).notes.map(note => Int(note.sound.start))
     == [0, 960, 1920, 2880]
+}
+
+data EchoedMeasure { number: Int, notes: List<ShownNote> }
+data Echo is Json { tuning: Tuning, measures: List<EchoedMeasure> }
+
+fn send_back(tuning: Tuning, measures: List<EchoedMeasure>, shape: Shape) -> Passage {
+  json.decode_strict<SentVersion>(json.encode(Echo { tuning, measures })).to_passage(shape)
+}
+
+test "any version can be sent back as it's shown" (seed: u32) {
+  var rng = random.new(seed)
+  for drawn in draw_song(edit rng, :solo).sections {
+    (passage, shape) = (passage_of(drawn.versions[0], drawn), shape_of(drawn))
+    measures = List.filled_by(shape.measures, i => EchoedMeasure {
+      number: i + 1,
+      notes: show_notes(shape.notes_in(i, passage.notes), shape),
+    })
+
+    expect send_back(passage.tuning, measures, shape).notes == passage.notes
+  }
+}
+
+test "a note is taken with any spelling of its pitch, and with no other pitch" {
+  (lowest, open) = each(("C0", 12), ("E2", 40), ("B6", 95))
+  (fret, tuning) = (each(0..=24), samples.tuned("{lowest} A2 D3 G3"))
+  for octave in 0..=9 {
+    for (letter, natural) in [
+      ("C", 0),
+      ("D", 2),
+      ("E", 4),
+      ("F", 5),
+      ("G", 7),
+      ("A", 9),
+      ("B", 11),
+    ] {
+      for (accidental, shift) in [("", 0), ("#", 1), ("b", -1)] {
+        note = ShownNote {
+          tick: 0,
+          length: 1,
+          pitch: "{letter}{accidental}{octave}",
+          string: 4,
+          fret,
+        }
+
+        measures: List<EchoedMeasure> = [EchoedMeasure { number: 1, notes: [note] }]
+        if 12 * (octave + 1) + natural + shift == open + fret {
+          expect send_back(tuning, measures, Shape { measures: 1 }).notes.size == 1
+        } else {
+          expect send_back(tuning, measures, Shape { measures: 1 }) fails error.Error {
+            status: 400,
+            ..,
+          }
+        }
+      }
+    }
+  }
+}
+
+test "each of a note's numbers is told its own range, however far outside it is" {
+  (field, low, high) = each(
+    ("tick", 0, 10_000_000),
+    ("length", 1, 10_000_000),
+    ("string", 1, 8),
+    ("fret", 0, 24),
+    ("bend", 1, 4),
+  )
+
+  wrong = each(Int.min_value(), -1, low - 1, high + 1, high + 256, Int.max_value())
+  note = `{"tick":1,"length":1,"string":1,"fret":1,"bend":1}`.replace(
+    "\"{field}\":1",
+    "\"{field}\":{wrong}",
+  )
+  version =
+    `{"tuning":"E2 A2 D3 G3","measures":[{"number":1,"notes":[NOTE]}]}`.replace("NOTE", note)
+  refusal = json.decode_strict<SentVersion>(version).tuning.text() catch e { "{e}" }
+  expect refusal.ends_with("must be {low} to {high}")
 }
