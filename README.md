@@ -72,6 +72,10 @@ A tuning names 4 to 8 open strings, with string 1 last. With a capo, name the pi
 Frets go from 0 to 24. A quarter note is 480 ticks, a note's `tick` counts from the start of its
 measure, and a measure's `number` counts from 1 in its section.
 
+A note that you send may have a `pitch`, with a sharp or a flat as in a tuning, so a reading can be
+sent back as it's shown. It has to be what the string and fret sound in your version's tuning, before
+any bend. Any other gets 400, naming its measure, and you keep the claim.
+
 A note may have a `bend`, which is the 1 to 4 semitones that a fretted note rises from its `pitch`.
 It may have a `link`, if it's reached without picking from the note that ends on its string just as
 it starts, even over a bar line. That's a `hammer` to a higher fret, a `pull` to a lower one, or a
@@ -131,7 +135,7 @@ means an account. The list at the end says where these proofs stop.
   whatever their strings, frets, links and tunings. An agreement is always between two different
   players.
 - A version's notes keep the times, strings, frets, bends and links that were sent, and none is lost
-  or added. Each open measure takes those that start in it, and is agreed exactly when they match an
+  or added. A version is never taken with a `pitch` that isn't its note's. Each open measure takes those that start in it, and is agreed exactly when they match an
   earlier reading.
 - A version is only saved if it fits on one guitar's strings together with its section's agreed notes,
   in its own tuning or one of theirs. Stretch doesn't count here.
@@ -173,7 +177,7 @@ means an account. The list at the end says where these proofs stop.
 - The names in the credits, and their `picked_measures`.
 - Who counts as an editor, and when a claim expires.
 - Reading an entry such as `chorus:6`, and the limit of 1,000 measures.
-- The pitch of a string and a fret, and a pitch's name.
+- The pitch of a string and a fret, and reading or writing a pitch's name.
 - That the routes put the proved steps together correctly, and send out nothing more. Only "Who may
   change what" is proved of whole routes.
 
@@ -213,6 +217,7 @@ admin who leaves isn't the last.
 - That no fingering stretches the hand less, against every other fingering of up to 8 unlinked notes.
 - That the text has the JSON's strings, frets, bends, links and credits, in the same order, by
   reading it back.
+- That a drawn version can be sent back as it's shown, with its pitches.
 - That no route gives away a first version or a dispute's authors. Each is called in two worlds that
   differ in that secret. A second version is meant to tell whether it matches the first, so its route
   is only tried there with versions that are refused.

@@ -2,21 +2,24 @@
 import error
 import json { Json }
 import ./link { Link, LinkKind }
-import ./passage { Bend, FlawedNote, Note, Passage, Sound, Ticks }
+import ./passage { Bend, FlawedNote, Note, Passage, Sound, Ticks, max_bend, max_ticks }
 import ./section { MeasureNumber, Shape }
-import ./tuning { Fret, StringNumber, Tuning, pitch_name }
+import ./tuning { Fret, StringNumber, Tuning, parse_pitch, pitch_name }
 
 const max_notes_per_measure = 192
 
-type NoteLength = Ticks where it >= 1
+// These are plain Ints, since a refusal would otherwise give the range of the type beneath.
+type NoteLength = Int where 1 <= it <= max_ticks
+type SentBend = Int where 1 <= it <= max_bend
 
-// `link` is read as text, so that the refusal of an unknown one can name its measure.
+// `pitch` and `link` are read as text, so that the refusal of an unknown one can name its measure.
 pub data SentNote {
   tick: Ticks,
   length: NoteLength,
+  pitch: Text? = none,
   string: StringNumber,
   fret: Fret,
-  bend: Bend? = none,
+  bend: SentBend? = none,
   link: Text? = none,
 }
 
@@ -26,13 +29,19 @@ pub data SentMeasure { number: MeasureNumber, notes: SentNotes }
 pub data SentVersion { tuning: Tuning, measures: List<SentMeasure> }
 pub SentVersion is Json
 
+// Any pitch that it names is the one that its string and fret sound, before a bend.
+spec fn SentNote.names_its_pitch_in(self, tuning: Tuning) -> Bool {
+  if @pitch is some(name) { parse_pitch(name) == tuning.pitch_at(@string, @fret) }
+}
+
 // The note that's heard when this is played in the measure with this number.
 spec fn SentNote.is_heard_as(self, note: Note, number: Int, tuning: Tuning, shape: Shape) -> Bool {
   note.sound.start == (number - 1) * shape.measure_ticks() + @tick
     and @tick < shape.measure_ticks()
     and note.sound.end == note.sound.start + @length
     and tuning.pitch_at(@string, @fret) == note.sound.pitch
-    and note.sound.bend == @bend
+    and @names_its_pitch_in(tuning)
+    and note.sound.bend.map(bend => Int(bend)) == @bend
     and note.string == @string
     and note.fret == @fret
 }
@@ -143,7 +152,8 @@ fn SentNote.to_note(self, number: MeasureNumber, tuning: Tuning, shape: Shape) -
   claim succeeds
     == (@tick < shape.measure_ticks()
       and (number - 1) * shape.measure_ticks() + @tick + @length <= shape.ticks()
-      and @string <= tuning.string_count())
+      and @string <= tuning.string_count()
+      and @names_its_pitch_in(tuning))
 
   start = (number - 1) * shape.measure_ticks() + @tick
   end = start + @length
@@ -152,7 +162,12 @@ fn SentNote.to_note(self, number: MeasureNumber, tuning: Tuning, shape: Shape) -
   pitch = tuning.pitch_at(@string, @fret)
     else fail error.bad_request("measure {number} uses a string that the tuning doesn't have")
 
-  Note { sound: Sound { start, end, pitch, bend: @bend }, string: @string, fret: @fret }
+  if @pitch is some(name) and parse_pitch(name) != pitch {
+    fail error.bad_request("measure {number} has a pitch that its string and fret don't sound")
+  }
+
+  bend: Bend? = if @bend is some(rise) { u8(rise) } else { none }
+  Note { sound: Sound { start, end, pitch, bend }, string: @string, fret: @fret }
 }
 
 pub data ShownNote {

@@ -5,10 +5,12 @@ import ./tuning { Fret, Pitch, StringNumber, Tuning }
 pub const ticks_per_quarter = 480
 
 // A time from the start of a section. The longest section is well within this.
-pub type Ticks = Int where 0 <= it <= 10_000_000
+pub type Ticks = Int where 0 <= it <= max_ticks
+pub const max_ticks = 10_000_000
 
 // The semitones that a note rises by.
-pub type Bend = u8 where 1 <= it <= 4
+pub type Bend = u8 where 1 <= it <= max_bend
+pub const max_bend = 4
 
 // What a listener hears of a note. A bent note's pitch is the one that it starts at.
 pub data Sound { start: Ticks, end: Ticks, pitch: Pitch, bend: Bend? = none } where start < end

@@ -42,7 +42,7 @@ pub Tuning is FromText {
 
   fn read(text: Str) -> Tuning? {
     var open = List<OpenPitch>()
-    for name in text.words() { open.push(try parse_pitch(name)) }
+    for name in text.words() { open.push(try OpenPitch.of(try parse_pitch(name))) }
     if min_strings <= open.size <= max_strings { Tuning { open } } else { none }
   }
 }
@@ -52,7 +52,7 @@ const note_names = ["C", "C#", "D", "D#", "E", "F", "F#", "G", "G#", "A", "A#", 
 pub fn pitch_name(pitch: Pitch) -> Text { "{note_names[pitch % 12]}{pitch / 12 - 1}" }
 
 // Reads a name such as "E2", "F#3" or "Bb1".
-fn parse_pitch(name: Str) -> OpenPitch? {
+pub fn parse_pitch(name: Str) -> Pitch? {
   (letter, accidental, digit) = match name.bytes {
     [letter, digit] => (letter, 0, digit)
     [letter, '#', digit] => (letter, 1, digit)
@@ -62,5 +62,5 @@ fn parse_pitch(name: Str) -> OpenPitch? {
 
   semitone = try note_names.find_where(each => each.bytes == [letter])
   octave = Int(try digit.to_digit(10))
-  OpenPitch.of(12 * (octave + 1) + semitone + accidental)
+  Pitch.of(12 * (octave + 1) + semitone + accidental)
 }

@@ -11,7 +11,7 @@ import ./state { database, SectionKey, State }
 
 pub fn add_routes(edit router: http.Router<Text>) {
   router.write("DELETE /songs/:id/sections/:name/versions", restart_section)
-  router.with(http.Options { max_body: 2 << 20, cpu: 1s, time_limit: 10s }, group => {
+  router.with(http.Options { max_body: 3 << 20, cpu: 1s, time_limit: 10s }, group => {
     group.write("POST /songs/:id/sections/:name/versions", submit_version)
   })
 }
