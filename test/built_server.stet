@@ -10,7 +10,7 @@ const password = "a long password"
 data Login is Json { name: Text, password: Text }
 data Joined is Json { token: Text }
 data Song is Json { id: Text }
-pub data Section { name: Text, measures: Int }
+pub data Section { name: Text, measures: Int, beats: Int = 4 }
 data Outline is Json { sections: List<Section>, order: List<Text> }
 
 pub data Note {

@@ -1,0 +1,48 @@
+// Replaces large outlines on the built server, since only there is a change's CPU time limited.
+import json { Json }
+import web
+import ./built_server {
+  Measure, Note, Section, put_outline, request_song, sign_in, start, stop, transcribe,
+}
+
+data Progress { name: Text, beats: Int, status: Text }
+data Song is Json { sections: List<Progress> }
+
+// Returns a song whose drone has a version from each player, with chords of these lengths.
+fn song_with_drone(admin: web.Client, players: [web.Client], lengths: [Int]) -> Text {
+  id = request_song(admin)
+  put_outline(admin, id, [Section { name: "drone", measures: 64 }])
+  for turn, length in lengths {
+    notes = List.filled_by(192, i => Note { tick: i / 6 * 60, length, string: 1 + i % 6, fret: 2 })
+    measures = List.filled_by(64, i => Measure { number: i + 1, notes })
+    transcribe(players[turn], id, "drone", "E2 A2 D3 G3 B3 E4", measures)
+  }
+
+  id
+}
+
+// Gives the song this many short repeats of its drone and one-measure sections, and reshapes those.
+fn reshape(admin: web.Client, id: Str, repeats: Int, bars: Int, drone_status: Str) {
+  for beats in [4, 3] {
+    sections = [Section { name: "drone", measures: 64 }]
+      + List.filled_by(bars, i => Section { name: "b{i}", measures: 1, beats })
+    put_outline(admin, id, sections, List.filled(repeats, "drone:1"))
+  }
+
+  saved = admin.get_json<Song>("/songs/{id}").sections
+  if saved.count(section => section.beats == 3) != bars
+      or not saved.has(Progress { name: "drone", beats: 4, status: drone_status }) {
+    panic("the new outline wasn't saved, or the drone changed")
+  }
+}
+
+fn main() {
+  server = start()
+  admin = sign_in("/login", "admin")
+  players = List.filled_by(2, i => sign_in("/join", "player-{i}"))
+
+  agreed = song_with_drone(admin, players, [60, 60])
+  reshape(admin, agreed, 886, 50, "agreed")
+  reshape(admin, agreed, 200, 200, "agreed")
+  stop(server)
+}
