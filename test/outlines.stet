@@ -39,10 +39,16 @@ fn reshape(admin: web.Client, id: Str, repeats: Int, bars: Int, drone_status: St
 fn main() {
   server = start()
   admin = sign_in("/login", "admin")
-  players = List.filled_by(2, i => sign_in("/join", "player-{i}"))
+  players = List.filled_by(10, i => sign_in("/join", "player-{i}"))
 
+  // A deadlocked drone keeps ten readings of every measure, so no section is larger.
+  deadlocked = song_with_drone(admin, players, List.filled_by(10, i => 60 - i))
   agreed = song_with_drone(admin, players, [60, 60])
-  reshape(admin, agreed, 886, 50, "agreed")
-  reshape(admin, agreed, 200, 200, "agreed")
+  for (id, status) in [(deadlocked, "deadlocked"), (agreed, "agreed")] {
+    // These share out the 936 measures that a song has room for besides the drone.
+    for bars in [0, 1, 50, 200, 468, 736, 936] { reshape(admin, id, 936 - bars, bars, status) }
+    reshape(admin, id, 200, 200, status)
+  }
+
   stop(server)
 }
