@@ -224,4 +224,5 @@ admin who leaves isn't the last.
 - Claims, their expiry and the queue, against a plain model of one section. The queue's order, the
   roles, and the pitches of strings and their names have fixed cases.
 - Races, crashes and the largest requests, in simulation, and the largest songs, on the built server.
-  So are the answers to a join and a version that are too slow to search.
+  So are the largest changes to an outline, and the answers to a join and a version that are too slow
+  to search.

@@ -23,6 +23,8 @@
 //   fingers.stet.
 // - The search for an easier tablature costs a song its only one, or a version's check holds up
 //   other members. Only tested, in test/contrived.stet.
+// - A valid outline is refused for the time that its rules take. Only tested, in
+//   test/outlines.stet.
 // - The joined song misses a repeat or changes a note. The claims in joining.stet and
 //   tablature.stet.
 // - A short repeat is fingered differently, or rings into the next section. The same claims.

@@ -91,19 +91,36 @@ pub fn State.status_of(self, song: Str) -> SongStatus {
   if @sections.count_by(it => it.unfinished_song, song) > 0 { :transcribing } else { :complete }
 }
 
+// Returns each song whose row was changed, or whose sections were added, removed or reshaped. It's
+// there once, since one change may reshape a thousand of them.
+fn State.songs_with_new_outlines(self, before: State) -> Set<Text> {
+  var ids = Set<Text>()
+  _ = @songs.all_changes(before.songs, (id, _, _) => {
+    _ = ids.add(id)
+    true
+  })
+
+  _ = @sections.all_changes(before.sections, ((id, _), was, now) => {
+    if was?.shape != now?.shape { _ = ids.add(id) }
+    true
+  })
+
+  ids
+}
+
 fn State.has_outlined_sections(self, id: Str) -> Bool {
   song = @songs.get(id) else return @sections.count_under(id) == 0
   names = Set.of(song.entries().map(entry => Text(entry.name)))
   @sections.count_under(id) == names.size and names.all(name => @sections.has((id, name)))
 }
 
+// `get` would copy a section's notes for each of its repeats.
 fn State.has_valid_stops(self, id: Str) -> Bool {
   order = @songs.get(id)?.entries() else return true
   whole_names = played_whole(order)
   order.all(entry => {
     whole_names.has(entry.name)
-      and @sections.get((id, entry.name)) is some(section)
-      and entry.fits(section.shape)
+      and @sections.read((id, entry.name), section => entry.fits(section.shape)) == true
   })
 }
 
@@ -173,18 +190,11 @@ pub State is saved_state.Stored {
     proved require kept_outlines
 
     // Otherwise a repeat could have no section to play, or agreed work could drop out of its song.
-    follows_outline = songs.all_changes(before.songs, (id, _, _) => after.has_outlined_sections(id))
-      and sections.all_changes(before.sections, ((id, name), _, now) => {
-        (now is not none) == (songs.get(id) is some(song) and song.order.has(name))
-      })
-
+    outlined = after.songs_with_new_outlines(before)
+    follows_outline = outlined.all(id => after.has_outlined_sections(id))
     tx.guard_rule("a song has just the sections that its outline plays", follows_outline)
 
-    stops_early = songs.all_changes(before.songs, (id, _, _) => after.has_valid_stops(id))
-      and sections.all_changes(before.sections, ((id, _), was, now) => {
-        was is none or now is none or was?.shape == now?.shape or after.has_valid_stops(id)
-      })
-
+    stops_early = outlined.all(id => after.has_valid_stops(id))
     tx.guard_rule("a short repeat stops inside a section that's also played whole", stops_early)
 
     // A section with no players has no readings either, by the claims on its type.
