@@ -1,9 +1,7 @@
 # Notes
 
 ## Open questions
-- What becomes of a note that's still ringing where a short repeat stops? The ticket doesn't say. It's
-  cut off there, so its `length` is less than was agreed. Left to ring, it could share a string with
-  the next section's first note, against rule 5.
+None.
 
 ## Rules that must always hold
 1. Versions with the same pitches and timing agree, whatever their fingering or tuning, and no others do.
@@ -15,7 +13,8 @@
    just its first measures, with the strings and frets that they have when it's played whole.
 5. The joined song never puts two simultaneous notes on one string.
 6. The joined song never changes an agreed pitch, and never drops, adds or moves a note in time.
-   A short repeat only leaves out what would sound after its stop.
+   A short repeat only leaves out what would sound after its stop. A note that's ringing there is cut
+   off, with no warning.
 7. Only editors outline songs, and only the player who holds a claim submits for it.
 8. A tablature has notes out of reach in exactly the measures that it warns of for that, and likewise
    for notes that need more than four fingers.

@@ -88,10 +88,13 @@ and `7b9`.
 - **Timing.** Lengths have to match exactly, so a difference of one tick is a dispute. No note rings
   past its section.
 - **Short repeats.** One has the strings and frets of the whole section, and a note that's still
-  ringing where it stops is cut off there. In JSON it has the section's plain `name` and
-  `stops_after`, and its heading is `[chorus] 4/4 (stops after measure 6)`. It warns only of the
+  ringing where it stops is cut off there, with no warning. In JSON it has the section's plain `name`
+  and `stops_after`, and its heading is `[chorus] 4/4 (stops after measure 6)`. It warns only of the
   measures that it plays. The hand moves on from the last of those, but otherwise versions and the
   tuning are picked as if it were whole.
+- **Tunings.** Unless you ask for a tuning, only those of the song's agreed readings are tried. A
+  complete song may need one that none of its players used, and gets 409 `unplayable` until you ask
+  for one that can play it.
 - **Bends.** A bend counts as pitch, so two players have to hear the same one. Refingering never puts
   it on an open string, so a tuning that has no other place for it can't play the song.
 - **Links.** Both notes of a link have to be in the version that you send. So you can't link from
@@ -119,7 +122,8 @@ and `7b9`.
   own bar lines alone, so another mix of readings may still move the hand less. Between
   choices that move it equally, the one with more links wins.
 - **Accounts.** An account is a player, under any free name. The service can't tell that two accounts
-  are one person.
+  are one person. Names can look alike, as `ann` does with a Cyrillic first letter, so a name in the
+  credits may not be who it seems.
 - **Limits.** A released claim may be taken again at once, and joining a song has no rate limit. A
   join, or the check for a clash, gets 504 after 10 seconds, as it may in a contrived tuning. If
   just the search for a better tablature is too slow, you get the first that was found. That may
