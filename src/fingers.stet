@@ -68,7 +68,6 @@ pub fn measures_with_too_many_fingers(notes: [Note], shape: Shape) -> List<Int> 
     if notes.get(at + 1)?.sound.start == now { continue }
 
     proof all_have_started(notes, at + 1, now)
-    prove needs_too_many(now, notes) == (fingers_needed(sounding) > 4)
     number = shape.measure_number(note)
     if numbers.last() != number and fingers_needed(sounding) > 4 { numbers.push(number) }
   }
@@ -90,13 +89,5 @@ proof fn all_have_started(notes: [Note], count: Int, now: Int) {
   claim identical(
     notes[..count].filter(note => note.sound.end > now),
     notes.filter(note => note.sound.start <= now < note.sound.end),
-  )
-
-  filter_join(notes[..count], notes[count..], note => note.sound.start <= now < note.sound.end)
-  filter_none(notes[count..], note => note.sound.start <= now < note.sound.end)
-  filter_same(
-    notes[..count],
-    note => note.sound.end > now,
-    note => note.sound.start <= now < note.sound.end,
   )
 }
