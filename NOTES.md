@@ -83,7 +83,8 @@ None.
 - The candidates picked have the least movement over the whole song. For an outline so tangled that
   over 1,024 partial choices matter at once, only the best 1,024 are followed.
 - Between choices of candidates that move the hand equally, the one that serves more links wins,
-  counting each repeat. Other ties come after that, and a version with a slip loses those.
+  counting each repeat. Other ties come after that. They're settled a section at a time, and a
+  version with a slip comes last.
 - A refingered note stays near its written fret. Notes that sound together are kept within 3 frets,
   or the stretch that their player wrote for them if that's wider. For a slip, that's only as far as
   the other player wrote them. Failing that it's 5, and then any stretch at all, with as few frets too

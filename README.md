@@ -139,8 +139,9 @@ means an account. The list at the end says where these proofs stop.
   whatever their strings, frets, links and tunings. An agreement is always between two different
   players.
 - A version's notes keep the times, strings, frets, bends and links that were sent, and none is lost
-  or added. A version is never taken with a `pitch` that isn't its note's. Each open measure takes those that start in it, and is agreed exactly when they match an
+  or added. Each open measure takes those that start in it, and is agreed exactly when they match an
   earlier reading.
+- A version is never taken with a `pitch` that its string and fret don't sound.
 - A version is only saved if it fits on one guitar's strings together with its section's agreed notes,
   in its own tuning or one of theirs. Stretch doesn't count here.
 - A section shows no notes until it has two versions. Until then, its progress, what a claim on it
@@ -170,13 +171,14 @@ means an account. The list at the end says where these proofs stop.
 - `out_of_reach` lists just the measures where a note starts out of reach of one that's sounding, in
   rising order.
 - `too_many_fingers` lists just the measures where a note starts and the notes that are then sounding
-  are counted as needing over four fingers, in rising order. The count for a chord is only tested.
+  are counted as needing over four fingers, in rising order.
 - A section's credits list each player with just the measures that they agreed on.
 
 **Not proved, and only tested**
 - That a good outline or version is taken, and that a song which can be played gets a tablature.
 - That the tablature is a good one: that it moves the hand little, avoids what's out of reach, keeps
   any link, or gives a doubled pitch the right number of strings.
+- The count of the fingers that a chord needs.
 - All of the text tablature, with its stops and warnings.
 - The names in the credits, and their `picked_measures`.
 - Who counts as an editor, and when a claim expires.
@@ -211,8 +213,8 @@ admin who leaves isn't the last.
 - That a run of links during which nothing else sounds is kept if one string can take it, and that no
   candidate is refused or put out of reach by its links. That no fingering within reach keeps more
   links is tried on 200 fixed riffs of 6 notes.
-- That such a song gets no warning if a whole version of a player's, or the notes that both have, can
-  be fingered within reach, and that it's in the commonest tuning that needs none.
+- That such a song has nothing out of reach if a whole version of a player's, or the notes that both
+  have, can be fingered within reach, and that it's in the commonest tuning where that's so.
 - Which versions clash, and the measure that's named, against a model that follows every fingering.
 - That the candidates picked move the hand least, and then serve the most links. That's measured on
   the notes of such songs, against every other choice of candidates. So is the filling of gaps in a
@@ -227,6 +229,7 @@ admin who leaves isn't the last.
   is only tried there with versions that are refused.
 - Claims, their expiry and the queue, against a plain model of one section. The queue's order, the
   roles, and the pitches of strings and their names have fixed cases.
+- That one admin remains when several leave at once, whatever fails.
 - Races, crashes and the largest requests, in simulation, and the largest songs, on the built server.
   So are the largest changes to an outline, and the answers to a join and a version that are too slow
   to search.
