@@ -1,6 +1,5 @@
 // Draws whole songs at random, along with what their players send and what the rules make of that.
 // It uses none of the service's code, so that it can't share a mistake with it.
-import arrays
 import json { Json }
 import random { Rng }
 
@@ -116,7 +115,8 @@ pub fn draw_strumming(edit rng: Rng) -> DrawnSong {
       notes.push(Fingered { heard, string: at + 1, fret })
     }
 
-    takes = arrays.map(["ann", "bo"], player => Take { player, guitar, number, notes })
+    by_ann = Take { player: "ann", guitar, number, notes }
+    takes: [Take; 2] = [by_ann, Take { ..by_ann, player: "bo" }]
     for turn, sent in takes { section.versions[turn].push(sent) }
     section.agreed.push(takes)
   }
