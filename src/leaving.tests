@@ -1,7 +1,8 @@
 // What the server does when members, editors and admins delete their accounts.
 import tasks
 import server/scenarios { TestClient, start }
-import ./scenes { log_in, sign_up, with_server }
+import ./riffs { page, riff }
+import ./scenes { greensleeves, log_in, sign_up, transcribe, with_server }
 
 // Restarts the server with another ADMIN_NAME, and logs that admin in.
 fn add_admin(name: Str) -> TestClient {
@@ -37,5 +38,21 @@ test "however many admins leave at once, and whatever fails, one remains" with s
     for admin in admins { _ = admin.delete("/me") }
     statuses = admins.map(admin => admin.put("/editors/ann", "").status())
     expect statuses.sorted() == [204] + List.filled(count - 1, 401)
+  })
+}
+
+test "a song's requester and editor are credited as former members once they leave" with scenarios {
+  with_server(() => {
+    (cy, di) = (sign_up("cy"), sign_up("di"))
+    _ = log_in("admin").put("/editors/di", "")
+    song = "/songs/{cy.post("/songs", greensleeves).text_at("id")}"
+    _ = di.put("{song}/outline", `{"sections":[{"name":"riff","measures":1}],"order":["riff"]}`)
+    for name in ["ann", "bo"] { _ = transcribe(sign_up(name), song, "riff", riff("1:0")) }
+    expect page(song).contains("\nRequested by cy\nOutlined by di\n")
+
+    for member in [cy, di] { expect member.delete("/me").status() == 204 }
+    expect page(song).ends_with(
+      "\nRequested by a former member\nOutlined by a former member\n[riff] transcribed by ann, bo\n"
+    )
   })
 }

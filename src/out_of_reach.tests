@@ -1,6 +1,7 @@
 // What the server does about chords that no hand can reach.
 import server/scenarios
 import ./passage { Passage }
+import ./riffs { riff, serves, tablature }
 import ./samples { agreed, fretted }
 import ./section { Section, Shape }
 import ./scenes {
@@ -107,6 +108,26 @@ test "a slip is refingered if each player has one" with scenarios {
   with_server(() => {
     tab = log_in("admin").get("{riff_by([slip, barre], [barre, slip])}/tablature")
     expect served_chords(tab, 0) == [barre, barre] and warnings(tab) == ["[]"]
+  })
+}
+
+test "a refingered slip is still picked if it moves the hand less" with scenarios {
+  with_server(() => {
+    song = outlined_song(
+      `{"sections":[{"name":"verse","measures":1},{"name":"end","measures":1}],"order":["verse","end"]}`
+    )
+    for (name, verse) in [("ann", "6:1+5:20 4:17"), ("bo", "6:1+1:1 1:3")] {
+      player = sign_up(name)
+      _ = transcribe(player, song, "verse", riff(verse))
+      _ = transcribe(player, song, "end", riff("4:17"))
+    }
+
+    tab = tablature(song)
+    expect serves(tab, "6:1+1:1 4:17") and tab.json_at("sections.0.out_of_reach") == "[]"
+    expect tab.json_at("credits.transcribers.0")
+      == `{"section":"verse","player":"ann","agreed_measures":[1],"picked_measures":[1]}`
+    expect tab.json_at("credits.transcribers.1")
+      == `{"section":"verse","player":"bo","agreed_measures":[1],"picked_measures":[]}`
   })
 }
 

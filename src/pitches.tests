@@ -1,6 +1,6 @@
-// What the server does with the `pitch` of a note in a version.
+// What the server does with the names of pitches.
 import server/scenarios { TestClient }
-import ./riffs { riff }
+import ./riffs { agreed_riff, page, riff, tablature }
 import ./scenes { riff_song, sign_up, transcribe, with_server }
 
 // Cy claims a dispute. Returns where he sends his version, and the first reading as it's shown.
@@ -35,5 +35,15 @@ test "a pitch that the string and fret don't sound is refused, and keeps its cla
     }
 
     expect cy.post(path, version).status() == 201
+  })
+}
+
+test "a tuning that's sent with flats is served with sharps" with scenarios {
+  with_server(() => {
+    song = agreed_riff("6:0", "Eb2 Ab2 Db3 Gb3 Bb3 Eb4")
+    tab = tablature(song)
+    expect tab.text_at("tuning") == "D#2 G#2 C#3 F#3 A#3 D#4"
+    expect tab.text_at("sections.0.measures.0.notes.0.pitch") == "D#2"
+    expect page(song).lines().last_where(line => line.contains("|"))?.starts_with("D#2|-0-") == true
   })
 }

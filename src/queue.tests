@@ -1,6 +1,9 @@
 import tasks
 import server/scenarios { wait }
-import ./scenes { log_in, outlined_song, sign_up, verse_and_chorus, with_server }
+import ./riffs { riff }
+import ./scenes {
+  log_in, outlined_song, riff_song, sign_up, transcribe, verse_and_chorus, with_server,
+}
 
 test "a repeated section is queued once, until two players have claimed it" with scenarios {
   with_server(() => {
@@ -67,5 +70,43 @@ test "a new outline ends only the claims on sections that it changes" with scena
     expect log_in("admin").put("{song}/outline", verse_and_chorus.replace("3", "5")).status() == 200
     held = ann.get("/claims")
     expect held.int_at("claims.size") == 1 and held.text_at("claims.0.section.name") == "verse"
+  })
+}
+
+fn queued(page: scenarios.Reply) -> List<Text> {
+  List.filled_by(page.int_at("tasks.size"), i => page.text_at("tasks.{i}.section.name"))
+}
+
+test "the queue comes in pages, with a dispute ahead of an older song" with scenarios {
+  with_server(() => {
+    _ = outlined_song(
+      `{"sections":[{"name":"a","measures":1},{"name":"b","measures":1}],"order":["a","b"]}`
+    )
+    newer = outlined_song(`{"sections":[{"name":"c","measures":1}],"order":["c"]}`)
+    _ = transcribe(sign_up("bo"), newer, "c", riff("1:0"))
+    _ = transcribe(sign_up("cy"), newer, "c", riff("1:1"))
+
+    ann = sign_up("ann")
+    first = ann.get("/queue?limit=2")
+    last = ann.get("/queue?limit=2&from={first.text_at("next").percent_encode()}")
+    expect queued(first) == ["c", "a"]
+    expect queued(last) == ["b"] and not last.body.contains(`"next"`)
+    expect [200, 0, 201].map(limit => ann.get("/queue?limit={limit}").status()) == [200, 400, 400]
+  })
+}
+
+test "a deadlocked section leaves the queue until an editor restarts it" with scenarios {
+  with_server(() => {
+    (song, players) = (riff_song(1), List.filled_by(11, i => sign_up("player-{i}")))
+    statuses = List.filled_by(10, i => transcribe(players[i], song, "riff", riff("1:{i}")))
+    expect statuses[8] == "disputed" and statuses[9] == "deadlocked"
+
+    refused = players[10].post("{song}/sections/riff/claim", "")
+    expect queued(players[10].get("/queue")).is_empty()
+    expect refused.status() == 409 and refused.text_at("error") == "no_place"
+
+    expect log_in("admin").delete("{song}/sections/riff/versions").status() == 204
+    expect queued(players[10].get("/queue")) == ["riff"]
+    expect players[0].post("{song}/sections/riff/claim", "").status() == 201
   })
 }

@@ -161,6 +161,19 @@ test "a short repeat warns only of its played measures that are out of reach" wi
   })
 }
 
+test "a short repeat's heading has all three warnings, as far as it plays" with scenarios {
+  with_server(() => {
+    chord = "6:3+5:2+4:0+3:0+2:0+1:3"
+    song = agreed_riff("{chord} | 6:0+1:20 | 2:12 p0 | {chord}")
+    _ = reorder(song, [("riff", 4)], "riff riff:3 riff:1")
+    expect page(song, "D2 A2 D3 F#3 A3 D4").lines().filter(line => line.contains("4/4")) == [
+      "[riff] 4/4 (measures out of reach: 2) (links dropped: 3) (too many fingers: 1, 4)",
+      "[riff] 4/4 (stops after measure 3) (measures out of reach: 2) (links dropped: 3) (too many fingers: 1)",
+      "[riff] 4/4 (stops after measure 1) (too many fingers: 1)",
+    ]
+  })
+}
+
 test "a note doesn't ring past a stop, onto a string that the next section needs" with scenarios {
   with_server(() => {
     song = outlined_song(outline([("drone", 2)], "drone:1 drone"))
