@@ -1,12 +1,13 @@
 // Ways to play one agreed section in the joined song's tuning.
 import ./agreement { Agreement, Reading, sound_alike }
 import ./dropped_links { has_only_picked_links, links_dropped, lists_dropped_links }
-import ./fingering { Unplayable, Written, has_slip, refinger }
+import ./fingering { Unplayable, refinger }
 import ./linking { with_links }
 import ./movement { HandPath, Playing, least_movement, path_of_measure, shift }
 import ./out_of_reach { measures_out_of_reach, warns_exactly }
 import ./passage { Note, Passage }
 import ./section { Shape }
+import ./stretches { Trust, Writers }
 import ./tuning { Tuning }
 
 // A section with an agreement for each of its measures.
@@ -25,10 +26,6 @@ pub fn AgreedSection.has_links(self) -> Bool {
 }
 
 fn has_links(reading: Reading) -> Bool { reading.notes.any(note => note.link is not none) }
-
-pub fn AgreedSection.has_slips(self) -> Bool {
-  versions_of(@measures, :quick).any(version => has_slip(as_written(version, self, :thorough)))
-}
 
 pub fn players_of(measures: [Agreement]) -> Set<Text> {
   Set.of(measures.flat_map(agreement => [agreement.first.player, agreement.second.player]))
@@ -49,13 +46,14 @@ pub spec fn is_faithful(notes: [Note], measures: [Agreement]) -> Bool {
 }
 
 // `players` says whose version each measure came from. `out_of_reach` and `links_dropped` number
-// the measures to warn of.
+// the measures to warn of. `had_slip` says that a thorough join refingered a slip.
 pub data Arrangement {
   passage: Passage,
   players: List<Text>,
   path: HandPath,
   out_of_reach: List<Int>,
   links_dropped: List<Int>,
+  had_slip: Bool,
 }
 
 pub spec fn Arrangement.plays(self, section: AgreedSection, tuning: Tuning) -> Bool {
@@ -147,21 +145,17 @@ pub fn candidates(
   var versions = versions_of(measures, effort)
   versions.sort_by_int(version => version.count(reading => reading.tuning != tuning))
 
-  var found = List<Arrangement>(), slipped = List<Arrangement>(), obstacle: Note? = none
+  var found = List<Arrangement>(), obstacle: Note? = none
   for version in versions {
     arrangement = arrange(section, version, tuning, effort) catch Unplayable { note } {
       obstacle = note
       continue
     }
 
-    if has_slip(as_written(version, section, effort)) {
-      slipped.push(arrangement)
-    } else {
-      found.push(arrangement)
-    }
+    found.push(arrangement)
   }
 
-  found.append(slipped)
+  found.sort_by(arrangement => arrangement.had_slip)
   if found.is_empty() and obstacle is some(note) {
     fail UnplayableMeasure { section: section.name, measure: section.shape.measure_number(note) }
   }
@@ -195,35 +189,6 @@ spec fn is_fingering_of(notes: [Note], readings: [Reading]) -> Bool {
     })
 }
 
-// Refingering a slip may be slow, so a quick join takes each player at their word.
-fn as_written(readings: [Reading], section: AgreedSection, effort: Effort) -> List<Written> {
-  readings.flat_map(reading => reading.notes.map(note => Written {
-    note,
-    player: reading.player,
-    witness: if effort == :thorough {
-      section.measures[section.shape.measure_number(note) - 1].witness_for(reading.player)
-    } else {
-      none
-    },
-  }))
-}
-
-fn finger_version(
-  readings: [Reading],
-  section: AgreedSection,
-  tuning: Tuning,
-  effort: Effort,
-) -> Passage {
-  claim if succeeds {
-    result.tuning == tuning and result.length == section.shape.ticks()
-  }
-
-  claim if succeeds { is_fingering_of(result.notes, readings) }
-
-  written = as_written(readings, section, effort)
-  with_links(written, refinger(written, tuning, section.shape.ticks()), effort)
-}
-
 proof fn plays_agreed_notes(
   notes: [Note],
   readings: [Reading],
@@ -246,8 +211,14 @@ fn arrange(
   proved require is_version_of(readings, section.measures)
   claim if succeeds { result.plays(section, tuning) }
 
-  passage = finger_version(readings, section, tuning, effort)
+  written = readings.flat_map(reading => copy reading.notes)
   players = readings.map(reading => reading.player)
+  writers = Writers { section, players }
+
+  // Refingering a slip may be slow, so a quick join takes each player at their word.
+  trust: Trust = if effort == :quick { :one_player(writers) } else { :two_players(writers) }
+  plain = refinger(written, trust, tuning, section.shape.ticks())
+  passage = with_links(written, trust, plain, effort)
   proof plays_agreed_notes(passage.notes, readings, players, section)
   Arrangement {
     passage,
@@ -255,6 +226,7 @@ fn arrange(
     path: hand_path(passage, section.shape, players),
     out_of_reach: measures_out_of_reach(passage.notes, section),
     links_dropped: links_dropped(passage.notes, players, section),
+    had_slip: trust is :two_players(_) and writers.has_slip(written),
   }
 }
 

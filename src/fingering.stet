@@ -1,30 +1,22 @@
 // Fits notes from any players' tunings onto one guitar.
-import ./agreement { Reading }
 import ./passage { Note, Passage, Ticks }
-import ./tuning { Fret, StringNumber, Tuning, max_fret, max_strings }
-
-// How many frets apart two notes that sound together can be, with ease and with an effort.
-pub const easy_reach = 3
-pub const full_reach = 5
+import ./stretches { Trust, easy_reach, full_reach, stretch }
+import ./tuning { StringNumber, Tuning, max_fret, max_strings }
 
 // No fingering gets past this note, since it's out of range or has no string left.
 pub data Unplayable { note: Note }
 
-// A note as this player wrote it. `witness` is the reading that agreed with theirs, and without one
-// they're taken at their word.
-pub data Written { note: Note, player: Str, witness: read Reading? = none }
-
 // Stretches the hand as little as it can, and then keeps each note near the fret where it was
 // written. The notes have to be in order of their starts, and end within `length`.
-pub fn refinger(written: [Written], tuning: Tuning, length: Ticks) -> Passage {
+pub fn refinger(written: [Note], trust: Trust, tuning: Tuning, length: Ticks) -> Passage {
   claim if succeeds { result.tuning == tuning and result.length == length }
   claim if succeeds {
     result.notes.size == written.size and every i in 0..written.size {
-      result.notes[i].sound == written[i].note.sound and result.notes[i].link is none
+      result.notes[i].sound == written[i].sound and result.notes[i].link is none
     }
   }
 
-  strings = choose_strings(written, phrase => least_stretch(phrase, tuning))
+  strings = choose_strings(written, phrase => least_stretch(phrase, trust, tuning))
   on_strings(written, strings, tuning, length)
 }
 
@@ -36,25 +28,24 @@ pub fn finger_anyhow(notes: [Note], tuning: Tuning, length: Ticks) -> Passage {
     every i in 0..notes.size { result.notes[i].sound == notes[i].sound }
   }
 
-  written = notes.map(note => Written { note, player: "" })
-  strings = choose_strings(written, phrase => any_stretch(phrase, tuning))
-  on_strings(written, strings, tuning, length)
+  strings = choose_strings(notes, phrase => any_stretch(phrase, tuning))
+  on_strings(notes, strings, tuning, length)
 }
 
 pub fn on_strings(
-  written: [Written],
+  written: [Note],
   strings: [StringNumber],
   tuning: Tuning,
   length: Ticks,
 ) -> Passage {
   claim result.tuning == tuning and result.length == length
   claim result.notes.size == written.size and every i in 0..written.size {
-    result.notes[i].sound == written[i].note.sound and result.notes[i].link is none
+    result.notes[i].sound == written[i].sound and result.notes[i].link is none
   }
 
   var notes = List<Note>()
-  for at, each in written {
-    sound = each.note.sound
+  for at, note in written {
+    sound = note.sound
     fret = tuning.fret_for(strings[at], sound.pitch) else panic("a string can't reach its note")
     notes.push(Note { sound, string: strings[at], fret })
   }
@@ -64,13 +55,13 @@ pub fn on_strings(
 
 // A phrase ends where nothing is ringing, so its strings can be chosen by themselves.
 fn choose_strings(
-  written: [Written],
-  choose: fn([Written]) -> List<StringNumber> fails Unplayable,
+  written: [Note],
+  choose: fn([Note]) -> List<StringNumber> fails Unplayable,
 ) -> List<StringNumber> {
   var strings = List<StringNumber>(), silent_at = 0
-  for at, each in written {
-    silent_at = max(silent_at, each.note.sound.end)
-    if written.get(at + 1) is some(next) and next.note.sound.start < silent_at { continue }
+  for at, note in written {
+    silent_at = max(silent_at, note.sound.end)
+    if written.get(at + 1) is some(next) and next.sound.start < silent_at { continue }
     strings.append(choose(written[strings.size..at + 1]))
   }
 
@@ -90,27 +81,30 @@ const attempts = [
   Limits { reach: max_fret, max_ways: 64 },
 ]
 
-fn least_stretch(phrase: [Written], tuning: Tuning) -> List<StringNumber> {
+fn least_stretch(phrase: [Note], trust: Trust, tuning: Tuning) -> List<StringNumber> {
   // The search would only find this out by trying every fingering of the notes before it.
-  for each in phrase {
-    if places_for(each.note, tuning).is_empty() { fail Unplayable { note: each.note } }
+  for note in phrase {
+    if places_for(note, tuning).is_empty() { fail Unplayable { note } }
   }
 
   for limits in attempts {
-    return search(phrase, tuning, limits) catch _ { continue }
+    return search(phrase, trust, tuning, limits) catch _ { continue }
   }
 
-  search(phrase, tuning, Limits { reach: max_fret })
+  search(phrase, trust, tuning, Limits { reach: max_fret })
 }
 
-fn any_stretch(phrase: [Written], tuning: Tuning) -> List<StringNumber> {
+fn any_stretch(phrase: [Note], tuning: Tuning) -> List<StringNumber> {
   // A note that's out of range only counts once those before it are known to fit.
-  in_range = phrase.find_where(each => places_for(each.note, tuning).is_empty()) else phrase.size
-  strings = search(phrase[..in_range], tuning, Limits { reach: max_fret, max_ways: 64 }) catch _ {
-    search(phrase[..in_range], tuning, Limits { reach: max_fret })
+  in_range = phrase.find_where(note => places_for(note, tuning).is_empty()) else phrase.size
+
+  // Every stretch is allowed here, so the trust only says which ways are tried first.
+  (notes, trust) = (phrase[..in_range], Trust.written_frets)
+  strings = search(notes, trust, tuning, Limits { reach: max_fret, max_ways: 64 }) catch _ {
+    search(notes, trust, tuning, Limits { reach: max_fret })
   }
 
-  if phrase.get(in_range) is some(each) { fail Unplayable { note: each.note } }
+  if phrase.get(in_range) is some(note) { fail Unplayable { note } }
   strings
 }
 
@@ -146,17 +140,17 @@ pub data Step { string: u8 = 0, previous: u16 = 0 }
 data Way { grip: Grip = no_grip, strain: Strain = Strain {}, step: Step = Step {} }
 
 // Finds the fingering with the least strain, a note at a time.
-fn search(phrase: [Written], tuning: Tuning, limits: Limits) -> List<StringNumber> {
-  var ways: List<Way> = [Way {}], ringing = List<Written>(), steps = List<List<Step>>()
-  for at, written in phrase {
-    trusted_stretches = ringing.map(held => trusted_stretch(held, written))
-    next_start = phrase.get(at + 1)?.note.sound.start else Int.max_value()
-    ringing.push(written)
-    rings_on = ringing.map(held => held.note.sound.end > next_start)
-    ringing.retain(held => held.note.sound.end > next_start)
+fn search(phrase: [Note], trust: Trust, tuning: Tuning, limits: Limits) -> List<StringNumber> {
+  var ways: List<Way> = [Way {}], ringing = List<Note>(), steps = List<List<Step>>()
+  for at, note in phrase {
+    trusted_stretches = ringing.map(held => trust.allowed_stretch(held, note))
+    next_start = phrase.get(at + 1)?.sound.start else Int.max_value()
+    ringing.push(note)
+    rings_on = ringing.map(held => held.sound.end > next_start)
+    ringing.retain(held => held.sound.end > next_start)
 
     var longer = List<Way>()
-    places = places_for(written.note, tuning)
+    places = places_for(note, tuning)
     for previous, way in ways {
       for place in places {
         strain = way.strain_with(place, trusted_stretches, limits.reach) else continue
@@ -165,7 +159,7 @@ fn search(phrase: [Written], tuning: Tuning, limits: Limits) -> List<StringNumbe
       }
     }
 
-    if longer.is_empty() { fail Unplayable { note: written.note } }
+    if longer.is_empty() { fail Unplayable { note } }
     ways = best_ways(longer, limits.max_ways)
     steps.push(ways.map(way => way.step))
   }
@@ -217,55 +211,4 @@ pub fn trace_back(steps: [List<Step>]) -> List<StringNumber> {
   }
 
   strings.reversed()
-}
-
-// Where a note rings into another player's measure, nobody has tried the two together.
-fn written_stretch(a: Written, b: Written) -> Int {
-  if a.player == b.player { stretch(a.note.fret, b.note.fret) } else { 0 }
-}
-
-// A stretch that a player wrote is taken to be playable. But one that's beyond a full reach may be
-// a slip, so it only counts as far as a second player wrote it too.
-pub fn trusted_stretch(a: Written, b: Written) -> Int {
-  written = written_stretch(a, b)
-  if written <= full_reach { return written }
-  of_a = a.witness else return written
-  of_b = b.witness else return written
-  if of_a.player != of_b.player { return 0 }
-
-  var widest = 0
-  for x in starting_at(of_a.notes, a.note.sound.start) {
-    if x.sound != a.note.sound { continue }
-    for y in starting_at(of_b.notes, b.note.sound.start) {
-      if y.sound == b.note.sound { widest = max(widest, stretch(x.fret, y.fret)) }
-    }
-  }
-
-  min(written, widest)
-}
-
-// The notes have to be in order of their starts.
-fn starting_at(notes: [Note], start: Ticks) -> [Note] {
-  rest = notes[notes.partition_point(note => note.sound.start < start)..]
-  rest[..rest.find_where(note => note.sound.start > start) else rest.size]
-}
-
-// Whether a player wrote notes that sound together further apart than is trusted.
-pub fn has_slip(written: [Written]) -> Bool {
-  var ringing = List<Written>()
-  for each in written {
-    ringing.retain(held => held.note.sound.end > each.note.sound.start)
-    if ringing.any(held => trusted_stretch(held, each) < written_stretch(held, each)) {
-      return true
-    }
-
-    ringing.push(each)
-  }
-
-  false
-}
-
-// An open string needs no finger.
-pub fn stretch(a: Fret, b: Fret) -> Int {
-  if a == 0 or b == 0 { 0 } else { (a - b).abs() }
 }

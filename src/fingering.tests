@@ -1,8 +1,9 @@
 import ./samples { drop_d, fretted, note_in, standard, tuned }
+import ./tuning { Fret }
 
 fn places(notes: [Note], tuning: Tuning) -> List<(Int, Int)> {
-  written = notes.map(note => Written { note, player: "ann" })
-  refinger(written, tuning, 1920).notes.map(note => (Int(note.string), Int(note.fret)))
+  refinger(notes, :written_frets, tuning, 1920).notes
+    .map(note => (Int(note.string), Int(note.fret)))
 }
 
 test "a version in the song's own tuning is left as written, however wide a trusted stretch" {

@@ -6,6 +6,7 @@ import ./arrangement {
 import ./fingers { lists_too_many_fingers, measures_with_too_many_fingers }
 import ./movement { Playing, least_movement }
 import ./section { MeasureNumber, Shape }
+import ./stretches { has_slips }
 import ./tuning { Tuning }
 
 // Each piece in `order` is an index into `sections`.
@@ -165,7 +166,7 @@ fn AgreedSong.join_in_best_tuning(self, effort: Effort, doublings: Doublings) ->
 pub fn AgreedSong.may_improve_on(self, quick: JoinedSong, may_retune: Bool) -> Bool {
   // A measure has two players, so any third has a gap at each end.
   if @sections.any(section => players_of(section.measures).size > 2) { return true }
-  if @sections.any(section => section.has_links() or section.has_slips()) { return true }
+  if @sections.any(section => section.has_links() or has_slips(section)) { return true }
   if quick.is_within_reach() { return false }
   (may_retune and @tunings_by_use().size > 1)
     or @sections.any(section => section.thinned() is not none)

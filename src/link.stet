@@ -1,6 +1,6 @@
 // Hammer-ons, pull-offs and slides.
-import ./fingering { full_reach, stretch }
 import ./passage { Bend, Note }
+import ./stretches { full_reach, stretch }
 
 pub type LinkKind = hammer | pull | slide
 

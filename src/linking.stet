@@ -2,61 +2,65 @@
 // keep more. That fingering is always there to fall back on, so no link can cost a song its
 // tablature, or put notes out of reach.
 import ./arrangement { Effort }
-import ./fingering {
-  Place, Step, Written, easy_reach, full_reach, on_strings, places_for, stretch, trace_back,
-  trusted_stretch,
-}
+import ./fingering { Place, Step, on_strings, places_for, trace_back }
 import ./passage { Note, Passage }
+import ./stretches { Trust, easy_reach, full_reach, stretch }
 import ./tuning { StringNumber, Tuning, max_strings }
 
 // How many ways are followed at each note. A run that's played alone has at most one for a string.
 const max_ways = 64
 
 // `plain` has to be a fingering of the written notes, in their order.
-pub fn with_links(written: [Written], take plain: Passage, effort: Effort) -> Passage {
+pub fn with_links(written: [Note], trust: Trust, take plain: Passage, effort: Effort) -> Passage {
   require written.size == plain.notes.size
   proved require every i, note in plain.notes {
-    note.sound == written[i].note.sound and note.link is none
+    note.sound == written[i].sound and note.link is none
   }
 
   claim result.tuning == (old plain).tuning and result.length == (old plain).length
   claim result.notes.size == written.size and every i, note in result.notes {
-    note.sound == written[i].note.sound and (note.link is none or note.link == written[i].note.link)
+    note.sound == written[i].sound and (note.link is none or note.link == written[i].link)
   }
 
-  if written.all(each => each.note.link is none) { return plain }
-  strings = choose_strings(written, plain, effort)
+  if written.all(note => note.link is none) { return plain }
+  strings = choose_strings(written, trust, plain, effort)
   moved = on_strings(written, strings, plain.tuning, plain.length).notes
   notes = List.filled_by(written.size, at => Note {
     ..moved[at],
-    link: if drops_link(written, moved, at) { none } else { written[at].note.link },
+    link: if drops_link(written, moved, at) { none } else { written[at].link },
   })
 
   Passage(plain.tuning, plain.length, notes) catch _ { panic("the kept links can't be played") }
 }
 
-fn drops_link(written: [Written], played: [Note], at: Size) -> Bool {
-  link = written[at].note.link else return false
+fn drops_link(written: [Note], played: [Note], at: Size) -> Bool {
+  link = written[at].link else return false
   from = played[..at].last_where(other => other.string == played[at].string) else return true
   not link.joins(from, played[at])
 }
 
 // Notes that ring into each other or may be linked, so that their strings are chosen together. The
 // lists have an item for each note.
-data Phrase { written: [Written], plain: [Note], held_until: [Int], tuning: read Tuning }
+data Phrase { written: [Note], plain: [Note], held_until: [Int], trust: Trust, tuning: read Tuning }
 
-fn choose_strings(written: [Written], plain: Passage, effort: Effort) -> List<StringNumber> {
+fn choose_strings(
+  written: [Note],
+  trust: Trust,
+  plain: Passage,
+  effort: Effort,
+) -> List<StringNumber> {
   held_until = hold_times(written)
   var strings = List<StringNumber>(), free_at = 0
   for at, until in held_until {
     free_at = max(free_at, until)
-    if written.get(at + 1) is some(next) and next.note.sound.start < free_at { continue }
+    if written.get(at + 1) is some(next) and next.sound.start < free_at { continue }
 
     (first, end) = (strings.size, at + 1)
     phrase = Phrase {
       written: written[first..end],
       plain: plain.notes[first..end],
       held_until: held_until[first..end],
+      trust,
       tuning: plain.tuning,
     }
 
@@ -71,13 +75,13 @@ fn choose_strings(written: [Written], plain: Passage, effort: Effort) -> List<St
 }
 
 // A note matters until it ends, or for a tick longer if a link may start at it.
-fn hold_times(written: [Written]) -> List<Int> {
-  origins = Set.of(written.filter_map(each => {
-    each.note.link.map(link => (Int(each.note.sound.start), Int(link.from_pitch), link.from_bend))
+fn hold_times(written: [Note]) -> List<Int> {
+  origins = Set.of(written.filter_map(note => {
+    note.link.map(link => (Int(note.sound.start), Int(link.from_pitch), link.from_bend))
   }))
 
-  written.map(each => {
-    sound = each.note.sound
+  written.map(note => {
+    sound = note.sound
     sound.end + (if origins.has((sound.end, sound.pitch, sound.bend)) { 1 } else { 0 })
   })
 }
@@ -103,7 +107,7 @@ fn Phrase.search(self) -> List<StringNumber> {
   var ways: List<Way> = [Way {}], plain_grip = no_grip, steps = List<List<Step>>()
   for at, plain in @plain {
     var longer = List<Way>()
-    places = places_for(@written[at].note, @tuning)
+    places = places_for(@written[at], @tuning)
     for previous, way in ways {
       for place in places {
         strain = @strain_at(at, place, way.grip) else continue
@@ -145,7 +149,7 @@ fn Phrase.strain_at(self, at: Size, place: Place, grip: Grip) -> Int? {
     frets = stretch(held.fret, place.fret)
     if frets <= easy_reach { continue }
 
-    trusted = trusted_stretch(@written[held.at], @written[at])
+    trusted = @trust.allowed_stretch(@written[held.at], @written[at])
     if frets > max(max(full_reach, trusted), stretch(@plain[held.at].fret, @plain[at].fret)) {
       return none
     }
@@ -157,7 +161,7 @@ fn Phrase.strain_at(self, at: Size, place: Place, grip: Grip) -> Int? {
 }
 
 fn Phrase.is_linked(self, at: Size, place: Place, grip: Grip) -> Bool {
-  link = @written[at].note.link else return false
+  link = @written[at].link else return false
   held = grip[place.string - 1] else return false
   link.joins(
     Note { sound: @plain[held.at].sound, string: place.string, fret: held.fret },

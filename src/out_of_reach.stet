@@ -1,29 +1,7 @@
 // Finds the notes in an arranged section that no hand can reach.
-import ./agreement { Agreement, Reading }
 import ./arrangement { AgreedSection }
-import ./fingering { full_reach, stretch }
 import ./passage { Note }
-
-spec fn frets_apart(a: Note, b: Note) -> Int {
-  if a.fret > 0 and b.fret > 0 { max(a.fret, b.fret) - min(a.fret, b.fret) } else { 0 }
-}
-
-// These readings are one player's, and have both notes at least as far apart.
-spec fn has_as_wide(of_a: Reading, of_b: Reading, a: Note, b: Note) -> Bool {
-  of_a.player == of_b.player and any x in of_a.notes {
-    x.sound == a.sound and any y in of_b.notes {
-      y.sound == b.sound and frets_apart(x, y) >= frets_apart(a, b)
-    }
-  }
-}
-
-// Two players wrote it. An agreement's readings are always those of different players.
-spec fn is_written_twice(a: Note, b: Note, section: AgreedSection) -> Bool {
-  section.measures.get(section.shape.measure_number(a) - 1) is some(of_a)
-    and section.measures.get(section.shape.measure_number(b) - 1) is some(of_b)
-    and (has_as_wide(of_a.first, of_b.first, a, b) or has_as_wide(of_a.first, of_b.second, a, b))
-    and (has_as_wide(of_a.second, of_b.first, a, b) or has_as_wide(of_a.second, of_b.second, a, b))
-}
+import ./stretches { frets_apart, is_too_far, is_written_twice }
 
 // The later note starts while the earlier one sounds, over 5 frets away, and no two players wrote
 // that.
@@ -107,23 +85,4 @@ pub fn measures_out_of_reach(notes: [Note], section: AgreedSection) -> List<Int>
   }
 
   numbers
-}
-
-// It takes both players who agreed on the notes to vouch for a stretch, whoever was picked.
-fn is_too_far(a: Note, b: Note, section: AgreedSection) -> Bool {
-  claim result == (frets_apart(a, b) > 5 and not is_written_twice(a, b, section))
-
-  if stretch(a.fret, b.fret) <= full_reach { return false }
-  of_a = section.measures[section.shape.measure_number(a) - 1]
-  of_b = section.measures[section.shape.measure_number(b) - 1]
-  not (wrote(of_a.first, of_b, a, b) and wrote(of_a.second, of_b, a, b))
-}
-
-fn wrote(of_a: Reading, of_b: Agreement, a: Note, b: Note) -> Bool {
-  own = of_b.reading_by(of_a.player) else return false
-  of_a.notes.any(
-    x => x.sound == a.sound and own.notes.any(y => {
-      y.sound == b.sound and stretch(x.fret, y.fret) >= stretch(a.fret, b.fret)
-    })
-  )
 }
