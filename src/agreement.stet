@@ -45,20 +45,20 @@ pub fn Agreement.witness_for(self, player: Str) -> read Reading {
   if @first.player == player { @second } else { @first }
 }
 
-spec fn Reading.is_thinned_from(self, whole: Reading) -> Bool {
+spec fn Reading.lacks_only_doublings_of(self, whole: Reading) -> Bool {
   @player == whole.player
     and sound_alike(@notes, whole.notes)
     and every note in @notes { whole.notes.has(note) }
 }
 
 // The same players have the same sounds, with no note that they didn't write.
-pub spec fn Agreement.is_thinned_from(self, whole: Agreement) -> Bool {
-  @first.is_thinned_from(whole.first) and @second.is_thinned_from(whole.second)
+pub spec fn Agreement.lacks_only_doublings_of(self, whole: Agreement) -> Bool {
+  @first.lacks_only_doublings_of(whole.first) and @second.lacks_only_doublings_of(whole.second)
 }
 
 // Keeps a pitch on several strings only as far as both players have it so.
 pub fn Agreement.without_lone_doublings(self) -> Agreement {
-  claim result.is_thinned_from(self)
+  claim result.lacks_only_doublings_of(self)
 
   Agreement {
     first: Reading { ..@first, notes: shared_notes(@first.notes, @second.notes) },
@@ -88,8 +88,8 @@ pub fn Agreement.has_shared_doubling(self) -> Bool {
   shared_notes(@first.notes, @second.notes).size > each_sound_once(@first.notes).size
 }
 
-pub fn Agreement.without_doublings(self) -> Agreement {
-  claim result.is_thinned_from(self)
+pub fn Agreement.without_any_doublings(self) -> Agreement {
+  claim result.lacks_only_doublings_of(self)
 
   Agreement {
     first: Reading { ..@first, notes: each_sound_once(@first.notes) },

@@ -1,6 +1,8 @@
 // Ways to play one agreed section in the joined song's tuning.
+import ./agreed_section { AgreedSection, players_of }
 import ./agreement { Agreement, Reading, sound_alike }
 import ./dropped_links { has_only_picked_links, links_dropped, lists_dropped_links }
+import ./effort { Effort }
 import ./fingering { Unplayable, refinger }
 import ./linking { with_links }
 import ./movement { HandPath, Playing, least_movement, path_of_measure, shift }
@@ -9,27 +11,6 @@ import ./passage { Note, Passage }
 import ./section { Shape }
 import ./stretches { Trust, Writers }
 import ./tuning { Tuning }
-
-// A section with an agreement for each of its measures.
-pub data AgreedSection { name: Text, shape: Shape, measures: List<Agreement> }
-
-pub fn AgreedSection.readings(self) -> List<Reading> {
-  @measures.flat_map(agreement => agreement.readings())
-}
-
-pub fn AgreedSection.has_shared_doublings(self) -> Bool {
-  @measures.any(agreement => agreement.has_shared_doubling())
-}
-
-pub fn AgreedSection.has_links(self) -> Bool {
-  @measures.any(agreement => has_links(agreement.first) or has_links(agreement.second))
-}
-
-fn has_links(reading: Reading) -> Bool { reading.notes.any(note => note.link is not none) }
-
-pub fn players_of(measures: [Agreement]) -> Set<Text> {
-  Set.of(measures.flat_map(agreement => [agreement.first.player, agreement.second.player]))
-}
 
 // These notes sound everything that was agreed, at the agreed time, and nothing else.
 pub spec fn is_faithful(notes: [Note], measures: [Agreement]) -> Bool {
@@ -69,11 +50,6 @@ pub fn Arrangement.is_within_reach(self) -> Bool { @out_of_reach.is_empty() }
 
 pub data UnplayableMeasure { section: Text, measure: Int }
 
-// A quick join finds a way to play the song, and a thorough one also looks for a better way: it
-// tries other readings at a section's ends, fewer doublings or other tunings to get within reach,
-// and other fingerings to mend a slip or to keep the links among notes that sound together.
-pub type Effort = quick | thorough
-
 // Returns the candidates to pick among, which are just those within reach if there are any.
 pub fn arrangements(
   section: AgreedSection,
@@ -86,14 +62,14 @@ pub fn arrangements(
 
   // A doubling that only one player has wasn't agreed, so it mustn't stand in the way.
   var found = candidates(section, section.measures, tuning, effort) catch obstacle {
-    measures = section.thinned() else fail obstacle
+    measures = section.without_lone_doublings() else fail obstacle
     return prefer_within_reach(candidates(section, measures, tuning, effort))
   }
 
   is_too_wide = not found.any(each => each.is_within_reach())
-  if effort == :thorough and is_too_wide and section.thinned() is some(measures) {
-    thinner = candidates(section, measures, tuning, effort)
-    if thinner.any(each => each.is_within_reach()) { found = thinner }
+  if effort == :thorough and is_too_wide and section.without_lone_doublings() is some(measures) {
+    undoubled = candidates(section, measures, tuning, effort)
+    if undoubled.any(each => each.is_within_reach()) { found = undoubled }
   }
 
   prefer_within_reach(found)
@@ -109,8 +85,7 @@ pub fn arrangements_without_doublings(
     every arrangement in result { arrangement.plays(section, tuning) }
   }
 
-  measures = section.measures.map(agreement => agreement.without_doublings())
-  prefer_within_reach(candidates(section, measures, tuning, effort))
+  prefer_within_reach(candidates(section, section.without_any_doublings(), tuning, effort))
 }
 
 fn prefer_within_reach(take found: List<Arrangement>) -> List<Arrangement> {
@@ -118,14 +93,8 @@ fn prefer_within_reach(take found: List<Arrangement>) -> List<Arrangement> {
   found
 }
 
-// Returns the measures without the doublings that only one player has, or none if there are none.
-pub fn AgreedSection.thinned(self) -> List<Agreement>? {
-  measures = @measures.map(agreement => agreement.without_lone_doublings())
-  if measures == @measures { none } else { measures }
-}
-
 spec fn differ_only_in_doublings(a: [Agreement], b: [Agreement]) -> Bool {
-  a.size == b.size and every i in 0..a.size { a[i].is_thinned_from(b[i]) }
+  a.size == b.size and every i in 0..a.size { a[i].lacks_only_doublings_of(b[i]) }
 }
 
 // Returns an arrangement of each version that can be played in this tuning. Those that need the

@@ -1,6 +1,6 @@
 // Who is thanked for a joined song.
 import json { Json }
-import ./arrangement { AgreedSection }
+import ./agreed_section { AgreedSection }
 import ./joining { AgreedSong, JoinedSong }
 
 // A player's share of one section: the measures where their notes were agreed, and those of them

@@ -106,20 +106,20 @@ pub fn can_reach_shared_notes(guitar: Guitar, section: DrawnSection) -> Bool {
 }
 
 test "the sections that are drawn are often hard to reach" {
-  var rng = random.new(1), by_stretch = 0, by_thinning = 0, by_neither = 0
+  var rng = random.new(1), by_stretch = 0, by_fewer_doublings = 0, by_neither = 0
   for section in List.filled_by(40, _ => draw_song(edit rng)).flat_map(song => copy song.sections) {
     for guitar in guitars {
       if not guitar.can_play(section.agreed.flat_map(takes => heard_by_both(takes))) { continue }
       match (can_reach_a_version(guitar, section), can_reach_shared_notes(guitar, section)) {
         (true, false) => by_stretch += 1
-        (false, true) => by_thinning += 1
+        (false, true) => by_fewer_doublings += 1
         (false, false) => by_neither += 1
         (true, true) => {}
       }
     }
   }
 
-  expect by_stretch >= 10 and by_thinning >= 10 and by_neither >= 10
+  expect by_stretch >= 10 and by_fewer_doublings >= 10 and by_neither >= 10
 }
 
 test "the sections that are drawn often have a stretch that just one player wrote" {

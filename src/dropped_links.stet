@@ -1,6 +1,6 @@
 // Finds the links that an arranged section leaves out. `players` says whose reading of each measure
 // was picked.
-import ./arrangement { AgreedSection }
+import ./agreed_section { AgreedSection }
 import ./link { Link }
 import ./passage { Note, Sound }
 

@@ -1,8 +1,9 @@
 // Joins a song's agreed sections into one tablature, in one tuning.
+import ./agreed_section { AgreedSection, players_of }
 import ./arrangement {
-  AgreedSection, Arrangement, Effort, UnplayableMeasure, arrangements,
-  arrangements_without_doublings, players_of,
+  Arrangement, UnplayableMeasure, arrangements, arrangements_without_doublings,
 }
+import ./effort { Effort }
 import ./fingers { lists_too_many_fingers, measures_with_too_many_fingers }
 import ./movement { Playing, least_movement }
 import ./section { MeasureNumber, Shape }
@@ -169,7 +170,7 @@ pub fn AgreedSong.may_improve_on(self, quick: JoinedSong, may_retune: Bool) -> B
   if @sections.any(section => section.has_links() or has_slips(section)) { return true }
   if quick.is_within_reach() { return false }
   (may_retune and @tunings_by_use().size > 1)
-    or @sections.any(section => section.thinned() is not none)
+    or @sections.any(section => section.without_lone_doublings() is not none)
 }
 
 fn AgreedSong.tunings_by_use(self) -> List<Tuning> {

@@ -1,7 +1,7 @@
 // Puts the players' links into a section that has been fingered without them, and moves notes to
 // keep more. That fingering is always there to fall back on, so no link can cost a song its
 // tablature, or put notes out of reach.
-import ./arrangement { Effort }
+import ./effort { Effort }
 import ./fingering { Place, Step, on_strings, places_for, trace_back }
 import ./passage { Note, Passage }
 import ./stretches { Trust, easy_reach, full_reach, stretch }

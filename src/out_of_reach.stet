@@ -1,5 +1,5 @@
 // Finds the notes in an arranged section that no hand can reach.
-import ./arrangement { AgreedSection }
+import ./agreed_section { AgreedSection }
 import ./passage { Note }
 import ./stretches { frets_apart, is_too_far, is_written_twice }
 

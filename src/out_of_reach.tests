@@ -3,10 +3,10 @@ import server/scenarios
 import ./passage { Passage }
 import ./riffs { riff, serves, tablature }
 import ./samples { agreed, fretted }
-import ./section { Section, Shape }
 import ./scenes {
   chords, log_in, outlined_song, riff_song, served_chords, sign_up, transcribe, with_server,
 }
+import ./section { Section, Shape }
 
 const standard = "E2 A2 D3 G3 B3 E4"
 const dadgad = "D2 A2 D3 G3 A3 D4"

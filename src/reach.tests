@@ -1,7 +1,8 @@
 // Measures the stretches in arranged sections, and compares them with every other fingering.
 import random { Rng }
+import ./agreed_section { AgreedSection }
 import ./agreement { Agreement, Measure, Reading }
-import ./arrangement { AgreedSection, candidates }
+import ./arrangement { candidates }
 import ./drawn_reach { overlap, span }
 import ./drawn_songs { Fingered, Guitar, Heard, guitars, pick }
 import ./samples { note_in, tuned }

@@ -1,6 +1,6 @@
 // Tunings and notes that the tests share.
 import json
-import ./arrangement { AgreedSection }
+import ./agreed_section { AgreedSection }
 import ./drawn_songs { DrawnSection, DrawnSong, Take }
 import ./joining { AgreedSong }
 import ./movement { Playing }

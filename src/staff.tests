@@ -1,8 +1,8 @@
 import ./link { Link, LinkKind }
 import ./samples { bent, fretted, note_in, standard }
+import ./section { BeatUnit, Beats }
 import ./staff_reader { chords_of, read_staves }
 import ./tuning { Fret, StringNumber, Tuning }
-import ./section { BeatUnit, Beats }
 
 test "chords line up, and quick notes don't run together" {
   notes: List<Note> = [

@@ -5,8 +5,8 @@
 // search may keep. Afterwards, `is_too_far` judges the frets that were chosen, which decides the
 // warnings. A slip is a stretch that's too far as its own player wrote it. A search that wants two
 // players' word trusts no slip, and so never trusts a stretch that would be warned of.
+import ./agreed_section { AgreedSection, players_of }
 import ./agreement { Agreement, Reading }
-import ./arrangement { AgreedSection, players_of }
 import ./passage { Note, Ticks }
 import ./tuning { Fret }
 

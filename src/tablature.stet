@@ -4,8 +4,10 @@ import json { Json }
 import tasks
 import server/http { Request, Response, SignedIn }
 import server/verbs { Verbs }
-import ./arrangement { AgreedSection, Effort, UnplayableMeasure }
+import ./agreed_section { AgreedSection }
+import ./arrangement { UnplayableMeasure }
 import ./credits { Credits, contributions }
+import ./effort { Effort }
 import ./joining { AgreedSong, JoinedSong, PlayedSection }
 import ./movement { Playing }
 import ./notation { ShownNote, show_notes, shows_all }
