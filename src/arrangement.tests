@@ -1,5 +1,5 @@
 import ./samples { agreed, drop_d, fretted, note_in, standard, submit_melody }
-import ./section { Section }
+import ./section { Section, Shape }
 
 fn frets(arrangement: Arrangement) -> List<Int> {
   arrangement.passage.notes.map(note => Int(note.fret))

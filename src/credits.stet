@@ -4,7 +4,7 @@ import ./agreed_section { AgreedSection }
 import ./joining { AgreedSong, JoinedSong }
 
 // A player's share of one section: the measures where their notes were agreed, and those of them
-// where their version was the one picked.
+// where their reading was the one picked.
 pub data Contribution {
   section: Text,
   player: Text,
@@ -57,7 +57,7 @@ pub fn contributions(song: AgreedSong, joined: JoinedSong) -> List<Contribution>
   found
 }
 
-// `picked` says whose version each measure came from.
+// `picked` says whose reading each measure came from.
 fn contributions_to(section: AgreedSection, picked: [Text]) -> List<Contribution> {
   claim every share in result { share.is_earned_in(section) }
   claim credits_everyone(result, section)

@@ -1,6 +1,6 @@
 // Chooses among ways to play the pieces of a song, so that the hand moves little where they join.
 import ./passage { Note }
-import ./section { MeasureNumber }
+import ./section { MeasureNumber, Shape }
 import ./tuning { Fret }
 
 // The choice is the best possible unless more plans than this differ in ways that later joins see.
@@ -40,8 +40,26 @@ pub fn path_of_measure(notes: [Note]) -> HandPath {
   HandPath { first: hand_position(chords[0]), last: hand_position(chords[chords.size - 1]) }
 }
 
+// `players` says whose each measure is. There's a join wherever one's follows another's.
+pub fn path_of_section(notes: [Note], shape: Shape, players: [Text]) -> HandPath {
+  starts = List.filled_by(players.size + 1, i => {
+    notes.partition_point(note => shape.measure_number(note) <= i)
+  })
+
+  paths = List.filled_by(players.size, i => path_of_measure(notes[starts[i]..starts[i + 1]]))
+  var inside = 0
+  for i in 1..paths.size {
+    if players[i - 1] != players[i] { inside += shift(paths[i - 1], paths[i]) }
+  }
+
+  links = notes.count(note => note.link is not none)
+  end = paths.size - 1
+  at_bar_lines = paths[..end].map(path => path.last)
+  HandPath { first: paths[0].first, last: paths[end].last, inside, links, at_bar_lines }
+}
+
 // Returns how many frets the hand moves from where one piece stops to the start of the next.
-pub fn shift(from: HandPath, to: HandPath, stops_after: MeasureNumber? = none) -> Int {
+fn shift(from: HandPath, to: HandPath, stops_after: MeasureNumber? = none) -> Int {
   if (from.end(stops_after), to.first) is (some(last), some(first)) {
     (last - first).abs()
   } else {

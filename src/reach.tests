@@ -78,7 +78,7 @@ pub fn fingerings(notes: [Heard], guitar: Guitar) -> List<List<Int>> {
 }
 
 // Adds up the frets by which notes that sound together are further apart than `reach`, and than
-// their player wrote them. `players` says whose version each measure came from.
+// their player wrote them. `players` says whose reading each measure came from.
 pub fn frets_beyond(reach: Int, frets: [Int], written: [Fingered], players: [Text]) -> Int {
   var total = 0
   for j, b in written {
