@@ -1,9 +1,8 @@
 // Measures the hand's movement on the notes of joined songs, and compares it with every other
 // choice.
 import random
-import ./arrangement {
-  Arrangement, UnplayableMeasure, arrangements, arrangements_without_doublings, candidates,
-}
+import ./arrangement { Arrangement }
+import ./candidates { UnplayableMeasure, candidates, shortlist, shortlist_without_doublings }
 import ./drawn_songs {
   DrawnSection, Style, Take, Turn, draw_song, guitars, heard_by_either, pick, with_short_repeats,
 }
@@ -71,8 +70,8 @@ test "no other candidates move the hand less, or as little with more links" (see
     song = submitted_song(drawn)
     joined = song.join() catch _ { continue }  // whole_songs.tests checks which songs are refused.
     options = List.filled_by(song.sections.size, i => {
-      offered = arrangements(song.sections[i], joined.tuning) catch _ {
-        arrangements_without_doublings(song.sections[i], joined.tuning, :thorough)
+      offered = shortlist(song.sections[i], joined.tuning) catch _ {
+        shortlist_without_doublings(song.sections[i], joined.tuning, :thorough)
       }
 
       offered.map(each => bars_of(each, drawn.sections[i]))
@@ -129,7 +128,7 @@ test "a player's version is a candidate with each of its ends, and the nearest r
     (section, tuning) = (submitted(drawn), tuned(guitar.tuning))
     arranged = candidates(section, section.measures, tuning)
     within_reach = arranged.filter(each => each.out_of_reach.is_empty())
-    offered = arrangements(section, tuning)
+    offered = shortlist(section, tuning)
     if not within_reach.is_empty() { expect offered == within_reach }
     if offered.any(each => not each.out_of_reach.is_empty()) { expect offered == arranged }
 

@@ -1,8 +1,7 @@
 // Joins a song's agreed sections into one tablature, in one tuning.
 import ./agreed_section { AgreedSection, players_of }
-import ./arrangement {
-  Arrangement, UnplayableMeasure, arrangements, arrangements_without_doublings,
-}
+import ./arrangement { Arrangement }
+import ./candidates { UnplayableMeasure, shortlist, shortlist_without_doublings }
 import ./effort { Effort }
 import ./fingers { lists_too_many_fingers, measures_with_too_many_fingers }
 import ./movement { Playing, least_movement }
@@ -117,9 +116,9 @@ fn contenders(
     every option in result { option.plays(section, tuning) }
   }
 
-  options = arrangements(section, tuning, effort) catch obstacle {
+  options = shortlist(section, tuning, effort) catch obstacle {
     if doublings == :required or not section.has_shared_doublings() { fail obstacle }
-    arrangements_without_doublings(section, tuning, effort)
+    shortlist_without_doublings(section, tuning, effort)
   }
 
   var kept = List<Arrangement>()

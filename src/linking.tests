@@ -1,6 +1,7 @@
 // Compares the links that refingering keeps with what it could have kept, and with what they cost.
 import random { Rng }
-import ./arrangement { Arrangement, UnplayableMeasure, candidates }
+import ./arrangement { Arrangement }
+import ./candidates { UnplayableMeasure, candidates }
 import ./drawn_links { check_links, written_links }
 import ./drawn_songs {
   DrawnSection, Fingered, Guitar, Heard, Take, draw_song, guitars, links_between, pick,

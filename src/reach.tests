@@ -2,7 +2,7 @@
 import random { Rng }
 import ./agreed_section { AgreedSection }
 import ./agreement { Agreement, Measure, Reading }
-import ./arrangement { candidates }
+import ./candidates { candidates }
 import ./drawn_reach { overlap, span }
 import ./drawn_songs { Fingered, Guitar, Heard, guitars, pick }
 import ./samples { note_in, tuned }

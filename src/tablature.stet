@@ -5,7 +5,7 @@ import tasks
 import server/http { Request, Response, SignedIn }
 import server/verbs { Verbs }
 import ./agreed_section { AgreedSection }
-import ./arrangement { UnplayableMeasure }
+import ./candidates { UnplayableMeasure }
 import ./credits { Credits, contributions }
 import ./effort { Effort }
 import ./joining { AgreedSong, JoinedSong, PlayedSection }

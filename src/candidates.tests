@@ -1,3 +1,5 @@
+import ./movement { HandPath }
+import ./passage { Passage }
 import ./samples { agreed, drop_d, fretted, note_in, standard, submit_melody }
 import ./section { Section, Shape }
 
@@ -11,7 +13,7 @@ test "a measure that a player lost is filled with the nearer of the agreed ones"
   submit_melody(edit section, "bo", [(3, 10), (3, 12), (3, 10)])
   submit_melody(edit section, "cy", [(1, 1), (1, 3), (1, 1)])
 
-  [ann, bo, ..] = arrangements(agreed(section), standard()) else panic("too few arrangements")
+  [ann, bo, ..] = shortlist(agreed(section), standard()) else panic("too few arrangements")
   expect frets(ann) == [1, 3, 1] and ann.players == ["ann", "cy", "ann"] and ann.path.inside == 4
   expect frets(bo) == [10, 12, 10]
   expect bo.path == HandPath { first: 10, last: 10, inside: 0, at_bar_lines: [10, 12] }
@@ -25,7 +27,7 @@ test "a note that rings into another player's measure doesn't share a string wit
   section.submit("cy", Passage(standard(), 3840, [fretted(2, 8, 1920)]))
   section.submit("di", Passage(standard(), 3840, [tied]))
 
-  for arrangement in arrangements(agreed(section), standard()) {
+  for arrangement in shortlist(agreed(section), standard()) {
     expect arrangement.passage.notes == [tied, fretted(1, 3, 1920)]
   }
 }
@@ -37,9 +39,7 @@ test "a note that rings into another player's measure stays within reach of it" 
   section.submit("bo", Passage(standard(), 3840, [low_f, fretted(1, 2, 1920)]))
   for player in ["cy", "di"] { section.submit(player, Passage(standard(), 3840, [high_g])) }
 
-  for arrangement in arrangements(agreed(section), standard()) {
-    expect frets(arrangement) == [1, 3]
-  }
+  for arrangement in shortlist(agreed(section), standard()) { expect frets(arrangement) == [1, 3] }
 }
 
 test "a section that doesn't fit the tuning names its measure" {
@@ -48,5 +48,5 @@ test "a section that doesn't fit the tuning names its measure" {
     section.submit(player, Passage(drop_d(), 3840, [note_in(drop_d(), 6, 0, 1920)]))
   }
 
-  expect arrangements(agreed(section), standard()) fails UnplayableMeasure { measure: 2, .. }
+  expect shortlist(agreed(section), standard()) fails UnplayableMeasure { measure: 2, .. }
 }
