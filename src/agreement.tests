@@ -1,7 +1,8 @@
-import ./samples { bent, drop_d, fretted, note_in, standard }
+import ./named_tunings { drop_d, standard }
+import ./samples { bent, fretted, note_in, tuned }
 
 fn by_player(player: Str, notes: [Note]) -> Reading {
-  Reading { player, tuning: standard(), notes: copy notes }
+  Reading { player, tuning: tuned(standard), notes: copy notes }
 }
 
 fn agree(a: [Note], b: [Note]) -> Bool { by_player("ann", a).agrees_with(by_player("bo", b)) }
@@ -10,8 +11,8 @@ test "fingering, tuning and the order of notes make no difference" {
   ann = by_player("ann", [fretted(6, 0), fretted(1, 0)])
   bo = Reading {
     player: "bo",
-    tuning: drop_d(),
-    notes: [note_in(drop_d(), 2, 5), note_in(drop_d(), 6, 2)],
+    tuning: tuned(drop_d),
+    notes: [note_in(tuned(drop_d), 2, 5), note_in(tuned(drop_d), 6, 2)],
   }
 
   expect ann.agrees_with(bo)

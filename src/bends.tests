@@ -1,6 +1,7 @@
 // What the server does with bent notes.
 import server/scenarios
-import ./riffs { agreed_riff, capo_1, page, riff, serves, tablature }
+import ./named_tunings { capo_1 }
+import ./riffs { agreed_riff, page, riff, serves, tablature }
 import ./scenes { riff_song, sign_up, transcribe, with_server }
 
 test "a bend is disputed until another player hears the same one" with scenarios {

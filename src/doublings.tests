@@ -1,10 +1,10 @@
 // What the server does with a doubled pitch that it's short of strings for.
 import server/scenarios
-import ./riffs { agreed_riff, riff, serves, standard, tablature }
+import ./named_tunings { drop_d, standard }
+import ./riffs { agreed_riff, riff, serves, tablature }
 import ./scenes { outlined_song, riff_song, sign_up, transcribe, with_server }
 
 const all_d = "D2 D2 D3 D3 D4 D4"
-const drop_d = "D2 A2 D3 G3 B3 E4"
 
 test "a pitch that both players doubled is played once where it has to be" with scenarios {
   with_server(() => {

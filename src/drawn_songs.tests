@@ -2,16 +2,17 @@
 // It uses none of the service's code, so that it can't share a mistake with it.
 import json { Json }
 import random { Rng }
+import ./named_tunings { capo_2, drop_d, open_g, seven_strings, standard }
 
 // `open` has MIDI numbers, with string 1 first.
 pub data Guitar { tuning: Text, open: List<Int> }
 
 pub const guitars: List<Guitar> = [
-  Guitar { tuning: "E2 A2 D3 G3 B3 E4", open: [64, 59, 55, 50, 45, 40] },
-  Guitar { tuning: "D2 A2 D3 G3 B3 E4", open: [64, 59, 55, 50, 45, 38] },
-  Guitar { tuning: "D2 G2 D3 G3 B3 D4", open: [62, 59, 55, 50, 43, 38] },
-  Guitar { tuning: "F#2 B2 E3 A3 C#4 F#4", open: [66, 61, 57, 52, 47, 42] },
-  Guitar { tuning: "B1 E2 A2 D3 G3 B3 E4", open: [64, 59, 55, 50, 45, 40, 35] },
+  Guitar { tuning: standard, open: [64, 59, 55, 50, 45, 40] },
+  Guitar { tuning: drop_d, open: [64, 59, 55, 50, 45, 38] },
+  Guitar { tuning: open_g, open: [62, 59, 55, 50, 43, 38] },
+  Guitar { tuning: capo_2, open: [66, 61, 57, 52, 47, 42] },
+  Guitar { tuning: seven_strings, open: [64, 59, 55, 50, 45, 40, 35] },
   Guitar { tuning: "C2 A3 D3 B3", open: [59, 50, 57, 36] },
 ]
 

@@ -1,4 +1,5 @@
-import ./samples { drop_d, fretted, note_in, standard, tuned }
+import ./named_tunings { dadgad, drop_d, open_g, standard }
+import ./samples { fretted, note_in, tuned }
 import ./tuning { Fret }
 
 fn places(notes: [Note], tuning: Tuning) -> List<(Int, Int)> {
@@ -7,35 +8,36 @@ fn places(notes: [Note], tuning: Tuning) -> List<(Int, Int)> {
 }
 
 test "a version in the song's own tuning is left as written, however wide a trusted stretch" {
-  expect places([fretted(6, 1), fretted(2, 12), fretted(4, 14, 480)], standard())
+  expect places([fretted(6, 1), fretted(2, 12), fretted(4, 14, 480)], tuned(standard))
     == [(6, 1), (2, 12), (4, 14)]
 }
 
 test "a power chord moves from drop D to standard tuning" {
-  expect places([note_in(drop_d(), 6, 5), note_in(drop_d(), 5, 5)], standard()) == [(6, 3), (5, 5)]
+  expect places([note_in(tuned(drop_d), 6, 5), note_in(tuned(drop_d), 5, 5)], tuned(standard))
+    == [(6, 3), (5, 5)]
 }
 
 test "a ringing note gives way to a later one that only its string can play" {
   baritone = tuned("B1 E2 A2 D3 F#3 B3")
   written = [note_in(baritone, 5, 5, 0, 960), note_in(baritone, 6, 5, 480)]
-  expect places(written, standard()) == [(5, 0), (6, 0)]
+  expect places(written, tuned(standard)) == [(5, 0), (6, 0)]
 }
 
 test "a chord is kept within one hand where that's possible" {
   // The nearest frets would be 2 and 7.
   from = tuned("C#2 B2 D3 G3 B3 E4")
-  expect places([note_in(from, 6, 5), note_in(from, 5, 5)], standard()) == [(6, 2), (4, 2)]
+  expect places([note_in(from, 6, 5), note_in(from, 5, 5)], tuned(standard)) == [(6, 2), (4, 2)]
 }
 
 test "a chord that needs a wide stretch doesn't widen the one before it" {
-  from = tuned("D2 A2 D3 G3 A3 D4")
+  from = tuned(dadgad)
   drone = note_in(from, 1, 2, 0, 1920)
   easy = [(6, 7), (4, 0), (3, 0), (2, 0)].map(((string, fret)) => note_in(from, string, fret))
   hard = [(6, 5), (4, 5), (3, 0), (2, 0)].map(((string, fret)) => note_in(from, string, fret, 960))
 
-  alone = places(easy + [drone], standard())
+  alone = places(easy + [drone], tuned(standard))
   expect alone == [(6, 5), (5, 5), (3, 0), (4, 7), (1, 0)]
-  expect places(easy + [drone] + hard, standard())[..5] == alone
+  expect places(easy + [drone] + hard, tuned(standard))[..5] == alone
 }
 
 test "a fingering is found even if hundreds of others look better at first" {
@@ -47,17 +49,17 @@ test "a fingering is found even if hundreds of others look better at first" {
 }
 
 test "a pitch that's too low is refused, and not moved up an octave" {
-  low_d = note_in(drop_d(), 6, 0, 240)
-  expect places([fretted(1, 0), low_d], standard()) fails Unplayable {
+  low_d = note_in(tuned(drop_d), 6, 0, 240)
+  expect places([fretted(1, 0), low_d], tuned(standard)) fails Unplayable {
     note: Note { string: 6, .. },
   }
 }
 
 test "a string that's in use is found before a later note that's out of range" {
-  (low_e, low_g) = (note_in(drop_d(), 6, 2, 0, 1920), note_in(drop_d(), 6, 5, 480))
+  (low_e, low_g) = (note_in(tuned(drop_d), 6, 2, 0, 1920), note_in(tuned(drop_d), 6, 5, 480))
   expect finger_anyhow(
-    [low_e, low_g, note_in(drop_d(), 6, 0, 960)],
-    standard(),
+    [low_e, low_g, note_in(tuned(drop_d), 6, 0, 960)],
+    tuned(standard),
     1920,
   ) fails Unplayable { note: Note { fret: 5, .. } }
 }
@@ -84,9 +86,9 @@ type OneToSix = Int where 1 <= it <= 6
 test "notes are refused only if no fingering exists" (
   drawn: List<(OneToSix, Fret, OneToSix, OneToSix)>,
 ) {
-  tuning = each(standard(), tuned("D2 G2 D3 G3 B3 D4"), tuned("D2 A2 D3 E4"))
+  tuning = each(tuned(standard), tuned(open_g), tuned("D2 A2 D3 E4"))
   notes = drawn.first_items(8)
-    .map(((string, fret, start, length)) => note_in(drop_d(), string, fret, start, length))
+    .map(((string, fret, start, length)) => note_in(tuned(drop_d), string, fret, start, length))
     .sorted_by(note => note.sound.start)
 
   if can_be_played(notes, tuning, []) {

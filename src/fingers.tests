@@ -1,12 +1,10 @@
 // What the server does about chords that need more than four fingers.
 import server/scenarios
+import ./named_tunings { open_d, open_g }
 import ./riffs { page, riff, tablature }
 import ./scenes {
   chords, outlined_song, riff_song, served_chords, sign_up, transcribe, with_server,
 }
-
-const open_d = "D2 A2 D3 F#3 A3 D4"
-const open_g = "D2 G2 D3 G3 B3 D4"
 
 fn both_send(song: Str, version: Str) {
   for name in ["ann", "bo"] { _ = transcribe(sign_up(name), song, "riff", version) }

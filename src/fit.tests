@@ -4,11 +4,10 @@ import random
 import tasks
 import server/scenarios { Reply, TestClient }
 import ./drawn_songs { Style, clashing_measure, draw_song, draw_wild_version }
-import ./samples { bent, drop_d, fretted, note_in, passage_of, shape_of, tuned }
+import ./named_tunings { dadgad, drop_d, standard }
+import ./samples { bent, fretted, note_in, passage_of, shape_of, tuned }
 import ./scenes { log_in, riff_song, sign_up, transcribe, with_server }
 import ./section { Shape }
-
-const standard = "E2 A2 D3 G3 B3 E4"
 
 data Sent { tick: Int = 0, length: Int = 480, string: Int = 6, fret: Int }
 data Bar { number: Int, notes: List<Sent> }
@@ -126,7 +125,7 @@ test "a version that's sent as its section restarts is saved before that, or not
 }
 
 // Ann and Bo agree on these notes in the first of three measures, and dispute the others.
-fn disputed_after(notes: [Note], tuning: Tuning = samples.standard()) -> Section {
+fn disputed_after(notes: [Note], tuning: Tuning = tuned(standard)) -> Section {
   var section = Section(Shape { measures: 3 })
   for i, player in ["ann", "bo"] {
     disputed = [1920, 3840].map(start => note_in(tuning, 1, i, start))
@@ -136,27 +135,22 @@ fn disputed_after(notes: [Note], tuning: Tuning = samples.standard()) -> Section
   section
 }
 
-fn check(
-  section: Section,
-  notes: List<Note>,
-  tuning: Tuning = samples.standard(),
-) -> FittedVersion {
+fn check(section: Section, notes: List<Note>, tuning: Tuning = tuned(standard)) -> FittedVersion {
   FittedVersion(section, Passage(tuning, 5760, notes))
 }
 
 test "a version fits if its own tuning or an agreed one can play it all" {
-  (low_d, later_low_d) = (note_in(drop_d(), 6, 0), note_in(drop_d(), 6, 0, 1920))
-  expect check(disputed_after([low_d], drop_d()), [fretted(1, 24, 1920)]).together.tuning
-    == drop_d()
-  expect check(disputed_after([fretted(1, 24)]), [later_low_d], drop_d()).together.tuning
-    == drop_d()
+  (low_d, later_low_d) = (note_in(tuned(drop_d), 6, 0), note_in(tuned(drop_d), 6, 0, 1920))
+  expect check(disputed_after([low_d], tuned(drop_d)), [fretted(1, 24, 1920)]).together.tuning
+    == tuned(drop_d)
+  expect check(disputed_after([fretted(1, 24)]), [later_low_d], tuned(drop_d)).together.tuning
+    == tuned(drop_d)
 
   // A tuning that's between the two would do, but nobody used it.
-  dadgad = tuned("D2 A2 D3 G3 A3 D4")
   expect check(
     disputed_after([fretted(1, 24)]),
-    [note_in(dadgad, 6, 0, 1920)],
-    dadgad,
+    [note_in(tuned(dadgad), 6, 0, 1920)],
+    tuned(dadgad),
   ) fails Clash { measure: 1 }
 }
 

@@ -1,5 +1,6 @@
+import ./named_tunings { capo_2, drop_d, seven_strings, standard }
 import ./passage { Passage }
-import ./samples { agreed, drop_d, fretted, note_in, standard, submit_melody, tuned, whole }
+import ./samples { agreed, fretted, note_in, submit_melody, tuned, whole }
 import ./section { Section }
 import ./tuning { Fret, StringNumber }
 
@@ -36,34 +37,42 @@ test "the verse that's picked depends on where the chorus is played" {
 
 test "the commonest tuning is used, unless the song needs another" {
   verse = either((6, 3), (6, 3))
-  plain = AgreedSong { sections: [both_in(drop_d(), 6, 2), verse, verse], order: whole([0, 1, 2]) }
-  expect plain.join().tuning == standard() and frets(plain.join()) == [0, 3, 3]
+  plain = AgreedSong {
+    sections: [both_in(tuned(drop_d), 6, 2), verse, verse],
+    order: whole([0, 1, 2]),
+  }
 
-  low = AgreedSong { sections: [both_in(drop_d(), 6, 0), verse, verse], order: whole([0, 1, 2]) }
-  expect low.join().tuning == drop_d() and frets(low.join()) == [0, 5, 5]
+  expect plain.join().tuning == tuned(standard) and frets(plain.join()) == [0, 3, 3]
+
+  low = AgreedSong {
+    sections: [both_in(tuned(drop_d), 6, 0), verse, verse],
+    order: whole([0, 1, 2]),
+  }
+
+  expect low.join().tuning == tuned(drop_d) and frets(low.join()) == [0, 5, 5]
 }
 
 test "a song that no player's tuning covers can still be joined in one that does" {
   song = AgreedSong {
-    sections: [both_in(tuned("C2 G2 C3 F3 A3 D4"), 6, 0), both_in(standard(), 1, 24)],
+    sections: [both_in(tuned("C2 G2 C3 F3 A3 D4"), 6, 0), both_in(tuned(standard), 1, 24)],
     order: whole([0, 1]),
   }
 
   expect song.join() fails UnplayableMeasure { measure: 1, .. }
-  expect frets(song.join_in(tuned("B1 E2 A2 D3 G3 B3 E4"))) == [1, 24]
+  expect frets(song.join_in(tuned(seven_strings))) == [1, 24]
 }
 
 test "a doubling that only one player has doesn't make a song unplayable" {
   // Ann doubles the low A in the first measure, and Bo in the second.
   (first, second) = (fretted(5, 0), fretted(5, 0, 1920))
   var section = Section(Shape { measures: 2 })
-  section.submit("ann", Passage(standard(), 3840, [first, fretted(6, 5), second]))
-  section.submit("bo", Passage(standard(), 3840, [first, second, fretted(6, 5, 1920)]))
+  section.submit("ann", Passage(tuned(standard), 3840, [first, fretted(6, 5), second]))
+  section.submit("bo", Passage(tuned(standard), 3840, [first, second, fretted(6, 5, 1920)]))
   song = AgreedSong { sections: [agreed(section)], order: whole([0]) }
   expect frets(song.join()).size == 3
 
   // With a capo at the second fret, only the sixth string reaches that A.
-  expect frets(song.join_in(tuned("F#2 B2 E3 A3 C#4 F#4"))) == [3, 3]
+  expect frets(song.join_in(tuned(capo_2))) == [3, 3]
 }
 
 test "of two versions with the same ends, a short repeat picks the one that stops nearer" {

@@ -1,6 +1,7 @@
 // What the server does with hammer-ons, pull-offs and slides.
 import server/scenarios
-import ./riffs { agreed_riff, capo_1, dadgad, page, riff, serves, standard, tablature }
+import ./named_tunings { capo_1, dadgad, standard }
+import ./riffs { agreed_riff, page, riff, serves, tablature }
 import ./scenes { outlined_song, riff_song, sign_up, transcribe, with_server }
 
 test "a link that can't be played is refused with its measure, and keeps its claim" with scenarios {

@@ -1,6 +1,7 @@
 import random
 import ./drawn_songs { draw_song }
-import ./samples { drop_d, passage_of, shape_of }
+import ./named_tunings { drop_d }
+import ./samples { passage_of, shape_of, tuned }
 
 type OneToSix = Int where 1 <= it <= 6
 type Within = Int where 0 <= it < 1680  // A measure of 7/8.
@@ -16,7 +17,7 @@ test "a note is shown with the timing that it was sent with, and its pitch" (
 ) {
   (shape, length) = (Shape { measures: 7, beats: 7, beat_unit: 8 }, extra + 1)
   measure = SentMeasure { number, notes: [SentNote { tick, length, string, fret }] }
-  notes = SentVersion { tuning: drop_d(), measures: [measure] }.to_passage(shape).notes
+  notes = SentVersion { tuning: tuned(drop_d), measures: [measure] }.to_passage(shape).notes
   pitch = pitch_name(open_strings[string - 1] + fret)
   expect show_notes(shape.notes_in(number - 1, notes), shape)
     == [ShownNote { tick, length, pitch, string, fret }]
@@ -25,7 +26,7 @@ test "a note is shown with the timing that it was sent with, and its pitch" (
 test "measures and notes can be sent in any order" {
   notes: List<SentNote> = [960, 0].map(tick => SentNote { tick, length: 960, string: 1, fret: 0 })
   version = SentVersion {
-    tuning: drop_d(),
+    tuning: tuned(drop_d),
     measures: [2, 1].map(number => SentMeasure { number, notes }),
   }
 
@@ -55,7 +56,7 @@ test "any version can be sent back as it's shown" (seed: u32) {
 
 test "a note is taken with any spelling of its pitch, and with no other pitch" {
   (lowest, open) = each(("C0", 12), ("E2", 40), ("B6", 95))
-  (fret, tuning) = (each(0..=24), samples.tuned("{lowest} A2 D3 G3"))
+  (fret, tuning) = (each(0..=24), tuned("{lowest} A2 D3 G3"))
   for octave in 0..=9 {
     for (letter, natural) in [
       ("C", 0),

@@ -1,15 +1,13 @@
 // What the server does about chords that no hand can reach.
 import server/scenarios
+import ./named_tunings { dadgad, drop_d, standard }
 import ./passage { Passage }
 import ./riffs { riff, serves, tablature }
-import ./samples { agreed, fretted }
+import ./samples { agreed, fretted, tuned }
 import ./scenes {
   chords, log_in, outlined_song, riff_song, served_chords, sign_up, transcribe, with_server,
 }
 import ./section { Section, Shape }
-
-const standard = "E2 A2 D3 G3 B3 E4"
-const dadgad = "D2 A2 D3 G3 A3 D4"
 
 // The verse is in standard tuning. The chorus is easy in DADGAD, and out of reach in standard.
 fn song_with_verse(chord: Str) -> Text {
@@ -133,7 +131,7 @@ test "a refingered slip is still picked if it moves the hand less" with scenario
 
 test "one player's stretch is avoided by another tuning, or else warned of" with scenarios {
   with_server(() => {
-    (song, reader, drop_d) = (riff_song(1), log_in("admin"), "D2 A2 D3 G3 B3 E4")
+    (song, reader) = (riff_song(1), log_in("admin"))
     _ = transcribe(sign_up("ann"), song, "riff", chords(["1 x x x x 8"]))
     _ = transcribe(sign_up("bo"), song, "riff", chords(["3 x x x x 8"], drop_d))
     tab = reader.get("{song}/tablature")
@@ -158,7 +156,7 @@ test "the heading lists each measure that's out of reach" with scenarios {
 fn ringing_g(ann: Note, bo: Note) -> AgreedSection {
   var section = Section(Shape { measures: 2 })
   for (player, a) in [("ann", ann), ("bo", bo)] {
-    section.submit(player, Passage(samples.standard(), 3840, [fretted(6, 3, 0, 3840), a]))
+    section.submit(player, Passage(tuned(standard), 3840, [fretted(6, 3, 0, 3840), a]))
   }
 
   agreed(section)

@@ -1,9 +1,8 @@
 // Each scene is played in two worlds, and every route has to answer the outsiders alike in both.
 import server/scenarios { Reply, TestClient, anonymous }
 import server/two_worlds
+import ./named_tunings { drop_d }
 import ./scenes { log_in, melody, outlined_song, sign_up, transcribe, with_server }
-
-const drop_d = "D2 A2 D3 G3 B3 E4"
 
 fn send_verse(player: TestClient, song: Str, version: Str) -> Reply {
   expect player.post("{song}/sections/verse/claim", "").status() == 201

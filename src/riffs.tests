@@ -1,11 +1,8 @@
 // Helpers for the scenes that write a riff's notes as the text tablature does.
 import json { Json }
 import server/scenarios { Reply }
+import ./named_tunings { standard }
 import ./scenes { log_in, riff_song, sign_up, transcribe }
-
-pub const standard = "E2 A2 D3 G3 B3 E4"
-pub const dadgad = "D2 A2 D3 G3 A3 D4"
-pub const capo_1 = "F2 A#2 D#3 G#3 C4 F4"
 
 data Note { tick: Int, length: Int, string: Int, fret: Int, bend: Int?, link: Text? }
 data Measure { number: Int, notes: List<Note> }

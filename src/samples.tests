@@ -1,17 +1,16 @@
-// Tunings and notes that the tests share.
+// Notes, sections and songs for the tests that call the code directly.
 import json
 import ./agreed_section { AgreedSection }
 import ./drawn_songs { DrawnSection, DrawnSong, Take }
 import ./joining { AgreedSong }
 import ./movement { Playing }
+import ./named_tunings { standard }
 import ./notation { SentVersion }
 import ./passage { Bend, Note, Passage, Sound, Ticks }
 import ./section { Section, Shape }
 import ./tuning { Fret, StringNumber, Tuning }
 
 pub fn tuned(names: Str) -> Tuning { Tuning.read(names) else panic("that isn't a tuning") }
-pub fn standard() -> Tuning { tuned("E2 A2 D3 G3 B3 E4") }
-pub fn drop_d() -> Tuning { tuned("D2 A2 D3 G3 B3 E4") }
 
 pub fn note_in(
   tuning: Tuning,
@@ -26,7 +25,7 @@ pub fn note_in(
 
 // A note in standard tuning.
 pub fn fretted(string: StringNumber, fret: Fret, start: Ticks = 0, length: Ticks = 480) -> Note {
-  note_in(standard(), string, fret, start, length)
+  note_in(tuned(standard), string, fret, start, length)
 }
 
 pub fn bent(note: Note, bend: Bend) -> Note { Note { ..note, sound: Sound { ..note.sound, bend } } }
@@ -37,7 +36,7 @@ pub fn submit_melody(edit section: Section, player: Str, melody: [(StringNumber,
     melody.size,
     i => fretted(melody[i].0, melody[i].1, i * section.shape.measure_ticks()),
   )
-  section.submit(player, Passage(standard(), section.shape.ticks(), notes))
+  section.submit(player, Passage(tuned(standard), section.shape.ticks(), notes))
 }
 
 pub fn agreed(section: Section) -> AgreedSection {

@@ -2,6 +2,7 @@
 import json
 import server/scenarios { Reply, TestClient, anonymous, as_user }
 import ./main
+import ./named_tunings { standard }
 
 pub fn with_server(scene: fn()) {
   scenarios.run(
@@ -34,7 +35,7 @@ pub fn outlined_song(outline: Str = verse_and_chorus) -> Text {
 }
 
 // A version with a quarter note, given as (string, fret), in each measure from `first` on.
-pub fn melody(notes: [(Int, Int)], tuning: Str = "E2 A2 D3 G3 B3 E4", first: Int = 1) -> Text {
+pub fn melody(notes: [(Int, Int)], tuning: Str = standard, first: Int = 1) -> Text {
   measures = List.filled_by(notes.size, i => {
     note = json.object()
       .put("tick", 0)
@@ -56,7 +57,7 @@ pub fn transcribe(player: TestClient, song: Str, section: Str, version: Str) -> 
 
 // A version whose measures are each filled by a chord, given from string 6 down, as in "x 3 2 0 x
 // x".
-pub fn chords(shapes: [Str], tuning: Str = "E2 A2 D3 G3 B3 E4", first: Int = 1) -> Text {
+pub fn chords(shapes: [Str], tuning: Str = standard, first: Int = 1) -> Text {
   measures = List.filled_by(shapes.size, i => {
     var notes = List<Text>()
     for at, fret in shapes[i].words().list() {

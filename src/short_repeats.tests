@@ -1,7 +1,8 @@
 // What the server does with repeats that stop early.
 import json { Json }
 import server/scenarios { Reply, power_loss, start }
-import ./riffs { agreed_riff, dadgad, page, riff, serves, standard, tablature }
+import ./named_tunings { dadgad, open_d, standard }
+import ./riffs { agreed_riff, page, riff, serves, tablature }
 import ./scenes { log_in, outlined_song, sign_up, transcribe, with_server }
 
 data Section { name: Text, measures: Int }
@@ -166,7 +167,7 @@ test "a short repeat's heading has all three warnings, as far as it plays" with 
     chord = "6:3+5:2+4:0+3:0+2:0+1:3"
     song = agreed_riff("{chord} | 6:0+1:20 | 2:12 p0 | {chord}")
     _ = reorder(song, [("riff", 4)], "riff riff:3 riff:1")
-    expect page(song, "D2 A2 D3 F#3 A3 D4").lines().filter(line => line.contains("4/4")) == [
+    expect page(song, open_d).lines().filter(line => line.contains("4/4")) == [
       "[riff] 4/4 (measures out of reach: 2) (links dropped: 3) (too many fingers: 1, 4)",
       "[riff] 4/4 (stops after measure 3) (measures out of reach: 2) (links dropped: 3) (too many fingers: 1)",
       "[riff] 4/4 (stops after measure 1) (too many fingers: 1)",

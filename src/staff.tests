@@ -1,5 +1,6 @@
 import ./link { Link, LinkKind }
-import ./samples { bent, fretted, note_in, standard }
+import ./named_tunings { standard }
+import ./samples { bent, fretted, note_in, tuned }
 import ./section { BeatUnit, Beats }
 import ./staff_reader { chords_of, read_staves }
 import ./tuning { Fret, StringNumber, Tuning }
@@ -21,7 +22,7 @@ test "chords line up, and quick notes don't run together" {
     E2 |-0-----------------------|-------------------------|
     """
 
-  expect draw(Passage(standard(), 3840, notes), Shape { measures: 2 }) == "{expected}\n\n"
+  expect draw(Passage(tuned(standard), 3840, notes), Shape { measures: 2 }) == "{expected}\n\n"
 }
 
 fn reached(kind: LinkKind, from: Note, to: Note) -> Note {
@@ -41,7 +42,7 @@ test "a chord's frets line up after its marks, and a mark never touches the note
     reached(:slide, hammered, fretted(3, 2, 480)),
   ]
 
-  expect draw(Passage(standard(), 1920, notes), Shape { measures: 1 }).lines()[..3] == [
+  expect draw(Passage(tuned(standard), 1920, notes), Shape { measures: 1 }).lines()[..3] == [
     `E4 |-9b12-p7-----------------|`,
     `B3 |-------8-----------------|`,
     `G3 |-5----h12-\2-------------|`,
@@ -50,7 +51,7 @@ test "a chord's frets line up after its marks, and a mark never touches the note
 
 test "a long section wraps between measures" {
   shape = Shape { measures: 7 }
-  page = draw(Passage(standard(), shape.ticks(), []), shape)
+  page = draw(Passage(tuned(standard), shape.ticks(), []), shape)
   expect page.lines().filter(line => line.starts_with("E4")).map(line => line.count("|") - 1)
     == [3, 3, 1]
 }

@@ -1,13 +1,12 @@
 import server/scenarios { anonymous, power_loss, start }
+import ./named_tunings { drop_d, standard }
 import ./passage { Note, Passage }
-import ./samples { agreed, fretted, standard }
+import ./samples { agreed, fretted, tuned }
 import ./scenes {
   chords, greensleeves, log_in, melody, outlined_song, served_chords, sign_up, transcribe,
   with_server,
 }
 import ./section { Section, Shape }
-
-const drop_d = "D2 A2 D3 G3 B3 E4"
 
 // The verse is disputed and then settled, and the chorus needs a low D.
 fn finished_song() -> Text {
@@ -62,8 +61,8 @@ test "a reader can ask for any tuning that has the song's notes" with scenarios 
   with_server(() => {
     path = "{finished_song()}/tablature"
     ann = log_in("ann")
-    seven_strings = ann.get("{path}?tuning=B1+E2+A2+D3+G3+B3+E4")
-    expect seven_strings.json_at("sections.1.measures.0.notes")
+    retuned = ann.get("{path}?tuning=B1+E2+A2+D3+G3+B3+E4")
+    expect retuned.json_at("sections.1.measures.0.notes")
       == `[{"tick":0,"length":480,"pitch":"D2","string":7,"fret":3}]`
     expect ann.get("{path}?tuning=E2+A2+D3+G3+B3+E4").text_at("message")
       == "measure 3 of the song needs another tuning"
@@ -118,7 +117,7 @@ test "a gap at the end of a version is filled with the next section in mind" wit
 fn drone_song() -> AgreedSong {
   var drone = Section(Shape { measures: 3 })
   notes: List<Note> = [fretted(6, 3, 0, 5760), fretted(1, 3, 1440), fretted(1, 5, 1920)]
-  for player in ["ann", "bo"] { drone.submit(player, Passage(standard(), 5760, notes)) }
+  for player in ["ann", "bo"] { drone.submit(player, Passage(tuned(standard), 5760, notes)) }
   order: List<Playing> = [
     Playing { piece: 0, stops_after: 1 },
     Playing { piece: 0, stops_after: 2 },

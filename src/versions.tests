@@ -1,5 +1,6 @@
 import tasks
 import server/scenarios { TestClient, wait }
+import ./named_tunings { dadgad }
 import ./scenes {
   log_in, melody, outlined_song, sign_up, transcribe, verse_and_chorus, with_server,
 }
@@ -8,7 +9,7 @@ test "versions in different tunings and fingerings agree" with scenarios {
   with_server(() => {
     (ann, bo, song) = (sign_up("ann"), sign_up("bo"), outlined_song())
     expect transcribe(ann, song, "verse", melody([(6, 0), (1, 0)])) == "transcribing"
-    expect transcribe(bo, song, "verse", melody([(6, 2), (2, 7)], "D2 A2 D3 G3 A3 D4")) == "agreed"
+    expect transcribe(bo, song, "verse", melody([(6, 2), (2, 7)], dadgad)) == "agreed"
     expect ann.get(song).text_at("status") == "transcribing"
 
     for player in [ann, bo] { _ = transcribe(player, song, "chorus", melody([(1, 3)])) }

@@ -6,6 +6,7 @@ import unix
 import web
 
 const password = "a long password"
+pub const standard = "E2 A2 D3 G3 B3 E4"
 
 data Login is Json { name: Text, password: Text }
 data Joined is Json { token: Text }

@@ -4,10 +4,9 @@ import json { Json }
 import tasks
 import web
 import ./built_server {
-  Measure, Note, Section, put_outline, request_song, sign_in, start, stop, transcribe,
+  Measure, Note, Section, put_outline, request_song, sign_in, standard, start, stop, transcribe,
 }
 
-const standard = "E2 A2 D3 G3 B3 E4"
 const unison = "F#3 F#3 F#3 F#3 F#3 F#3 F#3 F#3"
 
 data Progress { versions: Int }

@@ -2,7 +2,7 @@
 import json { Json }
 import web
 import ./built_server {
-  Measure, Note, Section, put_outline, request_song, sign_in, start, stop, transcribe,
+  Measure, Note, Section, put_outline, request_song, sign_in, standard, start, stop, transcribe,
 }
 
 data Progress { name: Text, beats: Int, status: Text }
@@ -15,7 +15,7 @@ fn song_with_drone(admin: web.Client, players: [web.Client], lengths: [Int]) -> 
   for turn, length in lengths {
     notes = List.filled_by(192, i => Note { tick: i / 6 * 60, length, string: 1 + i % 6, fret: 2 })
     measures = List.filled_by(64, i => Measure { number: i + 1, notes })
-    transcribe(players[turn], id, "drone", "E2 A2 D3 G3 B3 E4", measures)
+    transcribe(players[turn], id, "drone", standard, measures)
   }
 
   id

@@ -3,7 +3,7 @@ import exec
 import json { Json }
 import web
 import ./built_server {
-  Measure, Note, Section, put_outline, request_song, sign_in, start, stop, transcribe,
+  Measure, Note, Section, put_outline, request_song, sign_in, standard, start, stop, transcribe,
 }
 
 data PlayedSection { measures: List<Measure> }
@@ -33,7 +33,7 @@ fn transcribe_with_ten_players(id: Str, sections: [Section]) {
       }
 
       if turn >= 2 { measures.retain(measure => turn <= measure.number <= 9) }
-      transcribe(player, id, section.name, "E2 A2 D3 G3 B3 E4", measures)
+      transcribe(player, id, section.name, standard, measures)
     }
   }
 }
@@ -77,7 +77,7 @@ fn most_short_repeats_are_served(admin: web.Client) {
   id = request_song(admin)
   put_outline(admin, id, [Section { name: "drone", measures: 64 }], List.filled(936, "drone:1"))
   for name in ["ed", "flo"] {
-    transcribe(sign_in("/join", name), id, "drone", "E2 A2 D3 G3 B3 E4", strumming(64, 0))
+    transcribe(sign_in("/join", name), id, "drone", standard, strumming(64, 0))
   }
 
   played = admin.get_json<Tablature>("/songs/{id}/tablature").sections
