@@ -1,8 +1,10 @@
 // What the server does with bent notes.
 import server/scenarios
+import ./bodies { riff }
 import ./named_tunings { capo_1 }
-import ./riffs { agreed_riff, page, riff, serves, tablature }
-import ./scenes { riff_song, sign_up, transcribe, with_server }
+import ./scenes {
+  agreed_riff, page, riff_song, serves, sign_up, tablature, transcribe, with_server,
+}
 
 test "a bend is disputed until another player hears the same one" with scenarios {
   with_server(() => {

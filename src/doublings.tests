@@ -1,8 +1,10 @@
 // What the server does with a doubled pitch that it's short of strings for.
 import server/scenarios
+import ./bodies { riff }
 import ./named_tunings { drop_d, standard }
-import ./riffs { agreed_riff, riff, serves, tablature }
-import ./scenes { outlined_song, riff_song, sign_up, transcribe, with_server }
+import ./scenes {
+  agreed_riff, outlined_song, riff_song, serves, sign_up, tablature, transcribe, with_server,
+}
 
 const all_d = "D2 D2 D3 D3 D4 D4"
 

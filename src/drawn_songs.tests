@@ -2,6 +2,7 @@
 // It uses none of the service's code, so that it can't share a mistake with it.
 import json { Json }
 import random { Rng }
+import ./bodies { Measure, Note, version_of }
 import ./named_tunings { capo_2, drop_d, open_g, seven_strings, standard }
 
 // `open` has MIDI numbers, with string 1 first.
@@ -395,14 +396,10 @@ pub fn DrawnSong.outline_json(self) -> Text {
   json.encode(Outline { sections, order })
 }
 
-data SentNote { tick: Int, length: Int, string: Int, fret: Int, bend: Int?, link: Text? }
-data SentMeasure { number: Int, notes: List<SentNote> }
-data SentVersion is Json { tuning: Text, measures: List<SentMeasure> }
-
 pub fn DrawnSection.version_json(self, version: [Take]) -> Text {
-  measures = version.map(sent => SentMeasure {
+  measures = version.map(sent => Measure {
     number: sent.number,
-    notes: sent.notes.map(note => SentNote {
+    notes: sent.notes.map(note => Note {
       tick: note.heard.start - (sent.number - 1) * @bar(),
       length: note.heard.end - note.heard.start,
       string: note.string,
@@ -412,7 +409,7 @@ pub fn DrawnSection.version_json(self, version: [Take]) -> Text {
     }),
   })
 
-  json.encode(SentVersion { tuning: version[0].guitar.tuning, measures })
+  version_of(measures, version[0].guitar.tuning)
 }
 
 test "the songs that are drawn have all that's hard to join" {

@@ -1,9 +1,9 @@
 // What the server does about chords that need more than four fingers.
 import server/scenarios
+import ./bodies { chords, riff }
 import ./named_tunings { open_d, open_g }
-import ./riffs { page, riff, tablature }
 import ./scenes {
-  chords, outlined_song, riff_song, served_chords, sign_up, transcribe, with_server,
+  outlined_song, page, riff_song, served_chords, sign_up, tablature, transcribe, with_server,
 }
 
 fn both_send(song: Str, version: Str) {
@@ -32,8 +32,7 @@ test "notes that ring into a measure keep their fingers, if that measure is play
   (length, measures) = each((960, "[2]"), (480, "[]"))
   with_server(() => {
     song = outlined_song(`{"sections":[{"name":"riff","measures":2}],"order":["riff","riff:1"]}`)
-    version = riff("- - - 6:1+5:2+4:3+3:4 | 2:5")
-    both_send(song, version.replace(`1440,"length":480`, "1440,\"length\":{length}"))
+    both_send(song, riff("- - - 6:1+5:2+4:3+3:4~{length} | 2:5"))
     tab = tablature(song)
     expect [0, 1].map(i => tab.json_at("sections.{i}.too_many_fingers")) == [measures, "[]"]
   })

@@ -1,23 +1,13 @@
 // What the server does about a version that can't be played with its section's agreed notes.
-import json { Json }
 import random
 import tasks
 import server/scenarios { Reply, TestClient }
+import ./bodies { riff }
 import ./drawn_songs { Style, clashing_measure, draw_song, draw_wild_version }
 import ./named_tunings { dadgad, drop_d, standard }
 import ./samples { bent, fretted, note_in, passage_of, shape_of, tuned }
 import ./scenes { log_in, riff_song, sign_up, transcribe, with_server }
 import ./section { Shape }
-
-data Sent { tick: Int = 0, length: Int = 480, string: Int = 6, fret: Int }
-data Bar { number: Int, notes: List<Sent> }
-data Version is Json { tuning: Text, measures: List<Bar> }
-
-// Has one list of notes for each measure from `first` on.
-fn version(bars: [List<Sent>], first: Int = 1, tuning: Str = standard) -> Text {
-  measures = List.filled_by(bars.size, i => Bar { number: first + i, notes: bars[i] })
-  json.encode(Version { tuning, measures })
-}
 
 fn send(player: TestClient, song: Str, body: Str) -> Reply {
   player.post("{song}/sections/riff/versions", body)
@@ -39,8 +29,7 @@ fn expect_clash(reply: Reply, measure: Int) {
 fn ringing_low_e() -> Text {
   song = riff_song(2)
   for (name, fret) in [("ann", 3), ("bo", 2)] {
-    bars: List<List<Sent>> = [[Sent { length: 2400, fret: 0 }], [Sent { tick: 480, fret }]]
-    _ = transcribe(sign_up(name), song, "riff", version(bars))
+    _ = transcribe(sign_up(name), song, "riff", riff("6:0~2400 | - 6:{fret}"))
   }
 
   song
@@ -50,10 +39,10 @@ test "a version that clashes with a ringing note is refused, and can be sent aga
   with_server(() => {
     song = ringing_low_e()
     cy = claimed_by_cy(song)
-    expect_clash(send(cy, song, version([[Sent { fret: 3 }]], first: 2)), measure: 2)
+    expect_clash(send(cy, song, riff("6:3", first: 2)), measure: 2)
     expect cy.get(song).int_at("sections.0.versions") == 2
 
-    mended = send(cy, song, version([[Sent { tick: 480, fret: 3 }]], first: 2))
+    mended = send(cy, song, riff("- 6:3", first: 2))
     expect mended.status() == 201 and mended.text_at("status") == "agreed"
     expect cy.get("{song}/tablature").status() == 200
   })
@@ -62,7 +51,7 @@ test "a version that clashes with a ringing note is refused, and can be sent aga
 test "a note that another string has doesn't clash" with scenarios {
   with_server(() => {
     (song, cy, di) = (ringing_low_e(), sign_up("cy"), sign_up("di"))
-    low_a = version([[Sent { fret: 5 }]], first: 2)
+    low_a = riff("6:5", first: 2)
     expect transcribe(cy, song, "riff", low_a) == "disputed"
     expect transcribe(di, song, "riff", low_a) == "agreed"
     expect cy.get("{song}/tablature").json_at("sections.0.measures.1.notes")
@@ -74,16 +63,10 @@ test "a version that rings into an agreed measure can clash there" with scenario
   with_server(() => {
     song = riff_song(2)
     for (name, length) in [("ann", 1920), ("bo", 960)] {
-      _ = transcribe(sign_up(name), song, "riff", version([
-        [Sent { length, fret: 0 }],
-        [Sent { fret: 3 }],
-      ]))
+      _ = transcribe(sign_up(name), song, "riff", riff("6:0~{length} | 6:3"))
     }
 
-    expect_clash(
-      send(claimed_by_cy(song), song, version([[Sent { length: 2400, fret: 0 }]])),
-      measure: 2,
-    )
+    expect_clash(send(claimed_by_cy(song), song, riff("6:0~2400")), measure: 2)
   })
 }
 
@@ -99,12 +82,12 @@ test "a claim on a dispute shows the agreed notes" with scenarios {
 
 test "every other refusal comes before a clash" with scenarios {
   with_server(() => {
-    (song, low_g) = (ringing_low_e(), Sent { fret: 3 })
-    expect send(sign_up("di"), song, version([[low_g]], first: 2)).text_at("error") == "not_claimed"
+    song = ringing_low_e()
+    expect send(sign_up("di"), song, riff("6:3", first: 2)).text_at("error") == "not_claimed"
 
     cy = claimed_by_cy(song)
-    expect send(cy, song, version([[], [low_g]])).text_at("error") == "wrong_measures"
-    expect send(cy, song, version([[low_g, low_g]], first: 2)).status() == 400
+    expect send(cy, song, riff("| 6:3")).text_at("error") == "wrong_measures"
+    expect send(cy, song, riff("6:3+6:3", first: 2)).status() == 400
   })
 }
 
@@ -113,7 +96,7 @@ test "a version that's sent as its section restarts is saved before that, or not
   set_time_limit(120s)
   with_server(() => {
     (song, admin) = (ringing_low_e(), log_in("admin"))
-    (cy, mended) = (claimed_by_cy(song), version([[Sent { tick: 480, fret: 3 }]], first: 2))
+    (cy, mended) = (claimed_by_cy(song), riff("- 6:3", first: 2))
     replies = simulate(only: [], () => tasks.map_index(3, i => {
       if i == 0 { admin.delete("{song}/sections/riff/versions") } else { send(cy, song, mended) }
     }))

@@ -1,14 +1,12 @@
 // Sends each route that takes JSON the largest body that the limits in NOTES.md allow, indented.
 import json { Json }
 import server/scenarios
+import ./bodies { Measure, Note, version_of }
 import ./scenes { log_in, outlined_song, with_server }
 import ./tuning { pitch_name }
 
 data Section { name: Text, measures: Int, beats: Int = 32, beat_unit: Int = 32 }
 data Outline is Json { sections: List<Section>, order: List<Text> }
-data Note { tick: Int, length: Int, pitch: Text, string: Int, fret: Int, bend: Int, link: Text? }
-data Measure { number: Int, notes: List<Note> }
-data Version is Json { tuning: Text, measures: List<Measure> }
 
 fn outline_of(sections: List<Section>) -> Text {
   json.pretty(json.encode(Outline { sections, order: sections.map(section => section.name) }))
@@ -44,7 +42,7 @@ test "the largest version is accepted" with scenarios {
     })
 
     measures = List.filled_by(64, i => Measure { number: i + 1, notes })
-    version = json.pretty(json.encode(Version { tuning: "F#1 B1 E2 A2 D3 G3 B3 E4", measures }))
+    version = json.pretty(version_of(measures, "F#1 B1 E2 A2 D3 G3 B3 E4"))
     admin = log_in("admin")
     expect admin.post("{song}/sections/solo/claim", "").status() == 201
     expect admin.post("{song}/sections/solo/versions", version).status() == 201

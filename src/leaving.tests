@@ -1,8 +1,8 @@
 // What the server does when members, editors and admins delete their accounts.
 import tasks
 import server/scenarios { TestClient, start }
-import ./riffs { page, riff }
-import ./scenes { greensleeves, log_in, sign_up, transcribe, with_server }
+import ./bodies { riff }
+import ./scenes { greensleeves, log_in, page, sign_up, transcribe, with_server }
 
 // Restarts the server with another ADMIN_NAME, and logs that admin in.
 fn add_admin(name: Str) -> TestClient {

@@ -1,8 +1,10 @@
 // What the server does with hammer-ons, pull-offs and slides.
 import server/scenarios
+import ./bodies { riff }
 import ./named_tunings { capo_1, dadgad, standard }
-import ./riffs { agreed_riff, page, riff, serves, tablature }
-import ./scenes { outlined_song, riff_song, sign_up, transcribe, with_server }
+import ./scenes {
+  agreed_riff, outlined_song, page, riff_song, serves, sign_up, tablature, transcribe, with_server,
+}
 
 test "a link that can't be played is refused with its measure, and keeps its claim" with scenarios {
   with_server(() => {
@@ -10,7 +12,7 @@ test "a link that can't be played is refused with its measure, and keeps its cla
     _ = ann.post("{path}/claim", "")
     good = riff("| 3:5 h7")
     bad = ["7 h5", "5 h5", "5 p7", "5 p5", "0 /2", `2 \0`, "5 /5", "h7", "5 2:h7", "5 - h7"]
-    others = [good.replace("hammer", "tap"), good.replace(`0,"length":480`, `0,"length":479`)]
+    others = [good.replace("hammer", "tap"), riff("| 3:5~479 h7~479")]
     for version in bad.map(notes => riff("| 3:{notes}")) + others {
       refused = ann.post("{path}/versions", version)
       expect refused.status() == 400 and refused.text_at("message").starts_with("measure 2 ")

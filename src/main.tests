@@ -2,7 +2,8 @@
 import server/access_test { Customer }
 import server/request_search
 import server/scenarios { day, wait }
-import ./scenes { log_in, melody, outlined_song, sign_up, transcribe, with_server }
+import ./bodies { riff }
+import ./scenes { log_in, outlined_song, sign_up, transcribe, with_server }
 
 // The next two tests find each route by themselves, and copy the requests that are sent here.
 fn set_up_customer(name: Str) -> Customer {
@@ -12,13 +13,13 @@ fn set_up_customer(name: Str) -> Customer {
   _ = admin.put("/editors/{name}-editor", "")
 
   finished = outlined_song(`{"sections":[{"name":"riff","measures":1}],"order":["riff"]}`)
-  for client in [player, editor] { _ = transcribe(client, finished, "riff", melody([(1, 0)])) }
+  for client in [player, editor] { _ = transcribe(client, finished, "riff", riff("1:0")) }
   _ = player.get("{finished}/tablature?tuning=D2+A2+D3+G3+A3+D4")
   _ = player.get("{finished}/tablature.txt?tuning=D2+A2+D3+G3+A3+D4")
 
   song = outlined_song()
-  _ = transcribe(player, song, "chorus", melody([(1, 0)]))
-  _ = transcribe(editor, song, "chorus", melody([(1, 1)]))
+  _ = transcribe(player, song, "chorus", riff("1:0"))
+  _ = transcribe(editor, song, "chorus", riff("1:1"))
   _ = player.post("{song}/sections/verse/claim", "")
   _ = player.delete("{song}/sections/verse/claim")
   _ = player.post("{song}/sections/verse/claim", "")

@@ -1,4 +1,5 @@
 import random
+import ./bodies { version_of }
 import ./drawn_songs { draw_song }
 import ./named_tunings { drop_d }
 import ./samples { passage_of, shape_of, tuned }
@@ -100,12 +101,11 @@ test "each of a note's numbers is told its own range, however far outside it is"
   )
 
   wrong = each(Int.min_value(), -1, low - 1, high + 1, high + 256, Int.max_value())
-  note = `{"tick":1,"length":1,"string":1,"fret":1,"bend":1}`.replace(
-    "\"{field}\":1",
-    "\"{field}\":{wrong}",
-  )
-  version =
-    `{"tuning":"E2 A2 D3 G3","measures":[{"number":1,"notes":[NOTE]}]}`.replace("NOTE", note)
+  numbers =
+    ["tick", "length", "string", "fret", "bend"].map(name => if name == field { wrong } else { 1 })
+  [tick, length, string, fret, bend] = numbers else panic("a note has five numbers")
+  note = bodies.Note { tick, length, string, fret, bend }
+  version = version_of([bodies.Measure { number: 1, notes: [note] }], "E2 A2 D3 G3")
   refusal = json.decode_strict<SentVersion>(version).tuning.text() catch e { "{e}" }
   expect refusal.ends_with("must be {low} to {high}")
 }

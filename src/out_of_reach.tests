@@ -1,11 +1,12 @@
 // What the server does about chords that no hand can reach.
 import server/scenarios
+import ./bodies { chords, riff }
 import ./named_tunings { dadgad, drop_d, standard }
 import ./passage { Passage }
-import ./riffs { riff, serves, tablature }
 import ./samples { agreed, fretted, tuned }
 import ./scenes {
-  chords, log_in, outlined_song, riff_song, served_chords, sign_up, transcribe, with_server,
+  log_in, outlined_song, riff_song, served_chords, serves, sign_up, tablature, transcribe,
+  with_server,
 }
 import ./section { Section, Shape }
 

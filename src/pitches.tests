@@ -1,7 +1,7 @@
 // What the server does with the names of pitches.
 import server/scenarios { TestClient }
-import ./riffs { agreed_riff, page, riff, tablature }
-import ./scenes { riff_song, sign_up, transcribe, with_server }
+import ./bodies { riff }
+import ./scenes { agreed_riff, page, riff_song, sign_up, tablature, transcribe, with_server }
 
 // Cy claims a dispute. Returns where he sends his version, and the first reading as it's shown.
 fn claim_dispute(cy: TestClient) -> (Text, Text) {

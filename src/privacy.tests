@@ -1,8 +1,9 @@
 // Each scene is played in two worlds, and every route has to answer the outsiders alike in both.
 import server/scenarios { Reply, TestClient, anonymous }
 import server/two_worlds
+import ./bodies { riff }
 import ./named_tunings { drop_d }
-import ./scenes { log_in, melody, outlined_song, sign_up, transcribe, with_server }
+import ./scenes { log_in, outlined_song, sign_up, transcribe, with_server }
 
 fn send_verse(player: TestClient, song: Str, version: Str) -> Reply {
   expect player.post("{song}/sections/verse/claim", "").status() == 201
@@ -14,7 +15,7 @@ fn send_verse(player: TestClient, song: Str, version: Str) -> Reply {
 // The verse is all that's left to do.
 fn song_with_chorus(players: [TestClient]) -> Text {
   song = outlined_song()
-  for player in players { _ = transcribe(player, song, "chorus", melody([(1, 0)])) }
+  for player in players { _ = transcribe(player, song, "chorus", riff("1:0")) }
   song
 }
 
@@ -28,20 +29,16 @@ test "nobody can tell what a section's first version has, or who sent it" with s
       _ = worlds.secretly_either(
         owner: ann,
         outsiders: [cy, di, admin, anonymous()],
-        () => send_verse(ann, song, melody([(1, 7), (2, 8)])),
-        () => send_verse(
-          bo,
-          song,
-          `{"tuning":"D2 A2 D3 G3","measures":[{"number":1,"notes":[]},{"number":2,"notes":[]}]}`,
-        ),
+        () => send_verse(ann, song, riff("1:7 | 2:8")),
+        () => send_verse(bo, song, riff("|", "D2 A2 D3 G3")),
       )
 
       _ = ann.get("/queue")  // It has the verse only if she didn't send it.
 
       // A guess that's refused doesn't say whether it was right.
       expect cy.post("{song}/sections/verse/claim", "").status() == 201
-      expect cy.post("{song}/sections/verse/versions", melody([(1, 7)])).status() == 400
-      expect di.post("{song}/sections/verse/versions", melody([(1, 7), (2, 8)])).status() == 409
+      expect cy.post("{song}/sections/verse/versions", riff("1:7")).status() == 400
+      expect di.post("{song}/sections/verse/versions", riff("1:7 | 2:8")).status() == 409
       expect di.post("{song}/sections/verse/claim", "").status() == 409
     },
     except: ["POST /songs/:id/sections/:name/versions"],
@@ -54,7 +51,7 @@ test "nobody can tell who sent the readings that are in dispute" with scenarios 
     (ann, bo, cy, di, ed) =
       (sign_up("ann"), sign_up("bo"), sign_up("cy"), sign_up("di"), sign_up("ed"))
     song = song_with_chorus([ann, bo])
-    (first, second) = (melody([(1, 7), (2, 8)]), melody([(1, 7), (2, 9)], drop_d))
+    (first, second) = (riff("1:7 | 2:8"), riff("1:7 | 2:9", drop_d))
     _ = worlds.secretly_either(
       owner: ann,
       outsiders: [cy, di, anonymous()],

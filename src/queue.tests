@@ -1,6 +1,6 @@
 import tasks
 import server/scenarios { wait }
-import ./riffs { riff }
+import ./bodies { riff }
 import ./scenes {
   log_in, outlined_song, riff_song, sign_up, transcribe, verse_and_chorus, with_server,
 }

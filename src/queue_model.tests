@@ -1,8 +1,9 @@
 // Plays drawn steps on the real server and on a plain model of one section, which has one measure.
 import random
 import server/scenarios { Reply, TestClient, kill, start, wait }
+import ./bodies { riff }
 import ./drawn_songs { pick, players }
-import ./scenes { log_in, melody, outlined_song, sign_up, with_server }
+import ./scenes { log_in, outlined_song, sign_up, with_server }
 
 // Each version is one note on the first string. `hours_left` has the claims that are held.
 data Model { versions: List<(Text, Int)> = [], hours_left: Map<Text, Int> = Map() }
@@ -71,7 +72,7 @@ test "claims and versions go as they do in a plain model" (seed: u32) with scena
         }
         :submit => {
           fret = rng.below(4)
-          expect error_of(client.post(versions_path, melody([(1, fret)])))
+          expect error_of(client.post(versions_path, riff("1:{fret}")))
             == model.submit(player, fret)
         }
         :release => {

@@ -1,6 +1,7 @@
 // Helpers for the tests that run the real server on a simulated network, disk and clock.
-import json
+import json { Json }
 import server/scenarios { Reply, TestClient, anonymous, as_user }
+import ./bodies { measures_in, riff }
 import ./main
 import ./named_tunings { standard }
 
@@ -34,41 +35,51 @@ pub fn outlined_song(outline: Str = verse_and_chorus) -> Text {
   song
 }
 
-// A version with a quarter note, given as (string, fret), in each measure from `first` on.
-pub fn melody(notes: [(Int, Int)], tuning: Str = standard, first: Int = 1) -> Text {
-  measures = List.filled_by(notes.size, i => {
-    note = json.object()
-      .put("tick", 0)
-      .put("string", notes[i].0)
-      .put("fret", notes[i].1)
-      .put("length", 480)
-      .finish()
-    "\{\"number\":{first + i},\"notes\":[{note}]}"
-  })
-
-  "\{\"tuning\":\"{tuning}\",\"measures\":[{measures.join(",")}]}"
-}
-
 // Claims a section and submits a version of it. Returns the section's new status.
 pub fn transcribe(player: TestClient, song: Str, section: Str, version: Str) -> Text {
   expect player.post("{song}/sections/{section}/claim", "").status() == 201
   player.post("{song}/sections/{section}/versions", version).text_at("status")
 }
 
-// A version whose measures are each filled by a chord, given from string 6 down, as in "x 3 2 0 x
-// x".
-pub fn chords(shapes: [Str], tuning: Str = standard, first: Int = 1) -> Text {
-  measures = List.filled_by(shapes.size, i => {
-    var notes = List<Text>()
-    for at, fret in shapes[i].words().list() {
-      if fret == "x" { continue }
-      notes.push("\{\"tick\":0,\"length\":1920,\"string\":{6 - at},\"fret\":{fret}}")
-    }
+// Outlines a song that has just a riff, and returns its path.
+pub fn riff_song(measures: Int) -> Text {
+  outlined_song(
+    "\{\"sections\":[\{\"name\":\"riff\",\"measures\":{measures}}],\"order\":[\"riff\"]}"
+  )
+}
 
-    "\{\"number\":{first + i},\"notes\":[{notes.join(",")}]}"
+// Has Ann and Bo both send this riff, and returns its song's path.
+pub fn agreed_riff(text: Str, tuning: Str = standard) -> Text {
+  song = riff_song(text.count("|") + 1)
+  for name in ["ann", "bo"] {
+    _ = transcribe(sign_up(name), song, "riff", riff(text, tuning))
+  }
+
+  song
+}
+
+pub fn tablature(song: Str, tuning: Str = "") -> Reply {
+  log_in("admin").get("{song}/tablature?tuning={tuning.percent_encode()}")
+}
+
+pub fn page(song: Str, tuning: Str = "") -> Text {
+  log_in("admin").get("{song}/tablature.txt?tuning={tuning.percent_encode()}").body
+}
+
+data Section { measures: List<bodies.Measure> }
+data Tablature is Json { sections: List<Section> }
+
+// Whether a section of this tablature has just these notes, which are written as for `riff`.
+pub fn serves(tab: Reply, text: Str, section: Int = 0) -> Bool {
+  served = json.decode<Tablature>(tab.body).sections[section].measures
+  as_fingered(served) == as_fingered(measures_in(riff(text)))
+}
+
+fn as_fingered(measures: [bodies.Measure]) -> List<List<bodies.Note>> {
+  measures.map(measure => {
+    notes = measure.notes.map(note => bodies.Note { ..note, pitch: none })
+    notes.sorted_by(note => (note.tick, note.string))
   })
-
-  "\{\"tuning\":\"{tuning}\",\"measures\":[{measures.join(",")}]}"
 }
 
 // Reads a section of a tablature whose measures have one chord each, in the form that `chords`
@@ -83,11 +94,4 @@ pub fn served_chords(tab: Reply, section: Int) -> List<Text> {
 
     frets.join(" ")
   })
-}
-
-// Outlines a song that has just a riff, and returns its path.
-pub fn riff_song(measures: Int) -> Text {
-  outlined_song(
-    "\{\"sections\":[\{\"name\":\"riff\",\"measures\":{measures}}],\"order\":[\"riff\"]}"
-  )
 }

@@ -1,9 +1,11 @@
 // What the server does with repeats that stop early.
 import json { Json }
 import server/scenarios { Reply, power_loss, start }
+import ./bodies { riff }
 import ./named_tunings { dadgad, open_d, standard }
-import ./riffs { agreed_riff, page, riff, serves, tablature }
-import ./scenes { log_in, outlined_song, sign_up, transcribe, with_server }
+import ./scenes {
+  agreed_riff, log_in, outlined_song, page, serves, sign_up, tablature, transcribe, with_server,
+}
 
 data Section { name: Text, measures: Int }
 data Outline is Json { sections: List<Section>, order: List<Text> }
@@ -178,7 +180,7 @@ test "a short repeat's heading has all three warnings, as far as it plays" with 
 test "a note doesn't ring past a stop, onto a string that the next section needs" with scenarios {
   with_server(() => {
     song = outlined_song(outline([("drone", 2)], "drone:1 drone"))
-    held = riff("6:3 |").replace(`"length":480`, `"length":3840`)
+    held = riff("6:3~3840 |")
     for name in ["ann", "bo"] { _ = transcribe(sign_up(name), song, "drone", held) }
     tab = tablature(song)
     expect [0, 1].map(i => tab.int_at("sections.{i}.measures.0.notes.0.length")) == [1920, 3840]

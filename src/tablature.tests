@@ -1,23 +1,21 @@
 import server/scenarios { anonymous, power_loss, start }
+import ./bodies { chords, riff }
 import ./named_tunings { drop_d, standard }
 import ./passage { Note, Passage }
 import ./samples { agreed, fretted, tuned }
 import ./scenes {
-  chords, greensleeves, log_in, melody, outlined_song, served_chords, sign_up, transcribe,
-  with_server,
+  greensleeves, log_in, outlined_song, served_chords, sign_up, transcribe, with_server,
 }
 import ./section { Section, Shape }
 
 // The verse is disputed and then settled, and the chorus needs a low D.
 fn finished_song() -> Text {
   (ann, bo, song) = (sign_up("ann"), sign_up("bo"), outlined_song())
-  _ = transcribe(ann, song, "verse", melody([(6, 3), (1, 1)]))
-  _ = transcribe(bo, song, "verse", melody([(6, 5), (3, 12)], drop_d))
-  _ = transcribe(sign_up("mistaken"), song, "verse", melody([(1, 2)], first: 2))
-  _ = transcribe(sign_up("cy"), song, "verse", melody([(1, 3)], first: 2))
-  for player in [ann, bo] {
-    _ = transcribe(player, song, "chorus", melody([(6, 0)], drop_d))
-  }
+  _ = transcribe(ann, song, "verse", riff("6:3 | 1:1"))
+  _ = transcribe(bo, song, "verse", riff("6:5 | 3:12", drop_d))
+  _ = transcribe(sign_up("mistaken"), song, "verse", riff("1:2", first: 2))
+  _ = transcribe(sign_up("cy"), song, "verse", riff("1:3", first: 2))
+  for player in [ann, bo] { _ = transcribe(player, song, "chorus", riff("6:0", drop_d)) }
 
   song
 }

@@ -1,18 +1,17 @@
 import tasks
 import server/scenarios { TestClient, wait }
+import ./bodies { riff }
 import ./named_tunings { dadgad }
-import ./scenes {
-  log_in, melody, outlined_song, sign_up, transcribe, verse_and_chorus, with_server,
-}
+import ./scenes { log_in, outlined_song, sign_up, transcribe, verse_and_chorus, with_server }
 
 test "versions in different tunings and fingerings agree" with scenarios {
   with_server(() => {
     (ann, bo, song) = (sign_up("ann"), sign_up("bo"), outlined_song())
-    expect transcribe(ann, song, "verse", melody([(6, 0), (1, 0)])) == "transcribing"
-    expect transcribe(bo, song, "verse", melody([(6, 2), (2, 7)], dadgad)) == "agreed"
+    expect transcribe(ann, song, "verse", riff("6:0 | 1:0")) == "transcribing"
+    expect transcribe(bo, song, "verse", riff("6:2 | 2:7", dadgad)) == "agreed"
     expect ann.get(song).text_at("status") == "transcribing"
 
-    for player in [ann, bo] { _ = transcribe(player, song, "chorus", melody([(1, 3)])) }
+    for player in [ann, bo] { _ = transcribe(player, song, "chorus", riff("1:3")) }
     expect ann.get(song).text_at("status") == "complete"
     expect sign_up("cy").get("/queue").int_at("tasks.size") == 0
   })
@@ -24,8 +23,8 @@ test "a disputed measure goes to another player, ahead of older work" with scena
     _ = outlined_song()
     song = outlined_song()
     verse = "{song}/sections/verse"
-    _ = transcribe(ann, song, "verse", melody([(1, 0), (1, 1)]))
-    expect transcribe(bo, song, "verse", melody([(2, 5), (1, 2)])) == "disputed"
+    _ = transcribe(ann, song, "verse", riff("1:0 | 1:1"))
+    expect transcribe(bo, song, "verse", riff("2:5 | 1:2")) == "disputed"
     expect bo.post("{verse}/claim", "").text_at("error") == "already_transcribed"
     expect not ann.get("/queue").contains("disputed")
     expect cy.get("/queue").json_at("tasks.0.section.open_measures") == "[2]"
@@ -36,17 +35,16 @@ test "a disputed measure goes to another player, ahead of older work" with scena
       == `[{"tick":0,"length":480,"pitch":"F#4","string":1,"fret":2}]`
     expect di.post("{verse}/claim", "").text_at("error") == "no_place"
 
-    expect cy.post("{verse}/versions", melody([(1, 5), (2, 7)])).text_at("error")
-      == "wrong_measures"
-    expect cy.post("{verse}/versions", melody([(1, 3)], first: 2)).text_at("status") == "disputed"
-    expect transcribe(di, song, "verse", melody([(2, 7)], first: 2)) == "agreed"
+    expect cy.post("{verse}/versions", riff("1:5 | 2:7")).text_at("error") == "wrong_measures"
+    expect cy.post("{verse}/versions", riff("1:3", first: 2)).text_at("status") == "disputed"
+    expect transcribe(di, song, "verse", riff("2:7", first: 2)) == "agreed"
   })
 }
 
 test "the second player isn't shown the first one's notes" with scenarios {
   with_server(() => {
     (bo, song) = (sign_up("bo"), outlined_song())
-    _ = transcribe(sign_up("ann"), song, "chorus", melody([(1, 0)]))
+    _ = transcribe(sign_up("ann"), song, "chorus", riff("1:0"))
     claimed = bo.post("{song}/sections/chorus/claim", "")
     for reply in [claimed, bo.get(song), bo.get("/claims")] { expect not reply.contains("fret") }
   })
@@ -54,7 +52,7 @@ test "the second player isn't shown the first one's notes" with scenarios {
 
 test "a version needs a claim that hasn't expired, and uses it up" with scenarios {
   with_server(() => {
-    (ann, song, version) = (sign_up("ann"), outlined_song(), melody([(1, 0)]))
+    (ann, song, version) = (sign_up("ann"), outlined_song(), riff("1:0"))
     path = "{song}/sections/chorus/versions"
     _ = ann.post("{song}/sections/chorus/claim", "")
     expect sign_up("bo").post(path, version).text_at("error") == "not_claimed"
@@ -69,28 +67,27 @@ test "a version that can't be played is refused, and its claim is kept" with sce
   with_server(() => {
     (ann, verse) = (sign_up("ann"), "{outlined_song()}/sections/verse")
     _ = ann.post("{verse}/claim", "")
-    good = melody([(1, 1), (1, 2)])
     versions = [
-      melody([(1, 1)]),
-      melody([(1, 1), (7, 0)]),
-      melody([(1, 1), (1, 25)]),
-      melody([(1, 1), (1, 2)], "EADGBE"),
-      good.replace(`"number":2`, `"number":1`),
-      good.replace(`"tick":0`, `"tick":1920`),
-      good.replace(`"fret":1,"length":480`, `"fret":1,"length":1921`),
-      good.replace(`"fret":2,"length":480`, `"fret":2,"length":1921`),
-      good.replace("480", "0"),
+      riff("1:1"),
+      riff("1:1 | 7:0"),
+      riff("1:1 | 1:25"),
+      riff("1:1 | 1:2", "EADGBE"),
+      riff("1:1 | 1:2").replace(`"number":2`, `"number":1`),
+      riff("- - - - 1:1 | - - - - 1:2"),
+      riff("1:1~1921 | 1:2"),
+      riff("1:1 | 1:2~1921"),
+      riff("1:1~0 | 1:2~0"),
     ]
 
     for version in versions { expect ann.post("{verse}/versions", version).status() == 400 }
-    expect ann.post("{verse}/versions", good.replace("480", "1920")).status() == 201
+    expect ann.post("{verse}/versions", riff("1:1~1920 | 1:2~1920")).status() == 201
   })
 }
 
 test "a new outline can move a transcribed section, but not drop or reshape it" with scenarios {
   with_server(() => {
     (admin, song) = (log_in("admin"), outlined_song())
-    _ = transcribe(sign_up("ann"), song, "chorus", melody([(1, 0)]))
+    _ = transcribe(sign_up("ann"), song, "chorus", riff("1:0"))
     for outline in [
       verse_and_chorus.replace("3", "5"),
       verse_and_chorus.replace("chorus", "solo"),
@@ -104,8 +101,7 @@ test "a new outline can move a transcribed section, but not drop or reshape it" 
 }
 
 fn send_chorus(player: TestClient, song: Str) -> scenarios.Reply {
-  player.with_header("idempotency-key", "k")
-    .post("{song}/sections/chorus/versions", melody([(1, 0)]))
+  player.with_header("idempotency-key", "k").post("{song}/sections/chorus/versions", riff("1:0"))
 }
 
 test "whatever fails, an acknowledged version is kept and a retry counts once" with scenarios {
@@ -128,7 +124,7 @@ test "an editor can restart a section, and only then delete its song" with scena
   with_server(() => {
     (admin, ann, bo, song) = (log_in("admin"), sign_up("ann"), sign_up("bo"), outlined_song())
     chorus = "{song}/sections/chorus"
-    _ = transcribe(ann, song, "chorus", melody([(1, 0)]))
+    _ = transcribe(ann, song, "chorus", riff("1:0"))
     _ = bo.post("{chorus}/claim", "")
     expect ann.delete("{chorus}/versions").status() == 403
     expect admin.delete(song).text_at("error") == "has_versions"
