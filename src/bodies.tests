@@ -81,3 +81,22 @@ expect measures_in(riff("- 3:h7b9~960", first: 2)) == [
 ]
 
 expect chords(["3 2 x x x x", "x x x x x x"]) == riff("6:3+5:2~1920 |")
+
+// A part of the time signature that's none is left out.
+pub data Section { name: Text, measures: Int, beats: Int? = none, beat_unit: Int? = none }
+data Outline is Json { sections: List<Section>, order: List<Text> }
+
+// The order's entries have spaces between them.
+pub fn outline_of(sections: List<Section>, order: Str) -> Text {
+  json.encode(Outline { sections, order: order.words().map(entry => Text(entry)) })
+}
+
+// An outline whose sections are each given as a name and a number of measures.
+pub fn outline(sections: [(Str, Int)], order: Str) -> Text {
+  outline_of(sections.map(((name, measures)) => Section { name, measures }), order)
+}
+
+pub fn verse_and_chorus(order: Str = "verse chorus verse", chorus_beats: Int = 3) -> Text {
+  verse = Section { name: "verse", measures: 2, beat_unit: 4 }
+  outline_of([verse, Section { name: "chorus", measures: 1, beats: chorus_beats }], order)
+}

@@ -1,8 +1,7 @@
 // Draws whole songs at random, along with what their players send and what the rules make of that.
 // It uses none of the service's code, so that it can't share a mistake with it.
-import json { Json }
 import random { Rng }
-import ./bodies { Measure, Note, version_of }
+import ./bodies { Measure, Note, Section, outline_of, version_of }
 import ./named_tunings { capo_2, drop_d, open_g, seven_strings, standard }
 
 // `open` has MIDI numbers, with string 1 first.
@@ -378,11 +377,8 @@ pub fn Guitar.can_play(self, notes: [Heard]) -> Bool {
   not ways.is_empty()
 }
 
-data OutlinedSection { name: Text, measures: Int, beats: Int, beat_unit: Int }
-data Outline is Json { sections: List<OutlinedSection>, order: List<Text> }
-
 pub fn DrawnSong.outline_json(self) -> Text {
-  sections = @sections.map(section => OutlinedSection {
+  sections = @sections.map(section => Section {
     name: section.name,
     measures: section.agreed.size,
     beats: section.beats,
@@ -393,7 +389,7 @@ pub fn DrawnSong.outline_json(self) -> Text {
     @sections[turn.index].name + (turn.stops_after.map(number => ":{number}") else "")
   })
 
-  json.encode(Outline { sections, order })
+  outline_of(sections, order.join(" "))
 }
 
 pub fn DrawnSection.version_json(self, version: [Take]) -> Text {

@@ -2,9 +2,7 @@
 import server/scenarios
 import ./bodies { chords, riff }
 import ./named_tunings { open_d, open_g }
-import ./scenes {
-  outlined_song, page, riff_song, served_chords, sign_up, tablature, transcribe, with_server,
-}
+import ./scenes { page, riff_song, served_chords, sign_up, tablature, transcribe, with_server }
 
 fn both_send(song: Str, version: Str) {
   for name in ["ann", "bo"] { _ = transcribe(sign_up(name), song, "riff", version) }
@@ -31,7 +29,7 @@ test "an easy chord that needs five fingers in another tuning is warned of" with
 test "notes that ring into a measure keep their fingers, if that measure is played" with scenarios {
   (length, measures) = each((960, "[2]"), (480, "[]"))
   with_server(() => {
-    song = outlined_song(`{"sections":[{"name":"riff","measures":2}],"order":["riff","riff:1"]}`)
+    song = riff_song(2, order: "riff riff:1")
     both_send(song, riff("- - - 6:1+5:2+4:3+3:4~{length} | 2:5"))
     tab = tablature(song)
     expect [0, 1].map(i => tab.json_at("sections.{i}.too_many_fingers")) == [measures, "[]"]

@@ -1,15 +1,14 @@
 // Sends each route that takes JSON the largest body that the limits in NOTES.md allow, indented.
-import json { Json }
+import json
 import server/scenarios
-import ./bodies { Measure, Note, version_of }
+import ./bodies { Measure, Note, Section, outline_of, version_of }
 import ./scenes { log_in, outlined_song, with_server }
 import ./tuning { pitch_name }
 
-data Section { name: Text, measures: Int, beats: Int = 32, beat_unit: Int = 32 }
-data Outline is Json { sections: List<Section>, order: List<Text> }
-
-fn outline_of(sections: List<Section>) -> Text {
-  json.pretty(json.encode(Outline { sections, order: sections.map(section => section.name) }))
+// Each section is played once, and has 32 beats.
+fn largest_outline(names: [Text], measures: Int, beat_unit: Int) -> Text {
+  sections = names.map(name => Section { name, measures, beats: 32, beat_unit })
+  json.pretty(outline_of(sections, names.join(" ")))
 }
 
 test "the longest title and artist are accepted" with scenarios {
@@ -22,14 +21,14 @@ test "the longest title and artist are accepted" with scenarios {
 
 test "the largest outline is accepted" with scenarios {
   with_server(() => {
-    outline = outline_of(List.filled_by(1_000, i => Section { name: i.zero_pad(40), measures: 1 }))
-    expect log_in("admin").put("{outlined_song()}/outline", outline).status() == 200
+    body = largest_outline(List.filled_by(1_000, i => i.zero_pad(40)), measures: 1, beat_unit: 32)
+    expect log_in("admin").put("{outlined_song()}/outline", body).status() == 200
   })
 }
 
 test "the largest version is accepted" with scenarios {
   with_server(() => {
-    song = outlined_song(outline_of([Section { name: "solo", measures: 64, beat_unit: 1 }]))
+    song = outlined_song(largest_outline(["solo"], measures: 64, beat_unit: 1))
     open = [64, 59, 55, 50, 45, 40, 35, 30]
     notes = List.filled_by(192, i => Note {
       tick: 10_000 + i / 8 * 2_000,

@@ -1,7 +1,7 @@
 // What the server does when members, editors and admins delete their accounts.
 import tasks
 import server/scenarios { TestClient, start }
-import ./bodies { riff }
+import ./bodies { outline, riff }
 import ./scenes { greensleeves, log_in, page, sign_up, transcribe, with_server }
 
 // Restarts the server with another ADMIN_NAME, and logs that admin in.
@@ -46,7 +46,7 @@ test "a song's requester and editor are credited as former members once they lea
     (cy, di) = (sign_up("cy"), sign_up("di"))
     _ = log_in("admin").put("/editors/di", "")
     song = "/songs/{cy.post("/songs", greensleeves).text_at("id")}"
-    _ = di.put("{song}/outline", `{"sections":[{"name":"riff","measures":1}],"order":["riff"]}`)
+    _ = di.put("{song}/outline", outline([("riff", 1)], "riff"))
     for name in ["ann", "bo"] { _ = transcribe(sign_up(name), song, "riff", riff("1:0")) }
     expect page(song).contains("\nRequested by cy\nOutlined by di\n")
 

@@ -3,7 +3,7 @@ import server/scenarios
 import ./bodies { riff }
 import ./named_tunings { capo_1, dadgad, standard }
 import ./scenes {
-  agreed_riff, outlined_song, page, riff_song, serves, sign_up, tablature, transcribe, with_server,
+  agreed_riff, page, riff_song, serves, sign_up, tablature, transcribe, with_server,
 }
 
 test "a link that can't be played is refused with its measure, and keeps its claim" with scenarios {
@@ -113,7 +113,7 @@ test "a link causes no dispute, and wins a tie between two versions" with scenar
 test "a link doesn't outweigh moving the hand, and isn't missed if it wasn't picked"
     with scenarios {
   with_server(() => {
-    song = outlined_song(`{"sections":[{"name":"riff","measures":1}],"order":["riff","riff"]}`)
+    song = riff_song(1, order: "riff riff")
     _ = transcribe(sign_up("ann"), song, "riff", riff("3:5 h9"))
     _ = transcribe(sign_up("bo"), song, "riff", riff("3:5 2:5"))
     expect serves(tablature(song), "3:5 2:5") and links_dropped(tablature(song)) == "[]"

@@ -3,7 +3,7 @@ import server/access_test { Customer }
 import server/request_search
 import server/scenarios { day, wait }
 import ./bodies { riff }
-import ./scenes { log_in, outlined_song, sign_up, transcribe, with_server }
+import ./scenes { log_in, outlined_song, riff_song, sign_up, transcribe, with_server }
 
 // The next two tests find each route by themselves, and copy the requests that are sent here.
 fn set_up_customer(name: Str) -> Customer {
@@ -12,7 +12,7 @@ fn set_up_customer(name: Str) -> Customer {
   _ = admin.delete("/editors/{name}")
   _ = admin.put("/editors/{name}-editor", "")
 
-  finished = outlined_song(`{"sections":[{"name":"riff","measures":1}],"order":["riff"]}`)
+  finished = riff_song(1)
   for client in [player, editor] { _ = transcribe(client, finished, "riff", riff("1:0")) }
   _ = player.get("{finished}/tablature?tuning=D2+A2+D3+G3+A3+D4")
   _ = player.get("{finished}/tablature.txt?tuning=D2+A2+D3+G3+A3+D4")

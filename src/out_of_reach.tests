@@ -1,6 +1,6 @@
 // What the server does about chords that no hand can reach.
 import server/scenarios
-import ./bodies { chords, riff }
+import ./bodies { chords, outline, riff }
 import ./named_tunings { dadgad, drop_d, standard }
 import ./passage { Passage }
 import ./samples { agreed, fretted, tuned }
@@ -12,9 +12,7 @@ import ./section { Section, Shape }
 
 // The verse is in standard tuning. The chorus is easy in DADGAD, and out of reach in standard.
 fn song_with_verse(chord: Str) -> Text {
-  song = outlined_song(
-    `{"sections":[{"name":"verse","measures":2},{"name":"chorus","measures":1}],"order":["verse","chorus","verse","chorus"]}`
-  )
+  song = outlined_song(outline([("verse", 2), ("chorus", 1)], "verse chorus verse chorus"))
 
   for player in [sign_up("ann"), sign_up("bo")] {
     _ = transcribe(player, song, "verse", chords([chord, chord]))
@@ -112,9 +110,7 @@ test "a slip is refingered if each player has one" with scenarios {
 
 test "a refingered slip is still picked if it moves the hand less" with scenarios {
   with_server(() => {
-    song = outlined_song(
-      `{"sections":[{"name":"verse","measures":1},{"name":"end","measures":1}],"order":["verse","end"]}`
-    )
+    song = outlined_song(outline([("verse", 1), ("end", 1)], "verse end"))
     for (name, verse) in [("ann", "6:1+5:20 4:17"), ("bo", "6:1+1:1 1:3")] {
       player = sign_up(name)
       _ = transcribe(player, song, "verse", riff(verse))

@@ -1,9 +1,7 @@
 import tasks
 import server/scenarios { wait }
-import ./bodies { riff }
-import ./scenes {
-  log_in, outlined_song, riff_song, sign_up, transcribe, verse_and_chorus, with_server,
-}
+import ./bodies { outline, riff, verse_and_chorus }
+import ./scenes { log_in, outlined_song, riff_song, sign_up, transcribe, with_server }
 
 test "a repeated section is queued once, until two players have claimed it" with scenarios {
   with_server(() => {
@@ -67,7 +65,7 @@ test "a new outline ends only the claims on sections that it changes" with scena
   with_server(() => {
     (ann, song) = (sign_up("ann"), outlined_song())
     for name in ["verse", "chorus"] { _ = ann.post("{song}/sections/{name}/claim", "") }
-    expect log_in("admin").put("{song}/outline", verse_and_chorus.replace("3", "5")).status() == 200
+    expect log_in("admin").put("{song}/outline", verse_and_chorus(chorus_beats: 5)).status() == 200
     held = ann.get("/claims")
     expect held.int_at("claims.size") == 1 and held.text_at("claims.0.section.name") == "verse"
   })
@@ -79,10 +77,8 @@ fn queued(page: scenarios.Reply) -> List<Text> {
 
 test "the queue comes in pages, with a dispute ahead of an older song" with scenarios {
   with_server(() => {
-    _ = outlined_song(
-      `{"sections":[{"name":"a","measures":1},{"name":"b","measures":1}],"order":["a","b"]}`
-    )
-    newer = outlined_song(`{"sections":[{"name":"c","measures":1}],"order":["c"]}`)
+    _ = outlined_song(outline([("a", 1), ("b", 1)], "a b"))
+    newer = outlined_song(outline([("c", 1)], "c"))
     _ = transcribe(sign_up("bo"), newer, "c", riff("1:0"))
     _ = transcribe(sign_up("cy"), newer, "c", riff("1:1"))
 

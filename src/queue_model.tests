@@ -3,7 +3,7 @@ import random
 import server/scenarios { Reply, TestClient, kill, start, wait }
 import ./bodies { riff }
 import ./drawn_songs { pick, players }
-import ./scenes { log_in, outlined_song, sign_up, with_server }
+import ./scenes { log_in, riff_song, sign_up, with_server }
 
 // Each version is one note on the first string. `hours_left` has the claims that are held.
 data Model { versions: List<(Text, Int)> = [], hours_left: Map<Text, Int> = Map() }
@@ -51,7 +51,7 @@ test "claims and versions go as they do in a plain model" (seed: u32) with scena
   set_time_limit(120s)
   with_server(() => {
     (admin, clients) = (log_in("admin"), players.map(name => sign_up(name)))
-    song = outlined_song(`{"sections":[{"name":"riff","measures":1}],"order":["riff","riff"]}`)
+    song = riff_song(1, order: "riff riff")
     (claim_path, versions_path) = ("{song}/sections/riff/claim", "{song}/sections/riff/versions")
     var rng = random.new(seed), model = Model {}
     for _ in 0..30 {

@@ -1,7 +1,7 @@
 // Helpers for the tests that run the real server on a simulated network, disk and clock.
 import json { Json }
 import server/scenarios { Reply, TestClient, anonymous, as_user }
-import ./bodies { measures_in, riff }
+import ./bodies { measures_in, outline, riff, verse_and_chorus }
 import ./main
 import ./named_tunings { standard }
 
@@ -25,27 +25,23 @@ pub fn log_in(name: Str) -> TestClient {
 
 pub const greensleeves = `{"title":"Greensleeves","artist":"Traditional"}`
 
-pub const verse_and_chorus = `{"sections":[{"name":"verse","measures":2,"beat_unit":4},{"name":"chorus","measures":1,"beats":3}],"order":["verse","chorus","verse"]}`
-
 // Has the admin request and outline a song, and returns its path.
-pub fn outlined_song(outline: Str = verse_and_chorus) -> Text {
+pub fn outlined_song(body: Str = verse_and_chorus()) -> Text {
   admin = log_in("admin")
   song = "/songs/{admin.post("/songs", greensleeves).text_at("id")}"
-  expect admin.put("{song}/outline", outline).status() == 200
+  expect admin.put("{song}/outline", body).status() == 200
   song
+}
+
+// Outlines a song that has just a riff, and returns its path.
+pub fn riff_song(measures: Int, order: Str = "riff") -> Text {
+  outlined_song(outline([("riff", measures)], order))
 }
 
 // Claims a section and submits a version of it. Returns the section's new status.
 pub fn transcribe(player: TestClient, song: Str, section: Str, version: Str) -> Text {
   expect player.post("{song}/sections/{section}/claim", "").status() == 201
   player.post("{song}/sections/{section}/versions", version).text_at("status")
-}
-
-// Outlines a song that has just a riff, and returns its path.
-pub fn riff_song(measures: Int) -> Text {
-  outlined_song(
-    "\{\"sections\":[\{\"name\":\"riff\",\"measures\":{measures}}],\"order\":[\"riff\"]}"
-  )
 }
 
 // Has Ann and Bo both send this riff, and returns its song's path.

@@ -1,21 +1,9 @@
 // What the server does with repeats that stop early.
-import json { Json }
 import server/scenarios { Reply, power_loss, start }
-import ./bodies { riff }
+import ./bodies { outline, riff }
 import ./named_tunings { dadgad, open_d, standard }
 import ./scenes {
   agreed_riff, log_in, outlined_song, page, serves, sign_up, tablature, transcribe, with_server,
-}
-
-data Section { name: Text, measures: Int }
-data Outline is Json { sections: List<Section>, order: List<Text> }
-
-// Each section is given as its name and its length, and the order's entries have spaces between.
-fn outline(sections: [(Str, Int)], order: Str) -> Text {
-  json.encode(Outline {
-    sections: sections.map(((name, measures)) => Section { name, measures }),
-    order: order.words().map(entry => Text(entry)),
-  })
 }
 
 fn reorder(song: Str, sections: [(Str, Int)], order: Str) -> Reply {

@@ -1,5 +1,6 @@
 import server/scenarios { anonymous }
-import ./scenes { greensleeves, log_in, outlined_song, sign_up, verse_and_chorus, with_server }
+import ./bodies { outline, outline_of, verse_and_chorus }
+import ./scenes { greensleeves, log_in, outlined_song, sign_up, with_server }
 
 test "a member requests a song, once for each idempotency key" with scenarios {
   with_server(() => {
@@ -34,13 +35,13 @@ test "songs are listed oldest first, in pages" with scenarios {
 test "a member can outline songs only while they're an editor" with scenarios {
   with_server(() => {
     (admin, ann, song) = (log_in("admin"), sign_up("ann"), outlined_song())
-    expect ann.put("{song}/outline", verse_and_chorus).status() == 403
+    expect ann.put("{song}/outline", verse_and_chorus()).status() == 403
     _ = admin.put("/editors/ann", "")
-    outlined = ann.put("{song}/outline", verse_and_chorus.replace("chorus", "bridge"))
+    outlined = ann.put("{song}/outline", verse_and_chorus().replace("chorus", "bridge"))
     expect outlined.json_at("order") == `["verse","bridge","verse"]`
     expect outlined.int_at("sections.size") == 2 and outlined.int_at("sections.0.beats") == 3
     _ = admin.delete("/editors/ann")
-    expect ann.put("{song}/outline", verse_and_chorus).status() == 403
+    expect ann.put("{song}/outline", verse_and_chorus()).status() == 403
     expect ann.get(song).body == outlined.body
   })
 }
@@ -48,17 +49,18 @@ test "a member can outline songs only while they're an editor" with scenarios {
 test "an outline that doesn't add up is refused" with scenarios {
   with_server(() => {
     (admin, song) = (log_in("admin"), outlined_song())
+    in_thirds = bodies.Section { name: "verse", measures: 1, beat_unit: 3 }
     outlines: List<Text> = [
-      `{"sections":[],"order":[]}`,
-      verse_and_chorus.replace(`"name":"chorus"`, `"name":"verse"`),
-      verse_and_chorus.replace(`"chorus","verse"`, `"verse"`),
-      verse_and_chorus.replace(`"verse"]`, `"solo"]`),
-      verse_and_chorus.replace("verse", "a/b"),
-      verse_and_chorus.replace("beats", "beat_unit"),
-      verse_and_chorus.replace(`"verse"]`, `"verse",`.repeat(498) + `"verse"]`),
+      outline([], ""),
+      outline([("verse", 2), ("verse", 1)], "verse chorus verse"),
+      verse_and_chorus("verse verse"),
+      verse_and_chorus("verse chorus solo"),
+      outline([("a/b", 2), ("chorus", 1)], "a/b chorus a/b"),
+      outline_of([in_thirds], "verse"),
+      verse_and_chorus("verse chorus" + " verse".repeat(499)),
     ]
 
-    for outline in outlines { expect admin.put("{song}/outline", outline).status() == 400 }
+    for body in outlines { expect admin.put("{song}/outline", body).status() == 400 }
   })
 }
 
@@ -66,7 +68,7 @@ test "a member can withdraw their own request until it's outlined" with scenario
   with_server(() => {
     ann = sign_up("ann")
     songs = List.filled_by(2, _ => "/songs/{ann.post("/songs", greensleeves).text_at("id")}")
-    _ = log_in("admin").put("{songs[1]}/outline", verse_and_chorus)
+    _ = log_in("admin").put("{songs[1]}/outline", verse_and_chorus())
     expect sign_up("bo").delete(songs[0]).status() == 403
     expect songs.map(song => ann.delete(song).status()) == [204, 403]
   })
@@ -74,9 +76,9 @@ test "a member can withdraw their own request until it's outlined" with scenario
 
 test "a song can have a section for each of its 1,000 measures" with scenarios {
   with_server(() => {
-    names = List.filled_by(1_000, i => "\"measure-{i}\"")
-    sections = names.map(name => "\{\"name\":{name},\"measures\":1,\"beats\":4,\"beat_unit\":4}")
-    outline = "\{\"sections\":[{sections.join(",")}],\"order\":[{names.join(",")}]}"
-    expect log_in("admin").put("{outlined_song()}/outline", outline).status() == 200
+    names = List.filled_by(1_000, i => "measure-{i}")
+    sections = names.map(name => bodies.Section { name, measures: 1, beats: 4, beat_unit: 4 })
+    body = outline_of(sections, names.join(" "))
+    expect log_in("admin").put("{outlined_song()}/outline", body).status() == 200
   })
 }

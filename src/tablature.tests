@@ -1,5 +1,5 @@
 import server/scenarios { anonymous, power_loss, start }
-import ./bodies { chords, riff }
+import ./bodies { chords, outline, riff }
 import ./named_tunings { drop_d, standard }
 import ./passage { Note, Passage }
 import ./samples { agreed, fretted, tuned }
@@ -92,9 +92,7 @@ test "the tablature comes as plain text too" with scenarios {
 
 test "a gap at the end of a version is filled with the next section in mind" with scenarios {
   with_server(() => {
-    song = outlined_song(
-      `{"sections":[{"name":"intro","measures":1},{"name":"verse","measures":3},{"name":"outro","measures":1}],"order":["intro","verse","outro"]}`
-    )
+    song = outlined_song(outline([("intro", 1), ("verse", 3), ("outro", 1)], "intro verse outro"))
 
     (high, low, silence) = ("x x 17 x x x", "x x x x x 3", "x x x x x x")
     (ann, bo) = (sign_up("ann"), sign_up("bo"))

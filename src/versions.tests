@@ -1,8 +1,8 @@
 import tasks
 import server/scenarios { TestClient, wait }
-import ./bodies { riff }
+import ./bodies { riff, verse_and_chorus }
 import ./named_tunings { dadgad }
-import ./scenes { log_in, outlined_song, sign_up, transcribe, verse_and_chorus, with_server }
+import ./scenes { log_in, outlined_song, sign_up, transcribe, with_server }
 
 test "versions in different tunings and fingerings agree" with scenarios {
   with_server(() => {
@@ -88,14 +88,11 @@ test "a new outline can move a transcribed section, but not drop or reshape it" 
   with_server(() => {
     (admin, song) = (log_in("admin"), outlined_song())
     _ = transcribe(sign_up("ann"), song, "chorus", riff("1:0"))
-    for outline in [
-      verse_and_chorus.replace("3", "5"),
-      verse_and_chorus.replace("chorus", "solo"),
-    ] {
-      expect admin.put("{song}/outline", outline).text_at("error") == "has_versions"
+    for body in [verse_and_chorus(chorus_beats: 5), verse_and_chorus().replace("chorus", "solo")] {
+      expect admin.put("{song}/outline", body).text_at("error") == "has_versions"
     }
 
-    moved = admin.put("{song}/outline", verse_and_chorus.replace(`"verse"]`, `"chorus"]`))
+    moved = admin.put("{song}/outline", verse_and_chorus("verse chorus chorus"))
     expect moved.int_at("sections.0.versions") == 1
   })
 }
