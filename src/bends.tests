@@ -41,13 +41,13 @@ test "a bend is 1 to 4 semitones on a fretted note, and a bad one keeps its clai
 
 test "a bent note isn't refingered onto an open string" with scenarios {
   with_server(() => {
-    expect serves(tablature(agreed_riff("1:1b2 1"), capo_1), "2:5b6 1:0")
+    expect serves(tablature(agreed_riff(riff("1:1b2 1")), capo_1), "2:5b6 1:0")
   })
 }
 
 test "a tuning that only has a bent note on an open string can't play it" with scenarios {
   with_server(() => {
-    refused = tablature(agreed_riff("6:1b2"), capo_1)
+    refused = tablature(agreed_riff(riff("6:1b2")), capo_1)
     expect refused.status() == 409 and refused.text_at("error") == "unplayable"
   })
 }

@@ -2,15 +2,13 @@
 import server/scenarios
 import ./bodies { riff }
 import ./named_tunings { drop_d, standard }
-import ./scenes {
-  agreed_riff, outlined_song, riff_song, serves, sign_up, tablature, transcribe, with_server,
-}
+import ./scenes { agreed_riff, outlined_song, serves, sign_up, tablature, transcribe, with_server }
 
 const all_d = "D2 D2 D3 D3 D4 D4"
 
 test "a pitch that both players doubled is played once where it has to be" with scenarios {
   with_server(() => {
-    song = agreed_riff("6:0+5:0", all_d)
+    song = agreed_riff(riff("6:0+5:0", all_d))
     expect serves(tablature(song), "6:0+5:0") and serves(tablature(song, drop_d), "6:0")
   })
 }
@@ -43,23 +41,21 @@ test "if no tuning has room, just the section that needs it loses its doublings"
 
 test "a song that's still unplayable names a measure that really is" with scenarios {
   with_server(() => {
-    expect tablature(agreed_riff("6:2+5:2 | 6:0", all_d), standard).text_at("message")
+    expect tablature(agreed_riff(riff("6:2+5:2 | 6:0", all_d)), standard).text_at("message")
       == "measure 2 of the song needs another tuning"
   })
 }
 
 test "a doubling that's played once keeps a link, and warns of a second" with scenarios {
   with_server(() => {
-    tab = tablature(agreed_riff("6:0+5:0 6:2+5:h2 | 6:0+5:0 6:h2+5:h2", all_d), drop_d)
+    tab = tablature(agreed_riff(riff("6:0+5:0 6:2+5:h2 | 6:0+5:0 6:h2+5:h2", all_d)), drop_d)
     expect serves(tab, "6:0 h2 | 0 h2") and tab.json_at("sections.0.links_dropped") == "[2]"
   })
 }
 
 test "so does one that only one of the players has" with scenarios {
   with_server(() => {
-    song = riff_song(2)
-    _ = transcribe(sign_up("ann"), song, "riff", riff("6:1 5:0 6:7+5:h2 | 6:5"))
-    _ = transcribe(sign_up("bo"), song, "riff", riff("6:1 5 7 | 6:5+5:0"))
+    song = agreed_riff(riff("6:1 5:0 6:7+5:h2 | 6:5"), riff("6:1 5 7 | 6:5+5:0"))
     tab = tablature(song, "F2 C3 F3 A#3")
     expect serves(tab, "4:0 4 h6 | 4") and tab.json_at("sections.0.links_dropped") == "[]"
   })

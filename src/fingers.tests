@@ -2,16 +2,11 @@
 import server/scenarios
 import ./bodies { chords, riff }
 import ./named_tunings { open_d, open_g }
-import ./scenes { page, riff_song, served_chords, sign_up, tablature, transcribe, with_server }
-
-fn both_send(song: Str, version: Str) {
-  for name in ["ann", "bo"] { _ = transcribe(sign_up(name), song, "riff", version) }
-}
+import ./scenes { agreed_riff, page, served_chords, tablature, with_server }
 
 test "an easy chord that needs five fingers in another tuning is warned of" with scenarios {
   with_server(() => {
-    song = riff_song(2)
-    both_send(song, chords(["3 2 0 0 0 3", "1 3 3 2 1 1"]))
+    song = agreed_riff(chords(["3 2 0 0 0 3", "1 3 3 2 1 1"]))
     for (tuning, first, second, measures, heading) in [
       ("", "3 2 0 0 0 3", "1 3 3 2 1 1", "[]", "[riff] 4/4"),
       (open_d, "5 2 0 1 2 5", "3 3 3 3 3 3", "[1]", "[riff] 4/4 (too many fingers: 1)"),
@@ -29,8 +24,7 @@ test "an easy chord that needs five fingers in another tuning is warned of" with
 test "notes that ring into a measure keep their fingers, if that measure is played" with scenarios {
   (length, measures) = each((960, "[2]"), (480, "[]"))
   with_server(() => {
-    song = riff_song(2, order: "riff riff:1")
-    both_send(song, riff("- - - 6:1+5:2+4:3+3:4~{length} | 2:5"))
+    song = agreed_riff(riff("- - - 6:1+5:2+4:3+3:4~{length} | 2:5"), order: "riff riff:1")
     tab = tablature(song)
     expect [0, 1].map(i => tab.json_at("sections.{i}.too_many_fingers")) == [measures, "[]"]
   })
@@ -38,8 +32,8 @@ test "notes that ring into a measure keep their fingers, if that measure is play
 
 test "the heading has this warning last" with scenarios {
   with_server(() => {
-    (song, chord) = (riff_song(3), "6:3+5:2+4:0+3:0+2:0+1:3")
-    both_send(song, riff("{chord} | 6:0+1:20 | {chord} 2:12 p0"))
+    chord = "6:3+5:2+4:0+3:0+2:0+1:3"
+    song = agreed_riff(riff("{chord} | 6:0+1:20 | {chord} 2:12 p0"))
     expect page(song, open_d).contains(
       "\n[riff] 4/4 (measures out of reach: 2) (links dropped: 3) (too many fingers: 1, 3)\n"
     )

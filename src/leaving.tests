@@ -1,6 +1,6 @@
 // What the server does when members, editors and admins delete their accounts.
 import tasks
-import server/scenarios { TestClient, start }
+import server/scenarios { TestClient, day, start, wait }
 import ./bodies { outline, riff }
 import ./scenes { greensleeves, log_in, page, sign_up, transcribe, with_server }
 
@@ -8,6 +8,15 @@ import ./scenes { greensleeves, log_in, page, sign_up, transcribe, with_server }
 fn add_admin(name: Str) -> TestClient {
   start(["ADMIN_NAME={name}", "ADMIN_PASSWORD={name} plays guitar"])
   log_in(name)
+}
+
+test "an old session needs the password to delete the account" with scenarios {
+  with_server(() => {
+    ann = sign_up("ann")
+    wait(day)
+    expect ann.delete("/me").status() == 403
+    expect ann.call("DELETE", "/me", `{"password":"ann plays guitar"}`).status() == 204
+  })
 }
 
 test "an admin may leave only while another remains" with scenarios {

@@ -43,7 +43,7 @@ fn links_dropped(tab: scenarios.Reply) -> Text { tab.json_at("sections.0.links_d
 test "links and bends are served as they were written" with scenarios {
   with_server(() => {
     notes = `3:5 h7 p5 /7 | \5 7b9`
-    song = agreed_riff(notes)
+    song = agreed_riff(riff(notes))
     tab = tablature(song)
     expect serves(tab, notes) and links_dropped(tab) == "[]"
     expect tab.json_at("sections.0.measures.0.notes.0")
@@ -58,7 +58,7 @@ test "links and bends are served as they were written" with scenarios {
 
 test "a pull to an open string isn't kept as a wide one between frets" with scenarios {
   with_server(() => {
-    song = agreed_riff("2:12 p0")
+    song = agreed_riff(riff("2:12 p0"))
     expect serves(tablature(song), "2:12 p0") and links_dropped(tablature(song)) == "[]"
 
     retuned = tablature(song, dadgad)
@@ -69,7 +69,7 @@ test "a pull to an open string isn't kept as a wide one between frets" with scen
 
 test "a pull may span five frets, or any number if it was written between frets" with scenarios {
   with_server(() => {
-    tab = tablature(agreed_riff("2:5 p0 | 6 p0 | 13 p1"), dadgad)
+    tab = tablature(agreed_riff(riff("2:5 p0 | 6 p0 | 13 p1")), dadgad)
     expect serves(tab, "2:7 p2 | 8 2 | 15 p3") and links_dropped(tab) == "[2]"
   })
 }
@@ -91,7 +91,7 @@ test "a link is dropped if the note before it is agreed at another pitch" with s
 
 test "a heading has the measures out of reach, and then those with dropped links" with scenarios {
   with_server(() => {
-    song = agreed_riff(`4:4+3:5+2:0+1:0 | 6:2 /4 | 4 \2`, dadgad)
+    song = agreed_riff(riff(`4:4+3:5+2:0+1:0 | 6:2 /4 | 4 \2`, dadgad))
     expect page(song, standard)
       .contains("\n[riff] 4/4 (measures out of reach: 1) (links dropped: 2, 3)\n")
   })
@@ -99,11 +99,7 @@ test "a heading has the measures out of reach, and then those with dropped links
 
 test "a link causes no dispute, and wins a tie between two versions" with scenarios {
   with_server(() => {
-    song = riff_song(1)
-    _ = transcribe(sign_up("ann"), song, "riff", riff("3:5 7"))
-    expect transcribe(sign_up("bo"), song, "riff", riff("3:5 h7")) == "agreed"
-
-    tab = tablature(song)
+    tab = tablature(agreed_riff(riff("3:5 7"), riff("3:5 h7")))
     expect serves(tab, "3:5 h7")
       and tab.json_at("credits.transcribers.1")
         == `{"section":"riff","player":"bo","agreed_measures":[1],"picked_measures":[1]}`
@@ -113,16 +109,14 @@ test "a link causes no dispute, and wins a tie between two versions" with scenar
 test "a link doesn't outweigh moving the hand, and isn't missed if it wasn't picked"
     with scenarios {
   with_server(() => {
-    song = riff_song(1, order: "riff riff")
-    _ = transcribe(sign_up("ann"), song, "riff", riff("3:5 h9"))
-    _ = transcribe(sign_up("bo"), song, "riff", riff("3:5 2:5"))
+    song = agreed_riff(riff("3:5 h9"), riff("3:5 2:5"), order: "riff riff")
     expect serves(tablature(song), "3:5 2:5") and links_dropped(tablature(song)) == "[]"
   })
 }
 
 test "a run of links moves to one string, where plain notes are split" with scenarios {
   with_server(() => {
-    tab = tablature(agreed_riff("2:0 h2 h3 | 0 2 3", dadgad), standard)
+    tab = tablature(agreed_riff(riff("2:0 h2 h3 | 0 2 3", dadgad)), standard)
     expect serves(tab, "3:2 h4 h5 | 3:2 2:0 1") and links_dropped(tab) == "[]"
   })
 }
@@ -142,14 +136,14 @@ test "a link from another player's measure brings both notes onto one string" wi
 
 test "a run that no string can take keeps the links that it can" with scenarios {
   with_server(() => {
-    tab = tablature(agreed_riff("2:12 p0 h2 h3", dadgad), standard)
+    tab = tablature(agreed_riff(riff("2:12 p0 h2 h3", dadgad)), standard)
     expect serves(tab, "2:10 3:2 h4 h5") and links_dropped(tab) == "[1]"
   })
 }
 
 test "links are kept among notes that sound together" with scenarios {
   with_server(() => {
-    tab = tablature(agreed_riff("3:1+2:1 3:/3+2:/3"), capo_1)
+    tab = tablature(agreed_riff(riff("3:1+2:1 3:/3+2:/3")), capo_1)
     expect serves(tab, "4:5+3:4 4:/7+3:/6") and links_dropped(tab) == "[]"
   })
 }
@@ -157,7 +151,7 @@ test "links are kept among notes that sound together" with scenarios {
 test "a link is worth a stretch of five frets, and no more" with scenarios {
   with_server(() => {
     // The slide can't start on an open string, and the bass note has just one place.
-    tab = tablature(agreed_riff("6:2+1:1 1:/3 | 6:1+1:1 1:/3"), "E2 A2 D3 G3 A#3 F4")
+    tab = tablature(agreed_riff(riff("6:2+1:1 1:/3 | 6:1+1:1 1:/3")), "E2 A2 D3 G3 A#3 F4")
     expect serves(tab, "6:2+2:7 2:/9 | 6:1+1:0 1:2") and links_dropped(tab) == "[2]"
   })
 }

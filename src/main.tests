@@ -1,7 +1,7 @@
 // These tests run the real server on a simulated network, disk and clock.
 import server/access_test { Customer }
 import server/request_search
-import server/scenarios { day, wait }
+import server/scenarios
 import ./bodies { riff }
 import ./scenes { log_in, outlined_song, riff_song, sign_up, transcribe, with_server }
 
@@ -40,13 +40,4 @@ test "each route refuses those who may not use it" with scenarios {
 
 test "no sequence of requests breaks a rule" (seed: request_search.Seed) with scenarios {
   request_search.run(with_server, seed, set_up_customer)
-}
-
-test "an old session needs the password to delete the account" with scenarios {
-  with_server(() => {
-    ann = sign_up("ann")
-    wait(day)
-    expect ann.delete("/me").status() == 403
-    expect ann.call("DELETE", "/me", `{"password":"ann plays guitar"}`).status() == 204
-  })
 }

@@ -5,7 +5,7 @@ import ./named_tunings { dadgad, drop_d, standard }
 import ./passage { Passage }
 import ./samples { agreed, fretted, tuned }
 import ./scenes {
-  log_in, outlined_song, riff_song, served_chords, serves, sign_up, tablature, transcribe,
+  agreed_riff, outlined_song, page, served_chords, serves, sign_up, tablature, transcribe,
   with_server,
 }
 import ./section { Section, Shape }
@@ -22,55 +22,49 @@ fn song_with_verse(chord: Str) -> Text {
   song
 }
 
-fn riff_by(ann: [Str], bo: [Str]) -> Text {
-  song = riff_song(ann.size)
-  _ = transcribe(sign_up("ann"), song, "riff", chords(ann))
-  expect transcribe(sign_up("bo"), song, "riff", chords(bo)) == "agreed"
-  song
-}
-
 fn warnings(tab: scenarios.Reply) -> List<Text> {
   List.filled_by(tab.int_at("sections.size"), i => tab.json_at("sections.{i}.out_of_reach"))
 }
 
 test "a rarer tuning is used if the commonest leaves a chord out of reach" with scenarios {
   with_server(() => {
-    (path, reader) = ("{song_with_verse("x x x x x 0")}/tablature", log_in("admin"))
-    tab = reader.get(path)
+    song = song_with_verse("x x x x x 0")
+    tab = tablature(song)
     expect tab.text_at("tuning") == dadgad and warnings(tab) == ["[]", "[]", "[]", "[]"]
     expect served_chords(tab, 0) == ["x x x x x 2", "x x x x x 2"]
     expect served_chords(tab, 1) == ["x x 4 5 0 0"]
-    expect reader.get("{path}.txt").body.count("[chorus] 4/4\n") == 2
+    expect page(song).count("[chorus] 4/4\n") == 2
   })
 }
 
 test "a chord that has to be out of reach is served with a warning" with scenarios {
   // Either the reader asks for standard tuning, or DADGAD can't play the verse.
-  (verse, query) = each(("x x x x x 0", "?tuning=E2+A2+D3+G3+B3+E4"), ("x x x x x 24", ""))
+  (verse, asked) = each(("x x x x x 0", standard), ("x x x x x 24", ""))
   with_server(() => {
-    (path, reader) = ("{song_with_verse(verse)}/tablature", log_in("admin"))
-    tab = reader.get("{path}{query}")
+    song = song_with_verse(verse)
+    tab = tablature(song, asked)
     expect tab.text_at("tuning") == standard and warnings(tab) == ["[]", "[1]", "[]", "[1]"]
     for chorus in [1, 3] { expect served_chords(tab, chorus) == ["x 9 7 5 3 x"] }
 
-    page = reader.get("{path}.txt{query}").body
-    expect page.count("[chorus] 4/4 (measures out of reach: 1)\n") == 2
-    expect page.count("[verse] 4/4\n") == 2
+    text = page(song, asked)
+    expect text.count("[chorus] 4/4 (measures out of reach: 1)\n") == 2
+    expect text.count("[verse] 4/4\n") == 2
   })
 }
 
 test "a version that's within reach is picked over one that isn't" with scenarios {
   with_server(() => {
-    song = riff_by(["x 7 9 9 0 0"], ["x 7 9 9 x x"])
-    tab = log_in("admin").get("{song}/tablature?tuning={dadgad.percent_encode()}")
+    song = agreed_riff(chords(["x 7 9 9 0 0"]), chords(["x 7 9 9 x x"]))
+    tab = tablature(song, dadgad)
     expect served_chords(tab, 0) == ["x 7 9 9 x x"] and warnings(tab) == ["[]"]
   })
 }
 
 test "one player's doublings are played once if that brings a section within reach" with scenarios {
   with_server(() => {
-    song = riff_by(["x 7 9 9 0 0", "x 7 9 9 x x"], ["x 7 9 9 x x", "x 7 9 9 0 0"])
-    tab = log_in("admin").get("{song}/tablature?tuning={dadgad.percent_encode()}")
+    song =
+      agreed_riff(chords(["x 7 9 9 0 0", "x 7 9 9 x x"]), chords(["x 7 9 9 x x", "x 7 9 9 0 0"]))
+    tab = tablature(song, dadgad)
     for index in 0..2 {
       notes = "sections.0.measures.{index}.notes"
       pitches = List.filled_by(tab.int_at("{notes}.size"), i => tab.text_at("{notes}.{i}.pitch"))
@@ -84,7 +78,7 @@ test "one player's doublings are played once if that brings a section within rea
 test "a wide stretch that both players wrote gets no warning" with scenarios {
   chord = each("x 9 7 5 3 x", "1 x x x x 13")
   with_server(() => {
-    tab = log_in("admin").get("{riff_by([chord], [chord])}/tablature")
+    tab = tablature(agreed_riff(chords([chord])))
     expect served_chords(tab, 0) == [chord] and warnings(tab) == ["[]"]
   })
 }
@@ -95,7 +89,7 @@ const barre = "1 x x x x 1"
 test "one player's slip gives way to the other's chord, whoever sends first" with scenarios {
   (ann, bo, picked) = each((slip, barre, 1), (barre, slip, 0))
   with_server(() => {
-    tab = log_in("admin").get("{riff_by([ann], [bo])}/tablature")
+    tab = tablature(agreed_riff(chords([ann]), chords([bo])))
     expect served_chords(tab, 0) == [barre] and warnings(tab) == ["[]"]
     expect tab.json_at("credits.transcribers.{picked}.picked_measures") == "[1]"
   })
@@ -103,7 +97,7 @@ test "one player's slip gives way to the other's chord, whoever sends first" wit
 
 test "a slip is refingered if each player has one" with scenarios {
   with_server(() => {
-    tab = log_in("admin").get("{riff_by([slip, barre], [barre, slip])}/tablature")
+    tab = tablature(agreed_riff(chords([slip, barre]), chords([barre, slip])))
     expect served_chords(tab, 0) == [barre, barre] and warnings(tab) == ["[]"]
   })
 }
@@ -128,24 +122,20 @@ test "a refingered slip is still picked if it moves the hand less" with scenario
 
 test "one player's stretch is avoided by another tuning, or else warned of" with scenarios {
   with_server(() => {
-    (song, reader) = (riff_song(1), log_in("admin"))
-    _ = transcribe(sign_up("ann"), song, "riff", chords(["1 x x x x 8"]))
-    _ = transcribe(sign_up("bo"), song, "riff", chords(["3 x x x x 8"], drop_d))
-    tab = reader.get("{song}/tablature")
+    song = agreed_riff(chords(["1 x x x x 8"]), chords(["3 x x x x 8"], drop_d))
+    tab = tablature(song)
     expect tab.text_at("tuning") == drop_d
     expect served_chords(tab, 0) == ["3 x x x x 8"] and warnings(tab) == ["[]"]
 
-    asked = reader.get("{song}/tablature?tuning={standard.percent_encode()}")
+    asked = tablature(song, standard)
     expect served_chords(asked, 0) == ["1 x x x x 8"] and warnings(asked) == ["[1]"]
   })
 }
 
 test "the heading lists each measure that's out of reach" with scenarios {
   with_server(() => {
-    (song, version) = (riff_song(3), chords(["x x 4 5 0 0", "x x 0 0 0 0", "x x 4 5 0 0"], dadgad))
-    for name in ["ann", "bo"] { _ = transcribe(sign_up(name), song, "riff", version) }
-    page = log_in("admin").get("{song}/tablature.txt?tuning={standard.percent_encode()}").body
-    expect page.contains("\n[riff] 4/4 (measures out of reach: 1, 3)\n")
+    song = agreed_riff(chords(["x x 4 5 0 0", "x x 0 0 0 0", "x x 4 5 0 0"], dadgad))
+    expect page(song, standard).contains("\n[riff] 4/4 (measures out of reach: 1, 3)\n")
   })
 }
 

@@ -40,7 +40,7 @@ test "a pitch that the string and fret don't sound is refused, and keeps its cla
 
 test "a tuning that's sent with flats is served with sharps" with scenarios {
   with_server(() => {
-    song = agreed_riff("6:0", "Eb2 Ab2 Db3 Gb3 Bb3 Eb4")
+    song = agreed_riff(riff("6:0", "Eb2 Ab2 Db3 Gb3 Bb3 Eb4"))
     tab = tablature(song)
     expect tab.text_at("tuning") == "D#2 G#2 C#3 F#3 A#3 D#4"
     expect tab.text_at("sections.0.measures.0.notes.0.pitch") == "D#2"

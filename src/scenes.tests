@@ -3,7 +3,6 @@ import json { Json }
 import server/scenarios { Reply, TestClient, anonymous, as_user }
 import ./bodies { measures_in, outline, riff, verse_and_chorus }
 import ./main
-import ./named_tunings { standard }
 
 pub fn with_server(scene: fn()) {
   scenarios.run(
@@ -44,13 +43,12 @@ pub fn transcribe(player: TestClient, song: Str, section: Str, version: Str) -> 
   player.post("{song}/sections/{section}/versions", version).text_at("status")
 }
 
-// Has Ann and Bo both send this riff, and returns its song's path.
-pub fn agreed_riff(text: Str, tuning: Str = standard) -> Text {
-  song = riff_song(text.count("|") + 1)
-  for name in ["ann", "bo"] {
-    _ = transcribe(sign_up(name), song, "riff", riff(text, tuning))
-  }
-
+// Has Ann and then Bo agree on a song that has just a riff, and returns its path. Bo sends Ann's
+// version unless he's given his own.
+pub fn agreed_riff(by_ann: Str, by_bo: Str? = none, order: Str = "riff") -> Text {
+  song = riff_song(measures_in(by_ann).size, order)
+  _ = transcribe(sign_up("ann"), song, "riff", by_ann)
+  expect transcribe(sign_up("bo"), song, "riff", by_bo else by_ann) == "agreed"
   song
 }
 

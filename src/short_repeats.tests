@@ -128,8 +128,7 @@ test "the hand moves on from the last measure that's played" with scenarios {
 
 test "a short repeat warns only of the links that its played measures drop" with scenarios {
   with_server(() => {
-    song = agreed_riff("3:5 | 2:12 p0 | 3:5")
-    _ = reorder(song, [("riff", 3)], "riff riff:1 riff:2")
+    song = agreed_riff(riff("3:5 | 2:12 p0 | 3:5"), order: "riff riff:1 riff:2")
     tab = tablature(song, dadgad)
     expect [0, 1, 2].map(i => tab.json_at("sections.{i}.links_dropped")) == ["[2]", "[]", "[2]"]
     expect page(song, dadgad).lines().filter(line => line.contains("4/4")) == [
@@ -143,8 +142,7 @@ test "a short repeat warns only of the links that its played measures drop" with
 test "a short repeat warns only of its played measures that are out of reach" with scenarios {
   with_server(() => {
     chord = "4:4+3:5+2:0+1:0"
-    song = agreed_riff("3:5 | {chord} | {chord}", dadgad)
-    _ = reorder(song, [("riff", 3)], "riff riff:1 riff:2")
+    song = agreed_riff(riff("3:5 | {chord} | {chord}", dadgad), order: "riff riff:1 riff:2")
     tab = tablature(song, standard)
     expect [0, 1, 2].map(i => tab.json_at("sections.{i}.out_of_reach")) == ["[2,3]", "[]", "[2]"]
     expect page(song, standard)
@@ -155,8 +153,7 @@ test "a short repeat warns only of its played measures that are out of reach" wi
 test "a short repeat's heading has all three warnings, as far as it plays" with scenarios {
   with_server(() => {
     chord = "6:3+5:2+4:0+3:0+2:0+1:3"
-    song = agreed_riff("{chord} | 6:0+1:20 | 2:12 p0 | {chord}")
-    _ = reorder(song, [("riff", 4)], "riff riff:3 riff:1")
+    song = agreed_riff(riff("{chord} | 6:0+1:20 | 2:12 p0 | {chord}"), order: "riff riff:3 riff:1")
     expect page(song, open_d).lines().filter(line => line.contains("4/4")) == [
       "[riff] 4/4 (measures out of reach: 2) (links dropped: 3) (too many fingers: 1, 4)",
       "[riff] 4/4 (stops after measure 3) (measures out of reach: 2) (links dropped: 3) (too many fingers: 1)",
