@@ -1,12 +1,12 @@
 // One way to play an agreed section: a mix of its readings, fingered in the joined song's tuning.
 import ./agreed_section { AgreedSection }
 import ./agreement { Agreement, Reading, sound_alike }
-import ./dropped_links { has_only_picked_links, links_dropped, lists_dropped_links }
+import ./dropped_links { has_only_picked_links }
 import ./effort { Effort }
 import ./fingering { refinger }
 import ./linking { with_links }
 import ./movement { HandPath, path_of_section }
-import ./out_of_reach { measures_out_of_reach, warns_exactly }
+import ./out_of_reach { measures_out_of_reach, lists_out_of_reach }
 import ./passage { Note, Passage }
 import ./stretches { Trust, Writers }
 import ./tuning { Tuning }
@@ -25,14 +25,14 @@ pub spec fn is_faithful(notes: [Note], measures: [Agreement]) -> Bool {
     })
 }
 
-// `players` says whose reading each measure came from. `out_of_reach` and `links_dropped` number
-// the measures to warn of. `had_slip` says that a thorough join refingered a slip.
+// `players` says whose reading each measure came from, and the last three fields are what
+// candidates are picked by. `out_of_reach` numbers measures, and `had_slip` says that a slip was
+// refingered.
 pub data Arrangement {
   passage: Passage,
   players: List<Text>,
   path: HandPath,
   out_of_reach: List<Int>,
-  links_dropped: List<Int>,
   had_slip: Bool,
 }
 
@@ -40,9 +40,8 @@ pub spec fn Arrangement.plays(self, section: AgreedSection, tuning: Tuning) -> B
   @passage.tuning == tuning
     and @passage.length == section.shape.ticks()
     and is_faithful(@passage.notes, section.measures)
-    and warns_exactly(@out_of_reach, @passage.notes, section)
+    and lists_out_of_reach(@out_of_reach, @passage.notes, section)
     and has_only_picked_links(@passage.notes, @players, section)
-    and lists_dropped_links(@links_dropped, @passage.notes, @players, section)
 }
 
 pub fn Arrangement.is_within_reach(self) -> Bool { @out_of_reach.is_empty() }
@@ -109,7 +108,6 @@ pub fn arrange(
     players,
     path: path_of_section(passage.notes, section.shape, players),
     out_of_reach: measures_out_of_reach(passage.notes, section),
-    links_dropped: links_dropped(passage.notes, players, section),
     had_slip: trust is :two_players(_) and writers.has_slip(written),
   }
 }

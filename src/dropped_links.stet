@@ -43,7 +43,11 @@ pub spec fn lists_dropped_links(
 }
 
 // This goes by the section's own readings, so it also finds a link that went with a doubling.
-pub fn links_dropped(notes: [Note], players: [Text], section: AgreedSection) -> List<Int> {
+pub fn measures_with_dropped_links(
+  notes: [Note],
+  players: [Text],
+  section: AgreedSection,
+) -> List<Int> {
   claim lists_dropped_links(result, notes, players, section)
 
   var numbers = List<Int>()

@@ -3,37 +3,38 @@ import ./agreed_section { AgreedSection, players_of }
 import ./arrangement { Arrangement }
 import ./candidates { UnplayableMeasure, shortlist, shortlist_without_doublings }
 import ./effort { Effort }
-import ./fingers { lists_too_many_fingers, measures_with_too_many_fingers }
 import ./movement { Playing, least_movement }
 import ./section { MeasureNumber, Shape }
 import ./stretches { has_slips }
 import ./tuning { Tuning }
+import ./warnings { Warnings }
 
 // Each piece in `order` is an index into `sections`.
 pub data AgreedSong { sections: List<AgreedSection>, order: List<Playing> }
 
-// The shape, the arrangement and `too_many_fingers` are the whole section's, even in a short
-// repeat. Repeats share their arrangement, since a song may have hundreds of short ones of a long
-// section.
+// The shape, the arrangement and the warnings are the whole section's, even in a short repeat.
+// Repeats share their arrangement, since a song may have hundreds of short ones of a long section.
 pub data PlayedSection {
   name: Text,
   shape: Shape,
   arrangement: Frozen<Arrangement>,
-  too_many_fingers: List<Int>,
+  warnings: Warnings,
   stops_after: MeasureNumber?,
 }
 
-pub spec fn PlayedSection.warns_of_fingers(self) -> Bool {
-  lists_too_many_fingers(@too_many_fingers, @arrangement.passage.notes, @shape)
+pub spec fn PlayedSection.plays(self, section: AgreedSection, tuning: Tuning) -> Bool {
+  @name == section.name
+    and @shape == section.shape
+    and @arrangement.plays(section, tuning)
+    and @warnings.are_exact(@arrangement, section)
 }
 
 pub fn PlayedSection.played_shape(self) -> Shape {
   Shape { ..@shape, measures: @stops_after else @shape.measures }
 }
 
-// Leaves out the measures that come after a short repeat's stop.
-pub fn PlayedSection.only_played(self, numbers: [Int]) -> List<Int> {
-  if @stops_after is some(last) { numbers.filter(number => number <= last) } else { copy numbers }
+pub fn PlayedSection.played_warnings(self) -> Warnings {
+  if @stops_after is some(last) { @warnings.up_to(last) } else { @warnings }
 }
 
 pub data JoinedSong { tuning: Tuning, played: List<PlayedSection> }
@@ -42,11 +43,8 @@ pub data JoinedSong { tuning: Tuning, played: List<PlayedSection> }
 pub spec fn JoinedSong.plays(self, song: AgreedSong) -> Bool {
   @played.size == song.order.size and every i in 0..song.order.size {
     song.sections.get(song.order[i].piece) is some(section)
-      and @played[i].name == section.name
-      and @played[i].shape == section.shape
+      and @played[i].plays(section, @tuning)
       and @played[i].stops_after == song.order[i].stops_after
-      and @played[i].arrangement.plays(section, @tuning)
-      and @played[i].warns_of_fingers()
       and every j in 0..i {
         if song.order[j].piece == song.order[i].piece {
           @played[j].arrangement == @played[i].arrangement
@@ -82,15 +80,13 @@ pub fn AgreedSong.join_in(
   picked = List.filled_by(options.size, i => Frozen.of(options[i][picks[i]]))
 
   // Fingers are only counted once everything is picked, so they can't sway a choice.
-  too_many_fingers = List.filled_by(picked.size, i => {
-    measures_with_too_many_fingers(picked[i].passage.notes, @sections[i].shape)
-  })
+  warnings = List.filled_by(picked.size, i => Warnings(picked[i], @sections[i]))
 
   played = @order.map(playing => PlayedSection {
     name: @sections[playing.piece].name,
     shape: @sections[playing.piece].shape,
     arrangement: picked[playing.piece],
-    too_many_fingers: too_many_fingers[playing.piece],
+    warnings: warnings[playing.piece],
     stops_after: playing.stops_after,
   })
 

@@ -8,6 +8,7 @@ import ./drawn_songs {
 }
 import ./reach { fingerings, frets_beyond }
 import ./samples { submitted, tuned }
+import ./warnings { Warnings }
 
 fn played(arrangement: Arrangement) -> List<Fingered> {
   arrangement.passage.notes.map(note => {
@@ -60,7 +61,7 @@ test "with any effort, lone runs are kept, and links cost no candidate its place
           pair.filter(sent => sent.player == found.players[sent.number - 1])
         })
 
-        check_links(played(found), found.links_dropped, picked, drawn, guitar)
+        check_links(played(found), Warnings(found, linked).links_dropped, picked, drawn, guitar)
       }
     }
   }

@@ -20,7 +20,7 @@ spec fn needs_warning(note: Note, notes: [Note], section: AgreedSection) -> Bool
 }
 
 // The numbers rise, and are just those of the measures where the later note of such a pair starts.
-pub spec fn warns_exactly(numbers: [Int], notes: [Note], section: AgreedSection) -> Bool {
+pub spec fn lists_out_of_reach(numbers: [Int], notes: [Note], section: AgreedSection) -> Bool {
   (every i in 1..numbers.size { numbers[i - 1] < numbers[i] })
     and (every note in notes {
       if needs_warning(note, notes, section) { numbers.has(section.shape.measure_number(note)) }
@@ -34,7 +34,7 @@ pub spec fn warns_exactly(numbers: [Int], notes: [Note], section: AgreedSection)
 
 pub fn measures_out_of_reach(notes: [Note], section: AgreedSection) -> List<Int> {
   require notes.map(note => note.sound.start).is_sorted()
-  claim warns_exactly(result, notes, section)
+  claim lists_out_of_reach(result, notes, section)
 
   var numbers = List<Int>(), ringing = List<Note>()
   for at, note in notes {

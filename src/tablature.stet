@@ -1,5 +1,6 @@
 // The routes that give out a finished song.
 import error
+import format
 import json { Json }
 import tasks
 import server/http { Request, Response, SignedIn }
@@ -15,6 +16,7 @@ import ./outline { Entry }
 import ./staff
 import ./state { database, Song, State }
 import ./tuning { Tuning }
+import ./warnings { Warnings }
 
 pub fn add_routes(edit router: http.Router<Text>) {
   // The largest song takes about a second, or several if it's awkward to refinger. But a contrived
@@ -52,16 +54,13 @@ fn load(request: Request, id: Str, wanted: Wanted) -> Tablature {
 // fingering at every repeat.
 spec fn plays_saved_song(joined: JoinedSong, state: State, id: Str, order: [Entry]) -> Bool {
   joined.played.size == order.size and every i, played in joined.played {
-    played.name == order[i].name
-      and played.stops_after == order[i].stops_after
+    played.stops_after == order[i].stops_after
       and state.sections.row((id, order[i].name)) is some(saved)
-      and played.shape == saved.shape
       and saved.agreements() is some(measures)
-      and played.arrangement.plays(
-        AgreedSection { name: played.name, shape: saved.shape, measures },
+      and played.plays(
+        AgreedSection { name: order[i].name, shape: saved.shape, measures },
         joined.tuning,
       )
-      and played.warns_of_fingers()
       and every j in 0..i {
         if order[j].name == order[i].name { joined.played[j].arrangement == played.arrangement }
       }
@@ -153,9 +152,7 @@ data ShownSection {
   beat_unit: Int,
   stops_after: Int?,
   measures: List<ShownMeasure>,
-  out_of_reach: List<Int>,
-  links_dropped: List<Int>,
-  too_many_fingers: List<Int>,
+  warnings: format.Flat<Warnings>,
 }
 
 data ShownTablature is Json {
@@ -166,22 +163,12 @@ data ShownTablature is Json {
   credits: Credits,
 }
 
-spec fn lists_played(shown: [Int], all: [Int], stops_after: Int?) -> Bool {
-  if stops_after is some(last) {
-    shown == all.filter(number => number <= last)
-  } else {
-    shown == all
-  }
-}
-
 fn show_section(section: PlayedSection) -> ShownSection {
   claim result.name == section.name
     and result.beats == section.shape.beats
     and result.beat_unit == section.shape.beat_unit
     and result.stops_after == section.stops_after
-    and lists_played(result.out_of_reach, section.arrangement.out_of_reach, section.stops_after)
-    and lists_played(result.links_dropped, section.arrangement.links_dropped, section.stops_after)
-    and lists_played(result.too_many_fingers, section.too_many_fingers, section.stops_after)
+    and result.warnings.value.are_played_part_of(section.warnings, section.stops_after)
 
   // Each measure that's played shows the notes that start in it, until the last measure ends.
   claim result.measures.size == (section.stops_after else section.shape.measures)
@@ -230,9 +217,7 @@ fn show_section(section: PlayedSection) -> ShownSection {
     beat_unit: shape.beat_unit,
     stops_after: section.stops_after,
     measures,
-    out_of_reach: section.only_played(section.arrangement.out_of_reach),
-    links_dropped: section.only_played(section.arrangement.links_dropped),
-    too_many_fingers: section.only_played(section.too_many_fingers),
+    warnings: format.Flat { value: section.played_warnings() },
   }
 }
 
@@ -255,14 +240,7 @@ fn show_json(_: SignedIn<Text>, request: Request, id: Str, wanted: Wanted) -> Re
 fn heading(section: PlayedSection) -> Text {
   "[{section.name}] {section.shape.beats}/{section.shape.beat_unit}"
     + (section.stops_after.map(number => " (stops after measure {number})") else "")
-    + warning("measures out of reach", section.only_played(section.arrangement.out_of_reach))
-    + warning("links dropped", section.only_played(section.arrangement.links_dropped))
-    + warning("too many fingers", section.only_played(section.too_many_fingers))
-}
-
-fn warning(label: Str, measures: [Int]) -> Text {
-  if measures.is_empty() { return "" }
-  " ({label}: {measures.map(number => "{number}").join(", ")})"
+    + section.played_warnings().to_text()
 }
 
 fn show_text(_: SignedIn<Text>, request: Request, id: Str, wanted: Wanted) -> Response {
