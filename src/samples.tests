@@ -70,3 +70,17 @@ pub fn submitted_song(drawn: DrawnSong) -> AgreedSong {
     order: drawn.order.map(turn => Playing { piece: turn.index, stops_after: turn.stops_after }),
   }
 }
+
+// A low G rings through all three measures. Two short repeats come before the whole one.
+pub fn drone_song() -> AgreedSong {
+  var drone = Section(Shape { measures: 3 })
+  notes: List<Note> = [fretted(6, 3, 0, 5760), fretted(1, 3, 1440), fretted(1, 5, 1920)]
+  for player in ["ann", "bo"] { drone.submit(player, Passage(tuned(standard), 5760, notes)) }
+  order: List<Playing> = [
+    Playing { piece: 0, stops_after: 1 },
+    Playing { piece: 0, stops_after: 2 },
+    Playing { piece: 0 },
+  ]
+
+  AgreedSong { sections: [agreed(drone)], order }
+}

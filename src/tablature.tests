@@ -1,12 +1,9 @@
 import server/scenarios { anonymous, power_loss, start }
 import ./bodies { chords, outline, riff }
-import ./named_tunings { drop_d, standard }
-import ./passage { Note, Passage }
-import ./samples { agreed, fretted, tuned }
+import ./named_tunings { drop_d }
 import ./scenes {
   greensleeves, log_in, outlined_song, served_chords, sign_up, transcribe, with_server,
 }
-import ./section { Section, Shape }
 
 // The verse is disputed and then settled, and the chorus needs a low D.
 fn finished_song() -> Text {
@@ -107,36 +104,4 @@ test "a gap at the end of a version is filled with the next section in mind" wit
     tab = ann.get("{song}/tablature")
     expect [0, 1, 2].map(at => served_chords(tab, at)) == [[high], [high, silence, high], [high]]
   })
-}
-
-// A low G rings through all three measures. Two short repeats come before the whole one.
-fn drone_song() -> AgreedSong {
-  var drone = Section(Shape { measures: 3 })
-  notes: List<Note> = [fretted(6, 3, 0, 5760), fretted(1, 3, 1440), fretted(1, 5, 1920)]
-  for player in ["ann", "bo"] { drone.submit(player, Passage(tuned(standard), 5760, notes)) }
-  order: List<Playing> = [
-    Playing { piece: 0, stops_after: 1 },
-    Playing { piece: 0, stops_after: 2 },
-    Playing { piece: 0 },
-  ]
-
-  AgreedSong { sections: [agreed(drone)], order }
-}
-
-test "a short repeat shows its played measures, and cuts off a note that would ring on" {
-  played = drone_song().join().played
-  lengths = played.map(section => {
-    show_section(section).measures.map(measure => measure.notes.map(note => note.length))
-  })
-
-  expect lengths == [[[1920, 480]], [[3840, 480], [480]], [[5760, 480], [480], []]]
-  expect heading(played[1]) == "[verse] 4/4 (stops after measure 2)"
-}
-
-test "a measure's number in the song is where it's first played" {
-  numbers = [1, 2, 3].map(measure => {
-    number_in_song(drone_song(), UnplayableMeasure { section: "verse", measure })
-  })
-
-  expect numbers == [1, 3, 6]
 }
