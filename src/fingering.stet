@@ -1,5 +1,7 @@
-// Fits notes from any players' tunings onto one guitar.
+// Fits notes from any players' tunings onto one guitar. phrases.stet says how its search differs
+// from the one for links.
 import ./passage { Note, Passage, Ticks }
+import ./phrases { Place, Step, on_strings, phrase_bounds, places_for, trace_back }
 import ./stretches { Trust, easy_reach, full_reach, stretch }
 import ./tuning { StringNumber, Tuning, max_fret, max_strings }
 
@@ -16,7 +18,11 @@ pub fn refinger(written: [Note], trust: Trust, tuning: Tuning, length: Ticks) ->
     }
   }
 
-  strings = choose_strings(written, phrase => least_stretch(phrase, trust, tuning))
+  var strings = List<StringNumber>()
+  for (first, end) in ringing_phrases(written) {
+    strings.append(least_stretch(written[first..end], trust, tuning))
+  }
+
   on_strings(written, strings, tuning, length)
 }
 
@@ -28,44 +34,16 @@ pub fn finger_anyhow(notes: [Note], tuning: Tuning, length: Ticks) -> Passage {
     every i in 0..notes.size { result.notes[i].sound == notes[i].sound }
   }
 
-  strings = choose_strings(notes, phrase => any_stretch(phrase, tuning))
+  var strings = List<StringNumber>()
+  for (first, end) in ringing_phrases(notes) {
+    strings.append(any_stretch(notes[first..end], tuning))
+  }
+
   on_strings(notes, strings, tuning, length)
 }
 
-pub fn on_strings(
-  written: [Note],
-  strings: [StringNumber],
-  tuning: Tuning,
-  length: Ticks,
-) -> Passage {
-  claim result.tuning == tuning and result.length == length
-  claim result.notes.size == written.size and every i in 0..written.size {
-    result.notes[i].sound == written[i].sound and result.notes[i].link is none
-  }
-
-  var notes = List<Note>()
-  for at, note in written {
-    sound = note.sound
-    fret = tuning.fret_for(strings[at], sound.pitch) else panic("a string can't reach its note")
-    notes.push(Note { sound, string: strings[at], fret })
-  }
-
-  Passage(tuning, length, notes) catch _ { panic("the chosen strings can't be played") }
-}
-
-// A phrase ends where nothing is ringing, so its strings can be chosen by themselves.
-fn choose_strings(
-  written: [Note],
-  choose: fn([Note]) -> List<StringNumber> fails Unplayable,
-) -> List<StringNumber> {
-  var strings = List<StringNumber>(), silent_at = 0
-  for at, note in written {
-    silent_at = max(silent_at, note.sound.end)
-    if written.get(at + 1) is some(next) and next.sound.start < silent_at { continue }
-    strings.append(choose(written[strings.size..at + 1]))
-  }
-
-  strings
+fn ringing_phrases(notes: [Note]) -> List<(Size, Size)> {
+  phrase_bounds(notes, held_until: at => notes[at].sound.end)
 }
 
 // A search allows no stretch beyond `reach`, and follows just the best `max_ways` at each note.
@@ -88,10 +66,10 @@ fn least_stretch(phrase: [Note], trust: Trust, tuning: Tuning) -> List<StringNum
   }
 
   for limits in attempts {
-    return search(phrase, trust, tuning, limits) catch _ { continue }
+    return search_for_ease(phrase, trust, tuning, limits) catch _ { continue }
   }
 
-  search(phrase, trust, tuning, Limits { reach: max_fret })
+  search_for_ease(phrase, trust, tuning, Limits { reach: max_fret })
 }
 
 fn any_stretch(phrase: [Note], tuning: Tuning) -> List<StringNumber> {
@@ -100,28 +78,13 @@ fn any_stretch(phrase: [Note], tuning: Tuning) -> List<StringNumber> {
 
   // Every stretch is allowed here, so the trust only says which ways are tried first.
   (notes, trust) = (phrase[..in_range], Trust.written_frets)
-  strings = search(notes, trust, tuning, Limits { reach: max_fret, max_ways: 64 }) catch _ {
-    search(notes, trust, tuning, Limits { reach: max_fret })
+  quickly = Limits { reach: max_fret, max_ways: 64 }
+  strings = search_for_ease(notes, trust, tuning, quickly) catch _ {
+    search_for_ease(notes, trust, tuning, Limits { reach: max_fret })
   }
 
   if phrase.get(in_range) is some(note) { fail Unplayable { note } }
   strings
-}
-
-// The numbers here and in `Step` are small because a search can hold millions of them.
-pub data Place { string: u8 = 0, fret: u8 = 0 }
-
-// Returns the places that sound this note, with the nearest to how it was written first.
-pub fn places_for(note: Note, tuning: Tuning) -> List<Place> {
-  var found = List<Place>()
-  for string in reverse 1..=tuning.string_count() {
-    fret = tuning.fret_for(string, note.sound.pitch) else continue
-    if fret == 0 and note.sound.bend is not none { continue }
-    found.push(Place { string: u8(string), fret: u8(fret) })
-  }
-
-  found.sort_by(place => ((Int(place.fret) - note.fret).abs(), place.string != note.string))
-  found
 }
 
 // The frets by which pairs of notes are too far apart. Any beyond the full reach outweigh the rest.
@@ -129,60 +92,67 @@ data Strain { beyond_full: Int = 0, beyond_easy: Int = 0 }
 Strain is Ordered
 
 // The places of the notes that are ringing, in the order that they started. The rest are blank.
-type Grip = [Place; max_strings]
-const no_grip: Grip = [Place {}; max_strings]
-
-// A note's string, and which of the ways before it this one continues. Eight strings have at most
-// 8! = 40,320 grips.
-pub data Step { string: u8 = 0, previous: u16 = 0 }
+type RingingPlaces = [Place; max_strings]
+const none_ringing: RingingPlaces = [Place {}; max_strings]
 
 // A way to play a phrase as far as some note.
-data Way { grip: Grip = no_grip, strain: Strain = Strain {}, step: Step = Step {} }
+data StrainedWay {
+  ringing: RingingPlaces = none_ringing,
+  strain: Strain = Strain {},
+  step: Step = Step {},
+}
 
 // Finds the fingering with the least strain, a note at a time.
-fn search(phrase: [Note], trust: Trust, tuning: Tuning, limits: Limits) -> List<StringNumber> {
-  var ways: List<Way> = [Way {}], ringing = List<Note>(), steps = List<List<Step>>()
+fn search_for_ease(
+  phrase: [Note],
+  trust: Trust,
+  tuning: Tuning,
+  limits: Limits,
+) -> List<StringNumber> {
+  var ways: List<StrainedWay> = [StrainedWay {}], steps = List<List<Step>>()
+  var ringing_notes = List<Note>()
   for at, note in phrase {
-    trusted_stretches = ringing.map(held => trust.allowed_stretch(held, note))
+    trusted_stretches = ringing_notes.map(held => trust.allowed_stretch(held, note))
     next_start = phrase.get(at + 1)?.sound.start else Int.max_value()
-    ringing.push(note)
-    rings_on = ringing.map(held => held.sound.end > next_start)
-    ringing.retain(held => held.sound.end > next_start)
+    ringing_notes.push(note)
+    rings_on = ringing_notes.map(held => held.sound.end > next_start)
+    ringing_notes.retain(held => held.sound.end > next_start)
 
-    var longer = List<Way>()
+    var longer = List<StrainedWay>()
     places = places_for(note, tuning)
     for previous, way in ways {
       for place in places {
         strain = way.strain_with(place, trusted_stretches, limits.reach) else continue
         step = Step { string: place.string, previous: u16(previous) }
-        longer.push(Way { grip: next_grip(way.grip, place, rings_on), strain, step })
+        ringing = still_ringing(way.ringing, place, rings_on)
+        longer.push(StrainedWay { ringing, strain, step })
       }
     }
 
     if longer.is_empty() { fail Unplayable { note } }
-    ways = best_ways(longer, limits.max_ways)
+    ways = least_strained(longer, limits.max_ways)
     steps.push(ways.map(way => way.step))
   }
 
   trace_back(steps)
 }
 
-// What can follow depends only on the grip, so just the best way to each is kept. The sort is
-// stable, so a tie goes to the way whose earlier notes are nearer to how they were written.
-fn best_ways(take ways: List<Way>, max_ways: Int) -> List<Way> {
+// What can follow depends only on what rings, so just the best way to each state is kept. The sort
+// is stable, so a tie goes to the way whose earlier notes are nearer to how they were written.
+fn least_strained(take ways: List<StrainedWay>, max_ways: Int) -> List<StrainedWay> {
   ways.sort_by(way => way.strain)
-  var seen = Set<Grip>()
-  ways.retain(way => seen.size < max_ways and seen.add(way.grip))
+  var seen = Set<RingingPlaces>()
+  ways.retain(way => seen.size < max_ways and seen.add(way.ringing))
   ways
 }
 
 // Returns none if the string is in use, or the place is out of reach. There's a trusted stretch for
 // each ringing note.
-fn Way.strain_with(self, place: Place, trusted_stretches: [Int], reach: Int) -> Strain? {
+fn StrainedWay.strain_with(self, place: Place, trusted_stretches: [Int], reach: Int) -> Strain? {
   var strain = @strain
   for i, trusted in trusted_stretches {
-    frets = stretch(@grip[i].fret, place.fret)
-    if @grip[i].string == place.string or frets > max(reach, trusted) { return none }
+    frets = stretch(@ringing[i].fret, place.fret)
+    if @ringing[i].string == place.string or frets > max(reach, trusted) { return none }
     strain.beyond_full += max(frets - max(full_reach, trusted), 0)
     strain.beyond_easy += max(frets - max(easy_reach, trusted), 0)
   }
@@ -190,25 +160,14 @@ fn Way.strain_with(self, place: Place, trusted_stretches: [Int], reach: Int) -> 
   strain
 }
 
-// `rings_on` has an entry for each note in the grip, and then one for the new note.
-fn next_grip(grip: Grip, place: Place, rings_on: [Bool]) -> Grip {
-  var next = no_grip, count = 0
+// `rings_on` has an entry for each note that was ringing, and then one for the new note.
+fn still_ringing(ringing: RingingPlaces, place: Place, rings_on: [Bool]) -> RingingPlaces {
+  var next = none_ringing, count = 0
   for i, is_kept in rings_on {
     if not is_kept { continue }
-    next[count] = if i == rings_on.size - 1 { place } else { grip[i] }
+    next[count] = if i == rings_on.size - 1 { place } else { ringing[i] }
     count += 1
   }
 
   next
-}
-
-// Nothing rings after a phrase's last note, so there's just one way to its end.
-pub fn trace_back(steps: [List<Step>]) -> List<StringNumber> {
-  var strings = List<StringNumber>(), way = 0
-  for choices in reverse steps {
-    strings.push(choices[way].string)
-    way = choices[way].previous
-  }
-
-  strings.reversed()
 }

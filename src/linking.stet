@@ -1,14 +1,14 @@
 // Puts the players' links into a section that has been fingered without them, and moves notes to
 // keep more. That fingering is always there to fall back on, so no link can cost a song its
-// tablature, or put notes out of reach.
+// tablature, or put notes out of reach. phrases.stet says how the two searches differ.
 import ./effort { Effort }
-import ./fingering { Place, Step, on_strings, places_for, trace_back }
 import ./passage { Note, Passage }
+import ./phrases { Place, Step, on_strings, phrase_bounds, places_for, trace_back }
 import ./stretches { Trust, easy_reach, full_reach, stretch }
 import ./tuning { StringNumber, Tuning, max_strings }
 
 // How many ways are followed at each note. A run that's played alone has at most one for a string.
-const max_ways = 64
+const max_linked_ways = 64
 
 // `plain` has to be a fingering of the written notes, in their order.
 pub fn with_links(written: [Note], trust: Trust, take plain: Passage, effort: Effort) -> Passage {
@@ -23,7 +23,7 @@ pub fn with_links(written: [Note], trust: Trust, take plain: Passage, effort: Ef
   }
 
   if written.all(note => note.link is none) { return plain }
-  strings = choose_strings(written, trust, plain, effort)
+  strings = strings_for_links(written, trust, plain, effort)
   moved = on_strings(written, strings, plain.tuning, plain.length).notes
   notes = List.filled_by(written.size, at => Note {
     ..moved[at],
@@ -41,22 +41,24 @@ fn drops_link(written: [Note], played: [Note], at: Size) -> Bool {
 
 // Notes that ring into each other or may be linked, so that their strings are chosen together. The
 // lists have an item for each note.
-data Phrase { written: [Note], plain: [Note], held_until: [Int], trust: Trust, tuning: read Tuning }
+data LinkedPhrase {
+  written: [Note],
+  plain: [Note],
+  held_until: [Int],
+  trust: Trust,
+  tuning: read Tuning,
+}
 
-fn choose_strings(
+fn strings_for_links(
   written: [Note],
   trust: Trust,
   plain: Passage,
   effort: Effort,
 ) -> List<StringNumber> {
   held_until = hold_times(written)
-  var strings = List<StringNumber>(), free_at = 0
-  for at, until in held_until {
-    free_at = max(free_at, until)
-    if written.get(at + 1) is some(next) and next.sound.start < free_at { continue }
-
-    (first, end) = (strings.size, at + 1)
-    phrase = Phrase {
+  var strings = List<StringNumber>()
+  for (first, end) in phrase_bounds(written, at => held_until[at]) {
+    phrase = LinkedPhrase {
       written: written[first..end],
       plain: plain.notes[first..end],
       held_until: held_until[first..end],
@@ -65,7 +67,7 @@ fn choose_strings(
     }
 
     if phrase.drops_a_link() and (effort == :thorough or phrase.is_lone_run()) {
-      strings.append(phrase.search())
+      strings.append(phrase.search_for_links())
     } else {
       for note in phrase.plain { strings.push(note.string) }
     }
@@ -86,62 +88,69 @@ fn hold_times(written: [Note]) -> List<Int> {
   })
 }
 
-fn Phrase.drops_a_link(self) -> Bool {
+fn LinkedPhrase.drops_a_link(self) -> Bool {
   any at in 0..@plain.size { drops_link(@written, @plain, at) }
 }
 
-fn Phrase.is_lone_run(self) -> Bool {
+fn LinkedPhrase.is_lone_run(self) -> Bool {
   every at in 1..@plain.size { @plain[at - 1].sound.end <= @plain[at].sound.start }
 }
 
 // For each string, the index of the note that still matters there, and its fret.
 data Held { at: u16, fret: u8 }
-type Grip = [Held?; max_strings]
-const no_grip: Grip = [none; max_strings]
+type HeldStrings = [Held?; max_strings]
+const none_held: HeldStrings = [none; max_strings]
 
 // A way to play a phrase as far as some note. `strain` adds up the frets beyond an easy reach.
-data Way { grip: Grip = no_grip, links: Int = 0, strain: Int = 0, step: Step = Step {} }
+data LinkedWay {
+  holding: HeldStrings = none_held,
+  links: Int = 0,
+  strain: Int = 0,
+  step: Step = Step {},
+}
 
 // Finds the fingering with the most links and then the least strain, a note at a time.
-fn Phrase.search(self) -> List<StringNumber> {
-  var ways: List<Way> = [Way {}], plain_grip = no_grip, steps = List<List<Step>>()
+fn LinkedPhrase.search_for_links(self) -> List<StringNumber> {
+  var ways: List<LinkedWay> = [LinkedWay {}], plain_holding = none_held, steps = List<List<Step>>()
   for at, plain in @plain {
-    var longer = List<Way>()
+    var longer = List<LinkedWay>()
     places = places_for(@written[at], @tuning)
     for previous, way in ways {
       for place in places {
-        strain = @strain_at(at, place, way.grip) else continue
-        longer.push(Way {
-          grip: @next_grip(at, place, way.grip),
-          links: way.links + (if @is_linked(at, place, way.grip) { 1 } else { 0 }),
+        strain = @strain_at(at, place, way.holding) else continue
+        longer.push(LinkedWay {
+          holding: @still_held(at, place, way.holding),
+          links: way.links + (if @is_linked(at, place, way.holding) { 1 } else { 0 }),
           strain: way.strain + strain,
           step: Step { string: place.string, previous: u16(previous) },
         })
       }
     }
 
-    plain_grip =
-      @next_grip(at, Place { string: u8(plain.string), fret: u8(plain.fret) }, plain_grip)
-    ways = best_ways(longer, plain_grip)
+    plain_holding =
+      @still_held(at, Place { string: u8(plain.string), fret: u8(plain.fret) }, plain_holding)
+    ways = most_linked(longer, plain_holding)
     steps.push(ways.map(way => way.step))
   }
 
   trace_back(steps)
 }
 
-// The plain fingering's grip is always followed, since it's known to reach the end of the phrase.
-fn best_ways(take ways: List<Way>, plain_grip: Grip) -> List<Way> {
+// The plain fingering's state is always followed, since it's known to reach the end of the phrase.
+fn most_linked(take ways: List<LinkedWay>, plain_holding: HeldStrings) -> List<LinkedWay> {
   ways.sort_by(way => (-way.links, way.strain))
-  var seen = Set<Grip>()
-  ways.retain(way => (seen.size < max_ways or way.grip == plain_grip) and seen.add(way.grip))
+  var seen = Set<HeldStrings>()
+  ways.retain(
+    way => (seen.size < max_linked_ways or way.holding == plain_holding) and seen.add(way.holding)
+  )
   ways
 }
 
 // Returns none if the string is in use, or if a ringing note is beyond a full reach, and further
 // away than is trusted or than it is in the plain fingering.
-fn Phrase.strain_at(self, at: Size, place: Place, grip: Grip) -> Int? {
+fn LinkedPhrase.strain_at(self, at: Size, place: Place, holding: HeldStrings) -> Int? {
   var strain = 0
-  for index, slot in grip {
+  for index, slot in holding {
     held = slot else continue
     if @plain[held.at].sound.end <= @plain[at].sound.start { continue }
     if index + 1 == place.string { return none }
@@ -160,18 +169,18 @@ fn Phrase.strain_at(self, at: Size, place: Place, grip: Grip) -> Int? {
   strain
 }
 
-fn Phrase.is_linked(self, at: Size, place: Place, grip: Grip) -> Bool {
+fn LinkedPhrase.is_linked(self, at: Size, place: Place, holding: HeldStrings) -> Bool {
   link = @written[at].link else return false
-  held = grip[place.string - 1] else return false
+  held = holding[place.string - 1] else return false
   link.joins(
     Note { sound: @plain[held.at].sound, string: place.string, fret: held.fret },
     Note { sound: @plain[at].sound, string: place.string, fret: place.fret },
   )
 }
 
-fn Phrase.next_grip(self, at: Size, place: Place, grip: Grip) -> Grip {
-  next_start = @plain.get(at + 1)?.sound.start else return no_grip
-  var next = grip
+fn LinkedPhrase.still_held(self, at: Size, place: Place, holding: HeldStrings) -> HeldStrings {
+  next_start = @plain.get(at + 1)?.sound.start else return none_held
+  var next = holding
   next[place.string - 1] = Held { at: u16(at), fret: place.fret }
   for edit slot in next {
     if slot is some(held) and @held_until[held.at] <= next_start { slot = none }
