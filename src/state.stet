@@ -3,15 +3,14 @@ import error
 import server/members { Members }
 import server/saved_state { Tx }
 import server/store
-import ./outline { Entry, played_whole }
+import ./change { Change }
+import ./outline { Entry }
 import ./section { Section }
 
 // Each role includes those below it.
 pub const player_role = 0
 pub const editor_role = 1
 pub const admin_role = 2
-
-const max_waiting_requests = 100
 
 pub fn count_admins(everyone: Members) -> Int {
   everyone.list().items.count(member => member.role >= admin_role)
@@ -91,39 +90,6 @@ pub fn State.status_of(self, song: Str) -> SongStatus {
   if @sections.count_by(it => it.unfinished_song, song) > 0 { :transcribing } else { :complete }
 }
 
-// Returns each song whose row was changed, or whose sections were added, removed or reshaped. It's
-// there once, since one change may reshape a thousand of them.
-fn State.songs_with_new_outlines(self, before: State) -> Set<Text> {
-  var ids = Set<Text>()
-  _ = @songs.all_changes(before.songs, (id, _, _) => {
-    _ = ids.add(id)
-    true
-  })
-
-  _ = @sections.all_changes(before.sections, ((id, _), was, now) => {
-    if was?.shape != now?.shape { _ = ids.add(id) }
-    true
-  })
-
-  ids
-}
-
-fn State.has_outlined_sections(self, id: Str) -> Bool {
-  song = @songs.get(id) else return @sections.count_under(id) == 0
-  names = Set.of(song.entries().map(entry => Text(entry.name)))
-  @sections.count_under(id) == names.size and names.all(name => @sections.has((id, name)))
-}
-
-// `get` would copy a section's notes for each of its repeats.
-fn State.has_valid_stops(self, id: Str) -> Bool {
-  order = @songs.get(id)?.entries() else return true
-  whole_names = played_whole(order)
-  order.all(entry => {
-    whole_names.has(entry.name)
-      and @sections.read((id, entry.name), section => entry.fits(section.shape)) == true
-  })
-}
-
 // Refuses if that would throw away someone's work.
 pub fn State.remove_section(edit self, key: SectionKey) {
   if not error.found(@sections.get(key)).players.is_empty() {
@@ -173,82 +139,55 @@ pub fn State.remove_member(edit self, edit _tx: Tx, member_id: Str) {
 pub State is saved_state.Stored {
   keeps_members = true
 
+  // change.stet has what each rule tests. All are checked at every change, and those with a `proved
+  // require` are also proved of every route.
   fn rules(before: State, after: State, edit tx: Tx) {
-    State { songs, sections, claims } = after  // A new table has to be listed here.
-    is_editor = tx.role >= editor_role
+    State { songs: _, sections: _, claims: _ } = after  // A new table has to be listed here.
+    change = Change { before, after, author: tx.user_id, role: tx.role, now: tx.now }
 
-    own_requests = songs.all_changes(before.songs, (_, was, now) => {
-      was?.is_waiting_request_of(tx.user_id) != false
-        and now?.is_waiting_request_of(tx.user_id) != false
-    })
-
-    same_shapes = sections.all_changes(before.sections, (_, was, now) => was?.shape == now?.shape)
     kept_outlines = tx.keeps_rule(
       "only an editor outlines a song, or touches someone else's request",
-      is_editor or (own_requests and same_shapes),
+      change.is_by_editor() or change.only_touches_own_requests(),
     )
     proved require kept_outlines
 
-    // Otherwise a repeat could have no section to play, or agreed work could drop out of its song.
-    outlined = after.songs_with_new_outlines(before)
-    follows_outline = outlined.all(id => after.has_outlined_sections(id))
-    tx.guard_rule("a song has just the sections that its outline plays", follows_outline)
+    outlined = change.songs_with_new_outlines()
+    tx.guard_rule(
+      "a song has just the sections that its outline plays",
+      outlined.all(id => change.leaves_outlined_sections(id)),
+    )
 
-    stops_early = outlined.all(id => after.has_valid_stops(id))
-    tx.guard_rule("a short repeat stops inside a section that's also played whole", stops_early)
+    tx.guard_rule(
+      "a short repeat stops inside a section that's also played whole",
+      outlined.all(id => change.leaves_valid_stops(id)),
+    )
 
-    // A section with no players has no readings either, by the claims on its type.
-    by_holder = sections.all_changes(before.sections, (key, was, now) => {
-      later = now else return true
-      earlier = was else return later.players.is_empty()
-      if later.players.is_empty() { return is_editor }
-      before.holds(key, tx.user_id, tx.now) and later.adds_version_to(earlier, tx.user_id)
-    })
-
-    kept_by_holder = tx.keeps_rule("a version comes from a new player who holds a claim", by_holder)
+    kept_by_holder = tx.keeps_rule(
+      "a version comes from a new player who holds a claim",
+      change.takes_versions_from_holder(),
+    )
     proved require kept_by_holder
 
-    still_agreed = sections.all_changes(before.sections, (_, was, now) => {
-      earlier = was else return true
-      later = now else return earlier.players.is_empty()
-      (is_editor and later.players.is_empty()) or later.keeps_agreements_of(earlier)
-    })
-
-    kept_agreements = tx.keeps_rule("only an editor's restart undoes an agreement", still_agreed)
+    kept_agreements =
+      tx.keeps_rule("only an editor's restart undoes an agreement", change.keeps_agreements())
     proved require kept_agreements
 
-    own_claims = claims.all_changes(before.claims, ((song, name, player), _, now) => {
-      may_end = is_editor or not before.holds((song, name), player, tx.now)
-      player == tx.user_id or (now is none and may_end)
-    })
+    tx.guard_rule("a player can't make or end someone else's claim", change.spares_others_claims())
 
-    tx.guard_rule("a player can't make or end someone else's claim", own_claims)
-
-    by_newcomer = claims.all_changes(before.claims, ((song, name, player), _, now) => {
-      now is none or sections.get((song, name)) is some(section) and not section.players.has(player)
-    })
-
-    kept_by_newcomer =
-      tx.keeps_rule("a claim goes to a player who's new to its section", by_newcomer)
+    kept_by_newcomer = tx.keeps_rule(
+      "a claim goes to a player who's new to its section",
+      change.gives_claims_to_newcomers(),
+    )
     proved require kept_by_newcomer
 
-    in_free_place = claims.all_changes(before.claims, ((song, name, player), _, now) => {
-      if now is none { return true }
-      section = sections.get((song, name)) else return false
-      not before.holds((song, name), player, tx.now)
-        and after.holders((song, name), tx.now).size <= section.players_wanted()
-    })
-
-    tx.guard_rule("a claim takes a free place, and is never extended", in_free_place)
+    tx.guard_rule("a claim takes a free place, and is never extended", change.claims_free_places())
 
     tx.guard_rule(
       "a member has a limited number of requests waiting",
-      songs.count_by(it => it.waiting_requester, tx.user_id) <= max_waiting_requests,
+      change.keeps_to_request_limit(),
       message: "You have too many requests waiting for an outline.",
     )
 
-    // Only an admin's own change can cost them their role, so other changes needn't count.
-    is_demoted = tx.role >= admin_role and tx.members.get(tx.user_id)?.role != tx.role
-    tx.guard_rule("an admin remains", not is_demoted or count_admins(tx.members) > 0)
+    tx.guard_rule("an admin remains", change.leaves_an_admin(tx.members))
   }
 }
