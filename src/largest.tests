@@ -1,4 +1,4 @@
-// Sends each route that takes JSON the largest body that the limits in NOTES.md allow, indented.
+// Sends each route that takes JSON the largest body that the limits in README.md allow, indented.
 import json
 import server/scenarios
 import ./bodies { Measure, Note, Section, outline_of, version_of }
