@@ -1,39 +1,34 @@
 // A guitar transcription queue. README.md describes its routes, and NOTES.md its rules.
 //
-// What must never happen, and what stops it:
-// - Versions that sound alike are disputed, or others agree. The claims in agreement.stet.
-// - A player confirms their own work. The claims on `Agreement`, and `State.rules`.
-// - A version's notes are saved wrongly. The claims on `to_passage` and `Section.submit`.
-// - A version is saved that can't be played with the agreed notes. The claims in fit.stet, which
-//   is the only module that package.stet lets submit one.
-// - A reading is forged or replaced. The claims on `Section`, and `State.rules`.
-// - An agreement is lost, or someone outlines, claims or submits who may not. `State.rules`.
-// - The service is left without an admin. `State.rules`, and the limits in package.stet.
-// - A string has two notes at once. The claims on `Passage`.
-// - An open string is bent, or a link can't be played as it's shown. The claims on `Passage`.
-// - A link is served that the picked player didn't write, or is left out with no warning. The
-//   claims in dropped_links.stet and arrangement.stet.
-// - A run of links is split for no reason, or kept at the price of reach. Only tested, in
-//   linking.tests.
-// - The hand is stretched further than it has to be. Only tested, in reach.tests.
-// - A stretch that's out of reach gets no warning, even if one player wrote it. The claim in
-//   out_of_reach.stet.
-// - One player's slip is served where it could be avoided. Only tested, in whole_songs.tests.
-// - A measure that needs too many fingers gets no warning, or another gets one. The claim in
-//   fingers.stet.
-// - The search for an easier tablature costs a song its only one, or a version's check holds up
-//   other members. Only tested, in test/contrived.stet.
-// - A valid outline is refused for the time that its rules take. Only tested, in
-//   test/outlines.stet.
-// - The joined song misses a repeat or changes a note. The claims in joining.stet and
-//   tablature.stet.
-// - A short repeat is fingered differently, or rings into the next section. The same claims.
-// - A section is never played whole, or a repeat stops past its end. The claim in outline.stet, and
-//   `State.rules`.
-// - A song with no short repeat gets another tablature. Only tested, by the fixed cases and the
-//   ties in movement.tests.
+// What enforces each of the rules that must always hold, by its number in NOTES.md:
+//  1. Just the versions that sound alike agree. The claims in agreement.stet, and those on
+//     `to_passage` and `Section.submit`, which save a version's notes as they were sent.
+//  2. Nobody confirms their own work. The claims on `Agreement` and `Section`, and `State.rules`.
+//  3. An agreed measure stays agreed. `State.rules`.
+//  4. Every repeat is the same, and a short one stops inside a section that's played whole. The
+//     claims in outline.stet, joining.stet, assembly.stet and tablature_json.stet, and
+//     `State.rules`.
+//  5. No string has two notes at once. The claims on `Passage`.
+//  6. The joined song has just the agreed notes and bends. The claims on `Passage`, and those in
+//     arrangement.stet, joining.stet, assembly.stet and tablature_json.stet.
+//  7. Only editors outline, and only a claim's holder submits. `State.rules`.
+//  8. The warnings of reach and fingers are exact. The claims in out_of_reach.stet, fingers.stet
+//     and warnings.stet. Fingers sway no choice, since `join_in` counts them after it has picked.
+//  9. A saved version fits the agreed notes. The claims in fit.stet, which is the only module that
+//     package.stet lets submit one.
+// 10. No song is refused for its stretches, its links or the search for better ones. Only tested,
+//     in whole_songs.tests, linking.tests and test/contrived.stet.
+// 11. Links are the picked player's, can be played, and are warned of if they're dropped. The
+//     claims on `Passage`, and those in arrangement.stet, dropped_links.stet and warnings.stet.
+// 12. An admin remains. `State.rules`, and the limits in package.stet.
+//
+// And what guards against other harms:
 // - The credits leave someone out, or thank the wrong player. The claims in credits.stet.
 // - A player learns a first version's notes, or a dispute's authors. privacy.stet and its tests.
+// - The hand is stretched too far, or a slip is served or a run of links split for no reason. Only
+//   tested, in reach.tests, whole_songs.tests and linking.tests.
+// - A version's check holds up other members, or a valid outline is refused for the time that its
+//   rules take. Only tested, in test/contrived.stet and test/outlines.stet.
 
 import cores
 import settings
