@@ -25,9 +25,8 @@ pub spec fn is_faithful(notes: [Note], measures: [Agreement]) -> Bool {
     })
 }
 
-// `players` says whose reading each measure came from, and the last three fields are what
-// candidates are picked by. `out_of_reach` numbers measures, and `had_slip` says that a slip was
-// refingered.
+// `players` says whose reading each measure came from. Candidates are picked by the hand's `path`,
+// by the measures that are `out_of_reach`, and by whether a slip had to be refingered.
 pub data Arrangement {
   passage: Passage,
   players: List<Text>,

@@ -135,12 +135,12 @@ test "a player's version is a candidate with each of its ends, and the nearest r
     found = arranged.map(each => copy each.players)
     var allowed = List<List<Text>>()
     for lead in Set.of(drawn.agreed.flat_map(takes => takes.map(sent => sent.player))) {
-      versions = combinations(drawn.agreed.map(takes => {
+      mixes = combinations(drawn.agreed.map(takes => {
         own = takes.filter(sent => sent.player == lead)
         if own.is_empty() { copy takes[..] } else { own }
       }))
 
-      for _, alike in versions.group_by(takes => (takes[0].player, takes[takes.size - 1].player)) {
+      for _, alike in mixes.group_by(takes => (takes[0].player, takes[takes.size - 1].player)) {
         least = alike.map(takes => written_movement(takes)).min()
         nearest = alike
           .filter(takes => written_movement(takes) == least)

@@ -4,7 +4,7 @@ import ./arrangement { Arrangement }
 import ./candidates { UnplayableMeasure, candidates }
 import ./drawn_links { check_links, written_links }
 import ./drawn_songs {
-  DrawnSection, Fingered, Guitar, Heard, Take, draw_song, guitars, links_between, pick,
+  DrawnSection, Fingered, Heard, Take, draw_song, guitars, links_between, pick,
 }
 import ./reach { fingerings, frets_beyond }
 import ./samples { submitted, tuned }

@@ -5,7 +5,7 @@ import ./agreement { Agreement, Measure, Reading }
 import ./candidates { candidates }
 import ./drawn_reach { overlap, span }
 import ./drawn_songs { Fingered, Guitar, Heard, guitars, pick }
-import ./samples { agreed, note_in, tuned }
+import ./samples { note_in, tuned }
 import ./section { Shape }
 
 // What two players both wrote for a measure.
